@@ -1,0 +1,104 @@
+// One survey answer, with the passages that are tagged in it and the themes that it has been
+// considered for.
+import json { Json }
+
+pub type ThemeId = distinct Int
+
+// People who came without an id are numbered. They're a case of their own so that a number can
+// never collide with an id from a later file.
+pub type Respondent = named(Text) | numbered(Int)
+
+// A stretch of a text, in bytes.
+pub data Span { start: Size, end: Size }
+
+// A tag points into its answer and holds no words itself, so a quotation can't drift from them.
+pub data Tag { theme: ThemeId, span: Span }
+
+pub type Answer {
+  pub readonly respondent: Respondent,
+  pub readonly question: Text,
+  pub readonly text: Text,
+  pub readonly tags: List<Tag> = [],
+
+  // Its place in the order of reading, from 1. It's none until the answer has been read.
+  pub readonly turn: Int? = none,
+
+  // The themes that existed when it was read, and those that it has been ruled out of since.
+  pub readonly checked: List<ThemeId> = [],
+}
+  claim every tag in @tags { tag.span.fits(@text) }
+
+pub Answer is Json
+
+pub fn Respondent.label(self) -> Text {
+  match self {
+    :named(id) => id
+    :numbered(number) => "#{number}"
+  }
+}
+
+// Whether this is one or more whole characters of the text.
+pub fn Span.fits(self, text: Str) -> Bool {
+  @start < @end and text.is_boundary(@start) and text.is_boundary(@end)
+}
+
+pub fn Span.covers(self, other: Span) -> Bool { @start <= other.start and other.end <= @end }
+
+pub fn Answer.new(respondent: Respondent, text: Str, question: Str = "") -> Answer {
+  Answer { respondent, question, text }
+}
+
+pub fn Answer.is_read(self) -> Bool { @turn is not none }
+
+pub fn Answer.mentions(self, theme: ThemeId) -> Bool { @tags.any(tag => tag.theme == theme) }
+
+pub fn Answer.is_considered(self, theme: ThemeId) -> Bool {
+  @checked.has(theme) or @mentions(theme)
+}
+
+// Whether it belongs in the theme's look-back queue.
+pub fn Answer.is_waiting(self, theme: ThemeId) -> Bool { @is_read() and not @is_considered(theme) }
+
+pub fn Answer.has_same_words(self, other: Answer) -> Bool {
+  @respondent == other.respondent and @question == other.question and @text == other.text
+}
+
+// Only the first reading settles anything. A later visit may be a glance at one passage, so it
+// mustn't answer for the themes that have appeared since.
+pub fn Answer.finish(edit self, turn: Int, themes: [ThemeId]) {
+  claim @is_read() and @has_same_words(old self) and @tags == old @tags
+  claim if old @is_read() { identical(self, old self) } else { @checked == themes }
+
+  if @is_read() { return }
+  @turn = turn
+  @checked = copy themes
+}
+
+pub fn Answer.tag(edit self, tag: Tag) {
+  claim identical(self, Answer { ..old self, tags: @tags })
+  claim every other: Tag {
+    @tags.has(other) == (old @tags.has(other) or (other == tag and tag.span.fits(@text)))
+  }
+
+  if tag.span.fits(@text) and not @tags.has(tag) { @tags.push(tag) }
+}
+
+// Taking a theme's last passage from an answer that's been read is a no, and isn't asked again.
+pub fn Answer.untag(edit self, tag: Tag) {
+  claim @has_same_words(old self)
+  claim every other: Tag { @tags.has(other) == (old @tags.has(other) and other != tag) }
+
+  if not @tags.has(tag) { return }
+  @tags.retain(other => other != tag)
+  @rule_out(tag.theme)
+}
+
+pub fn Answer.rule_out(edit self, theme: ThemeId) {
+  claim identical(self, Answer { ..old self, checked: @checked })
+  claim not @is_waiting(theme)
+  claim every other: ThemeId {
+    other == theme or @checked.has(other) == old @checked.has(other)
+  }
+
+  if @is_waiting(theme) { @checked.push(theme) }
+}
