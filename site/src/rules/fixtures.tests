@@ -1,0 +1,21 @@
+// Helpers that the rules' tests share.
+import ./answer { Span, Tag, ThemeId }
+import ./study { Entry, Study, Wording }
+
+// A study of these answers, each given as its respondent and its text.
+pub fn study_of(rows: [(Str, Str)]) -> Study {
+  var study = Study("Buses")
+  study.add_answers(rows.map(((name, text)) => Entry { respondent: :named(name), text }))
+  study
+}
+
+pub fn invent(edit study: Study, name: Str) -> ThemeId { study.add_theme(Wording { name }) }
+
+pub fn span_of(text: Str, passage: Str) -> Span {
+  start = text.find_bytes(passage) else panic("the passage is in the text")
+  Span { start, end: start + passage.size }
+}
+
+pub fn tag_words(edit study: Study, at: Int, theme: ThemeId, passage: Str) {
+  study.tag(at, Tag { theme, span: span_of(study.answers[at].text, passage) })
+}

@@ -1,0 +1,90 @@
+// A whole piece of research: the answers, and the themes that have been invented for them.
+//
+// An answer is known by its position, since none is ever removed or moved. A change that names an
+// answer or a theme that isn't there does nothing, because another tab may have removed it.
+import json { Json }
+import ./answer { Answer, Respondent, Tag, ThemeId }
+
+// What the researcher calls a theme, and her note on what belongs in it.
+pub data Wording { name: Text, note: Text = "" }
+
+// `turn` is the place, in the order of reading, of the answer that was in hand when it was named.
+pub data Theme { wording: Wording, turn: Int }
+
+// An answer as it's imported, before anything is known about it.
+pub data Entry { respondent: Respondent, text: Text, question: Text = "" }
+
+pub type Study {
+  pub readonly title: Text,
+  pub readonly answers: List<Answer>,
+  pub readonly themes: Map<ThemeId, Theme>,
+  pub readonly next_theme: ThemeId,
+}
+  claim every id, _ in @themes { id < @next_theme }
+
+  // Nothing is known about a theme that doesn't exist, so a new one starts with a clean slate.
+  claim every answer in @answers {
+    every tag in answer.tags { @themes.has(tag.theme) }
+  }
+  claim every answer in @answers {
+    every id in answer.checked { @themes.has(id) }
+  }
+
+pub Study is Json
+
+pub fn Study.new(title: Str = "") -> Study {
+  Study { title, answers: [], themes: Map(), next_theme: ThemeId(0) }
+}
+
+pub fn Study.read_count(self) -> Int { @answers.count(answer => answer.is_read()) }
+
+pub fn Study.next_unread(self) -> Int? { @answers.find_where(answer => not answer.is_read()) }
+
+pub fn Study.add_answers(edit self, entries: [Entry]) {
+  claim @answers == old @answers + entries.map(unread_answer)
+
+  @answers.append(entries.map(unread_answer))
+}
+
+fn unread_answer(entry: Entry) -> Answer { Answer(entry.respondent, entry.text, entry.question) }
+
+pub fn Study.add_theme(edit self, wording: Wording) -> ThemeId {
+  claim @themes.has(result) and not (old @themes).has(result)
+  claim identical(@answers, old @answers)
+
+  // Every answer that has been read is queued for the new theme.
+  claim every answer in @answers {
+    not answer.is_considered(result) and answer.is_waiting(result) == answer.is_read()
+  }
+
+  id = @next_theme
+  @themes[id] = Theme { wording, turn: min(@read_count() + 1, @answers.size) }
+  @next_theme = ThemeId(Int(id) + 1)
+  id
+}
+
+pub fn Study.reword(edit self, id: ThemeId, wording: Wording) {
+  if edit @themes.get(id) is some(theme) { theme.wording = wording }
+}
+
+pub fn Study.finish(edit self, at: Int) {
+  // An answer that's read is considered for just the themes that exist now.
+  claim if 0 <= at < @answers.size and not (old @answers)[at].is_read() {
+    every id: ThemeId { @answers[at].is_considered(id) == @themes.has(id) }
+  }
+
+  turn = @read_count() + 1
+  if edit @answers.get(at) is some(answer) { answer.finish(turn, @themes.keys()) }
+}
+
+pub fn Study.tag(edit self, at: Int, tag: Tag) {
+  if @themes.has(tag.theme) and edit @answers.get(at) is some(answer) { answer.tag(tag) }
+}
+
+pub fn Study.untag(edit self, at: Int, tag: Tag) {
+  if edit @answers.get(at) is some(answer) { answer.untag(tag) }
+}
+
+pub fn Study.rule_out(edit self, at: Int, id: ThemeId) {
+  if @themes.has(id) and edit @answers.get(at) is some(answer) { answer.rule_out(id) }
+}

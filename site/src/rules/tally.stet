@@ -1,0 +1,41 @@
+// Counts the people behind each theme, and says whether the count can be trusted yet.
+import ./answer { Answer, Respondent, ThemeId }
+
+// `waiting` answers were read before the theme existed, and `unread` ones haven't been reached.
+// Neither has been considered for it.
+pub data Tally { respondents: Int, waiting: Int, unread: Int }
+
+pub fn Tally.is_complete(self) -> Bool { @waiting == 0 and @unread == 0 }
+
+// The people who wrote these answers, each listed once.
+pub fn respondents(answers: [Answer]) -> Set<Respondent> {
+  Set.of(answers.map(answer => answer.respondent))
+}
+
+pub fn respondents_for(answers: [Answer], theme: ThemeId) -> Set<Respondent> {
+  claim every person: Respondent {
+    result.has(person) == any answer in answers {
+      answer.respondent == person and any tag in answer.tags { tag.theme == theme }
+    }
+  }
+
+  var people = Set<Respondent>()
+  for answer in answers {
+    if answer.mentions(theme) { people.add(answer.respondent) }
+  }
+
+  people
+}
+
+pub fn tally(answers: [Answer], theme: ThemeId) -> Tally {
+  claim result.respondents == respondents_for(answers, theme).size
+  claim result.is_complete() == every answer in answers {
+    answer.checked.has(theme) or any tag in answer.tags { tag.theme == theme }
+  }
+
+  Tally {
+    respondents: respondents_for(answers, theme).size,
+    waiting: answers.count(answer => answer.is_waiting(theme)),
+    unread: answers.count(answer => not answer.is_read() and not answer.is_considered(theme)),
+  }
+}
