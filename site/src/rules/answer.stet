@@ -14,6 +14,9 @@ pub data Span { start: Size, end: Size }
 // A tag points into its answer and holds no words itself, so a quotation can't drift from them.
 pub data Tag { theme: ThemeId, span: Span }
 
+// Which half of a split theme a passage goes to.
+pub type Side = first | second | both
+
 pub type Answer {
   pub readonly respondent: Respondent,
   pub readonly question: Text,
@@ -101,4 +104,67 @@ pub fn Answer.rule_out(edit self, theme: ThemeId) {
   }
 
   if @is_waiting(theme) { @checked.push(theme) }
+}
+
+// Forgets all that's known about a theme.
+pub fn Answer.forget(edit self, theme: ThemeId) {
+  claim @has_same_words(old self) and @turn == old @turn
+  claim every tag: Tag {
+    @tags.has(tag) == (old @tags.has(tag) and tag.theme != theme)
+  }
+
+  claim every id: ThemeId { @checked.has(id) == (old @checked.has(id) and id != theme) }
+
+  @tags.retain(tag => tag.theme != theme)
+  @checked.retain(id => id != theme)
+}
+
+// A yes to either theme is a yes to the merged one, but a no takes a no to both.
+pub fn Answer.merge(edit self, from: ThemeId, into: ThemeId) {
+  require from != into
+  claim is_merge_of(self, old self, from, into)
+  claim every id in @checked { id != from and old @checked.has(id) }
+
+  // Every passage of either theme is kept, and no other appears.
+  claim every tag: Tag {
+    was_moved = tag.theme == into and old @tags.has(Tag { theme: from, span: tag.span })
+    @tags.has(tag) == (was_moved or (tag.theme != from and old @tags.has(tag)))
+  }
+
+  tags = copy @tags
+  for at, tag in tags {
+    invariant identical(self, Answer { ..old self, tags: @tags })
+    invariant every other: Tag {
+      was_moved = other.theme == into and tags[..at].has(Tag { theme: from, span: other.span })
+      @tags.has(other) == (was_moved or tags.has(other))
+    }
+
+    if tag.theme == from { @tag(Tag { theme: into, span: tag.span }) }
+  }
+
+  if not @checked.has(from) { @checked.retain(id => id != into) }
+  @forget(from)
+  prove every tag in tags {
+    if tag.theme == from or tag.theme == into { @tags.has(Tag { theme: into, span: tag.span }) }
+  }
+}
+
+pub spec fn is_merge_of(after: Answer, before: Answer, from: ThemeId, into: ThemeId) -> Bool {
+  is_yes = before.mentions(from) or before.mentions(into)
+  was_considered = before.is_considered(from) and before.is_considered(into)
+  after.has_same_words(before)
+    and after.mentions(into) == is_yes
+    and after.is_considered(into) == (is_yes or was_considered)
+}
+
+// Both halves mean something that the old theme didn't, so no earlier decision stands. An answer
+// is considered for a half only if one of its passages is put there.
+pub fn Answer.split(edit self, first: ThemeId, second: ThemeId, sides: Map<Span, Side>) {
+  passages = @tags.filter(tag => tag.theme == first)
+  @forget(first)
+  for tag in passages {
+    side = sides.get(tag.span) else :first
+    if side != :second { @tag(tag) }
+    if side != :first { @tag(Tag { theme: second, span: tag.span }) }
+  }
 }

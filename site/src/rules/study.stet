@@ -3,7 +3,8 @@
 // An answer is known by its position, since none is ever removed or moved. A change that names an
 // answer or a theme that isn't there does nothing, because another tab may have removed it.
 import json { Json }
-import ./answer { Answer, Respondent, Tag, ThemeId }
+import ./answer { Answer, Respondent, Side, Span, Tag, ThemeId, is_merge_of }
+import ./tally { respondents_for }
 
 // What the researcher calls a theme, and her note on what belongs in it.
 pub data Wording { name: Text, note: Text = "" }
@@ -13,6 +14,10 @@ pub data Theme { wording: Wording, turn: Int }
 
 // An answer as it's imported, before anything is known about it.
 pub data Entry { respondent: Respondent, text: Text, question: Text = "" }
+
+// `sides` says where each passage goes, by its answer and its span. One that's left out goes to
+// the first half.
+pub data Split { first: Wording, second: Wording, sides: Map<Int, Map<Span, Side>> = Map() }
 
 pub type Study {
   pub readonly title: Text,
@@ -87,4 +92,52 @@ pub fn Study.untag(edit self, at: Int, tag: Tag) {
 
 pub fn Study.rule_out(edit self, at: Int, id: ThemeId) {
   if @themes.has(id) and edit @answers.get(at) is some(answer) { answer.rule_out(id) }
+}
+
+pub fn Study.remove_theme(edit self, id: ThemeId) {
+  for edit answer in @answers { answer.forget(id) }
+  @themes.retain((other, _) => other != id)
+}
+
+pub fn Study.can_merge(self, from: ThemeId, into: ThemeId) -> Bool {
+  from != into and @themes.has(from) and @themes.has(into)
+}
+
+// The merged theme dates from whichever of the two turned up first.
+pub fn Study.merge(edit self, from: ThemeId, into: ThemeId, wording: Wording) {
+  claim @answers.size == old @answers.size
+  claim if old @can_merge(from, into) {
+    every at, answer in @answers { is_merge_of(answer, (old @answers)[at], from, into) }
+  }
+
+  // The merged theme has just the people who were behind either one.
+  claim if old @can_merge(from, into) {
+    every person: Respondent {
+      respondents_for(@answers, into).has(person)
+        == (respondents_for(old @answers, from).has(person)
+          or respondents_for(old @answers, into).has(person))
+    }
+  }
+
+  if not @can_merge(from, into) { return }
+  for edit answer in @answers { answer.merge(from, into) }
+  @themes[into] = Theme { wording, turn: min(@themes[from].turn, @themes[into].turn) }
+  @themes.retain((id, _) => id != from)
+}
+
+// The first half keeps the theme's id, and so its color and its key.
+pub fn Study.split(edit self, id: ThemeId, split: Split) {
+  // Every answer that's been read is queued for each half that it has no passage in.
+  claim if old @themes.has(id) {
+    every answer in @answers {
+      every half in [id, old @next_theme] { answer.is_considered(half) == answer.mentions(half) }
+    }
+  }
+
+  if not @themes.has(id) { return }
+  @reword(id, split.first)
+  second = @add_theme(split.second)
+  for at in 0..@answers.size {
+    @answers[at].split(id, second, split.sides.get(at) else Map())
+  }
 }
