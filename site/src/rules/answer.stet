@@ -45,6 +45,8 @@ pub fn Span.fits(self, text: Str) -> Bool {
   @start < @end and text.is_boundary(@start) and text.is_boundary(@end)
 }
 
+pub fn Span.text_in(self, text: Str) -> Str { text[@start..@end] }
+
 pub fn Span.covers(self, other: Span) -> Bool { @start <= other.start and other.end <= @end }
 
 pub fn Answer.new(respondent: Respondent, text: Str, question: Str = "") -> Answer {
