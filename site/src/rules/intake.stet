@@ -1,0 +1,123 @@
+// Turns pasted lines or a spreadsheet into answers. An answer's text is never trimmed or tidied.
+import csv
+import unicode
+import ./answer { Answer, Respondent }
+import ./study { Entry }
+
+// Every row has a cell for each header.
+pub data Sheet { headers: List<Text>, rows: List<List<Text>> }
+
+// Which column says who answered, and which ones hold answers.
+pub data Columns { respondent: Int?, answers: List<Int> }
+
+pub data Unreadable { reason: Text }
+
+const id_words = ["id", "responseid", "respondent", "participant", "email", "name"]
+
+// A column is taken for free text if its cells have this many words on average.
+const prose_words = 4
+
+pub fn is_blank(text: Str) -> Bool { unicode.trim(text).is_empty() }
+
+// The number for the next person who comes without an id.
+pub fn next_number(answers: [Answer]) -> Int {
+  numbers = answers.map(answer => if answer.respondent is :numbered(number) { number } else { 0 })
+  (numbers.max() else 0) + 1
+}
+
+pub fn entries_from_lines(text: Str, first_number: Int) -> List<Entry> {
+  lines = text.split_in(ascii_set("\r\n")).filter(line => not is_blank(line))
+  List.filled_by(lines.size, at => Entry {
+    respondent: :numbered(first_number + at),
+    text: lines[at],
+  })
+}
+
+pub fn read_sheet(text: Str) -> Sheet fails Unreadable {
+  separator = csv.guess_separator(text)
+  repaired = csv.repair(text, separator, csv.Leniency { quotes: :allow_bare })
+  var rows = csv.rows(repaired, separator) catch problem {
+    fail Unreadable {
+      reason: "Line {problem.line} has a quotation mark or a line break out of place.",
+    }
+  }
+
+  if rows.size < 2 {
+    fail Unreadable { reason: "A table needs a header row and a row below it." }
+  }
+
+  header = rows.remove(0)
+  for at, edit row in rows {
+    // Dropping the extra cells would cut someone's answer short.
+    if row.size > header.size and not row[header.size..].all(cell => is_blank(cell)) {
+      fail Unreadable { reason: "Row {at + 2} has more cells than the header row." }
+    }
+
+    row = List.filled_by(header.size, column => row.get(column) else "")
+  }
+
+  headers = List.filled_by(header.size, at => if is_blank(header[at]) {
+    "Column {at + 1}"
+  } else {
+    header[at]
+  })
+
+  Sheet { headers, rows }
+}
+
+pub fn Sheet.guess_columns(self) -> Columns {
+  respondent = @headers.find_where(header => looks_like_id(header))
+  others = List.filled_by(@headers.size, at => Int(at)).filter(at => at != respondent)
+  var answers = others.filter(at => @average_words(at) >= prose_words)
+  if answers.is_empty() and others.max_by(at => (@average_words(at), at)) is some(wordiest) {
+    answers.push(wordiest)
+  }
+
+  Columns { respondent, answers }
+}
+
+// "Email address" names a person, but "Store name" and "Name one thing to change" don't.
+fn looks_like_id(header: Str) -> Bool {
+  lower = header.lower_ascii()
+  words = lower.split_in(ascii_set(" _-"))
+  words.all(word => id_words.has(word)) or (words.size == 2 and id_words.has(words[0]))
+}
+
+fn Sheet.average_words(self, column: Int) -> Int {
+  counts = @rows.map(row => row[column].words().list().size).filter(count => count > 0)
+  if counts.is_empty() { 0 } else { counts.sum() / counts.size }
+}
+
+// A row with no id is a person of its own, whichever of its cells they filled in.
+pub fn Sheet.entries(self, columns: Columns, first_number: Int) -> List<Entry> {
+  var entries = List<Entry>()
+  for at, row in @rows {
+    id = if columns.respondent is some(column) { unicode.trim(row[column]) } else { "" }
+    respondent: Respondent = if id.is_empty() { :numbered(first_number + at) } else { :named(id) }
+    for column, text in row {
+      if columns.answers.has(column) and column != columns.respondent and not is_blank(text) {
+        entries.push(Entry { respondent, question: @headers[column], text })
+      }
+    }
+  }
+
+  entries
+}
+
+// Leaves out what the study already has, so that a later export of one survey adds just its new
+// rows.
+pub fn only_new(entries: [Entry], answers: [Answer]) -> List<Entry> {
+  known = Set.of(answers.map(it => Entry {
+    respondent: it.respondent,
+    question: it.question,
+    text: it.text,
+  }))
+
+  entries.filter(entry => not known.has(entry))
+}
+
+// How many entries with no id repeat an answer's words. They may be people who are already counted.
+pub fn count_lookalikes(entries: [Entry], answers: [Answer]) -> Int {
+  known = Set.of(answers.map(answer => answer.text))
+  entries.count(entry => entry.respondent is :numbered(_) and known.has(entry.text))
+}

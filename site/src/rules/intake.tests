@@ -1,0 +1,55 @@
+import ./study { Study }
+
+const export = """
+  Store name,Respondent ID,Why?,Anything else?
+  Quay, A1 ,"  It's ""fine"", I suppose
+  but slow",More buses on a Sunday
+  Quay,,Too dear for what it is,Cut the price of tickets
+  Quay,,
+  """
+
+test "each line that isn't blank is a new person, kept as it was written" {
+  expect entries_from_lines(" Late \r\n\u{a0}\n\nSlow\rLate", 7) == [
+    Entry { respondent: :numbered(7), text: " Late " },
+    Entry { respondent: :numbered(8), text: "Slow" },
+    Entry { respondent: :numbered(9), text: "Late" },
+  ]
+}
+
+test "a sheet's id and free text are found, and a row is one person" {
+  sheet = read_sheet(export)
+  expect sheet.guess_columns() == Columns { respondent: 1, answers: [2, 3] }
+  entries = sheet.entries(sheet.guess_columns(), 1)
+  expect entries.map(entry => entry.respondent.label()) == ["A1", "A1", "#2", "#2"]
+  expect entries[0].text == "  It's \"fine\", I suppose\nbut slow"
+  expect entries[1].question == "Anything else?"
+}
+
+test "with only short answers, the wordiest column is offered" {
+  expect read_sheet("Why\tAge\nToo dear\t40").guess_columns()
+    == Columns { respondent: none, answers: [0] }
+}
+
+test "a sheet that would lose words is refused" {
+  expect read_sheet("id,why\n1,Late, and slow\n2,Fine") fails Unreadable {
+    reason: "Row 2 has more cells than the header row.",
+  }
+
+  expect read_sheet("id,why\n1,\"Late") fails Unreadable { .. }
+  expect read_sheet("id,why") fails Unreadable { .. }
+}
+
+test "any cell comes through unchanged" (cell: Text) {
+  var text = "id,why\r\n0,Fine\r\n"
+  csv.add_exact_row(edit text, ["1", "x{cell}"], ',')
+  expect read_sheet(text).entries(Columns { respondent: 0, answers: [1] }, 1)[1].text == "x{cell}"
+}
+
+test "importing again skips the people who have ids, and notices those who don't" {
+  sheet = read_sheet(export)
+  var study = Study()
+  study.add_answers(sheet.entries(sheet.guess_columns(), 1))
+  again = only_new(sheet.entries(sheet.guess_columns(), next_number(study.answers)), study.answers)
+  expect again.map(entry => entry.respondent.label()) == ["#4", "#4"]
+  expect count_lookalikes(again, study.answers) == 2
+}
