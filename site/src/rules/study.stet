@@ -3,6 +3,7 @@
 // An answer is known by its position, since none is ever removed or moved. A change that names an
 // answer or a theme that isn't there does nothing, because another tab may have removed it.
 import json { Json }
+import text_search
 import ./answer { Answer, Respondent, Side, Span, Tag, ThemeId, is_merge_of }
 import ./tally { respondents_for }
 
@@ -44,6 +45,10 @@ pub fn Study.new(title: Str = "") -> Study {
 pub fn Study.read_count(self) -> Int { @answers.count(answer => answer.is_read()) }
 
 pub fn Study.next_unread(self) -> Int? { @answers.find_where(answer => not answer.is_read()) }
+
+pub fn Study.theme_named(self, name: Str) -> ThemeId? {
+  @themes.keys().first_where(id => text_search.equals_no_case(@themes[id].wording.name, name))
+}
 
 pub fn Study.add_answers(edit self, entries: [Entry]) {
   claim @answers == old @answers + entries.map(unread_answer)

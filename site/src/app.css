@@ -1,0 +1,5 @@
+main {
+  max-width: 76rem;
+  margin-inline: auto;
+  padding: 1.5rem 1rem 3rem;
+}

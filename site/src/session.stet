@@ -1,0 +1,56 @@
+// The study that's open, where the researcher is in it, and her way back by Undo.
+import storage
+import extra/undo { History }
+import ./rules/change { Change }
+import ./rules/study { Study }
+
+// Each step is a copy of the study, so this bounds the page's memory.
+const undo_steps = 50
+
+// `visiting` is an answer that she has opened in place of the next unread one.
+pub data Place { visiting: Int? = none }
+
+// Undo returns to where a change was made, so that she can see it go.
+data Snapshot { study: Study, place: Place }
+
+live saved = storage.slot("study", Study(), area: :unsent, on.outside_change: follow_other_tab())
+
+pub var place = Place {}
+var history = History<Snapshot>.new(undo_steps)
+
+pub live study = @saved.value
+pub live can_undo = @history.can_undo()
+pub live can_redo = @history.can_redo()
+
+pub fn apply(change: Change) {
+  before = Snapshot { study: @study, place: @place }
+  @saved.change(it => change.apply(edit it))
+  if @study != before.study { @history.record(before) }
+}
+
+pub fn open(other: Study) {
+  @history.record(Snapshot { study: @study, place: @place })
+  restore(Snapshot { study: other, place: Place {} })
+}
+
+pub fn visit(at: Int?) { go(Place { visiting: at }) }
+
+pub fn undo() {
+  var now = Snapshot { study: @study, place: @place }
+  if @history.undo(edit now) { restore(now) }
+}
+
+pub fn redo() {
+  var now = Snapshot { study: @study, place: @place }
+  if @history.redo(edit now) { restore(now) }
+}
+
+fn go(to: Place) { @place = to }
+
+fn restore(snapshot: Snapshot) {
+  @saved.set(snapshot.study)
+  go(snapshot.place)
+}
+
+// Undoing past another tab's change would erase it.
+fn follow_other_tab() { @history.clear() }

@@ -1,0 +1,12 @@
+// Steps and questions that the page's tests share.
+import test_tabs { BrowserTab, css, open_tab }
+
+pub fn open_sample() -> BrowserTab {
+  tab = open_tab("/")
+  tab.click("Try it on a sample survey")
+  tab
+}
+
+pub fn heading(tab: BrowserTab) -> Text { tab.texts(css("h1")).join("|") }
+
+pub fn answer_shown(tab: BrowserTab) -> Text { tab.texts(css("#answer")).join("|") }

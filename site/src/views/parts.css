@@ -1,0 +1,1 @@
+.byline { overflow-wrap: anywhere }
