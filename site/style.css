@@ -10,10 +10,10 @@
   --paper: light-dark(#fffefb, #22211e);
 }
 
-body { background: var(--desk) }
+html, body { background: var(--desk) }
 h1, h2, h3, p, blockquote, figure { margin: 0 }
 h1, h2, h3 { overflow-wrap: anywhere }
-h2 { font-size: 1.3rem }
+h2 { font-family: var(--font-serif); font-size: 1.35rem }
 
 /* An element sets --hue to its theme's, and gets a strong ink and a pale wash of it. */
 .themed {

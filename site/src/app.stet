@@ -1,4 +1,5 @@
 import site
+import widgets/toasts
 import widgets/tooltips
 import ./commands
 import ./session
@@ -14,6 +15,7 @@ view Page() {
     <main>
       if session.study.answers.is_empty() { <Welcome/> } else { <ReadScreen/> }
     </main>
+    <toasts.ToastList/>
     <tooltips.Tooltips/>
   </div>
 }

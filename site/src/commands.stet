@@ -1,15 +1,28 @@
 // The keyboard's shortcuts.
 import widgets/shortcuts { Command, Keys }
 import ./reading
+import ./rules/answer { ThemeId }
+import ./rules/passages { Move, moved }
 import ./session
 
-pub type Action = finish | go_back | undo | redo
+pub type Action = finish | go_back | name_theme | tag(ThemeId) | move(Move) | deselect | undo | redo
 
 fn command(id: Action, keys: Keys, label: Str) -> Command<Action> { Command { id, keys, label } }
 
 const for_reading: List<Command<Action>> = [
   command(:finish, "d", "Done, next answer"),
   command(:go_back, "b", "Back to the previous answer"),
+  command(:name_theme, "t", "Invent or find a theme"),
+]
+
+const for_selecting: List<Command<Action>> = [
+  command(:move(:next_sentence), "right", "Select the next sentence"),
+  command(:move(:previous_sentence), "left", "Select the previous sentence"),
+  command(:move(:start_earlier), "[", "Start a word earlier"),
+  command(:move(:start_later), "]", "Start a word later"),
+  command(:move(:end_earlier), "shift+left", "End a word earlier"),
+  command(:move(:end_later), "shift+right", "End a word later"),
+  command(:deselect, "escape", "Clear the selection"),
 ]
 
 const for_everywhere: List<Command<Action>> = [
@@ -19,17 +32,31 @@ const for_everywhere: List<Command<Action>> = [
 
 var listener = shortcuts.Listener()
 
-live available = for_reading + for_everywhere
+live for_tagging = List.filled_by(min(session.standings.size, reading.numbered_themes), at => {
+  standing = session.standings[at]
+  command(:tag(standing.id), "{at + 1}", "Tag as {standing.wording.name}")
+})
+
+live available = for_reading + @for_tagging + for_selecting + for_everywhere
 
 pub fn press(key: KeyEvent) {
   chosen = @listener.press(key, @available) else return
 
   // A key that's held down mustn't decide answers that nobody has looked at.
-  if key.repeat { return }
+  if key.repeat and chosen is not :move(_) { return }
   match chosen {
     :finish => reading.finish()
     :go_back => reading.go_back()
+    :name_theme => Window.focus("theme-field")
+    :tag(theme) => reading.toggle(theme)
+    :move(move) => move_selection(move)
+    :deselect => if key.in_text_field { Window.focus("answer") } else { session.select(none) }
     :undo => session.undo()
     :redo => session.redo()
   }
+}
+
+fn move_selection(move: Move) {
+  answer = reading.answer else return
+  session.select(moved(answer.text, session.selection, move))
 }

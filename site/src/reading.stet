@@ -1,16 +1,27 @@
 // The answer that's in hand on the reading screen, and what can be done with it.
+import widgets/toasts
+import ./rules/answer { Answer, Span, Tag, ThemeId }
+import ./rules/passages { whole }
+import ./rules/study { Wording }
 import ./session
+
+// This many themes have a digit for a key.
+pub const numbered_themes = 9
 
 pub live at: Int? = match session.place.visiting {
   some(visited) if visited < session.study.answers.size => visited
   else => session.study.next_unread()
 }
 
+pub live answer: Answer? = @at.map(it => session.study.answers[it])
+
+// What a theme would be put on.
+live passage: Span? = @answer.map(it => session.selection else whole(it.text))
+
 // The answer that was read just before this one.
 pub live previous: Int? = {
-  turn = @at.map(it => session.study.answers[it].turn) else none
-  wanted = (turn else (session.study.read_count() + 1)) - 1
-  session.study.answers.find_where(answer => answer.turn == wanted)
+  wanted = (@answer?.turn else (session.study.read_count() + 1)) - 1
+  session.study.answers.find_where(it => it.turn == wanted)
 }
 
 pub fn finish() {
@@ -19,3 +30,27 @@ pub fn finish() {
 }
 
 pub fn go_back() { session.visit(@previous else return) }
+
+pub fn is_tagged(theme: ThemeId) -> Bool {
+  span = @passage else return false
+  @answer?.tags.has(Tag { theme, span }) else false
+}
+
+pub fn toggle(theme: ThemeId) {
+  (some(position), some(span)) = (@at, @passage) else return
+  tag = Tag { theme, span }
+  session.apply(if is_tagged(theme) { :untag(position, tag) } else { :tag(position, tag) })
+}
+
+pub fn invent(name: Str, tags_passage: Bool = true) {
+  if tags_passage and @at is some(at) and @passage is some(span) {
+    session.apply(:invent(Wording { name }, at, span))
+  } else {
+    session.apply(:add_theme(Wording { name }))
+  }
+
+  waiting = session.standings.last()?.tally.waiting else 0
+  if waiting > 0 {
+    toasts.show("Queued {waiting.with_noun("earlier answer", "earlier answers")} for “{name}”.")
+  }
+}

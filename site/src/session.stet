@@ -1,8 +1,10 @@
 // The study that's open, where the researcher is in it, and her way back by Undo.
 import storage
 import extra/undo { History }
+import ./rules/answer { Span }
 import ./rules/change { Change }
 import ./rules/study { Study }
+import ./rules/tally
 
 // Each step is a copy of the study, so this bounds the page's memory.
 const undo_steps = 50
@@ -16,9 +18,11 @@ data Snapshot { study: Study, place: Place }
 live saved = storage.slot("study", Study(), area: :unsent, on.outside_change: follow_other_tab())
 
 pub var place = Place {}
+pub var selection: Span? = none
 var history = History<Snapshot>.new(undo_steps)
 
 pub live study = @saved.value
+pub live standings = tally.standings(@study)
 pub live can_undo = @history.can_undo()
 pub live can_redo = @history.can_redo()
 
@@ -35,6 +39,8 @@ pub fn open(other: Study) {
 
 pub fn visit(at: Int?) { go(Place { visiting: at }) }
 
+pub fn select(span: Span?) { @selection = span }
+
 pub fn undo() {
   var now = Snapshot { study: @study, place: @place }
   if @history.undo(edit now) { restore(now) }
@@ -45,12 +51,18 @@ pub fn redo() {
   if @history.redo(edit now) { restore(now) }
 }
 
-fn go(to: Place) { @place = to }
+fn go(to: Place) {
+  @place = to
+  @selection = none
+}
 
 fn restore(snapshot: Snapshot) {
   @saved.set(snapshot.study)
   go(snapshot.place)
 }
 
-// Undoing past another tab's change would erase it.
-fn follow_other_tab() { @history.clear() }
+// Undoing past another tab's change would erase it, and the selection's answer may have gone by.
+fn follow_other_tab() {
+  @history.clear()
+  @selection = none
+}

@@ -10,3 +10,12 @@ pub fn open_sample() -> BrowserTab {
 pub fn heading(tab: BrowserTab) -> Text { tab.texts(css("h1")).join("|") }
 
 pub fn answer_shown(tab: BrowserTab) -> Text { tab.texts(css("#answer")).join("|") }
+
+pub fn word(text: Str) -> Text { css("#answer span", text: text) }
+
+pub fn selected(tab: BrowserTab) -> Text { tab.texts(css(".selection")).join("") }
+
+pub fn invent(tab: BrowserTab, name: Str) {
+  tab.type("Invent or find a theme", name)
+  tab.press("enter")
+}

@@ -49,6 +49,8 @@ pub fn Span.text_in(self, text: Str) -> Str { text[@start..@end] }
 
 pub fn Span.covers(self, other: Span) -> Bool { @start <= other.start and other.end <= @end }
 
+pub fn Span.overlaps(self, other: Span) -> Bool { @start < other.end and other.start < @end }
+
 pub fn Answer.new(respondent: Respondent, text: Str, question: Str = "") -> Answer {
   Answer { respondent, question, text }
 }

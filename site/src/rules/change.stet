@@ -8,6 +8,7 @@ pub type Change =
   | tag(at: Int, tag: Tag)
   | untag(at: Int, tag: Tag)
   | rule_out(positions: List<Int>, theme: ThemeId)
+  | add_theme(Wording)
   | invent(wording: Wording, at: Int, span: Span)
   | reword(theme: ThemeId, wording: Wording)
   | merge(from: ThemeId, into: ThemeId, wording: Wording)
@@ -25,6 +26,7 @@ pub fn Change.apply(self, edit study: Study) {
     :tag(at, tag) => study.tag(at, tag)
     :untag(at, tag) => study.untag(at, tag)
     :rule_out(positions, theme) => for at in positions { study.rule_out(at, theme) }
+    :add_theme(wording) => _ = study.add_theme(wording)
     :invent(wording, at, span) => {
       theme = study.add_theme(wording)
       study.tag(at, Tag { theme, span })

@@ -1,9 +1,9 @@
-import ./tally { respondents, tally }
+import ./tally { everyone, tally }
 
 test "the sample is partly read, with earlier answers waiting" {
   study = sample()
   tallies = study.themes.map((id, _) => tally(study.answers, id))
-  expect (study.answers.size, respondents(study.answers).size, study.read_count()) == (49, 44, 18)
+  expect (study.answers.size, everyone(study.answers).size, study.read_count()) == (49, 44, 18)
   expect tallies.map(it => it.respondents) == [4, 4, 3, 3, 2, 1]
   expect tallies.map(it => it.waiting) == [0, 0, 0, 0, 0, 17]
 }

@@ -1,5 +1,6 @@
 // Counts the people behind each theme, and says whether the count can be trusted yet.
 import ./answer { Answer, Respondent, ThemeId }
+import ./study { Study, Wording }
 
 // `waiting` answers were read before the theme existed, and `unread` ones haven't been reached.
 // Neither has been considered for it.
@@ -8,7 +9,7 @@ pub data Tally { respondents: Int, waiting: Int, unread: Int }
 pub fn Tally.is_complete(self) -> Bool { @waiting == 0 and @unread == 0 }
 
 // The people who wrote these answers, each listed once.
-pub fn respondents(answers: [Answer]) -> Set<Respondent> {
+pub fn everyone(answers: [Answer]) -> Set<Respondent> {
   Set.of(answers.map(answer => answer.respondent))
 }
 
@@ -38,4 +39,15 @@ pub fn tally(answers: [Answer], theme: ThemeId) -> Tally {
     waiting: answers.count(answer => answer.is_waiting(theme)),
     unread: answers.count(answer => not answer.is_read() and not answer.is_considered(theme)),
   }
+}
+
+// How a theme stands just now.
+pub data Standing { key id: ThemeId, wording: Wording, tally: Tally }
+
+pub fn standings(study: Study) -> List<Standing> {
+  study.themes.map((id, theme) => Standing {
+    id,
+    wording: theme.wording,
+    tally: tally(study.answers, id),
+  })
 }

@@ -1,5 +1,23 @@
 // Small pieces that several screens share.
-import ../rules/answer { Answer }
+import ../rules/answer { Answer, ThemeId }
+import ../rules/tally { Tally }
+import ../session
+
+// Stepping round the color wheel by the golden angle keeps neighbors far apart.
+pub fn hue(theme: ThemeId) -> Int { (85 + Int(theme) % 360 * 137) % 360 }
+
+pub view ThemeName(id: ThemeId) {
+  <span class="theme-name themed" style.--hue={hue(id)}>
+    {session.study.themes.get(id)?.wording.name else ""}
+  </span>
+}
+
+pub view Count(tally: Tally) {
+  <span class="count">
+    {tally.respondents.with_commas()}
+    if not tally.is_complete() { <span role="img" aria-label="or more, incomplete">"+"</span> }
+  </span>
+}
 
 // A button that moves on to another answer, and shows its key. The second click of a double click
 // is ignored, since it would decide an answer that nobody has looked at.

@@ -3,17 +3,21 @@ import icons { Icon }
 import ../reading
 import ../rules/answer { Answer }
 import ../session
-import ./parts { Byline, KeyButton }
+import ./answer_text { AnswerText }
+import ./codebook { Codebook }
+import ./parts { Byline, KeyButton, ThemeName }
 
 pub view ReadScreen() {
   <div class="desk">
     <div class="stack">
       if reading.at is some(at) {
         <AnswerCard at={at} answer={session.study.answers[at]}/>
+        <Tags at={at} answer={session.study.answers[at]}/>
       } else {
         <AllRead/>
       }
     </div>
+    <aside class="stack"><Codebook/></aside>
   </div>
 }
 
@@ -32,7 +36,15 @@ view AnswerCard(at: Int, answer: Answer) {
       ></progress>
     </header>
     <Byline answer={answer}/>
-    <p id="answer" class="verbatim">{answer.text}</p>
+    <AnswerText key={at} answer={answer}/>
+    <p class="hint muted">
+      if session.selection is none {
+        "Click a sentence or drag across words, then pick a theme. With nothing selected, it tags the whole answer."
+      } else {
+        "Pick a theme for this passage, or invent one. "
+        <button class="link" on.click={session.select(none)}>"Clear the selection"</button>
+      }
+    </p>
     <footer class="row">
       <BackButton/>
       <KeyButton class="primary end" shortcut="D" on.press={reading.finish()}>
@@ -40,6 +52,28 @@ view AnswerCard(at: Int, answer: Answer) {
       </KeyButton>
     </footer>
   </article>
+}
+
+view Tags(at: Int, answer: Answer) {
+  if answer.tags.is_empty() { return }
+  <section class="paper stack">
+    <h2 class="eyebrow">"Tagged in this answer"</h2>
+    <ul class="tags">
+      for tag in answer.tags key tag {
+        name = session.study.themes.get(tag.theme)?.wording.name else continue
+        <li>
+          <p><ThemeName id={tag.theme}/><q class="verbatim">{tag.span.text_in(answer.text)}</q></p>
+          <button
+            class="ghost icon small"
+            aria-label="Remove this {name} tag"
+            on.click={session.apply(:untag(at, tag))}
+          >
+            <Icon name={icons.x}/>
+          </button>
+        </li>
+      }
+    </ul>
+  </section>
 }
 
 view BackButton() {

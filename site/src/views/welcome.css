@@ -8,7 +8,7 @@
 
 .pitch { --gap: 1.6rem }
 h1 { font-size: clamp(1.9rem, 4vw, 2.9rem); line-height: 1.12 }
-h1 em { color: var(--primary-text) }
+h1 em { display: block; color: var(--primary-text) }
 .lead { font-size: 1.1rem; line-height: 1.6 }
 figure { rotate: -1deg }
 .verbatim { font-size: 1.4rem; line-height: 1.7 }

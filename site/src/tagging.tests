@@ -1,0 +1,75 @@
+import test_tabs { BrowserTab, css }
+import ./steps { heading, invent, open_sample, selected, word }
+
+with test_tabs
+
+fn quoted(tab: BrowserTab) -> List<Text> { tab.texts(css(".tags q")) }
+
+fn drag(tab: BrowserTab, from: Str, to: Str) {
+  tab.hover(word(from))
+  tab.pointer_down()
+  tab.point_at(word(to), 4.0, 8.0)
+  tab.pointer_up()
+}
+
+test "a dragged passage is tagged, underlined and counted, whichever way the drag went" {
+  tab = open_sample()
+  drag(tab, "late", "last")
+  tab.hover(word("sister"))
+  tab.click("Tag as Reliability")
+  expect quoted(tab) == ["last bus is often late"]
+  expect tab.texts(css("#answer .tagged:has(i)")).join("") == "lastbusisoftenlate"
+  expect tab.texts(css(".count")) == ["5+", "4+", "3+", "3+", "2+", "1+"]
+}
+
+test "a click selects a sentence, a double click a word, and Escape nothing" {
+  tab = open_sample()
+  tab.click(word("sister"))
+  expect selected(tab) == "I text my sister the whole way home."
+  tab.double_click(word("safe"))
+  expect selected(tab) == "safe"
+  tab.press("escape")
+  expect selected(tab) == ""
+}
+
+test "a finger selects by dragging, and an interrupted drag goes no further" {
+  tab = open_sample()
+  tab.finger_down(word("feel"), 4.0, 8.0)
+  tab.finger_move(word("deck"), 8.0, 8.0)
+  tab.cancel_touch()
+  tab.hover(word("sister"))
+  expect selected(tab) == "feel safe on the top deck"
+}
+
+test "the keys select and trim a passage, which takes several themes" {
+  tab = open_sample()
+  for key in ["left", "]", "shift+left", "1", "3"] { tab.press(key) }
+  expect quoted(tab) == ["text my sister the whole way home", "text my sister the whole way home"]
+  tab.press("1")
+  expect tab.texts(css(".tags .theme-name")) == ["Hours of service"]
+  tab.click("Remove this Hours of service tag")
+  expect quoted(tab).is_empty()
+}
+
+test "a selection doesn't carry over to the next answer, which is then tagged whole" {
+  tab = open_sample()
+  for key in ["right", "d", "d", "4"] { tab.press(key) }
+  expect quoted(tab) == ["When the ramp jams, most drivers are lovely about it."]
+}
+
+test "a theme is invented for the selection, and typing its name runs no shortcuts" {
+  tab = open_sample()
+  tab.double_click(word("safe"))
+  invent(tab, " dark 1 ")
+  expect tab.texts(css(".tags .theme-name")) == ["dark 1"] and quoted(tab) == ["safe"]
+  tab.press("d")
+  expect heading(tab) == "Answer 20 of 49"
+}
+
+test "a name that's blank or already taken makes no new theme" {
+  tab = open_sample()
+  invent(tab, "  ")
+  invent(tab, "FARES")
+  invent(tab, "fares")
+  expect tab.texts(css(".count")) == ["4+", "5+", "3+", "3+", "2+", "1+"]
+}

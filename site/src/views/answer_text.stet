@@ -1,0 +1,78 @@
+// An answer with its highlights, from which a passage is selected.
+//
+// The page keeps its own selection, of whole words. The browser's would vanish as soon as she began
+// to type the name of a theme for it.
+import browser
+import ../rules/answer { Answer, Span }
+import ../rules/highlights { pieces }
+import ../rules/passages { Token, joined, sentences }
+import ../session
+import ./parts { hue }
+
+// A press that travels this many pixels is a drag, even if it stays on one word.
+const drag_pixels = 6.0
+
+pub view AnswerText(answer: Answer) {
+  var is_dragging = false
+  var anchor: Span? = none
+  var pressed_x = 0.0
+
+  // The button may be let go anywhere, even in another window.
+  task end_drag {
+    run while @is_dragging
+
+    await Window.wait_for(["pointerup", "pointercancel", "blur"])
+    @is_dragging = false
+  }
+
+  fn begin_drag(token: Token, press: PointerEvent) {
+    if press.button != 0 { return }
+    if press.touch or press.pen { release_capture(press) }
+    (@is_dragging, @pressed_x) = (true, press.client_x)
+    @anchor = if press.shift { session.selection } else { none }
+    drag_over(token)
+  }
+
+  fn drag_over(token: Token) {
+    if not @is_dragging or token.kind == :space { return }
+    from = @anchor else token.span
+    @anchor = from
+    session.select(joined(from, token.span))
+  }
+
+  fn select_sentence(token: Token, click: PointerEvent) {
+    if click.shift or click.click_count > 1 or (click.client_x - @pressed_x).abs() > drag_pixels {
+      return
+    }
+
+    session.select(sentences(answer.text).first_where(sentence => sentence.covers(token.span)))
+  }
+
+  <p id="answer" class="verbatim" dir="auto" tabindex="-1">
+    for place, piece in pieces(answer) key place {
+      <span
+        class="themed"
+        class.tagged={not piece.underlines.is_empty()}
+        class.selected={session.selection?.covers(piece.token.span) else false}
+        style.--hue={piece.underlines.last().map(it => hue(it.theme))}
+        on.pointerdown={begin_drag(piece.token, event)}
+        on.pointerenter={drag_over(piece.token)}
+        on.click={select_sentence(piece.token, event)}
+      >
+        {piece.token.span.text_in(answer.text)}
+        for line in piece.underlines {
+          <i class="themed" style.--hue={hue(line.theme)} style.--lane={line.lane}></i>
+        }
+      </span>
+    }
+  </p>
+  <p class="selection sr-only" role="status">
+    if session.selection is some(span) { {answer.text.slice(span.start, span.end) else ""} }
+  </p>
+}
+
+// A finger's events all go to the word that it first touched, unless that lets go of them.
+fn release_capture(press: PointerEvent) {
+  word = browser.event_of(press.handle)?.target?.as<Element>() else return
+  word.release_pointer_capture(press.id)
+}
