@@ -48,6 +48,12 @@ h2 { font-family: var(--font-serif); font-size: 1.35rem }
   text-transform: uppercase;
 }
 
+.hint { font-size: 0.85rem }
+
+/* What shows when a queue has run out. */
+.desk article.milestone { align-items: center; justify-items: center; padding-block: 3.5rem; text-align: center }
+.milestone > svg { width: 2.5rem; height: 2.5rem; color: var(--primary-text) }
+
 /* A respondent's own words keep their spaces and line breaks. */
 .verbatim {
   font-family: var(--font-serif);

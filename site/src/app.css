@@ -3,3 +3,5 @@ main {
   margin-inline: auto;
   padding: 1.5rem 1rem 3rem;
 }
+
+main :global([role=tabpanel]) { margin: 0; padding: 0; outline: none }

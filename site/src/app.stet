@@ -1,8 +1,10 @@
 import site
+import widgets/tabs
 import widgets/toasts
 import widgets/tooltips
 import ./commands
 import ./session
+import ./views/look_back_screen { LookBackScreen }
 import ./views/read_screen { ReadScreen }
 import ./views/top_bar { TopBar }
 import ./views/welcome { Welcome }
@@ -13,9 +15,18 @@ view Page() {
   <div on.keydown={commands.press(event)}>
     <TopBar/>
     <main>
-      if session.study.answers.is_empty() { <Welcome/> } else { <ReadScreen/> }
+      if session.study.answers.is_empty() { <Welcome/> } else { <Screens/> }
     </main>
     <toasts.ToastList/>
     <tooltips.Tooltips/>
   </div>
+}
+
+view Screens() {
+  <tabs.Panel id="screens">
+    match session.place.screen {
+      :read => <ReadScreen/>
+      :look_back => <LookBackScreen/>
+    }
+  </tabs.Panel>
 }

@@ -1,11 +1,22 @@
 // The keyboard's shortcuts.
 import widgets/shortcuts { Command, Keys }
+import ./looking_back
 import ./reading
 import ./rules/answer { ThemeId }
 import ./rules/passages { Move, moved }
 import ./session
 
-pub type Action = finish | go_back | name_theme | tag(ThemeId) | move(Move) | deselect | undo | redo
+pub type Action =
+  | finish
+  | go_back
+  | name_theme
+  | tag(ThemeId)
+  | move(Move)
+  | deselect
+  | yes
+  | no
+  | undo
+  | redo
 
 fn command(id: Action, keys: Keys, label: Str) -> Command<Action> { Command { id, keys, label } }
 
@@ -13,6 +24,11 @@ const for_reading: List<Command<Action>> = [
   command(:finish, "d", "Done, next answer"),
   command(:go_back, "b", "Back to the previous answer"),
   command(:name_theme, "t", "Invent or find a theme"),
+]
+
+const for_looking_back: List<Command<Action>> = [
+  command(:yes, "y", "Yes, tag the marked passage"),
+  command(:no, "n", "No, it isn't about this theme"),
 ]
 
 const for_selecting: List<Command<Action>> = [
@@ -37,7 +53,10 @@ live for_tagging = List.filled_by(min(session.standings.size, reading.numbered_t
   command(:tag(standing.id), "{at + 1}", "Tag as {standing.wording.name}")
 })
 
-live available = for_reading + @for_tagging + for_selecting + for_everywhere
+live available = match session.place.screen {
+  :read => for_reading + @for_tagging + for_selecting + for_everywhere
+  :look_back => for_looking_back + for_selecting + for_everywhere
+}
 
 pub fn press(key: KeyEvent) {
   chosen = @listener.press(key, @available) else return
@@ -51,12 +70,14 @@ pub fn press(key: KeyEvent) {
     :tag(theme) => reading.toggle(theme)
     :move(move) => move_selection(move)
     :deselect => if key.in_text_field { Window.focus("answer") } else { session.select(none) }
+    :yes => looking_back.say_yes()
+    :no => looking_back.say_no()
     :undo => session.undo()
     :redo => session.redo()
   }
 }
 
 fn move_selection(move: Move) {
-  answer = reading.answer else return
-  session.select(moved(answer.text, session.selection, move))
+  text = if session.place.screen == :read { reading.answer?.text } else { looking_back.text }
+  session.select(moved(text else return, session.selection, move))
 }

@@ -26,7 +26,7 @@ pub live previous: Int? = {
 
 pub fn finish() {
   session.apply(:finish(@at else return))
-  session.visit(none)
+  session.show(:read)
 }
 
 pub fn go_back() { session.visit(@previous else return) }

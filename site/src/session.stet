@@ -1,7 +1,7 @@
 // The study that's open, where the researcher is in it, and her way back by Undo.
 import storage
 import extra/undo { History }
-import ./rules/answer { Span }
+import ./rules/answer { Span, ThemeId }
 import ./rules/change { Change }
 import ./rules/study { Study }
 import ./rules/tally
@@ -9,8 +9,13 @@ import ./rules/tally
 // Each step is a copy of the study, so this bounds the page's memory.
 const undo_steps = 50
 
+pub table Screen | label: Str {
+  read           | "Read"
+  look_back      | "Look back"
+}
+
 // `visiting` is an answer that she has opened in place of the next unread one.
-pub data Place { visiting: Int? = none }
+pub data Place { screen: Screen = :read, visiting: Int? = none, theme: ThemeId? = none }
 
 // Undo returns to where a change was made, so that she can see it go.
 data Snapshot { study: Study, place: Place }
@@ -37,7 +42,9 @@ pub fn open(other: Study) {
   restore(Snapshot { study: other, place: Place {} })
 }
 
-pub fn visit(at: Int?) { go(Place { visiting: at }) }
+pub fn show(screen: Screen, theme: ThemeId? = none) { go(Place { screen, theme }) }
+
+pub fn visit(at: Int) { go(Place { visiting: at }) }
 
 pub fn select(span: Span?) { @selection = span }
 

@@ -19,3 +19,5 @@ pub fn invent(tab: BrowserTab, name: Str) {
   tab.type("Invent or find a theme", name)
   tab.press("enter")
 }
+
+pub fn go_to(tab: BrowserTab, screen: Str) { tab.click(css("[role=tab]", showing: screen)) }

@@ -1,5 +1,5 @@
 // Works out how an answer's tags are drawn, where they may overlap.
-import ./answer { Answer, Tag, ThemeId }
+import ./answer { Tag, ThemeId }
 import ./passages { Token, tokens }
 
 // Lanes count down from the text, starting at 0.
@@ -7,9 +7,9 @@ pub data Underline { key lane: Int, theme: ThemeId }
 
 pub data Piece { token: Token, underlines: List<Underline> }
 
-pub fn pieces(answer: Answer) -> List<Piece> {
-  placed = with_lanes(answer.tags)
-  tokens(answer.text).map(token => {
+pub fn pieces(text: Str, tags: [Tag]) -> List<Piece> {
+  placed = with_lanes(tags)
+  tokens(text).map(token => {
     over = placed.filter(((tag, _)) => tag.span.overlaps(token.span))
     Piece { token, underlines: over.map(((tag, lane)) => Underline { lane, theme: tag.theme }) }
   })

@@ -1,8 +1,8 @@
 // Orders the answers that were read before a theme existed, likeliest first.
 import ./answer { Answer, Span, ThemeId }
-import ./passages { sentences, whole }
+import ./passages { sentences, tokens, whole }
 import ./study { Study }
-import ./words { WordIndex, stems }
+import ./words { WordIndex, stem_of, stems }
 
 // A word of the theme's name counts for as much as one in this many tagged passages.
 const name_votes = 2
@@ -40,6 +40,14 @@ pub fn clues_for(study: Study, id: ThemeId, index: WordIndex) -> Clues {
 
 pub fn Clues.score(self, found: Set<Text>) -> Int {
   found.keys().sum(stem => @weights.get(stem) else 0)
+}
+
+pub fn Clues.has(self, word: Str) -> Bool { stem_of(word) is some(stem) and @weights.has(stem) }
+
+// The text's words that point to the theme, as they're written there.
+pub fn Clues.shared_words(self, text: Str) -> List<Text> {
+  words: List<Text> = tokens(text).map(token => token.span.text_in(text))
+  Set.of(words.filter(word => @has(word))).keys()
 }
 
 // The passage to offer for a yes: the sentence that shares most with the theme, or the whole answer

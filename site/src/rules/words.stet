@@ -10,7 +10,7 @@ const common_words = Set.of(
     here him his how i i'd i'm i've if in into is isn't it its just like me more most much my never
     no not now of off on one only or our out over really said she should so some still than that the
     their them then there they this those to too up us very was we were what when where which while
-    who why will with won't would you your
+    who why will with won't would you your anyone anything nobody nothing someone something
     """.words()
     .list()
     .map(word => word.text())

@@ -5,6 +5,7 @@
 import browser
 import ../rules/answer { Answer, Span }
 import ../rules/highlights { pieces }
+import ../rules/look_back { Clues }
 import ../rules/passages { Token, joined, sentences }
 import ../session
 import ./parts { hue }
@@ -12,7 +13,8 @@ import ./parts { hue }
 // A press that travels this many pixels is a drag, even if it stays on one word.
 const drag_pixels = 6.0
 
-pub view AnswerText(answer: Answer) {
+// While a passage is `offered` for one theme, the other themes' tags are left out.
+pub view AnswerText(answer: Answer, clues: Clues = Clues {}, offered: Span? = none) {
   var is_dragging = false
   var anchor: Span? = none
   var pressed_x = 0.0
@@ -49,10 +51,13 @@ pub view AnswerText(answer: Answer) {
   }
 
   <p id="answer" class="verbatim" dir="auto" tabindex="-1">
-    for place, piece in pieces(answer) key place {
+    for place, piece in pieces(answer.text, if offered is none { answer.tags[..] } else { [] })
+        key place {
       <span
         class="themed"
         class.tagged={not piece.underlines.is_empty()}
+        class.clue={clues.has(piece.token.span.text_in(answer.text))}
+        class.offered={offered?.covers(piece.token.span) else false}
         class.selected={session.selection?.covers(piece.token.span) else false}
         style.--hue={piece.underlines.last().map(it => hue(it.theme))}
         on.pointerdown={begin_drag(piece.token, event)}

@@ -19,12 +19,12 @@ pub view Count(tally: Tally) {
   </span>
 }
 
-// A button that moves on to another answer, and shows its key. The second click of a double click
+// A button that moves on to another answer, and shows any key. The second click of a double click
 // is ignored, since it would decide an answer that nobody has looked at.
-pub view KeyButton(shortcut: Str, on.press, children: view(), ...button) {
+pub view KeyButton(shortcut: Str? = none, on.press, children: view(), ...button) {
   <button aria-keyshortcuts={shortcut} on.click={if event.click_count < 2 { on.press() }} ...>
     children()
-    <kbd aria-hidden="true">{shortcut}</kbd>
+    if shortcut is some(letter) { <kbd aria-hidden="true">{letter}</kbd> }
   </button>
 }
 

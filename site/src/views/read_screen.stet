@@ -5,6 +5,7 @@ import ../rules/answer { Answer }
 import ../session
 import ./answer_text { AnswerText }
 import ./codebook { Codebook }
+import ./next_step { NextStep }
 import ./parts { Byline, KeyButton, ThemeName }
 
 pub view ReadScreen() {
@@ -23,6 +24,7 @@ pub view ReadScreen() {
 
 view AnswerCard(at: Int, answer: Answer) {
   live total = session.study.answers.size
+  live unconsidered = session.study.themes.keys().filter(id => answer.is_waiting(id))
 
   <article class="paper stack">
     <header class="row">
@@ -45,6 +47,12 @@ view AnswerCard(at: Int, answer: Answer) {
         <button class="link" on.click={session.select(none)}>"Clear the selection"</button>
       }
     </p>
+    if not @unconsidered.is_empty() {
+      <p class="row hint unconsidered">
+        "Still queued for"
+        for id in @unconsidered { <ThemeName id={id}/> }
+      </p>
+    }
     <footer class="row">
       <BackButton/>
       <KeyButton class="primary end" shortcut="D" on.press={reading.finish()}>
@@ -83,8 +91,9 @@ view BackButton() {
 }
 
 view AllRead() {
-  <article class="paper stack">
+  <article class="paper stack milestone">
+    <Icon name={icons.book_open_check}/>
     <h1>"Every answer has been read"</h1>
-    <footer class="row"><BackButton/></footer>
+    <div class="row"><BackButton/><NextStep/></div>
   </article>
 }

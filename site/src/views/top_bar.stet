@@ -1,9 +1,12 @@
 import icons { Icon }
-import ../session
+import widgets/tabs
+import ../looking_back
+import ../session { Screen }
 
 pub view TopBar() {
   <header class="top-bar">
     <span class="logo"><Icon name={icons.highlighter}/>"Second Pass"</span>
+    if not session.study.answers.is_empty() { <ScreenTabs/> }
     <div class="row tools">
       <button
         class="ghost icon"
@@ -25,4 +28,36 @@ pub view TopBar() {
       </button>
     </div>
   </header>
+}
+
+fn work_left(screen: Screen) -> Int {
+  match screen {
+    :read => session.study.answers.size - session.study.read_count()
+    :look_back => looking_back.waiting
+  }
+}
+
+// The arrow keys choose a tab while the focus is here, and a sentence otherwise. So they're kept
+// from the page's shortcuts, and a click hands the focus on to the answer.
+view ScreenTabs() {
+  <nav
+    on.keydown={if event.key.starts_with("Arrow") { event.stop_propagation() }}
+    on.click={Window.focus("answer")}
+  >
+    <tabs.Tabs
+      id="screens"
+      aria-label="Screens"
+      items={Screen.all}
+      selected={session.place.screen}
+      on.select={session.show(value)}
+    >
+      view label(screen) {
+        left = work_left(screen)
+        "{screen.label} "
+        if left > 0 {
+          <span class="badge" class.warning={screen == :look_back}>{left.with_commas()}</span>
+        }
+      }
+    </tabs.Tabs>
+  </nav>
 }

@@ -1,0 +1,71 @@
+import test_tabs { BrowserTab, css }
+import ./steps { answer_shown, go_to, heading, invent, open_sample, word }
+
+with test_tabs
+
+fn open_queue() -> BrowserTab {
+  tab = open_sample()
+  go_to(tab, "Look back")
+  tab
+}
+
+test "the likeliest answer comes first, and says why" {
+  tab = open_queue()
+  expect heading(tab) == "Is this about Waiting at the stop?"
+  expect tab.is_visible("17 to go, likeliest first")
+  expect answer_shown(tab).starts_with("It's always late, and there's no shelter")
+  expect tab.texts(css(".shared")) == ["Shared words: shelter, stop, rain."]
+
+  // The theme has two votes each for "shelter" and "wait", which are in three and four answers.
+  expect tab.texts(css(".coming b")) == ["bench", "stop", "shelter", "wait"]
+}
+
+test "a yes tags the marked passage, or the one that she chose, and a no tags nothing" {
+  tab = open_queue()
+  tab.double_click(word("soaked"))
+  tab.click("Yes")
+  tab.press("y")
+  tab.press("n")
+  expect tab.is_visible("14 to go, likeliest first")
+  go_to(tab, "Read")
+  expect tab.texts(css(".count")).last() == "3+"
+  for _ in 0..11 { tab.press("b") }
+  expect tab.texts(css(".tags q")).last() == "A bench at the stop would help too, with my hip."
+  for _ in 0..4 { tab.press("b") }
+  expect tab.texts(css(".tags q")).last() == "soaked"
+}
+
+test "a new theme queues what has been read, and a spare key doesn't answer for it" {
+  tab = open_sample()
+  invent(tab, "Safety")
+  expect tab.is_visible("Queued 18 earlier answers for “Safety”.")
+  go_to(tab, "Look back")
+  expect tab.texts(css("[role=tab]"))[..2] == ["Read 31", "Look back 35"]
+  for _ in 0..20 { tab.press("n") }
+  expect tab.is_visible("It has 1 respondent so far, with 31 answers still to read.")
+  expect tab.texts(css(".queues button")) == ["Safety 18 to check"]
+  tab.click("Look back for Safety")
+  expect heading(tab) == "Is this about Safety?"
+}
+
+test "no to all takes just the answers that are shown, and one Undo brings them back" {
+  tab = open_queue()
+  shown = tab.texts(css("#answer, .coming li"))
+  tab.click("No to all 6 shown")
+  expect tab.is_visible("11 to go, likeliest first")
+  expect not tab.texts(css("#answer, .coming li")).any(it => shown.has(it))
+  go_to(tab, "Read")
+  tab.click("Undo")
+  expect tab.texts(css("#answer, .coming li")) == shown
+}
+
+test "visiting an earlier answer doesn't answer for a newer theme" {
+  tab = open_sample()
+  tab.press("b")
+  tab.press("b")
+  expect tab.texts(css(".unconsidered .theme-name")) == ["Waiting at the stop"]
+  tab.press("d")
+  tab.press("n")
+  go_to(tab, "Look back")
+  expect tab.is_visible("17 to go, likeliest first")
+}
