@@ -21,3 +21,8 @@ pub fn invent(tab: BrowserTab, name: Str) {
 }
 
 pub fn go_to(tab: BrowserTab, screen: Str) { tab.click(css("[role=tab]", showing: screen)) }
+
+pub fn drop_file(tab: BrowserTab, name: Str, contents: [u8]) {
+  tab.add_file(name, "text/csv", contents)
+  tab.drop_files(css(".drop-zone"), [name])
+}

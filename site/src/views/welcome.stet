@@ -1,7 +1,9 @@
 // The first screen, for someone who has no study yet.
 import icons { Icon }
 import ../rules/sample { sample }
+import ../rules/study { Entry, Study }
 import ../session
+import ./import_form { ImportForm }
 
 pub view Welcome() {
   <div class="welcome">
@@ -19,7 +21,26 @@ pub view Welcome() {
         <span class="muted">"It's about buses, and partly coded."</span>
       </div>
     </div>
+    <NewStudy/>
   </div>
+}
+
+view NewStudy() {
+  var title = ""
+
+  fn start(entries: [Entry]) {
+    var fresh = Study(if @title.is_blank() { "Untitled survey" } else { @title.trim() })
+    fresh.add_answers(entries)
+    session.open(fresh)
+  }
+
+  <section class="paper stack">
+    <h2>"Start with your own answers"</h2>
+    <p class="muted">"They stay in this browser, and aren't sent anywhere."</p>
+    <ImportForm verb="Start reading" on.add={start(value)}>
+      <label>"Name of the survey" <input placeholder="Untitled survey" value={edit @title}/></label>
+    </ImportForm>
+  </section>
 }
 
 view Illustration() {

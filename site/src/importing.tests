@@ -1,0 +1,40 @@
+import test_tabs { css, open_tab, role }
+import ./steps { answer_shown, drop_file, heading }
+
+with test_tabs
+
+const survey = "id,Age,Why?\nA,30,Far too dear for me\nA,30,Always late in the rain\nB,41,\nC,52,It suits me just fine\n"
+
+test "pasted lines become a study, and blank ones can't start one" {
+  tab = open_tab("/")
+  tab.type("Paste the answers", " \n")
+  expect tab.is_disabled("Start reading")
+  tab.type("Paste the answers", "Late, again\n\nDear")
+  expect tab.texts(css(".preview > *"))
+    == ["2 answers from 2 respondents", "#1 Late, again", "#2 Dear"]
+  tab.click("Start reading")
+  expect heading(tab) == "Answer 1 of 2" and answer_shown(tab) == "Late, again"
+  expect tab.is_disabled("Previous")
+}
+
+test "a file's columns are guessed, and can be changed" {
+  tab = open_tab("/")
+  drop_file(tab, "survey.csv", survey)
+  expect tab.is_visible("3 answers from 2 respondents")
+  tab.type("Who answered", "Each row is a different person")
+  expect tab.is_visible("3 answers from 3 respondents")
+  tab.click(role(:checkbox, "Age"))
+  expect tab.is_visible("7 answers from 4 respondents")
+  tab.click("Remove the file")
+  drop_file(tab, "other.csv", "Comment\nSlow\n")
+  expect tab.is_visible("1 answer from 1 respondent")
+}
+
+test "a file that can't be read exactly is refused, with the reason" {
+  tab = open_tab("/")
+  drop_file(tab, "old.csv", [0x63, 0xe9, 0x0a])
+  expect tab.has_text(role(:alert), "old.csv isn't UTF-8 text.")
+  drop_file(tab, "ragged.csv", "id,why\n1,Late, and slow\n2,Fine")
+  expect tab.texts(css(".alert")) == ["Row 2 has more cells than the header row."]
+  expect tab.is_disabled("Start reading")
+}

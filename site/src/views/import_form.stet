@@ -1,0 +1,157 @@
+// Takes answers from pasted text or a file, and shows how they'll be read before they're added.
+import icons { Icon }
+import uploads
+import ../rules/intake { Columns, Sheet }
+import ../rules/study { Entry }
+import ../session
+
+const preview_size = 3
+
+// A file's text is kept out of the text area, which would rewrite its line breaks.
+data ChosenFile { name: Text, text: Text }
+
+type Source = lines | sheet(Sheet) | unreadable(Text)
+
+fn source_of(text: Str, is_table: Bool) -> Source {
+  if not is_table or intake.is_blank(text) { return :lines }
+  :sheet(intake.read_sheet(text) catch problem { return :unreadable(problem.reason) })
+}
+
+// `children` are any fields that go above the answers.
+pub view ImportForm(verb: Str, on.add: List<Entry>, children: view()) {
+  var pasted = ""
+  var file: ChosenFile? = none
+  var file_problem = ""
+  var is_table = false
+
+  // Her choice of columns lasts for as long as the headers are those that she chose from.
+  var choice: (List<Text>, Columns)? = none
+
+  live text = @file?.text else @pasted
+  live source = source_of(@text, @is_table)
+  live first_number = intake.next_number(session.study.answers)
+  live found: List<Entry> = match @source {
+    :lines => intake.entries_from_lines(@text, @first_number)
+    :sheet(sheet) => sheet.entries(columns_for(sheet), @first_number)
+    :unreadable(_) => []
+  }
+
+  live entries = intake.only_new(@found, session.study.answers)
+
+  fn columns_for(sheet: Sheet) -> Columns {
+    if @choice is some((headers, columns)) and headers == sheet.headers { return columns }
+    sheet.guess_columns()
+  }
+
+  action load(chosen: File) {
+    restart if running
+
+    name = Files.name(chosen)
+    contents = await Files.read_text(chosen) else {
+      @file_problem = "{name} isn't UTF-8 text. In a spreadsheet, save it as “CSV UTF-8”."
+      return
+    }
+
+    @file_problem = ""
+    @is_table = not name.lower_ascii().ends_with(".txt")
+    @file = ChosenFile { name, text: contents }
+  }
+
+  <form on.submit={if not @entries.is_empty() { on.add(@entries) }}>
+    children()
+    if @file is some(file) {
+      <p class="row">
+        <Icon name={icons.file_text}/><strong>{file.name}</strong>
+        <button type="button" class="link end" on.click={(@file, @is_table) = (none, false)}>
+          "Remove the file"
+        </button>
+      </p>
+    } else {
+      <label>
+        "Paste the answers"
+        <textarea placeholder="One answer on each line" value={edit @pasted}></textarea>
+      </label>
+      <uploads.DropZone class="empty" on.files={load(value.first() else return)}>
+        <uploads.FileButton
+          accept=".csv,.tsv,.txt"
+          multiple={false}
+          on.files={load(value.first() else return)}
+        >
+          <Icon name={icons.upload}/>"Choose a CSV or text file"
+        </uploads.FileButton>
+        "or drop it here"
+      </uploads.DropZone>
+    }
+    if not @file_problem.is_empty() { <p class="alert danger" role="alert">{@file_problem}</p> }
+    <label><input type="checkbox" checked={edit @is_table}/>"It's a table with a header row"</label>
+    match @source {
+      :lines => {}
+      :sheet(sheet) => <ColumnPicker
+        headers={sheet.headers}
+        columns={columns_for(sheet)}
+        on.choose={@choice = (sheet.headers, value)}
+      />
+      :unreadable(reason) => <p class="alert danger" role="alert">{reason}</p>
+    }
+    <Preview entries={@entries} skipped={@found.size - @entries.size}/>
+    <footer><button class="primary" disabled={@entries.is_empty()}>{verb}</button></footer>
+  </form>
+}
+
+view ColumnPicker(headers: [Text], columns: Columns, on.choose: Columns) {
+  fn set_included(column: Int, is_included: Bool) {
+    var answers = columns.answers.filter(other => other != column)
+    if is_included { answers.push(column) }
+    on.choose(Columns { ..columns, answers })
+  }
+
+  <label>
+    "Who answered"
+    <select
+      value={columns.respondent}
+      on.change={on.choose(Columns { ..columns, respondent: value })}
+    >
+      <option value="">"Each row is a different person"</option>
+      for column, header in headers key column { <option value={column}>{header}</option> }
+    </select>
+  </label>
+  <fieldset>
+    <legend>"Columns to code"</legend>
+    for column, header in headers if column != columns.respondent key column {
+      <label>
+        <input
+          type="checkbox"
+          checked={columns.answers.has(column)}
+          on.change={set_included(column, checked)}
+        />
+        {header}
+      </label>
+    }
+  </fieldset>
+}
+
+view Preview(entries: [Entry], skipped: Int) {
+  live people = Set.of(entries.map(entry => entry.respondent)).size
+  live lookalikes = intake.count_lookalikes(entries, session.study.answers)
+
+  if not entries.is_empty() {
+    <div class="preview">
+      <strong>
+        "{entries.size.with_noun("answer", "answers")} from {@people.with_noun("respondent", "respondents")}"
+      </strong>
+      for at, entry in entries[..min(entries.size, preview_size)] key at {
+        <p><span class="muted">"{entry.respondent.label()} "</span>{entry.text}</p>
+      }
+    </div>
+  }
+  if skipped > 0 {
+    <p class="alert">
+      "Leaving out {skipped.with_noun("answer", "answers")} that the study already has."
+    </p>
+  }
+  if @lookalikes > 0 {
+    <p class="alert warning">
+      "The study already has the words of {@lookalikes} of these. With no ids to go by, they'll count as new people."
+    </p>
+  }
+}
