@@ -4,6 +4,7 @@ import widgets/toasts
 import widgets/tooltips
 import ./commands
 import ./session
+import ./views/findings_screen { FindingsScreen }
 import ./views/look_back_screen { LookBackScreen }
 import ./views/read_screen { ReadScreen }
 import ./views/top_bar { TopBar }
@@ -27,6 +28,7 @@ view Screens() {
     match session.place.screen {
       :read => <ReadScreen/>
       :look_back => <LookBackScreen/>
+      :findings => <FindingsScreen/>
     }
   </tabs.Panel>
 }

@@ -12,6 +12,7 @@ const undo_steps = 50
 pub table Screen | label: Str {
   read           | "Read"
   look_back      | "Look back"
+  findings       | "Findings"
 }
 
 // `visiting` is an answer that she has opened in place of the next unread one.

@@ -26,3 +26,12 @@ pub fn drop_file(tab: BrowserTab, name: Str, contents: [u8]) {
   tab.add_file(name, "text/csv", contents)
   tab.drop_files(css(".drop-zone"), [name])
 }
+
+pub fn open_survey(table: Str) -> BrowserTab {
+  tab = open_tab("/")
+  drop_file(tab, "survey.csv", table)
+  tab.click("Start reading")
+  tab
+}
+
+pub fn counts(tab: BrowserTab) -> List<Text> { tab.texts(css(".counts tbody tr")) }

@@ -8,6 +8,22 @@ pub data Tally { respondents: Int, waiting: Int, unread: Int }
 
 pub fn Tally.is_complete(self) -> Bool { @waiting == 0 and @unread == 0 }
 
+pub fn Tally.unconsidered(self) -> Int { @waiting + @unread }
+
+pub fn Tally.status(self) -> Text {
+  if @is_complete() { "Complete" } else { "Incomplete, {@unconsidered()} to consider" }
+}
+
+// The count as a share of this many people. It's marked with a + while it may still grow.
+pub fn Tally.share(self, people: Int) -> Text {
+  "{percent(@respondents, people)}%{if @is_complete() { "" } else { "+" }}"
+}
+
+// Rounded to the nearest whole number.
+pub fn percent(part: Int, whole: Int) -> Int {
+  if whole == 0 { 0 } else { (200 * part + whole) / (2 * whole) }
+}
+
 // The people who wrote these answers, each listed once.
 pub fn everyone(answers: [Answer]) -> Set<Respondent> {
   Set.of(answers.map(answer => answer.respondent))
@@ -51,3 +67,5 @@ pub fn standings(study: Study) -> List<Standing> {
     tally: tally(study.answers, id),
   })
 }
+
+pub fn ranked(all: [Standing]) -> List<Standing> { all.sorted_by(it => -it.tally.respondents) }

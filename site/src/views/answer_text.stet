@@ -54,6 +54,7 @@ pub view AnswerText(answer: Answer, clues: Clues = Clues {}, offered: Span? = no
     for place, piece in pieces(answer.text, if offered is none { answer.tags[..] } else { [] })
         key place {
       <span
+        role="presentation"
         class="themed"
         class.tagged={not piece.underlines.is_empty()}
         class.clue={clues.has(piece.token.span.text_in(answer.text))}

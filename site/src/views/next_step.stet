@@ -10,5 +10,7 @@ pub view NextStep() {
     </KeyButton>
   } else if session.study.next_unread() is not none {
     <KeyButton class="primary" on.press={session.show(:read)}>"Carry on reading"</KeyButton>
+  } else {
+    <KeyButton class="primary" on.press={session.show(:findings)}>"See the findings"</KeyButton>
   }
 }

@@ -34,13 +34,16 @@ fn work_left(screen: Screen) -> Int {
   match screen {
     :read => session.study.answers.size - session.study.read_count()
     :look_back => looking_back.waiting
+    :findings => 0
   }
 }
 
 // The arrow keys choose a tab while the focus is here, and a sentence otherwise. So they're kept
 // from the page's shortcuts, and a click hands the focus on to the answer.
 view ScreenTabs() {
-  <nav
+  <div
+    class="screens"
+    role="presentation"
     on.keydown={if event.key.starts_with("Arrow") { event.stop_propagation() }}
     on.click={Window.focus("answer")}
   >
@@ -59,5 +62,5 @@ view ScreenTabs() {
         }
       }
     </tabs.Tabs>
-  </nav>
+  </div>
 }

@@ -1,0 +1,60 @@
+import test_tabs { css }
+import ./steps { counts, go_to, heading, invent, open_survey, open_sample }
+
+with test_tabs
+
+test "the sample's figures, bars and strips" {
+  tab = open_sample()
+  go_to(tab, "Findings")
+  expect tab.texts(css(".stats dd")) == ["44", "18 of 49", "17", "0 of 6"]
+  expect counts(tab) == [
+    "Reliability 4+ of 44 (9%+) Incomplete, 31 to consider",
+    "Fares 4+ of 44 (9%+) Incomplete, 31 to consider",
+    "Hours of service 3+ of 44 (7%+) Incomplete, 31 to consider",
+    "Drivers 3+ of 44 (7%+) Incomplete, 31 to consider",
+    "Live information 2+ of 44 (5%+) Incomplete, 31 to consider",
+    "Waiting at the stop 1+ of 44 (2%+) Incomplete, 48 to consider",
+  ]
+  expect tab.count(css(".bar[style*='75%']")) == 2 and tab.count(css(".bar[style*='25%']")) == 1
+  expect tab.count(css(".cover-waiting[x='0'][width='17'] + .cover-tagged[x='17'][width='1']")) == 1
+  expect tab.count(css(".cover-ruled_out[x='1'][width='2'] + .cover-tagged[x='3'][width='2']")) == 1
+  expect tab.count(css(".cover-unread[x='18'][width='31']")) == 6
+}
+
+test "a count is incomplete until the last answer is read and the last look-back is done" {
+  tab = open_survey("id,why\nA,Fine\nB,Late\nB,Slow\nC,Good")
+  tab.press("d")
+  invent(tab, "Delays")
+  for key in ["d", "1", "d", "d"] { tab.press(key) }
+  go_to(tab, "Findings")
+  expect counts(tab) == ["Delays 1+ of 3 (33%+) Incomplete, 1 to consider"]
+  tab.click("Look for more in 1 earlier answer")
+  tab.click("Yes")
+  expect tab.is_visible("Its count is complete, at 2 respondents.")
+  tab.click("See the findings")
+  expect counts(tab) == ["Delays 2 of 3 (67%) Complete"]
+  expect tab.texts(css(".stats dd")) == ["3", "4 of 4", "0", "1 of 1"]
+}
+
+test "a theme's quotations can be copied and traced to their answers" {
+  tab = open_sample()
+  go_to(tab, "Findings")
+  expect tab.is_visible("5 quotations")
+  tab.click("Live information")
+  expect tab.texts(css("blockquote")) == [
+    "The app says “due” and then the bus just vanishes from the screen.",
+    "Tell us when one is cancelled! I don't mind walking, I mind not knowing.",
+  ]
+  tab.click("Copy R08's words")
+  expect tab.copied() == "The app says “due” and then the bus just vanishes from the screen."
+  tab.click("See R13's whole answer")
+  expect heading(tab) == "Answer 14 of 49"
+}
+
+test "a study with no themes says what will come" {
+  tab = open_survey("id,why\nA,Fine")
+  go_to(tab, "Findings")
+  expect tab.is_visible("Counts will appear as you invent themes.")
+  go_to(tab, "Look back")
+  expect heading(tab) == "Nothing to look back at"
+}

@@ -1,0 +1,104 @@
+// Each theme's count, beside a strip that shows which answers have been considered for it.
+import fields
+import extra/data_table
+import ../rules/answer { ThemeId }
+import ../rules/coverage { Cover }
+import ../rules/tally { Standing, percent }
+import ../session
+import ./parts { Count, ThemeName, hue }
+
+// What the table sorts by.
+pub data Row { id: Int, name: Text, respondents: Int, unconsidered: Int }
+pub Row is fields.Fields
+
+pub view CountsTable(people: Int, chosen: ThemeId?) {
+  live rows = session.standings.map(it => Row {
+    id: Int(it.id),
+    name: it.wording.name,
+    respondents: it.tally.respondents,
+    unconsidered: it.tally.unconsidered(),
+  })
+
+  live largest = @rows.map(row => row.respondents).max() else 0
+  live columns = [
+    data_table.column("name", "Theme"),
+    data_table.column("respondents", "Respondents"),
+    data_table.column("unconsidered", "Answers considered"),
+  ]
+  live table = data_table.table(@rows, row => "{row.id}", @columns, default_sort: "-respondents")
+
+  <section class="paper stack counts">
+    <h2>"Theme counts"</h2>
+    <data_table.Table
+      table={@table}
+      label="Theme counts"
+      empty="Counts will appear as you invent themes."
+    >
+      view cell(row, field) {
+        standing = session.standings.first_where(it => Int(it.id) == row.id) else return
+        match field {
+          "name" => <NameButton id={standing.id} is_chosen={standing.id == chosen}/>
+          "respondents" => <Bar standing={standing} largest={@largest} people={people}/>
+          else => <Strip standing={standing}/>
+        }
+      }
+    </data_table.Table>
+    if @table.page_count > 1 { <data_table.Footer table={@table}/> }
+    if not @rows.is_empty() { <Legend/> }
+  </section>
+}
+
+view NameButton(id: ThemeId, is_chosen: Bool) {
+  fn show_quotations() {
+    session.show(:findings, theme: id)
+    Window.scroll_into_view("quotations")
+  }
+
+  <button class="plain name" aria-current={is_chosen} on.click={show_quotations()}>
+    <ThemeName id={id}/>
+  </button>
+}
+
+view Bar(standing: Standing, largest: Int, people: Int) {
+  live count = standing.tally.respondents
+
+  <div class="measure themed" style.--hue={hue(standing.id)}>
+    <div class="bar" style.width="{percent(@count, largest)}%"></div>
+    <span>
+      <Count tally={standing.tally}/>
+      <small class="muted">" of {people} ({standing.tally.share(people)})"</small>
+    </span>
+  </div>
+}
+
+view Strip(standing: Standing) {
+  <div class="measure">
+    <svg
+      class="strip"
+      viewBox="0 0 {session.study.answers.size} 1"
+      preserveAspectRatio="none"
+      aria-hidden="true"
+    >
+      for run in coverage.runs(session.study.answers, standing.id) {
+        <rect class="cover-{run.cover.name}" x={run.start} width={run.size} height="1"/>
+      }
+    </svg>
+    <small class={if standing.tally.is_complete() { "success" } else { "muted" }}>
+      {standing.tally.status()}
+    </small>
+  </div>
+}
+
+view Legend() {
+  <p class="row hint muted legend">
+    "From the first answer to the last:"
+    for cover in Cover.all {
+      <span>
+        <svg viewBox="0 0 1 1" aria-hidden="true">
+          <rect class="cover-{cover.name}" width="1" height="1"/>
+        </svg>
+        {cover.label}
+      </span>
+    }
+  </p>
+}

@@ -1,0 +1,60 @@
+// The passages that support one theme.
+import browser
+import icons { Icon }
+import widgets/toasts
+import ../rules/quotations { Quotation, quotations_for }
+import ../rules/tally { Standing }
+import ../session
+import ./parts { ThemeName, hue }
+
+pub view QuotationList(theme: Standing) {
+  live found = quotations_for(session.study.answers, theme.id)
+
+  <section class="paper stack themed" style.--hue={hue(theme.id)}>
+    <h2 id="quotations">{@found.size.with_noun("quotation", "quotations")}</h2>
+    <p><ThemeName id={theme.id}/><span class="muted">" {theme.wording.note}"</span></p>
+    if @found.is_empty() {
+      <p class="muted">"Nothing has been tagged with this theme."</p>
+    }
+    <ul key={theme.id}>
+      for quotation in @found key (quotation.at, quotation.span) { <Quote quotation={quotation}/> }
+    </ul>
+    if theme.tally.waiting > 0 {
+      <button on.click={session.show(:look_back, theme: theme.id)}>
+        <Icon name={icons.history}/>
+        "Look for more in {theme.tally.waiting.with_noun("earlier answer", "earlier answers")}"
+      </button>
+    }
+  </section>
+}
+
+view Quote(quotation: Quotation) {
+  live who = quotation.respondent.label()
+
+  <li>
+    <blockquote class="verbatim" dir="auto">{quotation.text}</blockquote>
+    <div class="row hint">
+      <span class="muted">{@who}</span>
+      <button
+        class="link end"
+        aria-label="See {@who}'s whole answer"
+        on.click={session.visit(quotation.at)}
+      >
+        "Whole answer"
+      </button>
+      <button class="link" aria-label="Copy {@who}'s words" on.click={copy_words(quotation.text)}>
+        "Copy"
+      </button>
+    </div>
+  </li>
+}
+
+action copy_words(text: Text) {
+  queue if running
+
+  if await Clipboard.write(text) {
+    toasts.show("Copied.", kind: :success)
+  } else {
+    toasts.show("This browser wouldn't copy it.", kind: :error)
+  }
+}
