@@ -7,6 +7,7 @@ import ./session
 import ./views/findings_screen { FindingsScreen }
 import ./views/look_back_screen { LookBackScreen }
 import ./views/read_screen { ReadScreen }
+import ./views/theme_menu { ThemeDialog }
 import ./views/top_bar { TopBar }
 import ./views/welcome { Welcome }
 
@@ -18,6 +19,7 @@ view Page() {
     <main>
       if session.study.answers.is_empty() { <Welcome/> } else { <Screens/> }
     </main>
+    <ThemeDialog/>
     <toasts.ToastList/>
     <tooltips.Tooltips/>
   </div>

@@ -4,6 +4,7 @@
 // answer or a theme that isn't there does nothing, because another tab may have removed it.
 import json { Json }
 import text_search
+import unicode
 import ./answer { Answer, Respondent, Side, Span, Tag, ThemeId, is_merge_of }
 import ./tally { respondents_for }
 
@@ -48,6 +49,14 @@ pub fn Study.next_unread(self) -> Int? { @answers.find_where(answer => not answe
 
 pub fn Study.theme_named(self, name: Str) -> ThemeId? {
   @themes.keys().first_where(id => text_search.equals_no_case(@themes[id].wording.name, name))
+}
+
+// Why a name can't be given to a theme that takes the place of those in `replaced`.
+pub fn Study.name_problem(self, typed: Str, replaced: [ThemeId]) -> Text? {
+  name = unicode.trim(typed)
+  if name.is_empty() { return "Give the theme a name." }
+  if replaced.has(try @theme_named(name)) { return none }
+  "There's already a theme called “{name}”."
 }
 
 pub fn Study.add_answers(edit self, entries: [Entry]) {

@@ -57,6 +57,11 @@ pub fn tally(answers: [Answer], theme: ThemeId) -> Tally {
   }
 }
 
+pub fn tally_if_merged(take study: Study, from: ThemeId, into: ThemeId) -> Tally {
+  study.merge(from, into, Wording { name: "" })
+  tally(study.answers, into)
+}
+
 // How a theme stands just now.
 pub data Standing { key id: ThemeId, wording: Wording, tally: Tally }
 

@@ -8,6 +8,7 @@ import ../rules/answer { ThemeId }
 import ../rules/tally { Standing }
 import ../session
 import ./parts { Count, hue }
+import ./theme_menu { ThemeMenu }
 
 type Choice = existing(ThemeId, Text) | invent(Text) | invent_untagged(Text)
 
@@ -51,6 +52,7 @@ view ThemeRow(standing: Standing, number: Int) {
       <span class="name">{standing.wording.name}<small>{standing.wording.note}</small></span>
     </button>
     <Count tally={standing.tally}/>
+    <ThemeMenu theme={standing}/>
   </li>
 }
 

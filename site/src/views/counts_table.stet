@@ -6,6 +6,7 @@ import ../rules/coverage { Cover }
 import ../rules/tally { Standing, percent }
 import ../session
 import ./parts { Count, ThemeName, hue }
+import ./theme_menu { ThemeMenu }
 
 // What the table sorts by.
 pub data Row { id: Int, name: Text, respondents: Int, unconsidered: Int }
@@ -24,6 +25,7 @@ pub view CountsTable(people: Int, chosen: ThemeId?) {
     data_table.column("name", "Theme"),
     data_table.column("respondents", "Respondents"),
     data_table.column("unconsidered", "Answers considered"),
+    data_table.actions_column("Change"),
   ]
   live table = data_table.table(@rows, row => "{row.id}", @columns, default_sort: "-respondents")
 
@@ -39,7 +41,8 @@ pub view CountsTable(people: Int, chosen: ThemeId?) {
         match field {
           "name" => <NameButton id={standing.id} is_chosen={standing.id == chosen}/>
           "respondents" => <Bar standing={standing} largest={@largest} people={people}/>
-          else => <Strip standing={standing}/>
+          "unconsidered" => <Strip standing={standing}/>
+          else => <ThemeMenu theme={standing}/>
         }
       }
     </data_table.Table>

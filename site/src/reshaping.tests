@@ -1,0 +1,75 @@
+import test_tabs { BrowserTab, css, in_row, open_tab, role }
+import ./steps { counts, go_to, open_sample }
+
+with test_tabs
+
+fn choose(theme: Str, item: Str) -> BrowserTab {
+  tab = open_sample()
+  go_to(tab, "Findings")
+  tab.click("Change {theme}")
+  tab.click(item)
+  tab
+}
+
+test "a merge counts someone in both themes once, as its preview says" {
+  tab = choose("Reliability", "Merge with another…")
+  expect tab.is_disabled("Merge")
+  tab.type("With", "Live information")
+  expect tab.texts(css(".sum dd")) == ["4+", "2+", "1", "5+"]
+  tab.type("Name of the merged theme", "Trust")
+  tab.click("Merge")
+  expect counts(tab)[0] == "Trust 5+ of 44 (11%+) Incomplete, 31 to consider"
+  expect counts(tab).size == 5 and tab.is_visible("7 quotations")
+  tab.click("Undo")
+  expect counts(tab).size == 6
+}
+
+test "merging with a newer theme takes on its queue" {
+  tab = choose("Fares", "Merge with another…")
+  tab.type("With", "Waiting at the stop")
+  expect tab.has_text(role(:dialog), "It will have 13 answers to look back at")
+  tab.click("Merge")
+  expect counts(tab)[0] == "Fares 5+ of 44 (11%+) Incomplete, 44 to consider"
+}
+
+test "a split needs two free names, sorts the passages and queues the rest" {
+  tab = choose("Fares", "Split in two…")
+  tab.type("First theme", "Price")
+  for name in [" ", "price", "Drivers"] {
+    tab.type("Second theme", name)
+    expect tab.is_disabled("Split")
+  }
+
+  tab.type("Second theme", "Paying")
+  tab.click(in_row("Let me tap a card. I never have the right change", "Paying"))
+  tab.click(in_row("Child fares should run to 18", "Both"))
+  tab.click("Split")
+  expect counts(tab).has("Price 3+ of 44 (7%+) Incomplete, 46 to consider")
+  expect counts(tab).has("Paying 2+ of 44 (5%+) Incomplete, 47 to consider")
+  go_to(tab, "Look back")
+  expect tab.texts(css(".queues button"))
+    == ["Price 15 to check", "Waiting at the stop 17 to check", "Paying 16 to check"]
+}
+
+test "a rename keeps the count, and one that's abandoned is forgotten" {
+  tab = choose("Fares", "Rename or describe…")
+  tab.type("Name", "drivers")
+  expect tab.is_visible("There's already a theme called “drivers”.")
+  tab.press("escape")
+  tab.click("Change Fares")
+  tab.click("Rename or describe…")
+  expect tab.value("Name") == "Fares"
+  tab.type("Name", "Cost")
+  tab.click("Save")
+  expect counts(tab)[1] == "Cost 4+ of 44 (9%+) Incomplete, 31 to consider"
+}
+
+test "a dialog closes if another tab deletes its theme" {
+  tab = choose("Fares", "Split in two…")
+  other = open_tab("/")
+  other.click("Change Fares")
+  other.click("Delete")
+  expect tab.count(role(:dialog)) == 0 and counts(tab).size == 5
+  other.click("Undo")
+  expect tab.count(role(:dialog)) == 0 and counts(tab).size == 6
+}

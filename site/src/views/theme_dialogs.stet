@@ -1,0 +1,115 @@
+// The dialogs that rename a theme and merge two, and the frame that they share with Split.
+import unicode
+import widgets/dialog
+import ../rules/study { Wording }
+import ../rules/tally { Standing, tally_if_merged }
+import ../session
+import ./parts { Count, ThemeName }
+
+// The form can't be sent while it has a `problem`. A stray click outside doesn't close it.
+pub view FormDialog(
+  title: Str,
+  verb: Str,
+  problem: Text?,
+  on.accept,
+  on.close,
+  children: view(),
+  ...dialog,
+) {
+  fn submit() {
+    if problem is not none { return }
+    on.accept()
+    on.close()
+  }
+
+  <dialog.AlertDialog aria-label={title} on.close={on.close()} ...>
+    <h2>{title}</h2>
+    <form on.submit={submit()}>
+      children()
+      <footer>
+        <span class="muted problem" role="status">{problem else ""}</span>
+        <button type="button" on.click={on.close()}>"Cancel"</button>
+        <button class="primary" disabled={problem is not none}>{verb}</button>
+      </footer>
+    </form>
+  </dialog.AlertDialog>
+}
+
+pub view RewordDialog(theme: Standing, on.close) {
+  var name = theme.wording.name
+  var note = theme.wording.note
+
+  <FormDialog
+    title="Rename or describe"
+    verb="Save"
+    problem={session.study.name_problem(@name, [theme.id])}
+    on.accept={session.apply(:reword(theme.id, Wording {
+      name: unicode.trim(@name),
+      note: unicode.trim(@note),
+    }))}
+    on.close={on.close()}
+  >
+    <label>"Name" <input value={edit @name}/></label>
+    <label>"What belongs in it" <input value={edit @note}/></label>
+    <p class="muted hint">
+      "These words help to order the look-back queue. Your earlier decisions stand, so if the meaning has changed, split the theme or add a new one."
+    </p>
+  </FormDialog>
+}
+
+pub view MergeDialog(theme: Standing, on.close) {
+  var chosen: Int? = none
+  var name = theme.wording.name
+
+  live other = session.standings.first_where(it => Int(it.id) == @chosen)
+  live problem: Text? = match @other {
+    some(it) => session.study.name_problem(@name, [theme.id, it.id])
+    none => "Choose the other theme."
+  }
+
+  fn merge() {
+    from = @other else return
+    note = "{theme.wording.note} {from.wording.note}"
+    session.apply(:merge(from.id, theme.id, Wording {
+      name: unicode.trim(@name),
+      note: note.trim(),
+    }))
+  }
+
+  <FormDialog
+    title="Merge “{theme.wording.name}”"
+    verb="Merge"
+    problem={@problem}
+    on.accept={merge()}
+    on.close={on.close()}
+  >
+    <label>
+      "With"
+      <select value={edit @chosen}>
+        <option value="">"Choose a theme"</option>
+        for it in session.standings if it.id != theme.id {
+          <option value={Int(it.id)}>{it.wording.name}</option>
+        }
+      </select>
+    </label>
+    <label>"Name of the merged theme" <input value={edit @name}/></label>
+    if @other is some(other) { <MergePreview from={other} into={theme}/> }
+  </FormDialog>
+}
+
+view MergePreview(from: Standing, into: Standing) {
+  live merged = tally_if_merged(session.study, from.id, into.id)
+  live shared = from.tally.respondents + into.tally.respondents - @merged.respondents
+
+  <dl class="sum">
+    <div><dt><ThemeName id={into.id}/></dt><dd><Count tally={into.tally}/></dd></div>
+    <div><dt><ThemeName id={from.id}/></dt><dd><Count tally={from.tally}/></dd></div>
+    <div><dt>"In both, and counted once"</dt><dd>{@shared}</dd></div>
+    <div><dt>"Respondents after the merge"</dt><dd><Count tally={@merged}/></dd></div>
+  </dl>
+  if @merged.waiting > 0 {
+    <p class="muted hint">
+      "It will have {@merged.waiting.with_noun("answer", "answers")} to look back at, since only a no to both themes carries over."
+    </p>
+  }
+}

@@ -1,0 +1,53 @@
+// The menu of things to do to a theme, and the dialog that it has opened.
+import icons { Icon }
+import widgets/menus { Menu, MenuItem }
+import widgets/toasts
+import ../rules/answer { ThemeId }
+import ../rules/tally { Standing }
+import ../session
+import ./split_dialog { SplitDialog }
+import ./theme_dialogs { MergeDialog, RewordDialog }
+
+type Job = reword | merge | split
+
+var opened: (Job, ThemeId)? = none
+
+pub view ThemeMenu(theme: Standing) {
+  fn delete() {
+    toasts.show("Deleted “{theme.wording.name}”. Undo brings it back.")
+    session.apply(:remove(theme.id))
+  }
+
+  <Menu class="ghost icon small" aria-label="Change {theme.wording.name}">
+    view label() { <Icon name={icons.ellipsis}/> }
+    <MenuItem on.click={@opened = (:reword, theme.id)}>
+      <Icon name={icons.pencil}/>"Rename or describe…"
+    </MenuItem>
+    <MenuItem disabled={session.standings.size < 2} on.click={@opened = (:merge, theme.id)}>
+      <Icon name={icons.merge}/>"Merge with another…"
+    </MenuItem>
+    <MenuItem on.click={@opened = (:split, theme.id)}>
+      <Icon name={icons.split}/>"Split in two…"
+    </MenuItem>
+    <MenuItem class="danger" on.click={delete()}><Icon name={icons.trash}/>"Delete"</MenuItem>
+  </Menu>
+}
+
+pub view ThemeDialog() {
+  live theme = session.standings.first_where(it => it.id == @opened?.1)
+
+  // Another tab may remove the theme while its dialog is open.
+  task close_if_removed {
+    run while @opened is not none and @theme is none
+
+    @opened = none
+  }
+
+  if @theme is some(theme) and @opened is some((job, _)) {
+    match job {
+      :reword => <RewordDialog key={theme.id} theme={theme} on.close={@opened = none}/>
+      :merge => <MergeDialog key={theme.id} theme={theme} on.close={@opened = none}/>
+      :split => <SplitDialog key={theme.id} theme={theme} on.close={@opened = none}/>
+    }
+  }
+}
