@@ -58,3 +58,20 @@ test "a study with no themes says what will come" {
   go_to(tab, "Look back")
   expect heading(tab) == "Nothing to look back at"
 }
+
+test "the curve steps up where each theme was invented, and levels off after ten quiet answers" {
+  tab = open_sample()
+
+  // The drawing is 7 themes high, and counts down from its top.
+  steps = "0,7 1,7 1,6 2,6 2,5 3,5 3,4 6,4 6,3 9,3 9,2 18,2 18,1"
+  expect tab.attribute(css(".plot polyline"), "points") == "{steps} 18,1"
+  expect tab.attribute(css("circle[cx^='36.7'][cy^='14.2']"), "data-tip")
+    == "Waiting at the stop, at answer 18"
+  expect tab.texts(css(".curve .badge, .curve p"))
+    == ["Still turning up", "2 new themes in the last 10 answers."]
+  for _ in 0..10 { tab.press("d") }
+  go_to(tab, "Findings")
+  expect tab.attribute(css(".plot polyline"), "points") == "{steps} 28,1"
+  expect tab.texts(css(".curve .badge, .curve p"))
+    == ["Leveling off", "No new theme in the last 10 answers."]
+}

@@ -3,6 +3,7 @@ import ../looking_back
 import ../rules/tally { everyone, ranked }
 import ../session
 import ./counts_table { CountsTable }
+import ./curve_chart { CurveChart }
 import ./quotation_list { QuotationList }
 
 pub view FindingsScreen() {
@@ -27,7 +28,7 @@ pub view FindingsScreen() {
       <div><dt>"Complete counts"</dt><dd>"{@complete} of {session.standings.size}"</dd></div>
     </dl>
     <div class="desk">
-      <div class="stack"><CountsTable people={@people} chosen={@chosen?.id}/></div>
+      <div class="stack"><CountsTable people={@people} chosen={@chosen?.id}/><CurveChart/></div>
       <aside class="stack">
         if @chosen is some(theme) { <QuotationList theme={theme}/> }
       </aside>

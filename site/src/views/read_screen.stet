@@ -5,6 +5,7 @@ import ../rules/answer { Answer }
 import ../session
 import ./answer_text { AnswerText }
 import ./codebook { Codebook }
+import ./curve_chart { CurveChart }
 import ./next_step { NextStep }
 import ./parts { Byline, KeyButton, ThemeName }
 
@@ -18,7 +19,7 @@ pub view ReadScreen() {
         <AllRead/>
       }
     </div>
-    <aside class="stack"><Codebook/></aside>
+    <aside class="stack"><Codebook/><CurveChart is_small/></aside>
   </div>
 }
 

@@ -1,0 +1,66 @@
+// How the number of themes has grown with the number of answers read.
+import ./answer { ThemeId }
+import ./study { Study }
+
+// The curve is judged by its last fifth, or by this many answers if that's more.
+const shortest_window = 10
+
+// `total` is how many of today's themes there were once this one had turned up.
+pub data Arrival { key theme: ThemeId, name: Text, turn: Int, total: Int }
+
+// `reached` counts the answer in hand too, if a theme has turned up in it.
+pub data Curve { arrivals: List<Arrival>, reached: Int }
+
+pub table Trend | label: Str {
+  too_early     | "Too early to tell"
+  rising        | "Still turning up"
+  level         | "Leveling off"
+}
+
+pub fn Curve.new(study: Study) -> Curve {
+  themes = study.themes.map((id, theme) => (theme.turn, id)).sorted()
+  arrivals = List.filled_by(themes.size, at => {
+    (turn, id) = themes[at]
+    Arrival { theme: id, name: study.themes[id].wording.name, turn, total: at + 1 }
+  })
+
+  Curve { reached: max(study.read_count(), arrivals.last()?.turn else 0), arrivals }
+}
+
+pub fn Curve.window(self) -> Int { min(@reached, max(shortest_window, @reached / 5)) }
+
+fn Curve.recent(self) -> Int { @arrivals.count(it => it.turn > @reached - @window()) }
+
+pub fn Curve.trend(self) -> Trend {
+  if @arrivals.is_empty() or @reached < shortest_window { return :too_early }
+  if @recent() > 0 { :rising } else { :level }
+}
+
+pub fn Curve.summary(self) -> Text {
+  last = @arrivals.last() else return "No themes have turned up yet."
+  if @recent() == 0 {
+    return "No new theme in the last {@reached - last.turn} answers."
+  }
+
+  answers = if @window() == 1 { "answer" } else { "{@window()} answers" }
+  "{@recent().with_noun("new theme", "new themes")} in the last {answers}."
+}
+
+// The corners of the staircase, each as the answers read and the themes so far.
+pub fn Curve.corners(self) -> List<(Int, Int)> {
+  var points: List<(Int, Int)> = [(0, 0)]
+  for it in @arrivals {
+    points.extend([(it.turn, it.total - 1), (it.turn, it.total)])
+  }
+
+  points.push((@reached, @arrivals.size))
+  points
+}
+
+// Up to six round numbers to mark on an axis that runs from 0 to `limit`.
+pub fn ticks(limit: Int) -> List<Int> {
+  var power = 1
+  while limit / (5 * power) > 5 { power *= 10 }
+  step = [power, 2 * power].first_where(it => limit / it <= 5) else (5 * power)
+  List.filled_by(limit / step + 1, at => at * step)
+}
