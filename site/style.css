@@ -8,6 +8,7 @@
   --font-heading: var(--font-serif);
   --desk: light-dark(#f6f3ec, #171614);
   --paper: light-dark(#fffefb, #22211e);
+  --background: light-dark(#fffefb, #22211e);
 }
 
 html, body { background: var(--desk) }

@@ -12,7 +12,7 @@
 span { position: relative; padding-block: 0.12em }
 .tagged { background: var(--wash) }
 .clue { font-weight: 700 }
-.offered { border-bottom: 2px dotted var(--ink); background: var(--wash) }
+.offered { border-bottom: 3px solid var(--ink); background: var(--wash) }
 .selected { background: var(--primary); color: var(--primary-foreground) }
 
 i {

@@ -1,7 +1,6 @@
-.counts { --background: var(--paper) }
 .counts :global(tr:has([aria-current=true])) { --row-background: var(--desk) }
 .name { white-space: normal; text-align: start }
-.measure { display: grid; gap: 0.2rem; width: 100%; min-width: 9rem; padding-block: 0.45rem 0.2rem }
+.measure { display: grid; gap: 0.2rem; width: 100%; min-width: 9rem; padding-block: 0.45rem 0.2rem; text-align: start }
 .bar, .strip { height: 0.8rem; border-radius: 3px }
 .bar { background: var(--ink) }
 .strip { width: 100% }

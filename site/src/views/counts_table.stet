@@ -22,8 +22,8 @@ pub view CountsTable(people: Int, chosen: ThemeId?) {
 
   live largest = @rows.map(row => row.respondents).max() else 0
   live columns = [
-    data_table.column("name", "Theme"),
-    data_table.column("respondents", "Respondents"),
+    data_table.column("name", "Theme", width: 200),
+    data_table.column("respondents", "Respondents", width: 210),
     data_table.column("unconsidered", "Answers considered"),
     data_table.actions_column("Change"),
   ]

@@ -5,5 +5,5 @@ footer :global(button) { flex: 1; min-height: 2.75rem; font-size: 1rem }
 .coming { margin: 0; padding: 0; list-style: none }
 .coming li { margin: 0; padding-block: 0.55rem; border-top: 1px solid var(--border); font-size: 1.05rem }
 .queues { --gap: 0.5rem }
-.queues button { justify-content: space-between; height: auto; padding: 0.5rem; white-space: normal; text-align: start }
+.queues button { justify-content: space-between; width: 100%; height: auto; padding: 0.5rem; white-space: normal; text-align: start }
 .queues button .muted { white-space: nowrap }

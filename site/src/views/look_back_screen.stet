@@ -8,6 +8,7 @@ import ../session
 import ./answer_text { AnswerText }
 import ./next_step { NextStep }
 import ./parts { Byline, KeyButton, ThemeName, hue }
+import ./quotation_list { QuotationList }
 
 // This many answers after the first are shown in full, and can be ruled out together.
 const skim_size = 5
@@ -24,7 +25,10 @@ pub view LookBackScreen() {
         (none, _) => <NothingWaiting/>
       }
     </div>
-    <aside class="stack"><Queues/></aside>
+    <aside class="stack">
+      <Queues/>
+      if looking_back.theme is some(theme) { <QuotationList theme={theme}/> }
+    </aside>
   </div>
 }
 
@@ -56,15 +60,13 @@ view ComingUp() {
 
   if @shown.size < 2 { return }
   <section class="paper stack">
-    <header class="row">
-      <h2 class="eyebrow">"Coming up"</h2>
-      <KeyButton class="small end" on.press={looking_back.rule_out(copy @shown)}>
-        "No to all {@shown.size} shown"
-      </KeyButton>
-    </header>
+    <h2 class="eyebrow">"Coming up"</h2>
     <ol class="coming">
       for at in @shown[1..] { <Skimmed text={session.study.answers[at].text}/> }
     </ol>
+    <KeyButton on.press={looking_back.rule_out(copy @shown)}>
+      "No to all {@shown.size} shown"
+    </KeyButton>
   </section>
 }
 

@@ -12,14 +12,14 @@ pub view QuotationList(theme: Standing) {
 
   <section class="paper stack themed" style.--hue={hue(theme.id)}>
     <h2 id="quotations">{@found.size.with_noun("quotation", "quotations")}</h2>
-    <p><ThemeName id={theme.id}/><span class="muted">" {theme.wording.note}"</span></p>
+    <p><ThemeName id={theme.id}/></p>
     if @found.is_empty() {
       <p class="muted">"Nothing has been tagged with this theme."</p>
     }
     <ul key={theme.id}>
       for quotation in @found key (quotation.at, quotation.span) { <Quote quotation={quotation}/> }
     </ul>
-    if theme.tally.waiting > 0 {
+    if theme.tally.waiting > 0 and session.place.screen != :look_back {
       <button on.click={session.show(:look_back, theme: theme.id)}>
         <Icon name={icons.history}/>
         "Look for more in {theme.tally.waiting.with_noun("earlier answer", "earlier answers")}"
