@@ -1,4 +1,5 @@
 import site
+import widgets/dialog
 import widgets/tabs
 import widgets/toasts
 import widgets/tooltips
@@ -20,6 +21,7 @@ view Page() {
       if session.study.answers.is_empty() { <Welcome/> } else { <Screens/> }
     </main>
     <ThemeDialog/>
+    <dialog.ConfirmDialog/>
     <toasts.ToastList/>
     <tooltips.Tooltips/>
   </div>

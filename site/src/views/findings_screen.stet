@@ -4,6 +4,7 @@ import ../rules/tally { everyone, ranked }
 import ../session
 import ./counts_table { CountsTable }
 import ./curve_chart { CurveChart }
+import ./export_menu { ExportMenu }
 import ./quotation_list { QuotationList }
 
 pub view FindingsScreen() {
@@ -17,6 +18,7 @@ pub view FindingsScreen() {
   <div class="stack findings">
     <header class="row">
       <h1>{session.study.title}</h1>
+      <ExportMenu/>
     </header>
     <dl class="stats">
       <div><dt>"Respondents"</dt><dd>{@people.with_commas()}</dd></div>

@@ -1,0 +1,65 @@
+import ./answer { Span, Tag }
+import ./fixtures { invent, study_of, tag_words }
+
+fn small_study() -> Study {
+  var study = study_of([("Ann", "Dear"), ("Bo", "Late"), ("Cy", "So late"), ("Cy", "Slow")])
+  cost = invent(edit study, "Cost")
+  tag_words(edit study, 0, cost, "Dear")
+  study.finish(0)
+  delays = invent(edit study, "Delays")
+  for at in 1..4 {
+    tag_words(edit study, at, delays, ["Late", "late", "Slow"][at - 1])
+    study.finish(at)
+  }
+
+  study
+}
+
+test "the report has each count, whether it's complete, and the quotations" {
+  expect report(small_study()).lines().filter(line => not line.is_empty()) == [
+    "Buses",
+    "4 of 4 answers read, from 3 respondents.",
+    "2 new themes in the last 4 answers.",
+    "Delays",
+    "------",
+    "Respondents: 2 of 3 (67%+). Incomplete, 1 to consider.",
+    "“Late” (Bo)",
+    "“late” (Cy)",
+    "“Slow” (Cy)",
+    "Cost",
+    "----",
+    "Respondents: 1 of 3 (33%). Complete.",
+    "“Dear” (Ann)",
+  ]
+}
+
+expect counts_csv(small_study()).lines()[1..]
+  == [`Delays,2,3,"Incomplete, 1 to consider",`, "Cost,1,3,Complete,"]
+
+expect matrix_csv(small_study())
+  == "\u{feff}Respondent,Cost,Delays\r\nAnn,1,\r\nBo,0,1\r\nCy,0,1\r\n"
+
+fn expect_exact(before: Str, passage: Str, after: Str) {
+  var study = study_of([("Ann", "{before}{passage}{after}")])
+  theme = invent(edit study, "Theme")
+  study.tag(0, Tag { theme, span: Span { start: before.size, end: before.size + passage.size } })
+  quoted = csv.rows(quotations_csv(study), ',')[1..].map(row => row[3])
+  if passage.is_empty() {
+    expect quoted.is_empty()
+  } else {
+    expect quoted == [passage]
+    expect report(study).ends_with("“{passage}” (Ann)\n")
+  }
+}
+
+test "any passage is exported character for character" (before: Text, passage: Text, after: Text) {
+  expect_exact(before, passage, after)
+}
+
+test "so are those that a file format would like to tidy" {
+  expect_exact(
+    "é",
+    each("=1+1", "- no", " a  b\t", "a\r\nb\rc\n", `"a", 'b' <&> \`, "e\u{301}👍🏽", "\u{feff}a"),
+    "!",
+  )
+}
