@@ -5,6 +5,7 @@ import widgets/toasts
 import widgets/tooltips
 import ./commands
 import ./session
+import ./views/answers_screen { AnswersScreen }
 import ./views/findings_screen { FindingsScreen }
 import ./views/look_back_screen { LookBackScreen }
 import ./views/read_screen { ReadScreen }
@@ -33,6 +34,7 @@ view Screens() {
       :read => <ReadScreen/>
       :look_back => <LookBackScreen/>
       :findings => <FindingsScreen/>
+      :answers => <AnswersScreen/>
     }
   </tabs.Panel>
 }

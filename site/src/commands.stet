@@ -56,7 +56,7 @@ live for_tagging = List.filled_by(min(session.standings.size, reading.numbered_t
 live available = match session.place.screen {
   :read => for_reading + @for_tagging + for_selecting + for_everywhere
   :look_back => for_looking_back + for_selecting + for_everywhere
-  :findings => for_everywhere
+  :findings | :answers => for_everywhere
 }
 
 pub fn press(key: KeyEvent) {

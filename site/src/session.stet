@@ -13,6 +13,7 @@ pub table Screen | label: Str {
   read           | "Read"
   look_back      | "Look back"
   findings       | "Findings"
+  answers        | "Answers"
 }
 
 // `visiting` is an answer that she has opened in place of the next unread one.

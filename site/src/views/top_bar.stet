@@ -34,7 +34,7 @@ fn work_left(screen: Screen) -> Int {
   match screen {
     :read => session.study.answers.size - session.study.read_count()
     :look_back => looking_back.waiting
-    :findings => 0
+    :findings | :answers => 0
   }
 }
 
