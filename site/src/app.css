@@ -5,3 +5,4 @@ main {
 }
 
 main :global([role=tabpanel]) { margin: 0; padding: 0; outline: none }
+main > :global(.alert) { margin-bottom: 1.25rem }

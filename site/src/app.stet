@@ -9,6 +9,7 @@ import ./views/answers_screen { AnswersScreen }
 import ./views/findings_screen { FindingsScreen }
 import ./views/look_back_screen { LookBackScreen }
 import ./views/read_screen { ReadScreen }
+import ./views/study_menu { StorageWarning }
 import ./views/theme_menu { ThemeDialog }
 import ./views/top_bar { TopBar }
 import ./views/welcome { Welcome }
@@ -19,6 +20,7 @@ view Page() {
   <div on.keydown={commands.press(event)}>
     <TopBar/>
     <main>
+      <StorageWarning/>
       if session.study.answers.is_empty() { <Welcome/> } else { <Screens/> }
     </main>
     <ThemeDialog/>

@@ -22,7 +22,13 @@ pub data Place { screen: Screen = :read, visiting: Int? = none, theme: ThemeId? 
 // Undo returns to where a change was made, so that she can see it go.
 data Snapshot { study: Study, place: Place }
 
-live saved = storage.slot("study", Study(), area: :unsent, on.outside_change: follow_other_tab())
+live saved = storage.slot(
+  "study",
+  Study(),
+  area: :unsent,
+  shows_notice: false,
+  on.outside_change: follow_other_tab(),
+)
 
 pub var place = Place {}
 pub var selection: Span? = none
@@ -30,6 +36,8 @@ var history = History<Snapshot>.new(undo_steps)
 
 pub live study = @saved.value
 pub live standings = tally.standings(@study)
+pub live is_unsaved = @saved.has_failed
+pub live is_unreadable = @saved.is_unreadable
 pub live can_undo = @history.can_undo()
 pub live can_redo = @history.can_redo()
 

@@ -2,6 +2,7 @@ import icons { Icon }
 import widgets/tabs
 import ../looking_back
 import ../session { Screen }
+import ./study_menu { StudyMenu }
 
 pub view TopBar() {
   <header class="top-bar">
@@ -26,6 +27,7 @@ pub view TopBar() {
       >
         <Icon name={icons.redo_2}/>
       </button>
+      if not session.study.answers.is_empty() { <StudyMenu/> }
     </div>
   </header>
 }

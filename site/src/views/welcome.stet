@@ -4,6 +4,7 @@ import ../rules/sample { sample }
 import ../rules/study { Entry, Study }
 import ../session
 import ./import_form { ImportForm }
+import ./study_menu { OpenProjectButton }
 
 pub view Welcome() {
   <div class="welcome">
@@ -18,7 +19,7 @@ pub view Welcome() {
         <button class="primary" on.click={session.open(sample())}>
           "Try it on a sample survey"<Icon name={icons.arrow_right}/>
         </button>
-        <span class="muted">"It's about buses, and partly coded."</span>
+        <OpenProjectButton/>
       </div>
     </div>
     <NewStudy/>

@@ -1,0 +1,69 @@
+import test_tabs { BrowserTab, css, open_tab, role }
+import ./steps { counts, drop_file, go_to, heading, invent, open_sample, open_survey }
+
+with test_tabs
+
+fn choose(tab: BrowserTab, item: Str) {
+  tab.click("Study")
+  tab.click(item)
+}
+
+fn open_project(contents: [u8]) -> BrowserTab {
+  tab = open_tab("/", browser: "laptop")
+  tab.add_file("project.json", "application/json", contents)
+  tab.type(css("input[accept='.json']"), "project.json")
+  tab
+}
+
+test "adding answers skips the old ones, and makes a complete count incomplete" {
+  tab = open_survey("id,why\nA,Late")
+  invent(tab, "Delays")
+  tab.press("d")
+  go_to(tab, "Findings")
+  expect counts(tab) == ["Delays 1 of 1 (100%) Complete"]
+  choose(tab, "Add answers…")
+  drop_file(tab, "later.csv", "id,why\nA,Late\nB,Fine")
+  expect tab.is_visible("Leaving out 1 answer that the study already has.")
+  tab.click("Add them")
+  expect counts(tab) == ["Delays 1+ of 2 (50%+) Incomplete, 1 to consider"]
+}
+
+test "a project file carries the study to another browser" {
+  tab = open_sample()
+  invent(tab, "Safety")
+  choose(tab, "Save a project file")
+  other = open_project(tab.downloads()[0].body)
+  for it in [tab, other] { go_to(it, "Findings") }
+  expect counts(other).size == 7 and counts(other) == counts(tab)
+}
+
+test "a file that isn't a project is refused" {
+  expect open_project(`{"title":"Mine"}`).is_visible("That isn't a project file, or it's damaged.")
+}
+
+test "a study is only removed after a question, and Undo still brings it back" {
+  tab = open_sample()
+  choose(tab, "Start or open another…")
+  tab.click("Cancel")
+  choose(tab, "Start or open another…")
+  tab.click("Remove it")
+  expect tab.is_visible("Start with your own answers")
+  tab.click("Undo")
+  expect heading(tab) == "Answer 19 of 49"
+}
+
+test "work that can't be stored goes on, and can be downloaded" {
+  tab = open_sample()
+  tab.set_storage_full(true)
+  tab.press("d")
+  tab.press("d")
+  tab.click("Download it as a project file")
+  expect heading(open_project(tab.downloads()[0].body)) == "Answer 21 of 49"
+}
+
+test "a stored study that's damaged is reported" {
+  tab = open_tab("/")
+  tab.store(:unsent, "study", "[")
+  tab.reload()
+  expect tab.has_text(role(:alert), "is damaged")
+}

@@ -1,0 +1,94 @@
+// What can be done to the study as a whole: add to it, keep it in a file, or put it away.
+import icons { Icon }
+import json
+import uploads
+import widgets/dialog
+import widgets/menus { Menu, MenuItem }
+import widgets/toasts
+import ../rules/study { Entry, Study }
+import ../session
+import ./export_menu { download }
+import ./import_form { ImportForm }
+
+pub view StudyMenu() {
+  var is_adding = false
+
+  fn add(entries: List<Entry>) {
+    @is_adding = false
+    toasts.show("Added {entries.size.with_noun("answer", "answers")} to read.", kind: :success)
+    session.apply(:add_answers(entries))
+  }
+
+  <Menu class="ghost">
+    view label() { "Study"<Icon name={icons.chevron_down}/> }
+    <MenuItem on.click={@is_adding = true}><Icon name={icons.plus}/>"Add answers…"</MenuItem>
+    <MenuItem on.click={save_project()}><Icon name={icons.save}/>"Save a project file"</MenuItem>
+    <MenuItem on.click={close_study()}>
+      <Icon name={icons.folder_open}/>"Start or open another…"
+    </MenuItem>
+  </Menu>
+  if @is_adding {
+    <dialog.AlertDialog aria-label="Add answers" on.close={@is_adding = false}>
+      <ImportForm verb="Add them" on.add={add(value)}>
+        <div class="row">
+          <h2>"Add answers"</h2>
+          <button type="button" class="ghost end" on.click={@is_adding = false}>"Cancel"</button>
+        </div>
+      </ImportForm>
+    </dialog.AlertDialog>
+  }
+}
+
+fn save_project() { download("project.json", json.encode(session.study)) }
+
+action close_study() {
+  skip if running
+
+  detail = "This browser keeps one study at a time. To come back to this one later, save a project file first."
+  if await dialog.confirm(
+    "Remove “{session.study.title}”?",
+    detail: detail,
+    accept: "Remove it",
+    is_destructive: true,
+  ) {
+    session.open(Study())
+  }
+}
+
+pub view OpenProjectButton() {
+  // This stops with the button, so a slow file can't replace a study that was begun meanwhile.
+  action open(file: File) {
+    restart if running
+
+    text = await Files.read_text(file) else ""
+    if json.try_decode<Study>(text) is some(saved) and not saved.answers.is_empty() {
+      session.open(saved)
+    } else {
+      toasts.show("That isn't a project file, or it's damaged.", kind: :error)
+    }
+  }
+
+  <uploads.FileButton
+    class="ghost"
+    accept=".json"
+    multiple={false}
+    on.files={open(value.first() else return)}
+  >
+    <Icon name={icons.folder_open}/>"Open a project file"
+  </uploads.FileButton>
+}
+
+pub view StorageWarning() {
+  if session.is_unsaved {
+    <p class="alert danger" role="alert">
+      <span>
+        "This browser couldn't store your latest work. "
+        <button class="link" on.click={save_project()}>"Download it as a project file"</button>
+      </span>
+    </p>
+  } else if session.is_unreadable {
+    <p class="alert warning" role="alert">
+      "The study that this browser had stored is damaged, and couldn't be opened."
+    </p>
+  }
+}
