@@ -53,6 +53,8 @@ h2 { font-family: var(--font-serif); font-size: 1.35rem }
 
 /* What shows when a queue has run out. */
 .desk article.milestone { align-items: center; justify-items: center; padding-block: 3.5rem; text-align: center }
+.milestone .row { justify-content: center }
+.milestone button { align-self: center; max-width: 100%; height: auto; min-height: 2.25rem; white-space: normal; overflow-wrap: anywhere }
 .milestone > svg { width: 2.5rem; height: 2.5rem; color: var(--primary-text) }
 
 /* A respondent's own words keep their spaces and line breaks. */

@@ -17,6 +17,7 @@ pub type Action =
   | no
   | undo
   | redo
+  | help
 
 fn command(id: Action, keys: Keys, label: Str) -> Command<Action> { Command { id, keys, label } }
 
@@ -44,20 +45,24 @@ const for_selecting: List<Command<Action>> = [
 const for_everywhere: List<Command<Action>> = [
   command(:undo, "mod+z", "Undo"),
   command(:redo, "mod+shift+z", "Redo"),
+  command(:help, "?", "Show these keys"),
 ]
 
 var listener = shortcuts.Listener()
+pub var shows_help = false
 
 live for_tagging = List.filled_by(min(session.standings.size, reading.numbered_themes), at => {
   standing = session.standings[at]
   command(:tag(standing.id), "{at + 1}", "Tag as {standing.wording.name}")
 })
 
-live available = match session.place.screen {
+pub live available = match session.place.screen {
   :read => for_reading + @for_tagging + for_selecting + for_everywhere
   :look_back => for_looking_back + for_selecting + for_everywhere
   :findings | :answers => for_everywhere
 }
+
+pub fn show_help(is_shown: Bool) { @shows_help = is_shown }
 
 pub fn press(key: KeyEvent) {
   chosen = @listener.press(key, @available) else return
@@ -75,6 +80,7 @@ pub fn press(key: KeyEvent) {
     :no => looking_back.say_no()
     :undo => session.undo()
     :redo => session.redo()
+    :help => show_help(true)
   }
 }
 

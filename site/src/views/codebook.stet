@@ -26,7 +26,7 @@ pub view Codebook() {
     } else {
       <ul>
         for place, standing in session.standings {
-          <ThemeRow standing={standing} number={place + 1}/>
+          <ThemeRow standing={standing} shortcut={if place < reading.numbered_themes { "{place + 1}" } else { "" }}/>
         }
       </ul>
     }
@@ -36,7 +36,7 @@ pub view Codebook() {
   </section>
 }
 
-view ThemeRow(standing: Standing, number: Int) {
+view ThemeRow(standing: Standing, shortcut: Str) {
   <li class="themed" style.--hue={hue(standing.id)}>
     <button
       class="plain theme"
@@ -47,7 +47,7 @@ view ThemeRow(standing: Standing, number: Int) {
       on.click={reading.toggle(standing.id)}
     >
       <span class="key">
-        if number <= reading.numbered_themes { "{number}" }
+        {shortcut}
       </span>
       <span class="name">{standing.wording.name}<small>{standing.wording.note}</small></span>
     </button>

@@ -1,5 +1,8 @@
 import icons { Icon }
+import widgets/dialog
+import widgets/shortcuts
 import widgets/tabs
+import ../commands
 import ../looking_back
 import ../session { Screen }
 import ./study_menu { StudyMenu }
@@ -27,9 +30,28 @@ pub view TopBar() {
       >
         <Icon name={icons.redo_2}/>
       </button>
+      <Help/>
       if not session.study.answers.is_empty() { <StudyMenu/> }
     </div>
   </header>
+}
+
+view Help() {
+  <button
+    class="ghost icon wide-only"
+    aria-label="Keyboard shortcuts"
+    data-tip="Keyboard shortcuts"
+    on.click={commands.show_help(true)}
+  >
+    <Icon name={icons.keyboard}/>
+  </button>
+  if commands.shows_help {
+    <dialog.Dialog aria-label="Keys for this screen" on.close={commands.show_help(false)}>
+      <h2>"Keys for this screen"</h2>
+      <shortcuts.Sheet commands={commands.available}/>
+      <footer><button type="button" on.click={commands.show_help(false)}>"Close"</button></footer>
+    </dialog.Dialog>
+  }
 }
 
 fn work_left(screen: Screen) -> Int {
@@ -43,18 +65,30 @@ fn work_left(screen: Screen) -> Int {
 // The arrow keys choose a tab while the focus is here, and a sentence otherwise. So they're kept
 // from the page's shortcuts, and a click hands the focus on to the answer.
 view ScreenTabs() {
+  var is_by_pointer = false
+
+  fn select(screen: Screen) {
+    session.show(screen)
+    if @is_by_pointer { Window.focus("answer") }
+  }
+
+  fn hear_key(key: KeyEvent) {
+    @is_by_pointer = false
+    if key.key.starts_with("Arrow") { key.stop_propagation() }
+  }
+
   <div
     class="screens"
     role="presentation"
-    on.keydown={if event.key.starts_with("Arrow") { event.stop_propagation() }}
-    on.click={Window.focus("answer")}
+    on.keydown={hear_key(event)}
+    on.pointerdown={@is_by_pointer = true}
   >
     <tabs.Tabs
       id="screens"
       aria-label="Screens"
       items={Screen.all}
       selected={session.place.screen}
-      on.select={session.show(value)}
+      on.select={select(value)}
     >
       view label(screen) {
         left = work_left(screen)

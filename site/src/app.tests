@@ -1,0 +1,40 @@
+import test_tabs { css, role }
+import ./steps { go_to, heading, invent, open_sample, open_survey, selected }
+
+with test_tabs
+
+test "the help lists this screen's keys, which do nothing while it's open" {
+  tab = open_sample()
+  tab.press("?")
+  expect tab.has_text(role(:dialog), "Tag as Fares")
+  tab.press("d")
+  tab.click("Close")
+  expect heading(tab) == "Answer 19 of 49"
+}
+
+test "the arrows select a sentence after a click on a tab, and a tab once it has the focus" {
+  tab = open_sample()
+  go_to(tab, "Look back")
+  tab.press("left")
+  expect selected(tab) == "I stand in the rain and arrive soaked."
+  tab.press_in(css("[role=tab][aria-selected=true]"), "left")
+  expect heading(tab) == "Answer 19 of 49" and selected(tab) == ""
+}
+
+test "every screen fits a phone, even with very long words" {
+  set_time_limit(120s)
+  tab = open_survey("id,why\nA,{"w".repeat(80)}\nB,{"m".repeat(80)}")
+  tab.resize(360, 740)
+  tab.press("d")
+  invent(tab, "W".repeat(50))
+  tab.press("d")
+  for screen in ["Read", "Look back", "Findings", "Answers"] {
+    go_to(tab, screen)
+    expect not tab.overflows_horizontally(css("html"))
+  }
+}
+
+test "nothing that's done at random breaks the page" {
+  set_time_limit(120s)
+  open_sample().run_random_steps(80)
+}
