@@ -69,3 +69,18 @@ test "visiting an earlier answer doesn't answer for a newer theme" {
   go_to(tab, "Look back")
   expect tab.is_visible("17 to go, likeliest first")
 }
+
+test "the reading screen points to the newest theme's queue" {
+  tab = open_sample()
+  invent(tab, "Safety")
+  expect tab.texts(css(".reminder p")) == ["Safety has 18 earlier answers waiting for a yes or no."]
+  tab.click("Look back now")
+  expect heading(tab) == "Is this about Safety?"
+}
+
+test "on a phone, the next answer is brought into view" {
+  tab = open_queue()
+  tab.resize(360, 500)
+  tab.click("No to all 6 shown")
+  expect tab.bounding_box(css("h1")).y > 0.0
+}

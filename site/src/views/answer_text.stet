@@ -19,6 +19,9 @@ pub view AnswerText(answer: Answer, clues: Clues = Clues {}, offered: Span? = no
   var anchor: Span? = none
   var pressed_x = 0.0
 
+  // The button that brought this answer up may be far down the page.
+  task come_into_view { Window.scroll("html", 0, 0) }
+
   // The button may be let go anywhere, even in another window.
   task end_drag {
     run while @is_dragging

@@ -26,7 +26,10 @@ pub view Codebook() {
     } else {
       <ul>
         for place, standing in session.standings {
-          <ThemeRow standing={standing} shortcut={if place < reading.numbered_themes { "{place + 1}" } else { "" }}/>
+          <ThemeRow
+            standing={standing}
+            shortcut={if place < reading.numbered_themes { "{place + 1}" } else { "" }}
+          />
         }
       </ul>
     }
@@ -46,9 +49,7 @@ view ThemeRow(standing: Standing, shortcut: Str) {
       disabled={reading.at is none}
       on.click={reading.toggle(standing.id)}
     >
-      <span class="key">
-        {shortcut}
-      </span>
+      <span class="key">{shortcut}</span>
       <span class="name">{standing.wording.name}<small>{standing.wording.note}</small></span>
     </button>
     <Count tally={standing.tally}/>

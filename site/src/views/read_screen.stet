@@ -1,5 +1,6 @@
 // The first pass: one answer at a time, beside the themes so far.
 import icons { Icon }
+import ../looking_back
 import ../reading
 import ../rules/answer { Answer }
 import ../session
@@ -15,6 +16,7 @@ pub view ReadScreen() {
       if reading.at is some(at) {
         <AnswerCard at={at} answer={session.study.answers[at]}/>
         <Tags at={at} answer={session.study.answers[at]}/>
+        <Reminder/>
       } else {
         <AllRead/>
       }
@@ -83,6 +85,20 @@ view Tags(at: Int, answer: Answer) {
       }
     </ul>
   </section>
+}
+
+view Reminder() {
+  newest = looking_back.behind.last() else return
+
+  <div class="row reminder">
+    <p>
+      <ThemeName id={newest.id}/>
+      " has {newest.tally.waiting.with_noun("earlier answer", "earlier answers")} waiting for a yes or no."
+    </p>
+    <button class="end" on.click={session.show(:look_back, theme: newest.id)}>
+      <Icon name={icons.history}/>"Look back now"
+    </button>
+  </div>
 }
 
 view BackButton() {
