@@ -57,6 +57,7 @@ live for_tagging = List.filled_by(min(session.standings.size, reading.numbered_t
 })
 
 pub live available = match session.place.screen {
+  _ if session.study.answers.is_empty() => for_everywhere
   :read => for_reading + @for_tagging + for_selecting + for_everywhere
   :look_back => for_looking_back + for_selecting + for_everywhere
   :findings | :answers => for_everywhere

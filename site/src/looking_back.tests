@@ -1,5 +1,5 @@
 import test_tabs { BrowserTab, css }
-import ./steps { answer_shown, go_to, heading, invent, open_sample, word }
+import ./steps { answer_shown, go_to, heading, invent, open_sample, selected, word }
 
 with test_tabs
 
@@ -83,4 +83,14 @@ test "on a phone, the next answer is brought into view" {
   tab.resize(360, 500)
   tab.click("No to all 6 shown")
   expect tab.bounding_box(css("h1")).y > 0.0
+}
+
+test "adding answers drops the selection, since it may reorder the queue" {
+  tab = open_queue()
+  tab.press("left")
+  tab.click("Study")
+  tab.click("Add answers…")
+  tab.type("Paste the answers", "Shelter")
+  tab.click("Add them")
+  expect selected(tab) == ""
 }

@@ -45,6 +45,10 @@ pub fn apply(change: Change) {
   before = Snapshot { study: @study, place: @place }
   @saved.change(it => change.apply(edit it))
   if @study != before.study { @history.record(before) }
+
+  // A passage stays selected so that it can take another theme. Other changes may bring up another
+  // answer.
+  if change is not :tag(_, _) | :untag(_, _) | :invent(_, _, _) { @selection = none }
 }
 
 pub fn open(other: Study) {

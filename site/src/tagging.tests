@@ -73,3 +73,18 @@ test "a name that's blank or already taken makes no new theme" {
   invent(tab, "fares")
   expect tab.texts(css(".count")) == ["4+", "5+", "3+", "3+", "2+", "1+"]
 }
+
+test "a double click tags once, and removes one tag" {
+  tab = open_sample()
+  tab.double_click("Tag as Fares")
+  tab.press("1")
+  tab.double_click("Remove this Fares tag")
+  expect tab.texts(css(".tags .theme-name")) == ["Reliability"]
+}
+
+test "typing in a theme's menu runs no shortcuts" {
+  tab = open_sample()
+  tab.click("Change Fares")
+  for key in ["d", "1"] { tab.press(key) }
+  expect heading(tab) == "Answer 19 of 49" and quoted(tab).is_empty()
+}

@@ -7,7 +7,7 @@ import ../reading
 import ../rules/answer { ThemeId }
 import ../rules/tally { Standing }
 import ../session
-import ./parts { Count, hue }
+import ./parts { Count, StepButton, hue }
 import ./theme_menu { ThemeMenu }
 
 type Choice = existing(ThemeId, Text) | invent(Text) | invent_untagged(Text)
@@ -41,17 +41,17 @@ pub view Codebook() {
 
 view ThemeRow(standing: Standing, shortcut: Str) {
   <li class="themed" style.--hue={hue(standing.id)}>
-    <button
+    <StepButton
       class="plain theme"
       class.mentioned={reading.answer?.mentions(standing.id) else false}
       aria-label="Tag as {standing.wording.name}"
       aria-pressed={reading.is_tagged(standing.id)}
       disabled={reading.at is none}
-      on.click={reading.toggle(standing.id)}
+      on.press={reading.toggle(standing.id)}
     >
       <span class="key">{shortcut}</span>
       <span class="name">{standing.wording.name}<small>{standing.wording.note}</small></span>
-    </button>
+    </StepButton>
     <Count tally={standing.tally}/>
     <ThemeMenu theme={standing}/>
   </li>

@@ -7,7 +7,7 @@ import ../rules/tally { Standing }
 import ../session
 import ./answer_text { AnswerText }
 import ./next_step { NextStep }
-import ./parts { Byline, KeyButton, ThemeName, hue }
+import ./parts { Byline, StepButton, ThemeName, hue }
 import ./quotation_list { QuotationList }
 
 // This many answers after the first are shown in full, and can be ruled out together.
@@ -49,8 +49,8 @@ view Question(theme: Standing, at: Int, answer: Answer) {
       " Yes tags the marked passage. Click or drag to choose another."
     </p>
     <footer class="row">
-      <KeyButton shortcut="N" on.press={looking_back.say_no()}>"No"</KeyButton>
-      <KeyButton class="primary" shortcut="Y" on.press={looking_back.say_yes()}>"Yes"</KeyButton>
+      <StepButton shortcut="N" on.press={looking_back.say_no()}>"No"</StepButton>
+      <StepButton class="primary" shortcut="Y" on.press={looking_back.say_yes()}>"Yes"</StepButton>
     </footer>
   </article>
 }
@@ -64,9 +64,9 @@ view ComingUp() {
     <ol class="coming">
       for at in @shown[1..] { <Skimmed text={session.study.answers[at].text}/> }
     </ol>
-    <KeyButton on.press={looking_back.rule_out(copy @shown)}>
+    <StepButton on.press={looking_back.rule_out(copy @shown)}>
       "No to all {@shown.size} shown"
-    </KeyButton>
+    </StepButton>
   </section>
 }
 

@@ -19,9 +19,9 @@ pub view Count(tally: Tally) {
   </span>
 }
 
-// A button that moves on to another answer, and shows any key. The second click of a double click
-// is ignored, since it would decide an answer that nobody has looked at.
-pub view KeyButton(shortcut: Str? = none, on.press, children: view(), ...button) {
+// A button that ignores the second click of a double click, which would otherwise take back a tag
+// or decide an answer that nobody has looked at. It shows its key, if it has one.
+pub view StepButton(shortcut: Str? = none, on.press, children: view(), ...button) {
   <button aria-keyshortcuts={shortcut} on.click={if event.click_count < 2 { on.press() }} ...>
     children()
     if shortcut is some(letter) { <kbd aria-hidden="true">{letter}</kbd> }

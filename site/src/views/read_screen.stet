@@ -8,7 +8,7 @@ import ./answer_text { AnswerText }
 import ./codebook { Codebook }
 import ./curve_chart { CurveChart }
 import ./next_step { NextStep }
-import ./parts { Byline, KeyButton, ThemeName }
+import ./parts { Byline, StepButton, ThemeName }
 
 pub view ReadScreen() {
   <div class="desk">
@@ -58,9 +58,9 @@ view AnswerCard(at: Int, answer: Answer) {
     }
     <footer class="row">
       <BackButton/>
-      <KeyButton class="primary end" shortcut="D" on.press={reading.finish()}>
+      <StepButton class="primary end" shortcut="D" on.press={reading.finish()}>
         if answer.is_read() { "Carry on reading" } else { "Done, next answer" }
-      </KeyButton>
+      </StepButton>
     </footer>
   </article>
 }
@@ -74,13 +74,13 @@ view Tags(at: Int, answer: Answer) {
         name = session.study.themes.get(tag.theme)?.wording.name else continue
         <li>
           <p><ThemeName id={tag.theme}/><q class="verbatim">{tag.span.text_in(answer.text)}</q></p>
-          <button
+          <StepButton
             class="ghost icon small"
             aria-label="Remove this {name} tag"
-            on.click={session.apply(:untag(at, tag))}
+            on.press={session.apply(:untag(at, tag))}
           >
             <Icon name={icons.x}/>
-          </button>
+          </StepButton>
         </li>
       }
     </ul>

@@ -69,7 +69,7 @@ view ScreenTabs() {
 
   fn select(screen: Screen) {
     session.show(screen)
-    if @is_by_pointer { Window.focus("answer") }
+    if @is_by_pointer and screen is :read | :look_back { Window.focus("answer") }
   }
 
   fn hear_key(key: KeyEvent) {
