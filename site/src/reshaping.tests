@@ -41,6 +41,7 @@ test "a split needs two free names, sorts the passages and queues the rest" {
   }
 
   tab.type("Second theme", "Paying")
+  tab.type("What belongs in the second", "Cards and change.")
   tab.click(in_row("Let me tap a card. I never have the right change", "Paying"))
   tab.click(in_row("Child fares should run to 18", "Both"))
   tab.click("Split")

@@ -12,6 +12,8 @@ import ./theme_dialogs { FormDialog }
 pub view SplitDialog(theme: Standing, on.close) {
   var typed_first = theme.wording.name
   var typed_second = ""
+  var first_note = theme.wording.note
+  var second_note = ""
   var sides = Map<Int, Map<Span, Side>>()
 
   live first: Text = unicode.trim(@typed_first)
@@ -37,8 +39,8 @@ pub view SplitDialog(theme: Standing, on.close) {
 
   fn split() {
     halves = Split {
-      first: Wording { name: @first },
-      second: Wording { name: @second },
+      first: Wording { name: @first, note: unicode.trim(@first_note) },
+      second: Wording { name: @second, note: unicode.trim(@second_note) },
       sides: @sides,
     }
 
@@ -57,6 +59,8 @@ pub view SplitDialog(theme: Standing, on.close) {
     <div class="names">
       <label>"First theme" <input value={edit @typed_first}/></label>
       <label>"Second theme" <input value={edit @typed_second}/></label>
+      <label>"What belongs in the first" <input value={edit @first_note}/></label>
+      <label>"What belongs in the second" <input value={edit @second_note}/></label>
     </div>
     <p class="muted hint">
       "Sort the passages. Both themes count as new, so each will queue the other answers that you've read."
