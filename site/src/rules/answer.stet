@@ -164,6 +164,11 @@ pub spec fn is_merge_of(after: Answer, before: Answer, from: ThemeId, into: Them
 // Both halves mean something that the old theme didn't, so no earlier decision stands. An answer
 // is considered for a half only if one of its passages is put there.
 pub fn Answer.split(edit self, first: ThemeId, second: ThemeId, sides: Map<Span, Side>) {
+  // No passage is lost.
+  claim every tag in old @tags {
+    @tags.has(tag) or @tags.has(Tag { theme: second, span: tag.span })
+  }
+
   passages = @tags.filter(tag => tag.theme == first)
   @forget(first)
   for tag in passages {

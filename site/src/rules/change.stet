@@ -15,10 +15,27 @@ pub type Change =
   | split(theme: ThemeId, split: Split)
   | remove(ThemeId)
 
+// Whether the change is her own no to this theme for this answer.
+spec fn decides(change: Change, at: Int, theme: ThemeId) -> Bool {
+  match change {
+    :finish(finished) => finished == at
+    :untag(untagged, tag) => untagged == at and tag.theme == theme
+    :rule_out(positions, ruled_out) => positions.has(at) and ruled_out == theme
+    else => false
+  }
+}
+
 pub fn Change.apply(self, edit study: Study) {
   // No change loses an answer, or alters its text or who wrote it.
   claim study.answers.size >= old study.answers.size
   claim every at, answer in old study.answers { study.answers[at].has_same_words(answer) }
+
+  // No answer is ever ruled out on her behalf.
+  claim every at, answer in old study.answers {
+    every theme in study.answers[at].checked {
+      answer.checked.has(theme) or decides(self, at, theme)
+    }
+  }
 
   match self {
     :add_answers(entries) => study.add_answers(entries)

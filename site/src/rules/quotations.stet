@@ -18,6 +18,13 @@ pub fn quotations_for(answers: [Answer], theme: ThemeId) -> List<Quotation> {
   }
 
   claim result.size == answers.sum(answer => answer.tags.count(tag => tag.theme == theme))
+  claim every at, answer in answers {
+    every tag in answer.tags {
+      if tag.theme == theme {
+        any it in result { it.at == at and it.span == tag.span }
+      }
+    }
+  }
 
   var found = List<Quotation>()
   for at, answer in answers {

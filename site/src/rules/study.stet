@@ -148,6 +148,11 @@ pub fn Study.split(edit self, id: ThemeId, split: Split) {
     }
   }
 
+  // A split rules nothing out.
+  claim every at, answer in old @answers {
+    every theme in @answers[at].checked { answer.checked.has(theme) }
+  }
+
   if not @themes.has(id) { return }
   @reword(id, split.first)
   second = @add_theme(split.second)
