@@ -50,6 +50,8 @@ test "a split needs two free names, sorts the passages and queues the rest" {
   go_to(tab, "Look back")
   expect tab.texts(css(".queues button"))
     == ["Price 15 to check", "Waiting at the stop 17 to check", "Paying 16 to check"]
+  tab.click(css(".queues button", showing: "Paying"))
+  expect tab.is_visible("Cards and change.")
 }
 
 test "a rename keeps the count, and one that's abandoned is forgotten" {
