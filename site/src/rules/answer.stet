@@ -137,6 +137,7 @@ pub fn Answer.merge(edit self, from: ThemeId, into: ThemeId) {
 
   tags = copy @tags
   for at, tag in tags {
+    // Only the tags change here, so what was ruled out can still be read below.
     invariant identical(self, Answer { ..old self, tags: @tags })
     invariant every other: Tag {
       was_moved = other.theme == into and tags[..at].has(Tag { theme: from, span: other.span })
