@@ -72,6 +72,9 @@ test "the curve steps up where each theme was invented, and levels off after ten
   for _ in 0..10 { tab.press("d") }
   go_to(tab, "Findings")
   expect tab.attribute(css(".plot polyline"), "points") == "{steps} 28,1"
+
+  // The shading covers the ten answers after the 18th, out of 49.
+  expect tab.count(css(".window[x^='36.7'][width^='20.4']")) == 1
   expect tab.texts(css(".curve .badge, .curve p"))
     == ["Leveling off", "No new theme in the last 10 answers."]
 }

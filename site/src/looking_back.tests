@@ -15,6 +15,8 @@ test "the likeliest answer comes first, and says why" {
   expect tab.is_visible("17 to go, likeliest first")
   expect answer_shown(tab).starts_with("It's always late, and there's no shelter")
   expect tab.texts(css(".shared")) == ["Shared words: shelter, stop, rain."]
+  expect tab.texts(css("#answer .clue")) == ["shelter", "stop", "rain"]
+  expect tab.texts(css(".offered")).join("") == "It'salwayslate,andthere'snoshelteratmystop."
 
   // The theme has two votes each for "shelter" and "wait", which are in three and four answers.
   expect tab.texts(css(".coming b")) == ["bench", "stop", "shelter", "wait"]

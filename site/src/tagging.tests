@@ -88,3 +88,12 @@ test "typing in a theme's menu runs no shortcuts" {
   for key in ["d", "1"] { tab.press(key) }
   expect heading(tab) == "Answer 19 of 49" and quoted(tab).is_empty()
 }
+
+test "a click with Shift extends the selection, which is drawn on just those words" {
+  tab = open_sample()
+  tab.double_click(word("safe"))
+  tab.key_down("shift")
+  tab.click(word("deck"))
+  tab.key_up("shift")
+  expect tab.texts(css("#answer .selected")).join("") == "safeonthetopdeck"
+}

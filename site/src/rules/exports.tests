@@ -39,6 +39,13 @@ expect counts_csv(small_study()).lines()[1..]
 expect matrix_csv(small_study())
   == "\u{feff}Respondent,Cost,Delays\r\nAnn,1,\r\nBo,0,1\r\nCy,0,1\r\n"
 
+test "a respondent gets no 0 while one of their answers is unread" {
+  var study = study_of([("Ann", "Fine"), ("Ann", "Dear")])
+  _ = invent(edit study, "Cost")
+  study.finish(0)
+  expect matrix_csv(study).lines()[1] == "Ann,"
+}
+
 fn expect_exact(before: Str, passage: Str, after: Str) {
   var study = study_of([("Ann", "{before}{passage}{after}")])
   theme = invent(edit study, "Theme")
