@@ -124,6 +124,13 @@ pub fn Study.merge(edit self, from: ThemeId, into: ThemeId, wording: Wording) {
     every at, answer in @answers { is_merge_of(answer, (old @answers)[at], from, into) }
   }
 
+  // No passage is lost.
+  claim every at, answer in old @answers {
+    every tag in answer.tags {
+      @answers[at].tags.has(tag) or @answers[at].tags.has(Tag { theme: into, span: tag.span })
+    }
+  }
+
   // The merged theme has just the people who were behind either one.
   claim if old @can_merge(from, into) {
     every person: Respondent {
@@ -145,6 +152,14 @@ pub fn Study.split(edit self, id: ThemeId, split: Split) {
   claim if old @themes.has(id) {
     every answer in @answers {
       every half in [id, old @next_theme] { answer.is_considered(half) == answer.mentions(half) }
+    }
+  }
+
+  // No passage is lost.
+  claim every at, answer in old @answers {
+    every tag in answer.tags {
+      @answers[at].tags.has(tag)
+        or @answers[at].tags.has(Tag { theme: old @next_theme, span: tag.span })
     }
   }
 
