@@ -170,6 +170,9 @@ pub fn Answer.split(edit self, first: ThemeId, second: ThemeId, sides: Map<Span,
     @tags.has(tag) or @tags.has(Tag { theme: second, span: tag.span })
   }
 
+  // No other theme gains a passage.
+  claim every tag in @tags { old @tags.has(tag) or tag.theme == second }
+
   passages = @tags.filter(tag => tag.theme == first)
   @forget(first)
   for tag in passages {
