@@ -41,6 +41,28 @@ test "a file that isn't a project is refused" {
   expect open_project(`{"title":"Mine"}`).is_visible("That isn't a project file, or it's damaged.")
 }
 
+// A project whose one answer is "Late", and has these fields too.
+fn project_with(fields: Str) -> Text {
+  answer = `{"respondent":{"named":"Ann"},"question":"","text":"Late",` + fields + "}"
+  themes = `[[0,{"wording":{"name":"Delays"},"turn":1}]]`
+  `{"title":"Buses","next_theme":1,"themes":` + themes + `,"answers":[` + answer + "]}"
+}
+
+const late_tag = `{"theme":0,"span":{"start":0,"end":4}}`
+
+test "a project with an unread answer that's ruled out, or with a tag twice, is refused" {
+  tab = open_project(project_with(each(`"checked":[0]`, "\"tags\":[{late_tag},{late_tag}]")))
+  expect tab.is_visible("That isn't a project file, or it's damaged.")
+  expect tab.is_visible("Start with your own answers")
+}
+
+test "the same project opens if the answer has been read, and has its tag once" {
+  tab = open_project(project_with(`"turn":1,"checked":[0],"tags":[` + late_tag + "]"))
+  go_to(tab, "Findings")
+  expect counts(tab) == ["Delays 1 of 1 (100%) Complete"]
+  expect tab.texts(css("blockquote")) == ["Late"]
+}
+
 test "a study is only removed after a question, and Undo still brings it back" {
   tab = open_sample()
   choose(tab, "Start or open another…")

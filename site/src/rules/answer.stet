@@ -31,6 +31,15 @@ pub type Answer {
 }
   claim every tag in @tags { tag.span.fits(@text) }
 
+  // No passage has the same theme twice.
+  // allow(slow-guard): an answer has only a few tags, since each is made by hand.
+  claim every later in 0..@tags.size {
+    every earlier in 0..later { @tags[earlier] != @tags[later] }
+  }
+
+  // Nothing is ruled out until it has been read.
+  claim @turn is not none or @checked.is_empty()
+
 pub Answer is Json
 
 pub fn Respondent.label(self) -> Text {

@@ -37,6 +37,12 @@ pub type Study {
     every id in answer.checked { @themes.has(id) }
   }
 
+  // No theme turned up later than the answer that's in hand.
+  // allow(slow-guard): it's one pass over the answers for each theme, as counting them is.
+  claim every _, theme in @themes {
+    0 <= theme.turn <= @answers.count(answer => answer.is_read()) + 1
+  }
+
 pub Study is Json
 
 pub fn Study.new(title: Str = "") -> Study {

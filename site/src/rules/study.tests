@@ -63,3 +63,11 @@ test "a saved study reads back, unless a tag has been moved off its text or its 
   expect json.try_decode<Study>(saved.replace(`"end":4`, `"end":5`)) is none
   expect json.try_decode<Study>(saved.replace(`"theme":0`, `"theme":1`)) is none
 }
+
+test "a saved study is refused if a theme dates from an answer that hasn't been reached" {
+  var study = study_of([("Ann", "Late"), ("Bo", "Slow")])
+  _ = invent(edit study, "Late")
+  (turn, is_sound) = each((1, true), (2, false), (-1, false))
+  saved = json.encode(study).replace(`"turn":1`, "\"turn\":{turn}")
+  expect (json.try_decode<Study>(saved) is not none) == is_sound
+}
