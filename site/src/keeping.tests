@@ -1,18 +1,11 @@
 import test_tabs { BrowserTab, css, open_tab, role }
-import ./steps { counts, drop_file, go_to, heading, invent, open_sample, open_survey }
+import ./steps { counts, drop_file, go_to, heading, invent, open_project, open_sample, open_survey }
 
 with test_tabs
 
 fn choose(tab: BrowserTab, item: Str) {
   tab.click("Study")
   tab.click(item)
-}
-
-fn open_project(contents: [u8]) -> BrowserTab {
-  tab = open_tab("/", browser: "laptop")
-  tab.add_file("project.json", "application/json", contents)
-  tab.type(css("input[accept='.json']"), "project.json")
-  tab
 }
 
 test "adding answers skips the old ones, and makes a complete count incomplete" {

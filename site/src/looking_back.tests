@@ -1,5 +1,7 @@
+import json
 import test_tabs { BrowserTab, css }
-import ./steps { answer_shown, go_to, heading, invent, open_sample, selected, word }
+import ./rules/fixtures { study_of }
+import ./steps { answer_shown, go_to, heading, invent, open_project, open_sample, selected, word }
 
 with test_tabs
 
@@ -95,4 +97,22 @@ test "adding answers drops the selection, since it may reorder the queue" {
   tab.type("Paste the answers", "Shelter")
   tab.click("Add them")
   expect selected(tab) == ""
+}
+
+test "a long queue offers every answer once, and the likeliest first though it was read last" {
+  remarks = List.filled_by(149, at => "Remark {at}") + ["No shelter"]
+  var study = study_of(remarks.map(text => (text[..], text[..])))
+  for at in 0..remarks.size { study.finish(at) }
+  _ = fixtures.invent(edit study, "Shelter")
+
+  tab = open_project(json.encode(study))
+  go_to(tab, "Look back")
+  var offered = List<Text>()
+  for _ in 0..25 {
+    offered.append(tab.texts(css("#answer, .coming li")))
+    tab.click("No to all 6 shown")
+  }
+
+  expect offered == ["No shelter"] + remarks[..149]
+  expect tab.is_visible("Its count is complete, at 0 respondents.")
 }

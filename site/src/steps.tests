@@ -34,4 +34,11 @@ pub fn open_survey(table: Str) -> BrowserTab {
   tab
 }
 
+pub fn open_project(contents: [u8]) -> BrowserTab {
+  tab = open_tab("/", browser: "laptop")
+  tab.add_file("project.json", "application/json", contents)
+  tab.type(css("input[accept='.json']"), "project.json")
+  tab
+}
+
 pub fn counts(tab: BrowserTab) -> List<Text> { tab.texts(css(".counts tbody tr")) }

@@ -75,6 +75,16 @@ pub fn Answer.is_considered(self, theme: ThemeId) -> Bool {
 // Whether it belongs in the theme's look-back queue.
 pub fn Answer.is_waiting(self, theme: ThemeId) -> Bool { @is_read() and not @is_considered(theme) }
 
+// The code and its claims both call the four functions above, so this says what they have to mean.
+pub proof fn states_mean_what_they_say(answer: Answer, theme: ThemeId) {
+  spec is_yes = any tag in answer.tags { tag.theme == theme }
+  spec is_checked = any id in answer.checked { id == theme }
+  claim answer.is_read() == (answer.turn is not none)
+  claim answer.mentions(theme) == is_yes
+  claim answer.is_considered(theme) == (is_yes or is_checked)
+  claim answer.is_waiting(theme) == (answer.turn is not none and not is_yes and not is_checked)
+}
+
 pub fn Answer.has_same_words(self, other: Answer) -> Bool {
   @respondent == other.respondent and @question == other.question and @text == other.text
 }

@@ -58,25 +58,32 @@ pub fn Clues.likeliest_passage(self, text: Str) -> Span {
 }
 
 pub fn queue(answers: [Answer], theme: ThemeId, clues: Clues, index: WordIndex) -> List<Candidate> {
-  ranked(answers, theme, index.by_answer.map(found => clues.score(found)))
-}
-
-fn ranked(answers: [Answer], theme: ThemeId, scores: [Int]) -> List<Candidate> {
-  require scores.size == answers.size
+  require index.by_answer.size == answers.size
 
   // However unlikely it looks, every waiting answer is in the queue, and nothing else is.
   claim every at, answer in answers {
-    answer.is_waiting(theme) == result.has(Candidate { at, score: scores[at] })
+    answer.is_waiting(theme) == any candidate in result { candidate.at == at }
   }
 
   claim result.size == answers.count(answer => answer.is_waiting(theme))
+
+  // Each has its own answer's score, and the highest comes first.
+  claim every candidate in result {
+    candidate.score == clues.score(index.by_answer[candidate.at])
+  }
+
   claim every place in 1..result.size { result[place - 1].score >= result[place].score }
 
+  scores = index.by_answer.map(found => clues.score(found))
   var candidates = List<Candidate>()
   for at, answer in answers {
     if answer.is_waiting(theme) { candidates.push(Candidate { at, score: scores[at] }) }
   }
 
   candidates.sort_by(candidate => -candidate.score)
+  prove every at, answer in answers {
+    answer.is_waiting(theme) == candidates.has(Candidate { at, score: scores[at] })
+  }
+
   candidates
 }
