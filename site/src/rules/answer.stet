@@ -192,11 +192,42 @@ pub fn Answer.split(edit self, first: ThemeId, second: ThemeId, sides: Map<Span,
   // No other theme gains a passage.
   claim every tag in @tags { old @tags.has(tag) or tag.theme == second }
 
+  // Each passage goes to the half that she chose, or to both.
+  claim if first != second and not old @mentions(second) {
+    every tag: Tag {
+      @tags.has(tag) == is_split_tag(tag, old @tags, first, second, sides.get(tag.span))
+    }
+  }
+
   passages = @tags.filter(tag => tag.theme == first)
   @forget(first)
-  for tag in passages {
+  spec others = @tags
+  for at, tag in passages {
+    invariant every other: Tag {
+      is_sorted = passages[..at].has(Tag { theme: first, span: other.span })
+      chosen = sides.get(other.span) else :first
+      is_chosen =
+        (other.theme == first and chosen != :second) or (other.theme == second and chosen != :first)
+      @tags.has(other) == (others.has(other) or (is_sorted and is_chosen))
+    }
+
     side = sides.get(tag.span) else :first
     if side != :second { @tag(tag) }
     if side != :first { @tag(Tag { theme: second, span: tag.span }) }
+  }
+}
+
+// Whether a split leaves this tag, given the tags before it and the side that its span was put on.
+pub spec fn is_split_tag(
+  tag: Tag,
+  before: [Tag],
+  first: ThemeId,
+  second: ThemeId,
+  side: Side?,
+) -> Bool {
+  if tag.theme == second {
+    before.has(Tag { theme: first, span: tag.span }) and side is some(:second | :both)
+  } else {
+    before.has(tag) and (tag.theme != first or side is not some(:second))
   }
 }

@@ -5,7 +5,7 @@
 import json { Json }
 import text_search
 import unicode
-import ./answer { Answer, Respondent, Side, Span, Tag, ThemeId, is_merge_of }
+import ./answer { Answer, Respondent, Side, Span, Tag, ThemeId, is_merge_of, is_split_tag }
 import ./tally { respondents_for }
 
 // What the researcher calls a theme, and her note on what belongs in it.
@@ -166,6 +166,16 @@ pub fn Study.split(edit self, id: ThemeId, split: Split) {
     every tag in answer.tags {
       @answers[at].tags.has(tag)
         or @answers[at].tags.has(Tag { theme: old @next_theme, span: tag.span })
+    }
+  }
+
+  // Each passage goes to the half that she chose, or to both.
+  claim if old @themes.has(id) {
+    every at, answer in old @answers {
+      every tag: Tag {
+        side = split.sides.get(at)?.get(tag.span)
+        @answers[at].tags.has(tag) == is_split_tag(tag, answer.tags, id, old @next_theme, side)
+      }
     }
   }
 
