@@ -146,7 +146,10 @@ pub fn Answer.forget(edit self, theme: ThemeId) {
 pub fn Answer.merge(edit self, from: ThemeId, into: ThemeId) {
   require from != into
   claim is_merge_of(self, old self, from, into)
-  claim every id in @checked { id != from and old @checked.has(id) }
+  claim @turn == old @turn
+  claim every id: ThemeId {
+    @checked.has(id) == is_merged_check(id, old @checked, from, into)
+  }
 
   // Every passage of either theme is kept, and no other appears.
   claim every tag: Tag {
@@ -173,6 +176,11 @@ pub fn Answer.merge(edit self, from: ThemeId, into: ThemeId) {
   }
 }
 
+// Whether a merge leaves an answer checked for this theme, given what it was checked for before.
+pub spec fn is_merged_check(id: ThemeId, before: [ThemeId], from: ThemeId, into: ThemeId) -> Bool {
+  before.has(id) and id != from and (id != into or before.has(from))
+}
+
 pub spec fn is_merge_of(after: Answer, before: Answer, from: ThemeId, into: ThemeId) -> Bool {
   is_yes = before.mentions(from) or before.mentions(into)
   was_considered = before.is_considered(from) and before.is_considered(into)
@@ -184,6 +192,9 @@ pub spec fn is_merge_of(after: Answer, before: Answer, from: ThemeId, into: Them
 // Both halves mean something that the old theme didn't, so no earlier decision stands. An answer
 // is considered for a half only if one of its passages is put there.
 pub fn Answer.split(edit self, first: ThemeId, second: ThemeId, sides: Map<Span, Side>) {
+  claim @has_same_words(old self) and @turn == old @turn
+  claim every id: ThemeId { @checked.has(id) == (old @checked.has(id) and id != first) }
+
   // No passage is lost.
   claim every tag in old @tags {
     @tags.has(tag) or @tags.has(Tag { theme: second, span: tag.span })

@@ -57,15 +57,106 @@ spec fn leaves_tag(change: Change, before: Study, at: Int, tag: Tag) -> Bool {
   }
 }
 
+// Whether this answer has been checked for this theme after the change.
+spec fn leaves_checked(change: Change, before: Study, at: Int, theme: ThemeId) -> Bool {
+  answer = before.answers.get(at) else return false
+  had = answer.checked.has(theme)
+  match change {
+    :finish(finished) if finished == at and not answer.is_read() => before.themes.has(theme)
+    :untag(untagged, removed) if untagged == at and removed.theme == theme => {
+      is_last = every tag in answer.tags { tag == removed or tag.theme != theme }
+      had or (answer.is_read() and answer.tags.has(removed) and is_last)
+    }
+    :rule_out(positions, ruled_out) if positions.has(at) and ruled_out == theme =>
+      had or (before.themes.has(theme) and answer.is_waiting(theme))
+    :merge(from, into, _) if are_two_themes(before, from, into) =>
+      had and theme != from and (theme != into or answer.checked.has(from))
+    :split(changed, _) | :remove(changed) => had and theme != changed
+    else => had
+  }
+}
+
+// What this theme is called after the change, or none if there's no such theme.
+spec fn wording_after(change: Change, before: Study, theme: ThemeId) -> Wording? {
+  had = before.themes.get(theme)?.wording
+  is_new = theme == before.next_theme
+  match change {
+    :add_theme(wording) | :invent(wording, _, _) if is_new => wording
+    :reword(reworded, wording) if reworded == theme and had is not none => wording
+    :merge(from, into, wording) if are_two_themes(before, from, into) => if theme == from {
+      none
+    } else if theme == into {
+      wording
+    } else {
+      had
+    }
+    :split(first, split) if before.themes.has(first) => if theme == first {
+      split.first
+    } else if is_new {
+      split.second
+    } else {
+      had
+    }
+    :remove(removed) if removed == theme => none
+    else => had
+  }
+}
+
+// Whether the change invents this theme, or makes it one half of a split.
+spec fn starts_afresh(change: Change, before: Study, theme: ThemeId) -> Bool {
+  match change {
+    :add_theme(_) | :invent(_, _, _) => theme == before.next_theme
+    :split(first, _) => before.themes.has(first) and (theme == first or theme == before.next_theme)
+    else => false
+  }
+}
+
 pub fn Change.apply(self, edit study: Study) {
   // No change loses an answer, or alters its text or who wrote it.
   claim study.answers.size >= old study.answers.size
   claim every at, answer in old study.answers { study.answers[at].has_same_words(answer) }
 
+  // Answers are only added when she adds them, and each arrives as it was given, and unread.
+  spec added = if self is :add_answers(entries) { entries } else { [] }
+  claim study.answers.size == old study.answers.size + added.size
+  claim every at, entry in added {
+    answer = study.answers[old study.answers.size + at]
+    entry == Entry { respondent: answer.respondent, question: answer.question, text: answer.text }
+      and answer.turn is none
+      and answer.tags.is_empty()
+  }
+
   // No answer is ever ruled out on her behalf.
   claim every at, answer in old study.answers {
     every theme in study.answers[at].checked {
       answer.checked.has(theme) or decides(self, at, theme)
+    }
+  }
+
+  // Each no is recorded, and stands for as long as its theme keeps its meaning.
+  claim every at in 0..old study.answers.size {
+    every theme: ThemeId {
+      study.answers[at].checked.has(theme) == leaves_checked(self, old study, at, theme)
+    }
+  }
+
+  // An answer counts as read from when she finishes it.
+  claim every at, answer in old study.answers {
+    study.answers[at].is_read()
+      == (answer.is_read() or (self is :finish(finished) and finished == at))
+  }
+
+  // The themes are just those that she has made and kept, as she worded them.
+  claim every theme: ThemeId {
+    study.themes.get(theme)?.wording == wording_after(self, old study, theme)
+  }
+
+  // A new or split theme queues every answer that's been read and has no passage in it.
+  claim every theme: ThemeId {
+    if starts_afresh(self, old study, theme) {
+      every answer in study.answers {
+        answer.is_waiting(theme) == (answer.is_read() and not answer.mentions(theme))
+      }
     }
   }
 
@@ -99,7 +190,7 @@ pub fn Change.apply(self, edit study: Study) {
     :finish(at) => study.finish(at)
     :tag(at, tag) => study.tag(at, tag)
     :untag(at, tag) => study.untag(at, tag)
-    :rule_out(positions, theme) => for at in positions { study.rule_out(at, theme) }
+    :rule_out(positions, theme) => study.rule_out_all(positions, theme)
     :add_theme(wording) => _ = study.add_theme(wording)
     :invent(wording, at, span) => {
       theme = study.add_theme(wording)

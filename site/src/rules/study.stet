@@ -5,7 +5,9 @@
 import json { Json }
 import text_search
 import unicode
-import ./answer { Answer, Respondent, Side, Span, Tag, ThemeId, is_merge_of, is_split_tag }
+import ./answer {
+  Answer, Respondent, Side, Span, Tag, ThemeId, is_merge_of, is_merged_check, is_split_tag,
+}
 import ./tally { respondents_for }
 
 // What the researcher calls a theme, and her note on what belongs in it.
@@ -114,6 +116,32 @@ pub fn Study.rule_out(edit self, at: Int, id: ThemeId) {
   if @themes.has(id) and edit @answers.get(at) is some(answer) { answer.rule_out(id) }
 }
 
+pub fn Study.rule_out_all(edit self, positions: [Int], id: ThemeId) {
+  claim is_ruled_out(self, old self, positions, id)
+
+  for done, at in positions {
+    invariant is_ruled_out(self, old self, positions[..done], id)
+
+    @rule_out(at, id)
+  }
+}
+
+// Whether all that has changed is a no to this theme, for each of these answers that was waiting.
+spec fn is_ruled_out(after: Study, before: Study, positions: [Int], id: ThemeId) -> Bool {
+  identical(after.themes, before.themes)
+    and after.answers.size == before.answers.size
+    and every at, answer in before.answers {
+      now = after.answers[at]
+      is_no = positions.has(at) and before.themes.has(id) and answer.is_waiting(id)
+      now.has_same_words(answer)
+        and now.turn == answer.turn
+        and now.tags == answer.tags
+        and every theme: ThemeId {
+          now.checked.has(theme) == (answer.checked.has(theme) or (is_no and theme == id))
+        }
+    }
+}
+
 pub fn Study.remove_theme(edit self, id: ThemeId) {
   for edit answer in @answers { answer.forget(id) }
   @themes.retain((other, _) => other != id)
@@ -137,6 +165,15 @@ pub fn Study.merge(edit self, from: ThemeId, into: ThemeId, wording: Wording) {
     }
   }
 
+  // A no carries over if it was a no to both.
+  claim if old @can_merge(from, into) {
+    every at, answer in old @answers {
+      every id: ThemeId {
+        @answers[at].checked.has(id) == is_merged_check(id, answer.checked, from, into)
+      }
+    }
+  }
+
   // The merged theme has just the people who were behind either one.
   claim if old @can_merge(from, into) {
     every person: Respondent {
@@ -154,6 +191,18 @@ pub fn Study.merge(edit self, from: ThemeId, into: ThemeId, wording: Wording) {
 
 // The first half keeps the theme's id, and so its color and its key.
 pub fn Study.split(edit self, id: ThemeId, split: Split) {
+  claim old @themes.has(id) or identical(self, old self)
+
+  // The halves are worded as she asked, and no other theme changes.
+  claim if old @themes.has(id) {
+    @themes.get(id)?.wording == split.first
+      and @themes.get(old @next_theme)?.wording == split.second
+  }
+
+  claim every other: ThemeId {
+    other == id or other == old @next_theme or @themes.get(other) == old @themes.get(other)
+  }
+
   // Every answer that's been read is queued for each half that it has no passage in.
   claim if old @themes.has(id) {
     every answer in @answers {
@@ -179,9 +228,11 @@ pub fn Study.split(edit self, id: ThemeId, split: Split) {
     }
   }
 
-  // A split rules nothing out.
+  // A split rules nothing out, and every other theme keeps its noes.
   claim every at, answer in old @answers {
-    every theme in @answers[at].checked { answer.checked.has(theme) }
+    every theme: ThemeId {
+      @answers[at].checked.has(theme) == (answer.checked.has(theme) and theme != id)
+    }
   }
 
   if not @themes.has(id) { return }
