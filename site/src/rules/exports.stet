@@ -92,6 +92,10 @@ pub fn matrix_csv(study: Study) -> Text {
 
 // A 0 says that they didn't raise it, so the cell stays blank until that's known.
 fn matrix_cell(answers: [Answer], theme: ThemeId) -> Text {
+  claim (result == "1") == any answer in answers { answer.mentions(theme) }
+  claim (result == "0")
+    == every answer in answers { answer.checked.has(theme) and not answer.mentions(theme) }
+
   if answers.any(answer => answer.mentions(theme)) { return "1" }
   if answers.all(answer => answer.is_considered(theme)) { "0" } else { "" }
 }

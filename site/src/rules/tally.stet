@@ -11,11 +11,15 @@ pub fn Tally.is_complete(self) -> Bool { @waiting == 0 and @unread == 0 }
 pub fn Tally.unconsidered(self) -> Int { @waiting + @unread }
 
 pub fn Tally.status(self) -> Text {
+  claim if @is_complete() { result == "Complete" } else { result.starts_with("Incomplete") }
+
   if @is_complete() { "Complete" } else { "Incomplete, {@unconsidered()} to consider" }
 }
 
 // The count as a share of this many people. It's marked with a + while it may still grow.
 pub fn Tally.share(self, people: Int) -> Text {
+  claim result.ends_with("+") == not @is_complete()
+
   "{percent(@respondents, people)}%{if @is_complete() { "" } else { "+" }}"
 }
 
@@ -26,6 +30,10 @@ pub fn percent(part: Int, whole: Int) -> Int {
 
 // The people who wrote these answers, each listed once.
 pub fn everyone(answers: [Answer]) -> Set<Respondent> {
+  claim every person: Respondent {
+    result.has(person) == any answer in answers { answer.respondent == person }
+  }
+
   Set.of(answers.map(answer => answer.respondent))
 }
 
@@ -50,6 +58,14 @@ pub fn tally(answers: [Answer], theme: ThemeId) -> Tally {
     answer.checked.has(theme) or any tag in answer.tags { tag.theme == theme }
   }
 
+  claim result.waiting == answers.count(answer => answer.is_waiting(theme))
+  claim result.waiting + result.unread == answers.count(answer => not answer.is_considered(theme))
+
+  // A count is never called complete while there's an answer that she has neither read nor tagged.
+  claim if result.is_complete() {
+    every answer in answers { answer.turn is not none or not answer.tags.is_empty() }
+  }
+
   Tally {
     respondents: respondents_for(answers, theme).size,
     waiting: answers.count(answer => answer.is_waiting(theme)),
@@ -66,6 +82,12 @@ pub fn tally_if_merged(take study: Study, from: ThemeId, into: ThemeId) -> Tally
 pub data Standing { key id: ThemeId, wording: Wording, tally: Tally }
 
 pub fn standings(study: Study) -> List<Standing> {
+  // Every theme is listed once, with its own count over all the answers.
+  claim result.map(it => it.id) == study.themes.keys()
+  claim every it in result {
+    study.themes.get(it.id)?.wording == it.wording and it.tally == tally(study.answers, it.id)
+  }
+
   study.themes.map((id, theme) => Standing {
     id,
     wording: theme.wording,
@@ -73,4 +95,11 @@ pub fn standings(study: Study) -> List<Standing> {
   })
 }
 
-pub fn ranked(all: [Standing]) -> List<Standing> { all.sorted_by(it => -it.tally.respondents) }
+pub fn ranked(all: [Standing]) -> List<Standing> {
+  claim is_permutation(result, all)
+  claim every at in 1..result.size {
+    result[at - 1].tally.respondents >= result[at].tally.respondents
+  }
+
+  all.sorted_by(it => -it.tally.respondents)
+}
