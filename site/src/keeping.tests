@@ -21,6 +21,45 @@ test "adding answers skips the old ones, and makes a complete count incomplete" 
   expect counts(tab) == ["Delays 1+ of 2 (50%+) Incomplete, 1 to consider"]
 }
 
+test "a known respondent's new answers are added, and she still counts once" {
+  tab = open_survey("id,why\nA,It is always late")
+  invent(tab, "Delays")
+  choose(tab, "Add answers…")
+
+  // Just the first cell is old. The others have a new question, new words or a new person.
+  drop_file(
+    tab,
+    "later.csv",
+    """
+      id,why,more
+      A,It is always late,It is always late
+      A,It is always LATE,
+      a,It is always late,
+      """,
+  )
+  expect tab.is_visible("Leaving out 1 answer that the study already has.")
+  tab.click("Add them")
+  for _ in 0..3 {
+    tab.click("Done, next answer")
+    tab.click("Tag as Delays")
+  }
+
+  go_to(tab, "Findings")
+  expect counts(tab) == ["Delays 2 of 2 (100%) Complete"]
+  expect tab.texts(css("blockquote + div .muted")) == ["A", "A", "A", "a"]
+}
+
+test "answers that are added with no ids are new people, even if their words are old" {
+  tab = open_survey("why\nLate\nSlow")
+  choose(tab, "Add answers…")
+  (name, contents) = each(("later.txt", "Late"), ("later.csv", "why\nLate"))
+  drop_file(tab, name, contents)
+  expect tab.has_text(css(".alert.warning"), "already has the words of 1 of these")
+  tab.click("Add them")
+  go_to(tab, "Answers")
+  expect tab.texts(css("tbody td:nth-child(2)")) == ["#1", "#2", "#3"]
+}
+
 test "a project file carries the study to another browser" {
   tab = open_sample()
   invent(tab, "Safety")

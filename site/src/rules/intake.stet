@@ -19,13 +19,29 @@ const prose_words = 4
 
 pub fn is_blank(text: Str) -> Bool { unicode.trim(text).is_empty() }
 
+spec fn has_words(text: Str) -> Bool { unicode.trim(text).size > 0 }
+
 // The number for the next person who comes without an id.
 pub fn next_number(answers: [Answer]) -> Int {
+  // So a newcomer is never taken for someone who's already in the study.
+  claim every answer in answers {
+    if answer.respondent is :numbered(number) { number < result }
+  }
+
   numbers = answers.map(answer => if answer.respondent is :numbered(number) { number } else { 0 })
   (numbers.max() else 0) + 1
 }
 
 pub fn entries_from_lines(text: Str, first_number: Int) -> List<Entry> {
+  // Each line that isn't blank is an answer just as it's written, from a person of its own.
+  spec written = text.split_in(ascii_set("\r\n")).filter(line => has_words(line))
+  claim result.size == written.size
+  claim every at, entry in result {
+    entry.text == written[at]
+      and entry.respondent is :numbered(number)
+      and number == first_number + at
+  }
+
   lines = text.split_in(ascii_set("\r\n")).filter(line => not is_blank(line))
   List.filled_by(lines.size, at => Entry {
     respondent: :numbered(first_number + at),
@@ -88,8 +104,54 @@ fn Sheet.average_words(self, column: Int) -> Int {
   if counts.is_empty() { 0 } else { counts.sum() / counts.size }
 }
 
-// A row with no id is a person of its own, whichever of its cells they filled in.
+spec fn is_answer_cell(columns: Columns, row: [Text], column: Int) -> Bool {
+  columns.answers.has(column)
+    and column != columns.respondent
+    and has_words(row.get(column) else "")
+}
+
+// Whether the entry is this cell as it's written. An id only loses the spaces around it, and a row
+// with no id is a person of its own, whichever of its cells they filled in.
+spec fn Sheet.is_entry_for(
+  self,
+  entry: Entry,
+  at: Int,
+  column: Int,
+  columns: Columns,
+  first_number: Int,
+) -> Bool {
+  row = @rows[at]
+  id = if columns.respondent is some(who) { unicode.trim(row.get(who) else "") } else { "" }
+  is_author = match entry.respondent {
+    :named(name) => name == id and id != ""
+    :numbered(number) => number == first_number + at and id == ""
+  }
+
+  is_author and entry.text == row[column] and entry.question == @headers.get(column)
+}
+
 pub fn Sheet.entries(self, columns: Columns, first_number: Int) -> List<Entry> {
+  // Every answer in the chosen columns is taken once, and nothing else is.
+  claim result.size == @rows.sum(
+    row => range_list(0, row.size).count(column => is_answer_cell(columns, row, column))
+  )
+  claim every at, row in @rows {
+    every column in 0..row.size {
+      if is_answer_cell(columns, row, column) {
+        any entry in result { @is_entry_for(entry, at, column, columns, first_number) }
+      }
+    }
+  }
+
+  claim every entry in result {
+    any at, row in @rows {
+      any column in 0..row.size {
+        is_answer_cell(columns, row, column)
+          and @is_entry_for(entry, at, column, columns, first_number)
+      }
+    }
+  }
+
   var entries = List<Entry>()
   for at, row in @rows {
     id = if columns.respondent is some(column) { unicode.trim(row[column]) } else { "" }
@@ -107,6 +169,11 @@ pub fn Sheet.entries(self, columns: Columns, first_number: Int) -> List<Entry> {
 // Leaves out what the study already has, so that a later export of one survey adds just its new
 // rows.
 pub fn only_new(entries: [Entry], answers: [Answer]) -> List<Entry> {
+  // An answer is only left out if that person has already given those words to that question.
+  claim result == entries.filter(entry => not answers.any(it => {
+    it.respondent == entry.respondent and it.question == entry.question and it.text == entry.text
+  }))
+
   known = Set.of(answers.map(it => Entry {
     respondent: it.respondent,
     question: it.question,

@@ -53,3 +53,22 @@ test "importing again skips the people who have ids, and notices those who don't
   expect again.map(entry => entry.respondent.label()) == ["#4", "#4"]
   expect count_lookalikes(again, study.answers) == 2
 }
+
+test "ids are one person only if they differ by nothing but the spaces around them" {
+  sheet = read_sheet("id,why\na,x\nA,x\n a\u{a0},x\n01,x\n1,x\na b,x\na  b,x\n#9,x\n ,x\n,x")
+  expect sheet.entries(Columns { respondent: 0, answers: [1] }, 1).map(it => it.respondent) == [
+    :named("a"), :named("A"), :named("a"), :named("01"), :named("1"), :named("a b"), :named("a  b"),
+    :named("#9"), :numbered(9), :numbered(10),
+  ]
+}
+
+test "every row of a long sheet comes through once, whatever its separator and line endings" {
+  (separator, ending) = (each(",", ";", "\t"), each("\n", "\r\n", "\r"))
+  rows = List.filled_by(3000, at => "R{at / 2}{separator}Late")
+  sheet = read_sheet("id{separator}why{ending}{rows.join(ending)}")
+  expect sheet.entries(sheet.guess_columns(), 1) == List.filled_by(3000, at => Entry {
+    respondent: :named("R{at / 2}"),
+    question: "why",
+    text: "Late",
+  })
+}
