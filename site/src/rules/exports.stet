@@ -1,6 +1,6 @@
 // The files that findings leave in.
 import csv
-import ./answer { Answer, Respondent, ThemeId }
+import ./answer { Answer, Respondent, Tag, ThemeId }
 import ./curve { Curve }
 import ./quotations { Quotation, quotations_for }
 import ./study { Study }
@@ -35,10 +35,68 @@ fn report_heading(theme: Standing, people: Int) -> Text {
   "\n\n{name}\n{"-".repeat(name.char_count())}\n{note}Respondents: {count}\n"
 }
 
+// Whether the row has just the tagged bytes, beside their theme, their author and the question.
+spec fn is_row_for(row: [Text], study: Study, answer: Answer, tag: Tag) -> Bool {
+  [theme, respondent, question, words] = row else return false
+  theme == study.themes.get(tag.theme)?.wording.name
+    and respondent == answer.respondent.label()
+    and question == answer.question
+    and tag.span.fits(answer.text)
+    and words == answer.text[tag.span.start..tag.span.end]
+}
+
 pub fn quotation_rows(study: Study) -> List<List<Text>> {
-  ranked(standings(study)).flat_map(theme => {
-    quotations_for(study.answers, theme.id).map(it => quotation_row(study, theme, it))
-  })
+  // Every tagged passage has a row, and there are no others.
+  claim every answer in study.answers {
+    every tag in answer.tags {
+      any row in result { is_row_for(row, study, answer, tag) }
+    }
+  }
+
+  claim every row in result { is_tagged_row(row, study) }
+
+  themes = ranked(standings(study))
+  prove every id, _ in study.themes {
+    any theme in themes { theme.id == id }
+  }
+
+  var rows = List<List<Text>>()
+  for done, theme in themes {
+    invariant every row in rows { is_tagged_row(row, study) }
+    invariant every earlier in themes[..done] { has_passages(rows, study, earlier.id) }
+
+    rows.append(theme_rows(study, theme))
+  }
+
+  rows
+}
+
+spec fn is_tagged_row(row: [Text], study: Study) -> Bool {
+  any answer in study.answers {
+    any tag in answer.tags { is_row_for(row, study, answer, tag) }
+  }
+}
+
+spec fn has_passages(rows: [List<Text>], study: Study, theme: ThemeId) -> Bool {
+  every answer in study.answers {
+    every tag in answer.tags {
+      tag.theme != theme or any row in rows { is_row_for(row, study, answer, tag) }
+    }
+  }
+}
+
+fn theme_rows(study: Study, theme: Standing) -> List<List<Text>> {
+  proved require study.themes.get(theme.id)?.wording == theme.wording
+  claim has_passages(result, study, theme.id)
+  claim every row in result { is_tagged_row(row, study) }
+
+  found = quotations_for(study.answers, theme.id)
+  rows = found.map(it => quotation_row(study, theme, it))
+  prove every at, it in found {
+    is_row_for(rows[at], study, study.answers[it.at], Tag { theme: theme.id, span: it.span })
+  }
+
+  rows
 }
 
 fn quotation_row(study: Study, theme: Standing, quotation: Quotation) -> List<Text> {
@@ -49,10 +107,28 @@ fn quotation_row(study: Study, theme: Standing, quotation: Quotation) -> List<Te
 // The usual guard against formulas puts an apostrophe in the cell, which would alter a quotation.
 // So the cells are written exactly, and the page warns of any that `looks_like_formula`.
 pub fn quotations_csv(study: Study) -> Text {
-  var text: Text = byte_order_mark
-  csv.add_exact_row(edit text, ["Theme", "Respondent", "Question", "Quotation"], ',')
-  for row in quotation_rows(study) { csv.add_exact_row(edit text, row, ',') }
-  text
+  claim csv.rows(result, ',')[1..] == quotation_rows(study)
+
+  header: List<Text> = ["Theme", "Respondent", "Question", "Quotation"]
+  exact_csv([header] + quotation_rows(study))
+}
+
+fn exact_csv(rows: [List<Text>]) -> Text {
+  proved require every row in rows { row.size > 0 }
+  claim csv.rows(result, ',') == rows
+
+  var sheet = csv.Writer.for_programs(',')
+  for at, row in rows {
+    invariant csv.is_written_table(sheet.pending_text(), rows[..at], ',', false)
+
+    spec before = sheet
+    sheet.write_row(row)
+    proof csv.written_table_grows(sheet.pending_text(), before.pending_text(), rows, at, before)
+  }
+
+  text = sheet.take_text()
+  proof csv.written_table_reads_back(text, rows, ',', false)
+  "{byte_order_mark}{text}"
 }
 
 pub fn looks_like_formula(cell: Str) -> Bool {
