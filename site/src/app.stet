@@ -4,6 +4,7 @@ import widgets/tabs
 import widgets/toasts
 import widgets/tooltips
 import ./commands
+import ./rules/exports
 import ./session
 import ./views/answers_screen { AnswersScreen }
 import ./views/findings_screen { FindingsScreen }
@@ -15,6 +16,14 @@ import ./views/top_bar { TopBar }
 import ./views/welcome { Welcome }
 
 const config = site.Config { base: "./" }
+
+// The answers stay in the browser.
+claim never uses network
+
+// A quotations file that a spreadsheet could run isn't made until she has agreed to it.
+claim before exports.quotations_csv(study) {
+  exports.needs_formula_warning(study) returned false or dialog.confirm returned true
+}
 
 view Page() {
   <div on.keydown={commands.press(event)}>

@@ -21,18 +21,20 @@ pub type Action =
 
 fn command(id: Action, keys: Keys, label: Str) -> Command<Action> { Command { id, keys, label } }
 
-const for_reading: List<Command<Action>> = [
+// These lists never change. They're live because a claim about the whole page can't be proved past
+// a constant that holds `Keys`.
+live for_reading: List<Command<Action>> = [
   command(:finish, "d", "Done, next answer"),
   command(:go_back, "b", "Back to the previous answer"),
   command(:name_theme, "t", "Invent or find a theme"),
 ]
 
-const for_looking_back: List<Command<Action>> = [
+live for_looking_back: List<Command<Action>> = [
   command(:yes, "y", "Yes, tag the marked passage"),
   command(:no, "n", "No, it isn't about this theme"),
 ]
 
-const for_selecting: List<Command<Action>> = [
+live for_selecting: List<Command<Action>> = [
   command(:move(:next_sentence), "right", "Select the next sentence"),
   command(:move(:previous_sentence), "left", "Select the previous sentence"),
   command(:move(:start_earlier), "[", "Start a word earlier"),
@@ -42,7 +44,7 @@ const for_selecting: List<Command<Action>> = [
   command(:deselect, "escape", "Clear the selection"),
 ]
 
-const for_everywhere: List<Command<Action>> = [
+live for_everywhere: List<Command<Action>> = [
   command(:undo, "mod+z", "Undo"),
   command(:redo, "mod+shift+z", "Redo"),
   command(:help, "?", "Show these keys"),
@@ -57,10 +59,10 @@ live for_tagging = List.filled_by(min(session.standings.size, reading.numbered_t
 })
 
 pub live available = match session.place.screen {
-  _ if session.study.answers.is_empty() => for_everywhere
-  :read => for_reading + @for_tagging + for_selecting + for_everywhere
-  :look_back => for_looking_back + for_selecting + for_everywhere
-  :findings | :answers => for_everywhere
+  _ if session.study.answers.is_empty() => @for_everywhere
+  :read => @for_reading + @for_tagging + @for_selecting + @for_everywhere
+  :look_back => @for_looking_back + @for_selecting + @for_everywhere
+  :findings | :answers => @for_everywhere
 }
 
 pub fn show_help(is_shown: Bool) { @shows_help = is_shown }

@@ -1,5 +1,5 @@
 import test_tabs { BrowserTab }
-import ./steps { go_to, invent, open_sample, open_survey }
+import ./steps { go_to, invent, open_project, open_sample, open_survey }
 
 with test_tabs
 
@@ -20,15 +20,30 @@ test "a passage goes from a file, through a reload, to its export unchanged" {
     .ends_with("\r\nClosed,A,why,\"Cafe\u{301}  \"\"shut\"\",\r\n<\"\r\n")
 }
 
+test "Copy, the report and a project file keep a quotation's spaces, line breaks and accents" {
+  words = "Two  spaces,\ta tab\r\nand\n\nmore\u{a0}lines\rat the “Cafe\u{301}” <b>&amp;👍🏽"
+  first = open_survey("id,why\nA,\"{words}\"")
+  invent(first, "Layout")
+  first.click("Study")
+  first.click("Save a project file")
+  for tab in [first, open_project(first.downloads()[0].body)] {
+    export_as(tab, "Report with quotations (text)")
+    expect tab.downloads().last()?.text().ends_with("\n“{words}” (A)\n") == true
+    tab.click("Copy A's words")
+    expect tab.copied() == words
+  }
+}
+
 test "a quotation that a spreadsheet could run is warned of, and not altered" {
-  tab = open_survey("id,why\nA,=1+1")
+  formula = each("=1+1", "+1+1", "-1+1", "@SUM(1)")
+  tab = open_survey("id,why\nA,{formula}")
   invent(tab, "Sums")
   export_as(tab, "Quotations (CSV)")
   tab.click("Cancel")
   expect tab.downloads().is_empty()
   export_as(tab, "Quotations (CSV)")
   tab.click("Download")
-  expect tab.downloads()[0].text().ends_with("Sums,A,why,=1+1\r\n")
+  expect tab.downloads()[0].text().ends_with("Sums,A,why,{formula}\r\n")
 }
 
 test "each item gives the file that it names" {

@@ -105,7 +105,7 @@ fn quotation_row(study: Study, theme: Standing, quotation: Quotation) -> List<Te
 }
 
 // The usual guard against formulas puts an apostrophe in the cell, which would alter a quotation.
-// So the cells are written exactly, and the page warns of any that `looks_like_formula`.
+// So the cells are written exactly, and the page asks first if `needs_formula_warning`.
 pub fn quotations_csv(study: Study) -> Text {
   claim csv.rows(result, ',')[1..] == quotation_rows(study)
 
@@ -131,9 +131,19 @@ fn exact_csv(rows: [List<Text>]) -> Text {
   "{byte_order_mark}{text}"
 }
 
-pub fn looks_like_formula(cell: Str) -> Bool {
-  cell.trim_start().get(0) is some('=' | '+' | '-' | '@')
+pub fn needs_formula_warning(study: Study) -> Bool {
+  claim result == any row in quotation_rows(study) {
+    any cell in row { may_be_run(cell) }
+  }
+
+  quotation_rows(study).any(row => row.any(cell => looks_like_formula(cell)))
 }
+
+spec fn may_be_run(cell: Str) -> Bool {
+  any sign in ["=", "+", "-", "@"] { cell.trim_start().starts_with(sign) }
+}
+
+fn looks_like_formula(cell: Str) -> Bool { cell.trim_start().get(0) is some('=' | '+' | '-' | '@') }
 
 pub fn counts_csv(study: Study) -> Text {
   people = everyone(study.answers).size

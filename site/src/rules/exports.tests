@@ -1,5 +1,6 @@
 import ./answer { Span, Tag }
 import ./fixtures { invent, study_of, tag_words }
+import ./study { Entry }
 
 fn small_study() -> Study {
   var study = study_of([("Ann", "Dear"), ("Bo", "Late"), ("Cy", "So late"), ("Cy", "Slow")])
@@ -69,4 +70,27 @@ test "so are those that a file format would like to tidy" {
     each("=1+1", "- no", " a  b\t", "a\r\nb\rc\n", `"a", 'b' <&> \`, "e\u{301}👍🏽", "\u{feff}a"),
     "!",
   )
+}
+
+// A study with one quotation, whose row has these cells.
+fn study_quoting(cells: [Text]) -> Study {
+  var study = Study()
+  study.add_answers([Entry { respondent: :named(cells[1]), question: cells[2], text: cells[3] }])
+  theme = invent(edit study, cells[0])
+  tag_words(edit study, 0, theme, cells[3])
+  study
+}
+
+test "a formula in any column is warned of, and a sign further along isn't" {
+  var cells: List<Text> = ["Value = 0", "ann@bus", "Follow-up", "1+1"]
+  expect not needs_formula_warning(study_quoting(cells))
+  (column, formula) = (each(0..4), each("=1", "+1", "-1", "@A", " \t=1"))
+  cells[column] = formula
+  expect needs_formula_warning(study_quoting(cells))
+}
+
+test "the tables that have no quotations put an apostrophe before a formula" {
+  study = study_quoting(["=A1", "@B2", "Why?", "Late"])
+  expect csv.rows(counts_csv(study), ',')[1] == ["'=A1", "1", "1", "Complete", ""]
+  expect csv.rows(matrix_csv(study), ',') == [["Respondent", "'=A1"], ["'@B2", "1"]]
 }

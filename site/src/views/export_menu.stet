@@ -30,8 +30,7 @@ pub fn download(ending: Str, text: Str) {
 action export_quotations() {
   skip if running
 
-  rows = exports.quotation_rows(session.study)
-  if rows.any(row => row.any(cell => exports.looks_like_formula(cell))) {
+  if exports.needs_formula_warning(session.study) {
     detail = "They start with =, +, - or @, and are exported exactly as written. A spreadsheet could run them, so import the file with its columns set to Text, and don't open it directly."
     if not await dialog.confirm(
       "Some cells look like formulas",

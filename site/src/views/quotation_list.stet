@@ -29,6 +29,8 @@ pub view QuotationList(theme: Standing) {
 }
 
 view Quote(quotation: Quotation) {
+  claim before Clipboard.write(copied) { copied == quotation.text }
+
   live who = quotation.respondent.label()
 
   <li>
