@@ -1,0 +1,70 @@
+import test_tabs { BrowserTab }
+import ./steps { heading, invent, open_sample, open_survey }
+
+with test_tabs
+
+test "Undo goes back 50 steps and no further, and Redo returns over all of them" {
+  set_time_limit(120s)
+  tab = open_survey("why\n{"Late\n".repeat(60)}")
+  for _ in 0..52 { tab.press("d") }
+  for number in reverse 3..=52 {
+    tab.press("ctrl+z")
+    expect heading(tab) == "Answer {number} of 60"
+  }
+
+  expect tab.is_disabled("Undo")
+  for _ in 0..50 { tab.press("ctrl+shift+z") }
+  expect heading(tab) == "Answer 53 of 60" and tab.is_disabled("Redo")
+}
+
+fn stored_study(tab: BrowserTab) -> Text {
+  tab.stored(:unsent, "study") else panic("a study is open")
+}
+
+type Job = tag | invent | merge | split | delete | add_answers
+
+fn carry_out(tab: BrowserTab, job: Job) {
+  if job is :merge | :split | :delete { tab.click("Change Fares") }
+  match job {
+    :tag => tab.press("1")
+    :invent => invent(tab, "Safety")
+    :merge => {
+      tab.click("Merge with another…")
+      tab.type("With", "Drivers")
+      tab.click("Merge")
+    }
+    :split => {
+      tab.click("Split in two…")
+      tab.type("Second theme", "Paying")
+      tab.click("Split")
+    }
+    :delete => tab.click("Delete")
+    :add_answers => {
+      tab.click("Study")
+      tab.click("Add answers…")
+      tab.type("Paste the answers", "Late\nSlow")
+      tab.click("Add them")
+    }
+  }
+}
+
+test "one Undo stores the study just as it was, and Redo just as it became" {
+  tab = open_sample()
+  before = stored_study(tab)
+  carry_out(tab, Job.all[each(0..Job.all.size)])
+  after = stored_study(tab)
+  expect after != before
+  tab.click("Undo")
+  expect stored_study(tab) == before
+  tab.click("Redo")
+  expect stored_study(tab) == after
+}
+
+test "a second look at an answer isn't a step, and a new step ends Redo" {
+  tab = open_sample()
+  for key in ["d", "b", "d", "ctrl+z"] { tab.press(key) }
+  expect heading(tab) == "Answer 19 of 49" and tab.is_visible("Done, next answer")
+  expect not tab.is_disabled("Redo")
+  tab.press("1")
+  expect tab.is_disabled("Redo")
+}
