@@ -102,6 +102,17 @@ spec fn wording_after(change: Change, before: Study, theme: ThemeId) -> Wording?
   }
 }
 
+// When a theme that the change leaves counts as having turned up.
+spec fn turn_after(change: Change, before: Study, theme: ThemeId) -> Int {
+  in_hand = min(before.answers.count(answer => answer.is_read()) + 1, before.answers.size)
+  had = before.themes.get(theme)?.turn else return in_hand
+  if change is :merge(from, into, _) and are_two_themes(before, from, into) and theme == into {
+    return min(had, before.themes[from].turn)
+  }
+
+  had
+}
+
 // Whether the change invents this theme, or makes it one half of a split.
 spec fn starts_afresh(change: Change, before: Study, theme: ThemeId) -> Bool {
   match change {
@@ -150,6 +161,9 @@ pub fn Change.apply(self, edit study: Study) {
   claim every theme: ThemeId {
     study.themes.get(theme)?.wording == wording_after(self, old study, theme)
   }
+
+  // Each has its right place on the curve.
+  claim every id, theme in study.themes { theme.turn == turn_after(self, old study, id) }
 
   // A new or split theme queues every answer that's been read and has no passage in it.
   claim every theme: ThemeId {

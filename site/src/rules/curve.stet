@@ -18,6 +18,16 @@ pub table Trend | label: Str {
 }
 
 pub fn Curve.new(study: Study) -> Curve {
+  // Each of today's themes is one step, where it turned up.
+  claim result.arrivals.size == study.themes.size
+  claim every id, theme in study.themes {
+    any it in result.arrivals { it.theme == id and it.turn == theme.turn }
+  }
+
+  claim every at, it in result.arrivals {
+    it.total == at + 1 and (at == 0 or result.arrivals[at - 1].turn <= it.turn)
+  }
+
   themes = study.themes.map((id, theme) => (theme.turn, id)).sorted()
   arrivals = List.filled_by(themes.size, at => {
     (turn, id) = themes[at]
@@ -32,6 +42,10 @@ pub fn Curve.window(self) -> Int { min(@reached, max(shortest_window, @reached /
 fn Curve.recent(self) -> Int { @arrivals.count(it => it.turn > @reached - @window()) }
 
 pub fn Curve.trend(self) -> Trend {
+  // It's leveling off if no theme turned up in the last fifth, or the last ten if that's more.
+  spec is_quiet = every it in @arrivals { @reached - it.turn >= max(10, @reached / 5) }
+  claim (result == :level) == (@arrivals.size > 0 and @reached >= 10 and is_quiet)
+
   if @arrivals.is_empty() or @reached < shortest_window { return :too_early }
   if @recent() > 0 { :rising } else { :level }
 }

@@ -193,10 +193,16 @@ pub fn Study.merge(edit self, from: ThemeId, into: ThemeId, wording: Wording) {
 pub fn Study.split(edit self, id: ThemeId, split: Split) {
   claim old @themes.has(id) or identical(self, old self)
 
-  // The halves are worded as she asked, and no other theme changes.
+  // The halves are worded as she asked.
   claim if old @themes.has(id) {
     @themes.get(id)?.wording == split.first
       and @themes.get(old @next_theme)?.wording == split.second
+  }
+
+  // The first half keeps the theme's place on the curve, and the second turns up now.
+  claim if (old @themes).get(id) is some(whole) {
+    @themes.get(id)?.turn == whole.turn
+      and @themes.get(old @next_theme)?.turn == min(old @read_count() + 1, @answers.size)
   }
 
   claim every other: ThemeId {
