@@ -1,7 +1,7 @@
 // Compares the study with a plain model, which keeps one mark for each answer and theme.
-import json
 import ./answer { Side }
 import ./fixtures { study_of }
+import ./project { read_project, write_project }
 import ./tally { tally }
 
 type Pick = Int where 0 <= it < 4
@@ -109,5 +109,5 @@ test "counts and queues match a plain model after every change" (steps: List<Ste
     }
   }
 
-  expect json.try_decode<Study>(json.encode(study)) == study
+  expect read_project(write_project(study)) == study
 }

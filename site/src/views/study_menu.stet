@@ -1,10 +1,10 @@
 // What can be done to the study as a whole: add to it, keep it in a file, or put it away.
 import icons { Icon }
-import json
 import uploads
 import widgets/dialog
 import widgets/menus { Menu, MenuItem }
 import widgets/toasts
+import ../rules/project { read_project, write_project }
 import ../rules/study { Entry, Study }
 import ../session
 import ./export_menu { download }
@@ -39,7 +39,7 @@ pub view StudyMenu() {
   }
 }
 
-fn save_project() { download("project.json", json.encode(session.study)) }
+fn save_project() { download("project.json", write_project(session.study)) }
 
 action close_study() {
   skip if running
@@ -61,7 +61,7 @@ pub view OpenProjectButton() {
     restart if running
 
     text = await Files.read_text(file) else ""
-    if json.try_decode<Study>(text) is some(saved) and not saved.answers.is_empty() {
+    if read_project(text) is some(saved) {
       session.open(saved)
     } else {
       toasts.show("That isn't a project file, or it's damaged.", kind: :error)
