@@ -1,13 +1,7 @@
-import test_tabs { BrowserTab }
-import ./steps { go_to, invent, open_project, open_sample, open_survey }
+import test_tabs
+import ./steps { export_as, invent, open_project, open_sample, open_survey }
 
 with test_tabs
-
-fn export_as(tab: BrowserTab, item: Str) {
-  go_to(tab, "Findings")
-  tab.click("Export")
-  tab.click(item)
-}
 
 test "a passage goes from a file, through a reload, to its export unchanged" {
   tab = open_survey("id,why\r\nA,\"🚌 Oh. Cafe\u{301}  \"\"shut\"\",\r\n<b>again</b>\"\r\n")

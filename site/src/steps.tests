@@ -42,3 +42,9 @@ pub fn open_project(contents: [u8]) -> BrowserTab {
 }
 
 pub fn counts(tab: BrowserTab) -> List<Text> { tab.texts(css(".counts tbody tr")) }
+
+pub fn export_as(tab: BrowserTab, item: Str) {
+  go_to(tab, "Findings")
+  tab.click("Export")
+  tab.click(item)
+}

@@ -1,0 +1,80 @@
+// Reads back a study that's long enough to show a list being cut short on its way to the page.
+import test_tabs { BrowserTab, css, in_row }
+import ./rules/fixtures { invent, study_of, tag_words }
+import ./rules/project { write_project }
+import ./steps { counts, drop_file, export_as, go_to, heading, open_project, open_survey }
+
+with test_tabs
+
+const people = 130
+const themes = 12
+
+// What `line` gives for each respondent's number, in order.
+fn for_everyone(line: fn(Int) -> Text) -> List<Text> { List.filled_by(people, at => line(at)) }
+
+// Everyone has been read, and has one passage in the last theme.
+fn open_findings() -> BrowserTab {
+  (names, texts) = (for_everyone(at => "R{at}"), for_everyone(at => "Bus {at} is late"))
+  var study = study_of(List.filled_by(people, at => (names[at][..], texts[at][..])))
+  for number in 1..themes { _ = invent(edit study, "Theme {number}") }
+  delays = invent(edit study, "Delays")
+  for at in 0..people {
+    tag_words(edit study, at, delays, "{at} is late")
+    study.finish(at)
+  }
+
+  tab = open_project(write_project(study))
+  go_to(tab, "Findings")
+  tab
+}
+
+test "a long file is taken whole, at the start and later" {
+  tab = open_survey("id,why\n{for_everyone(at => "R{at},Late").join("\n")}")
+  expect heading(tab) == "Answer 1 of 130"
+  tab.click("Study")
+  tab.click("Add answers…")
+  drop_file(tab, "later.csv", "id,why\n{for_everyone(at => "R{at},Late\nR{at},Slow").join("\n")}")
+  tab.click("Add them")
+  expect heading(tab) == "Answer 1 of 260"
+}
+
+test "the findings show every theme and every quotation" {
+  tab = open_findings()
+  expect counts(tab).size == themes and counts(tab)[0] == "Delays 130 of 130 (100%) Complete"
+  expect tab.texts(css("blockquote")) == for_everyone(at => "{at} is late")
+}
+
+fn exported_lines(tab: BrowserTab, item: Str) -> List<Text> {
+  export_as(tab, item)
+  file = tab.downloads().last() else panic("the item downloads a file")
+  file.text().lines().map(line => line.text())
+}
+
+test "each export has every theme, quotation or respondent" {
+  tab = open_findings()
+  report = exported_lines(tab, "Report with quotations (text)")
+  expect report.filter(line => line.starts_with("“"))
+    == for_everyone(at => "“{at} is late” (R{at})")
+  expect report.count(line => line.starts_with("Respondents:")) == themes
+  expect exported_lines(tab, "Quotations (CSV)")[1..]
+    == for_everyone(at => "Delays,R{at},,{at} is late")
+  expect exported_lines(tab, "Theme counts (CSV)")[1..]
+    == ["Delays,130,130,Complete,"]
+      + List.filled_by(themes - 1, at => "Theme {at + 1},0,130,Complete,")
+  expect exported_lines(tab, "Respondents by theme (CSV)")[1..]
+    == for_everyone(at => "R{at},{"0,".repeat(themes - 1)}1")
+}
+
+test "a split offers every passage, and can move the last" {
+  tab = open_findings()
+  tab.click("Change Delays")
+  tab.click("Split in two…")
+  expect tab.texts(css(".split-dialog .verbatim")) == for_everyone(at => "{at} is late")
+  tab.type("Second theme", "Nights")
+  tab.click(in_row("129 is late", "Nights"))
+  tab.click("Split")
+  expect counts(tab)[..2] == [
+    "Delays 129+ of 130 (99%+) Incomplete, 1 to consider",
+    "Nights 1+ of 130 (1%+) Incomplete, 129 to consider",
+  ]
+}
