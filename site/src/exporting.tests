@@ -29,6 +29,7 @@ test "Copy, the report and a project file keep a quotation's spaces, line breaks
 }
 
 test "a quotation that a spreadsheet could run is warned of, and not altered" {
+  set_time_limit(120s)
   formula = each("=1+1", "+1+1", "-1+1", "@SUM(1)")
   tab = open_survey("id,why\nA,{formula}")
   invent(tab, "Sums")

@@ -1,5 +1,6 @@
 import test_tabs { css, open_tab, role }
-import ./steps { answer_shown, drop_file, heading }
+import ./rules/project { read_project }
+import ./steps { answer_shown, drop_file, heading, stored_study }
 
 with test_tabs
 
@@ -37,4 +38,18 @@ test "a file that can't be read exactly is refused, with the reason" {
   drop_file(tab, "ragged.csv", "id,why\n1,Late, and slow\n2,Fine")
   expect tab.texts(css(".alert")) == ["Row 2 has more cells than the header row."]
   expect tab.is_disabled("Start reading")
+}
+
+test "answers are stored with all their spaces, whether they're pasted or in a file" {
+  tab = open_tab("/")
+  lines = "  Far  too\tdear \n Cafe\u{301}  shut  "
+  match each("pasted", "text", "table") {
+    "pasted" => tab.type("Paste the answers", lines)
+    "text" => drop_file(tab, "survey.txt", lines)
+    else => drop_file(tab, "survey.csv", "why\n{lines}")
+  }
+
+  tab.click("Start reading")
+  study = read_project(stored_study(tab)) else panic("what's stored is a study")
+  expect study.answers.map(answer => answer.text) == ["  Far  too\tdear ", " Cafe\u{301}  shut  "]
 }

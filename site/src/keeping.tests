@@ -50,14 +50,15 @@ test "a known respondent's new answers are added, and she still counts once" {
 }
 
 test "answers that are added with no ids are new people, even if their words are old" {
-  tab = open_survey("why\nLate\nSlow")
+  // The second person wrote nothing, so the numbers have a gap.
+  tab = open_survey("age,why\n30,Late\n40,\n50,Slow")
   choose(tab, "Add answers…")
   (name, contents) = each(("later.txt", "Late"), ("later.csv", "why\nLate"))
   drop_file(tab, name, contents)
   expect tab.has_text(css(".alert.warning"), "already has the words of 1 of these")
   tab.click("Add them")
   go_to(tab, "Answers")
-  expect tab.texts(css("tbody td:nth-child(2)")) == ["#1", "#2", "#3"]
+  expect tab.texts(css("tbody td:nth-child(2)")) == ["#1", "#3", "#4"]
 }
 
 test "a project file carries the study to another browser" {

@@ -1,7 +1,9 @@
 import json
 import test_tabs { BrowserTab, css }
 import ./rules/fixtures { study_of }
-import ./steps { answer_shown, go_to, heading, invent, open_project, open_sample, selected, word }
+import ./steps {
+  answer_shown, go_to, heading, invent, open_project, open_sample, open_survey, selected, word,
+}
 
 with test_tabs
 
@@ -115,4 +117,14 @@ test "a long queue offers every answer once, and the likeliest first though it w
 
   expect offered == ["No shelter"] + remarks[..149]
   expect tab.is_visible("Its count is complete, at 0 respondents.")
+}
+
+test "an empty queue doesn't make a count complete while one answer is unread" {
+  tab = open_survey("id,why\nA,Fine\nB,Late\nC,Slow")
+  tab.press("d")
+  invent(tab, "Delays")
+  go_to(tab, "Look back")
+  tab.press("n")
+  expect tab.texts(css(".milestone p"))
+    == ["It has 1 respondent so far, with 1 answer still to read."]
 }

@@ -1,5 +1,5 @@
 import test_tabs { BrowserTab, css, in_row, open_tab, role }
-import ./steps { counts, go_to, open_sample }
+import ./steps { counts, go_to, invent, open_sample, open_survey }
 
 with test_tabs
 
@@ -52,6 +52,33 @@ test "a split needs two free names, sorts the passages and queues the rest" {
     == ["Price 15 to check", "Waiting at the stop 17 to check", "Paying 16 to check"]
   tab.click(css(".queues button", showing: "Paying"))
   expect tab.is_visible("Cards and change.")
+}
+
+test "passages of one answer are each sorted by themselves" {
+  tab = open_survey("id,why\nA,Too dear. No cards. Odd zones.")
+  tab.press("right")
+  invent(tab, "Fares")
+  for key in ["right", "1", "right", "1"] { tab.press(key) }
+  go_to(tab, "Findings")
+  tab.click("Change Fares")
+  tab.click("Split in two…")
+  tab.type("Second theme", "Paying")
+  tab.click(in_row("No cards.", "Paying"))
+  tab.click(in_row("Odd zones.", "Both"))
+  tab.click("Split")
+  expect tab.texts(css("blockquote")) == ["Too dear.", "Odd zones."]
+  tab.click("Paying")
+  expect tab.texts(css("blockquote")) == ["No cards.", "Odd zones."]
+}
+
+test "a merged theme has both notes" {
+  tab = choose("Drivers", "Merge with another…")
+  tab.type("With", "Hours of service")
+  tab.click("Merge")
+  tab.click("Change Drivers")
+  tab.click("Rename or describe…")
+  expect tab.value("What belongs in it")
+    == "How drivers treat people, good or bad. Early mornings, evenings and weekends."
 }
 
 test "a rename keeps the count, and one that's abandoned is forgotten" {

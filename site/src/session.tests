@@ -1,5 +1,5 @@
 import test_tabs { BrowserTab }
-import ./steps { heading, invent, open_sample, open_survey }
+import ./steps { heading, invent, open_sample, open_survey, stored_study }
 
 with test_tabs
 
@@ -15,10 +15,6 @@ test "Undo goes back 50 steps and no further, and Redo returns over all of them"
   expect tab.is_disabled("Undo")
   for _ in 0..50 { tab.press("ctrl+shift+z") }
   expect heading(tab) == "Answer 53 of 60" and tab.is_disabled("Redo")
-}
-
-fn stored_study(tab: BrowserTab) -> Text {
-  tab.stored(:unsent, "study") else panic("a study is open")
 }
 
 type Job = tag | invent | merge | split | delete | add_answers

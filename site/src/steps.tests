@@ -48,3 +48,7 @@ pub fn export_as(tab: BrowserTab, item: Str) {
   tab.click("Export")
   tab.click(item)
 }
+
+pub fn stored_study(tab: BrowserTab) -> Text {
+  tab.stored(:unsent, "study") else panic("a study is open")
+}
