@@ -56,13 +56,8 @@ pub fn quotation_rows(study: Study) -> List<List<Text>> {
   claim every row in result { is_tagged_row(row, study) }
 
   themes = ranked(standings(study))
-  prove every id, _ in study.themes {
-    any theme in themes { theme.id == id }
-  }
-
   var rows = List<List<Text>>()
   for done, theme in themes {
-    invariant every row in rows { is_tagged_row(row, study) }
     invariant every earlier in themes[..done] { has_passages(rows, study, earlier.id) }
 
     rows.append(theme_rows(study, theme))
@@ -90,13 +85,7 @@ fn theme_rows(study: Study, theme: Standing) -> List<List<Text>> {
   claim has_passages(result, study, theme.id)
   claim every row in result { is_tagged_row(row, study) }
 
-  found = quotations_for(study.answers, theme.id)
-  rows = found.map(it => quotation_row(study, theme, it))
-  prove every at, it in found {
-    is_row_for(rows[at], study, study.answers[it.at], Tag { theme: theme.id, span: it.span })
-  }
-
-  rows
+  quotations_for(study.answers, theme.id).map(it => quotation_row(study, theme, it))
 }
 
 fn quotation_row(study: Study, theme: Standing, quotation: Quotation) -> List<Text> {

@@ -81,9 +81,5 @@ pub fn queue(answers: [Answer], theme: ThemeId, clues: Clues, index: WordIndex) 
   }
 
   candidates.sort_by(candidate => -candidate.score)
-  prove every at, answer in answers {
-    answer.is_waiting(theme) == candidates.has(Candidate { at, score: scores[at] })
-  }
-
   candidates
 }

@@ -245,6 +245,17 @@ pub fn Study.split(edit self, id: ThemeId, split: Split) {
   @reword(id, split.first)
   second = @add_theme(split.second)
   for at in 0..@answers.size {
+    // The answers before this one have been sorted, and the rest haven't been touched.
+    invariant @answers.size == old @answers.size
+    invariant every later in at..@answers.size { identical(@answers[later], (old @answers)[later]) }
+    invariant every done in 0..at {
+      every tag: Tag {
+        side = split.sides.get(done)?.get(tag.span)
+        @answers[done].tags.has(tag)
+          == is_split_tag(tag, (old @answers)[done].tags, id, second, side)
+      }
+    }
+
     @answers[at].split(id, second, split.sides.get(at) else Map())
   }
 }
