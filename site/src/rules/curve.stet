@@ -28,6 +28,12 @@ pub fn Curve.new(study: Study) -> Curve {
     it.total == at + 1 and (at == 0 or result.arrivals[at - 1].turn <= it.turn)
   }
 
+  // It runs as far as she has read, or to its last step.
+  claim result.reached >= study.answers.count(answer => answer.is_read())
+  claim every it in result.arrivals { it.turn <= result.reached }
+  claim result.reached == study.answers.count(answer => answer.is_read())
+    or result.reached == result.arrivals.last()?.turn
+
   themes = study.themes.map((id, theme) => (theme.turn, id)).sorted()
   arrivals = List.filled_by(themes.size, at => {
     (turn, id) = themes[at]
