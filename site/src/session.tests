@@ -1,4 +1,4 @@
-import test_tabs { BrowserTab }
+import test_tabs { BrowserTab, open_tab }
 import ./steps { heading, invent, open_sample, open_survey, stored_study }
 
 with test_tabs
@@ -63,4 +63,28 @@ test "a second look at an answer isn't a step, and a new step ends Redo" {
   expect not tab.is_disabled("Redo")
   tab.press("1")
   expect tab.is_disabled("Redo")
+}
+
+test "Undo in a tab that couldn't store its work doesn't erase what another tab has stored since" {
+  (tab, other) = (open_sample(), open_tab("/"))
+  tab.set_storage_full(true)
+  tab.press("d")
+  tab.set_storage_full(false)
+  for _ in 0..9 { other.press("d") }
+  tab.click("Undo")
+  expect heading(other) == "Answer 28 of 49"
+}
+
+test "a yes to removing one study doesn't remove the next, which another tab has begun" {
+  (tab, other) = (open_sample(), open_tab("/"))
+  for it in [tab, other] {
+    it.click("Study")
+    it.click("Start or open another…")
+  }
+
+  other.click("Remove it")
+  other.type("Paste the answers", "Late")
+  other.click("Start reading")
+  tab.click("Remove it")
+  expect heading(other) == "Answer 1 of 1"
 }
