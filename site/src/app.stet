@@ -20,6 +20,9 @@ const config = site.Config { base: "./" }
 // The answers stay in the browser.
 claim never uses network
 
+// The study is stored in just one place, so nothing can go round its care for other tabs' work.
+claim never uses Storage.set except [session.apply]
+
 // A quotations file that a spreadsheet could run isn't made until she has agreed to it.
 claim before exports.quotations_csv(study) {
   exports.needs_formula_warning(study) returned false or dialog.confirm returned true

@@ -1,4 +1,4 @@
-import test_tabs { BrowserTab, open_tab }
+import test_tabs { BrowserTab, css, open_tab }
 import ./steps { heading, invent, open_sample, open_survey, stored_study }
 
 with test_tabs
@@ -17,11 +17,12 @@ test "Undo goes back 50 steps and no further, and Redo returns over all of them"
   expect heading(tab) == "Answer 53 of 60" and tab.is_disabled("Redo")
 }
 
-type Job = tag | invent | merge | split | delete | add_answers
+type Job = finish | tag | invent | merge | split | delete | add_answers | remove_study
 
 fn carry_out(tab: BrowserTab, job: Job) {
   if job is :merge | :split | :delete { tab.click("Change Fares") }
   match job {
+    :finish => tab.press("d")
     :tag => tab.press("1")
     :invent => invent(tab, "Safety")
     :merge => {
@@ -40,6 +41,11 @@ fn carry_out(tab: BrowserTab, job: Job) {
       tab.click("Add answers…")
       tab.type("Paste the answers", "Late\nSlow")
       tab.click("Add them")
+    }
+    :remove_study => {
+      tab.click("Study")
+      tab.click("Start or open another…")
+      tab.click("Remove it")
     }
   }
 }
@@ -87,4 +93,28 @@ test "a yes to removing one study doesn't remove the next, which another tab has
   other.click("Start reading")
   tab.click("Remove it")
   expect heading(other) == "Answer 1 of 1"
+}
+
+// Another tab renames a theme while this one is asleep, and then she does something here.
+fn expect_refused_when_behind(tab: BrowserTab, act: fn()) {
+  theirs = stored_study(tab).replace("Reliability", "Trust")
+  tab.store(:unsent, "study", theirs, is_heard: false)
+  act()
+  expect stored_study(tab) == theirs
+  expect tab.count(css(".theme", showing: "Trust")) == 1
+  expect tab.texts(css(".toast"))
+    == ["That wasn't done, because another tab has changed the study."]
+}
+
+test "no change is made to a study that she hasn't seen, and the tab catches up and says so" {
+  set_time_limit(120s)
+  (tab, job) = (open_sample(), Job.all[each(0..Job.all.size)])
+  expect_refused_when_behind(tab, () => carry_out(tab, job))
+}
+
+test "nor is an Undo or a Redo, then or later" {
+  (tab, button) = (open_sample(), each("Undo", "Redo"))
+  for key in ["d", "d", "ctrl+z"] { tab.press(key) }
+  expect_refused_when_behind(tab, () => tab.click(button))
+  expect tab.is_disabled("Undo") and tab.is_disabled("Redo")
 }
