@@ -21,7 +21,7 @@ const config = site.Config { base: "./" }
 claim never uses network
 
 // The study is stored in just one place, so nothing can go round its care for other tabs' work.
-claim never uses Storage.set except [session.apply]
+claim never uses Storage.set except [session.save]
 
 // A quotations file that a spreadsheet could run isn't made until she has agreed to it.
 claim before exports.quotations_csv(study) {

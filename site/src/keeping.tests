@@ -116,6 +116,17 @@ test "work that can't be stored goes on, and can be downloaded" {
   expect heading(open_project(tab.downloads()[0].body)) == "Answer 21 of 49"
 }
 
+test "work that couldn't be stored can be undone, and is stored once there's room" {
+  tab = open_sample()
+  tab.set_storage_full(true)
+  for key in ["d", "d", "d", "ctrl+z"] { tab.press(key) }
+  tab.set_storage_full(false)
+  (last_key, number) = each(("d", 22), ("ctrl+z", 20))
+  tab.press(last_key)
+  tab.reload()
+  expect heading(tab) == "Answer {number} of 49"
+}
+
 test "a stored study that's damaged is reported" {
   tab = open_tab("/")
   tab.store(:unsent, "study", "[")

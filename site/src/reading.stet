@@ -1,6 +1,7 @@
 // The answer that's in hand on the reading screen, and what can be done with it.
 import widgets/toasts
 import ./rules/answer { Answer, Span, Tag, ThemeId }
+import ./rules/change { Change }
 import ./rules/passages { whole }
 import ./rules/study { Wording }
 import ./session
@@ -43,12 +44,13 @@ pub fn toggle(theme: ThemeId) {
 }
 
 pub fn invent(name: Str, tags_passage: Bool = true) {
-  if tags_passage and @at is some(at) and @passage is some(span) {
-    session.apply(:invent(Wording { name }, at, span))
+  change = if tags_passage and @at is some(at) and @passage is some(span) {
+    Change.invent(Wording { name }, at, span)
   } else {
-    session.apply(:add_theme(Wording { name }))
+    Change.add_theme(Wording { name })
   }
 
+  if not session.apply(change) { return }
   waiting = session.standings.last()?.tally.waiting else 0
   if waiting > 0 {
     toasts.show("Queued {waiting.with_noun("earlier answer", "earlier answers")} for “{name}”.")

@@ -1,6 +1,7 @@
 // The study that's open, where the researcher is in it, and her way back by Undo.
 import storage
 import extra/undo { History }
+import widgets/toasts
 import ./rules/answer { Span, ThemeId }
 import ./rules/change { Change }
 import ./rules/study { Study }
@@ -41,20 +42,24 @@ pub live is_unreadable = @saved.is_unreadable
 pub live can_undo = @history.can_undo()
 pub live can_redo = @history.can_redo()
 
-pub fn apply(change: Change) {
+// Returns false, and does nothing, if another tab has changed the study unseen.
+pub fn apply(change: Change) -> ignorable Bool {
   before = Snapshot { study: @study, place: @place }
-  @saved.change(it => change.apply(edit it))
+  var changed = copy before.study
+  change.apply(edit changed)
+  if not save(changed, before.study) { return false }
   if @study != before.study { @history.record(before) }
 
   // A passage stays selected so that it can take another theme. Other changes may bring up another
   // answer.
   if change is not :tag(_, _) | :untag(_, _) | :invent(_, _, _) { @selection = none }
+  true
 }
 
-pub fn open(other: Study) {
-  @history.record(Snapshot { study: @study, place: @place })
-  restore(Snapshot { study: other, place: Place {} })
-}
+pub fn open(other: Study) { switch_to(other, @study) }
+
+// `agreed` is the study as it was when she was asked.
+pub fn remove(agreed: Study) { switch_to(Study(), agreed) }
 
 pub fn show(screen: Screen, theme: ThemeId? = none) { go(Place { screen, theme }) }
 
@@ -77,9 +82,31 @@ fn go(to: Place) {
   @selection = none
 }
 
+fn switch_to(other: Study, seen: Study) {
+  if not save(other, seen) { return }
+  @history.record(Snapshot { study: seen, place: @place })
+  go(Place {})
+}
+
 fn restore(snapshot: Snapshot) {
-  @saved.set(snapshot.study)
-  go(snapshot.place)
+  if save(snapshot.study, @study) { go(snapshot.place) }
+}
+
+// What she has decided only holds for the study that she has `seen`. If another tab has stored a
+// different one since, this tab takes that up instead.
+fn save(next: Study, seen: Study) -> Bool {
+  was_current = @saved.change(stored => {
+    if stored != seen { return false }
+    stored = copy next
+    true
+  })
+
+  if not was_current {
+    follow_other_tab()
+    toasts.show("That wasn't done, because another tab has changed the study.", kind: :error)
+  }
+
+  was_current
 }
 
 // Undoing past another tab's change would erase it, and the selection's answer may have gone by.

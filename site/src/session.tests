@@ -103,7 +103,7 @@ fn expect_refused_when_behind(tab: BrowserTab, act: fn()) {
   expect stored_study(tab) == theirs
   expect tab.count(css(".theme", showing: "Trust")) == 1
   expect tab.texts(css(".toast"))
-    == ["That wasn't done, because another tab has changed the study."]
+    == ["That wasn't done, because another tab has changed the study. ×"]
 }
 
 test "no change is made to a study that she hasn't seen, and the tab catches up and says so" {

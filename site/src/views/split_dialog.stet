@@ -44,8 +44,9 @@ pub view SplitDialog(theme: Standing, on.close) {
       sides: @sides,
     }
 
-    session.apply(:split(theme.id, halves))
+    if not session.apply(:split(theme.id, halves)) { return }
     toasts.show("Split into “{@first}” and “{@second}”. Earlier answers are queued for each.")
+    on.close()
   }
 
   <FormDialog

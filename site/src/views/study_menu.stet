@@ -14,9 +14,9 @@ pub view StudyMenu() {
   var is_adding = false
 
   fn add(entries: List<Entry>) {
+    if not session.apply(:add_answers(entries)) { return }
     @is_adding = false
     toasts.show("Added {entries.size.with_noun("answer", "answers")} to read.", kind: :success)
-    session.apply(:add_answers(entries))
   }
 
   <Menu class="ghost">
@@ -44,14 +44,15 @@ fn save_project() { download("project.json", write_project(session.study)) }
 action close_study() {
   skip if running
 
+  shown = session.study
   detail = "This browser keeps one study at a time. To come back to this one later, save a project file first."
   if await dialog.confirm(
-    "Remove “{session.study.title}”?",
+    "Remove “{shown.title}”?",
     detail: detail,
     accept: "Remove it",
     is_destructive: true,
   ) {
-    session.open(Study())
+    session.remove(shown)
   }
 }
 

@@ -16,15 +16,9 @@ pub view FormDialog(
   children: view(),
   ...dialog,
 ) {
-  fn submit() {
-    if problem is not none { return }
-    on.accept()
-    on.close()
-  }
-
   <dialog.AlertDialog aria-label={title} on.close={on.close()} ...>
     <h2>{title}</h2>
-    <form on.submit={submit()}>
+    <form on.submit={if problem is none { on.accept() }}>
       children()
       <footer>
         <span class="muted problem" role="status">{problem else ""}</span>
@@ -39,14 +33,16 @@ pub view RewordDialog(theme: Standing, on.close) {
   var name = theme.wording.name
   var note = theme.wording.note
 
+  fn reword() {
+    wording = Wording { name: unicode.trim(@name), note: unicode.trim(@note) }
+    if session.apply(:reword(theme.id, wording)) { on.close() }
+  }
+
   <FormDialog
     title="Rename or describe"
     verb="Save"
     problem={session.study.name_problem(@name, [theme.id])}
-    on.accept={session.apply(:reword(theme.id, Wording {
-      name: unicode.trim(@name),
-      note: unicode.trim(@note),
-    }))}
+    on.accept={reword()}
     on.close={on.close()}
   >
     <label>"Name" <input value={edit @name}/></label>
@@ -70,10 +66,8 @@ pub view MergeDialog(theme: Standing, on.close) {
   fn merge() {
     from = @other else return
     note = "{theme.wording.note} {from.wording.note}"
-    session.apply(:merge(from.id, theme.id, Wording {
-      name: unicode.trim(@name),
-      note: note.trim(),
-    }))
+    wording = Wording { name: unicode.trim(@name), note: note.trim() }
+    if session.apply(:merge(from.id, theme.id, wording)) { on.close() }
   }
 
   <FormDialog

@@ -14,8 +14,8 @@ var opened: (Job, ThemeId)? = none
 
 pub view ThemeMenu(theme: Standing) {
   fn delete() {
+    if not session.apply(:remove(theme.id)) { return }
     toasts.show("Deleted “{theme.wording.name}”. Undo brings it back.")
-    session.apply(:remove(theme.id))
   }
 
   <Menu class="ghost icon small" aria-label="Change {theme.wording.name}">
