@@ -127,6 +127,14 @@ test "work that couldn't be stored can be undone, and is stored once there's roo
   expect heading(tab) == "Answer {number} of 49"
 }
 
+test "the browser asks before a reload loses work that couldn't be stored" {
+  tab = open_sample()
+  tab.set_storage_full(true)
+  tab.press("d")
+  tab.reload()
+  expect tab.browser_messages() == ["Leave site?"]
+}
+
 test "a stored study that's damaged is reported" {
   tab = open_tab("/")
   tab.store(:unsent, "study", "[")

@@ -71,6 +71,16 @@ test "passages of one answer are each sorted by themselves" {
   expect tab.texts(css("blockquote")) == ["No cards.", "Odd zones."]
 }
 
+test "Escape asks before it throws away the sorting of a split" {
+  tab = choose("Fares", "Split in two…")
+  tab.type("Second theme", "Paying")
+  tab.click(in_row("Child fares should run to 18", "Paying"))
+  tab.press("escape")
+  tab.click("Keep it")
+  tab.click("Split")
+  expect counts(tab).has("Paying 1+ of 44 (2%+) Incomplete, 48 to consider")
+}
+
 test "a merged theme has both notes" {
   tab = choose("Drivers", "Merge with another…")
   tab.type("With", "Hours of service")
