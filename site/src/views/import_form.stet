@@ -4,6 +4,7 @@ import uploads
 import ../rules/intake { Columns, Sheet }
 import ../rules/study { Entry }
 import ../session
+import ./unstored { AskBeforeLeaving }
 
 const preview_size = 3
 
@@ -18,8 +19,7 @@ fn source_of(text: Str, is_table: Bool) -> Source {
 }
 
 // `children` are any fields that go above the answers.
-pub view ImportForm(verb: Str, on.add: List<Entry>, children: view()) {
-  var pasted = ""
+pub view ImportForm(verb: Str, edit pasted: Text, on.add: List<Entry>, children: view()) {
   var file: ChosenFile? = none
   var file_problem = ""
   var is_table = false
@@ -58,6 +58,7 @@ pub view ImportForm(verb: Str, on.add: List<Entry>, children: view()) {
   }
 
   <form on.submit={if not @entries.is_empty() { on.add(@entries) }}>
+    if not @pasted.is_blank() { <AskBeforeLeaving/> }
     children()
     if @file is some(file) {
       <p class="row">

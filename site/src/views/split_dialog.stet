@@ -8,6 +8,7 @@ import ../rules/study { Split, Wording }
 import ../rules/tally { Standing }
 import ../session
 import ./theme_dialogs { FormDialog }
+import ./unstored { AskBeforeLeaving, may_discard }
 
 pub view SplitDialog(theme: Standing, on.close) {
   var typed_first = theme.wording.name
@@ -49,13 +50,20 @@ pub view SplitDialog(theme: Standing, on.close) {
     on.close()
   }
 
+  action cancel() {
+    skip if running
+
+    if @sides.is_empty() or await may_discard("your sorting") { await on.close() }
+  }
+
+  if not @sides.is_empty() { <AskBeforeLeaving/> }
   <FormDialog
     class="split-dialog"
     title="Split “{theme.wording.name}”"
     verb="Split"
     problem={problem()}
     on.accept={split()}
-    on.close={on.close()}
+    on.close={cancel()}
   >
     <div class="names">
       <label>"First theme" <input value={edit @typed_first}/></label>

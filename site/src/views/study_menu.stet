@@ -9,15 +9,10 @@ import ../rules/study { Entry, Study }
 import ../session
 import ./export_menu { download }
 import ./import_form { ImportForm }
+import ./unstored { AskBeforeLeaving, may_discard }
 
 pub view StudyMenu() {
   var is_adding = false
-
-  fn add(entries: List<Entry>) {
-    if not session.apply(:add_answers(entries)) { return }
-    @is_adding = false
-    toasts.show("Added {entries.size.with_noun("answer", "answers")} to read.", kind: :success)
-  }
 
   <Menu class="ghost">
     view label() { "Study"<Icon name={icons.chevron_down}/> }
@@ -27,16 +22,32 @@ pub view StudyMenu() {
       <Icon name={icons.folder_open}/>"Start or open another…"
     </MenuItem>
   </Menu>
-  if @is_adding {
-    <dialog.AlertDialog aria-label="Add answers" on.close={@is_adding = false}>
-      <ImportForm verb="Add them" on.add={add(value)}>
-        <div class="row">
-          <h2>"Add answers"</h2>
-          <button type="button" class="ghost end" on.click={@is_adding = false}>"Cancel"</button>
-        </div>
-      </ImportForm>
-    </dialog.AlertDialog>
+  if @is_adding { <AddAnswersDialog on.close={@is_adding = false}/> }
+}
+
+view AddAnswersDialog(on.close) {
+  var pasted = ""
+
+  fn add(entries: List<Entry>) {
+    if not session.apply(:add_answers(entries)) { return }
+    toasts.show("Added {entries.size.with_noun("answer", "answers")} to read.", kind: :success)
+    on.close()
   }
+
+  action cancel() {
+    skip if running
+
+    if @pasted.is_blank() or await may_discard("what you've entered") { await on.close() }
+  }
+
+  <dialog.AlertDialog aria-label="Add answers" on.close={cancel()}>
+    <ImportForm verb="Add them" pasted={edit @pasted} on.add={add(value)}>
+      <div class="row">
+        <h2>"Add answers"</h2>
+        <button type="button" class="ghost end" on.click={cancel()}>"Cancel"</button>
+      </div>
+    </ImportForm>
+  </dialog.AlertDialog>
 }
 
 fn save_project() { download("project.json", write_project(session.study)) }
@@ -81,6 +92,7 @@ pub view OpenProjectButton() {
 
 pub view StorageWarning() {
   if session.is_unsaved {
+    <AskBeforeLeaving/>
     <p class="alert danger" role="alert">
       <span>
         "This browser couldn't store your latest work. "

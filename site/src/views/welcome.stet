@@ -28,6 +28,7 @@ pub view Welcome() {
 
 view NewStudy() {
   var title = ""
+  var pasted = ""
 
   fn start(entries: [Entry]) {
     var fresh = Study(if @title.is_blank() { "Untitled survey" } else { @title.trim() })
@@ -38,7 +39,7 @@ view NewStudy() {
   <section class="paper stack">
     <h2>"Start with your own answers"</h2>
     <p class="muted">"They stay in this browser, and aren't sent anywhere."</p>
-    <ImportForm verb="Start reading" on.add={start(value)}>
+    <ImportForm verb="Start reading" pasted={edit @pasted} on.add={start(value)}>
       <label>"Name of the survey" <input placeholder="Untitled survey" value={edit @title}/></label>
     </ImportForm>
   </section>
