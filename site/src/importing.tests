@@ -31,6 +31,19 @@ test "a file's columns are guessed, and can be changed" {
   expect tab.is_visible("1 answer from 1 respondent")
 }
 
+test "people of one gender, or with one name, aren't taken for one respondent" {
+  tab = open_tab("/")
+  drop_file(
+    tab,
+    "survey.csv",
+    each(
+      "Respondent gender,Why?\nF,Far too dear for me\nF,Always late in the rain",
+      "Name,ID,Why?\nSam,1,Far too dear for me\nSam,2,Always late in the rain",
+    ),
+  )
+  expect tab.texts(css(".preview strong")) == ["2 answers from 2 respondents"]
+}
+
 test "a file that can't be read exactly is refused, with the reason" {
   tab = open_tab("/")
   drop_file(tab, "old.csv", [0x63, 0xe9, 0x0a])
