@@ -25,6 +25,35 @@ test "a sheet's id and free text are found, and a row is one person" {
   expect entries[1].question == "Anything else?"
 }
 
+test "the guess finds each person and their words, whatever else the sheet says about them" {
+  id = each("ID", "Respondent", "participant_id", "Response ID", "User ID", "E-mail address")
+  subject = each("Respondent", "Participant", "Email", "ID", "Store")
+  orders: List<List<Int>> = [[0, 1, 2], [1, 2, 0], [2, 1, 0], [1, 2], [2, 1]]
+  for detail in ["{subject} age", "{subject} type", "Name", "Name (optional)", "Route ID", "店ID"] {
+    // Three people have given four answers, and the detail doesn't tell them apart.
+    columns: List<List<Text>> = [
+      [id, "a@x", "b@x", "a@x", "c@x"],
+      [detail, "Sam", "Sam", "Sam", "Jo"],
+      [
+        "{subject} feedback",
+        "It's far too dear",
+        "It's always so late",
+        "I can't sit down",
+        "It suits me fine",
+      ],
+    ]
+    for order in orders {
+      // With no id, the rows are all that there is to go by, unless there's a name.
+      people = if order.has(0) { 3 } else if detail == "Name" { 2 } else { 4 }
+      lines = List.filled_by(5, row => order.map(column => columns[column][row]).join(","))
+      sheet = read_sheet(lines.join("\n"))
+      entries = sheet.entries(sheet.guess_columns(), 1)
+      expect entries.map(entry => entry.text) == columns[2][1..]
+      expect Set.of(entries.map(entry => entry.respondent)).size == people
+    }
+  }
+}
+
 test "with only short answers, the wordiest column is offered" {
   expect read_sheet("Why\tAge\nToo dear\t40").guess_columns()
     == Columns { respondent: none, answers: [0] }
