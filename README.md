@@ -47,7 +47,7 @@ To check it all, run `stet prove --thorough` and `stet test --thorough --scripts
 - **Merging.** A yes to either theme carries over, but a no only does if it was a no to both. So a merge can make a complete count incomplete.
 - **Splitting.** Both halves count as new themes, so a no to the old theme is asked again.
 - **Revisiting.** Opening an answer again doesn't rule it out of newer themes. Removing a theme's last tag from an answer that's been read counts as a no.
-- **Respondents.** Rows with the same id are one person, and capitals matter, though spaces around an id don't. A row or line with no id is a person of its own. Percentages are of everyone who wrote something, read or not.
+- **Respondents.** Rows with the same id are one person, and capitals matter, though spaces around an id don't. A row or line with no id is a person of its own. The id's column is guessed from its whole header, with an id preferred to an email address, and that to a name. Percentages are of everyone who wrote something, read or not.
 - **Likeliest first.** A word counts for more the more the theme's name, note and passages use it, and the fewer answers do. Endings and common words are only recognized in English.
 - **The curve** shows when each of today's themes was invented. A merged theme takes the earlier date, and the second half of a split is new. It's leveling off if none turned up in the last fifth of the answers read, or the last ten if that's more.
 - **Formulas.** A quotation that starts with =, +, - or @ is exported exactly too. A spreadsheet might run it, so the page warns you first.

@@ -12,7 +12,15 @@ pub data Columns { respondent: Int?, answers: List<Int> }
 
 pub data Unreadable { reason: Text }
 
-const id_words = ["id", "responseid", "respondent", "participant", "email", "name"]
+// The headers that say who answered, as `header_key` writes them. The surest comes first, since a
+// plain id may only number the rows, and two people may share a name.
+const id_headers = """
+  respondentid respondentnumber respondentno respondentcode respondent
+  participantid participantnumber participantno participantcode participant
+  userid id idnumber idno responseid
+  email emailaddress emailid respondentemail participantemail
+  name respondentname participantname
+  """
 
 // A column is taken for free text if its cells have this many words on average.
 const prose_words = 4
@@ -82,7 +90,8 @@ pub fn read_sheet(text: Str) -> Sheet fails Unreadable {
 }
 
 pub fn Sheet.guess_columns(self) -> Columns {
-  respondent = @headers.find_where(header => looks_like_id(header))
+  keys = @headers.map(header => header_key(header))
+  respondent = id_headers.words().list().filter_map(key => keys.find(key)).first()
   others = List.filled_by(@headers.size, at => Int(at)).filter(at => at != respondent)
   var answers = others.filter(at => @average_words(at) >= prose_words)
   if answers.is_empty() and others.max_by(at => (@average_words(at), at)) is some(wordiest) {
@@ -92,12 +101,8 @@ pub fn Sheet.guess_columns(self) -> Columns {
   Columns { respondent, answers }
 }
 
-// "Email address" names a person, but "Store name" and "Name one thing to change" don't.
-fn looks_like_id(header: Str) -> Bool {
-  lower = header.lower_ascii()
-  words = lower.split_in(ascii_set(" _-"))
-  words.all(word => id_words.has(word)) or (words.size == 2 and id_words.has(words[0]))
-}
+// So "Respondent ID", "respondent_id" and "RespondentId" are all one header.
+fn header_key(header: Str) -> Text { header.lower_ascii().split_in(ascii_set(" _-.#:")).join("") }
 
 fn Sheet.average_words(self, column: Int) -> Int {
   counts = @rows.map(row => row[column].words().list().size).filter(count => count > 0)
