@@ -61,6 +61,13 @@ test "answers that are added with no ids are new people, even if their words are
   expect tab.texts(css("tbody td:nth-child(2)")) == ["#1", "#3", "#4"]
 }
 
+test "she's warned if people who came with no ids may be coming again with them" {
+  tab = open_survey("why\nLate\nSlow")
+  choose(tab, "Add answers…")
+  drop_file(tab, "later.csv", "id,why\nA,Late\nB,Slow\nC,Dear")
+  expect tab.has_text(role(:dialog), "already has the words of 2 of these")
+}
+
 test "a project file carries the study to another browser" {
   tab = open_sample()
   invent(tab, "Safety")
