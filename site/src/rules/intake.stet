@@ -190,6 +190,11 @@ pub fn only_new(entries: [Entry], answers: [Answer]) -> List<Entry> {
 
 // How many entries with no id repeat an answer's words. They may be people who are already counted.
 pub fn count_lookalikes(entries: [Entry], answers: [Answer]) -> Int {
+  // It takes an id on both sides to tell that the same words came from different people.
+  claim result == entries.count(entry => answers.any(it => {
+    it.text == entry.text and not (it.respondent is :named(_) and entry.respondent is :named(_))
+  }))
+
   known = Set.of(answers.map(answer => answer.text))
   entries.count(entry => entry.respondent is :numbered(_) and known.has(entry.text))
 }
