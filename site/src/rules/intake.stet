@@ -188,7 +188,7 @@ pub fn only_new(entries: [Entry], answers: [Answer]) -> List<Entry> {
   entries.filter(entry => not known.has(entry))
 }
 
-// How many entries with no id repeat an answer's words. They may be people who are already counted.
+// How many entries repeat an answer's words, and may be from people who are already counted.
 pub fn count_lookalikes(entries: [Entry], answers: [Answer]) -> Int {
   // It takes an id on both sides to tell that the same words came from different people.
   claim result == entries.count(entry => answers.any(it => {
@@ -196,5 +196,14 @@ pub fn count_lookalikes(entries: [Entry], answers: [Answer]) -> Int {
   }))
 
   known = Set.of(answers.map(answer => answer.text))
-  entries.count(entry => entry.respondent is :numbered(_) and known.has(entry.text))
+  without_id = Set.of(answers.filter(it => it.respondent is :numbered(_)).map(it => it.text))
+  prove every text: Text { known.has(text) == answers.any(it => it.text == text) }
+  prove every text: Text {
+    without_id.has(text) == answers.any(it => it.text == text and it.respondent is :numbered(_))
+  }
+
+  entries.count(entry => match entry.respondent {
+    :numbered(_) => known.has(entry.text)
+    :named(_) => without_id.has(entry.text)
+  })
 }

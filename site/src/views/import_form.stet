@@ -152,7 +152,7 @@ view Preview(entries: [Entry], skipped: Int) {
   }
   if @lookalikes > 0 {
     <p class="alert warning">
-      "The study already has the words of {@lookalikes} of these. With no ids to go by, they'll count as new people."
+      "The study already has the words of {@lookalikes} of these. With no ids to match them by, they'll count as new people."
     </p>
   }
 }
