@@ -68,6 +68,11 @@ test "a sheet that would lose words is refused" {
   expect read_sheet("id,why") fails Unreadable { .. }
 }
 
+test "a semicolon in an answer doesn't stop a sheet of one column from being read" {
+  expect read_sheet("why\nLate; slow\nDear; dirty\nFine").rows
+    == [["Late; slow"], ["Dear; dirty"], ["Fine"]]
+}
+
 test "any cell comes through unchanged" (cell: Text) {
   var text = "id,why\r\n0,Fine\r\n"
   csv.add_exact_row(edit text, ["1", "x{cell}"], ',')
