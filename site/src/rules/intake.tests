@@ -79,6 +79,22 @@ test "any cell comes through unchanged" (cell: Text) {
   expect read_sheet(text).entries(Columns { respondent: 0, answers: [1] }, 1)[1].text == "x{cell}"
 }
 
+const marks = [",", ";", "\t", "|", "\"", "\n", " "]
+
+type Width = Int where 1 <= it <= 3
+type MarkAt = Int where 0 <= it < marks.size
+
+test "a standard CSV reads back exactly, however its answers are punctuated" (
+  width: Width,
+  picks: List<MarkAt>,
+) {
+  cells: List<Text> = ["why"] + picks.map(at => "Late{marks[at]} slow{marks[at]}") + ["Fine"]
+  rows = cells.map(cell => List.filled(width, cell))
+  var text = ""
+  for row in rows { csv.add_exact_row(edit text, row, ',') }
+  expect read_sheet(text) == Sheet { headers: rows[0], rows: rows[1..] }
+}
+
 test "importing again skips the people who have ids, and notices those who don't" {
   sheet = read_sheet(export)
   var study = Study()
