@@ -57,15 +57,21 @@ pub fn entries_from_lines(text: Str, first_number: Int) -> List<Entry> {
   })
 }
 
-pub fn read_sheet(text: Str) -> Sheet fails Unreadable {
-  separator = csv.guess_separator(text)
+fn read_rows(text: Str, separator: csv.Separator) -> List<List<Text>> {
   repaired = csv.repair(text, separator, csv.Leniency { quotes: :allow_bare })
-  var rows = csv.rows(repaired, separator) catch problem {
+  csv.rows(repaired, separator) catch problem {
     fail Unreadable {
       reason: "Line {problem.line} has a quotation mark or a line break out of place.",
     }
   }
+}
 
+pub fn read_sheet(text: Str) -> Sheet fails Unreadable {
+  var rows = read_rows(text, csv.guess_separator(text))
+
+  // A mark that's missing from the header and from some other row is only punctuation. If it's in
+  // every other row, the first may be a title, so that's left to be refused.
+  if rows.first()?.size == 1 and rows[1..].any(row => row.size == 1) { rows = read_rows(text, ',') }
   if rows.size < 2 {
     fail Unreadable { reason: "A table needs a header row and a row below it." }
   }

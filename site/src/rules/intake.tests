@@ -65,6 +65,7 @@ test "a sheet that would lose words is refused" {
   }
 
   expect read_sheet("id,why\n1,\"Late") fails Unreadable { .. }
+  expect read_sheet("Bus survey\nid;why\n1;Late") fails Unreadable { .. }
   expect read_sheet("id,why") fails Unreadable { .. }
 }
 
