@@ -74,6 +74,11 @@ test "a semicolon in an answer doesn't stop a sheet of one column from being rea
     == [["Late; slow"], ["Dear; dirty"], ["Fine"]]
 }
 
+test "cells that are copied from a spreadsheet may open with a quotation mark, and keep it" {
+  words = each(`"Late" is putting it mildly`, `"Express", they call it, or "rapid"`)
+  expect read_sheet("id\twhy\nA\t{words}\nB\tFine").rows == [["A", words], ["B", "Fine"]]
+}
+
 test "any cell comes through unchanged" (cell: Text) {
   var text = "id,why\r\n0,Fine\r\n"
   csv.add_exact_row(edit text, ["1", "x{cell}"], ',')
