@@ -58,7 +58,7 @@ pub fn entries_from_lines(text: Str, first_number: Int) -> List<Entry> {
 }
 
 fn read_rows(text: Str, separator: csv.Separator) -> List<List<Text>> {
-  repaired = csv.repair(text, separator, csv.Leniency { quotes: :allow_bare })
+  repaired = csv.repair(text, separator, csv.Leniency { quotes: :allow_stray })
   csv.rows(repaired, separator) catch problem {
     fail Unreadable {
       reason: "Line {problem.line} has a quotation mark or a line break out of place.",
