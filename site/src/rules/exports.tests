@@ -89,6 +89,10 @@ test "a formula in any column is warned of, and a sign further along isn't" {
   expect needs_formula_warning(study_quoting(cells))
 }
 
+test "a formula after a semicolon is warned of, since some spreadsheets begin a cell there" {
+  expect needs_formula_warning(study_quoting(["Delays", "Ann", "Why?", "Slow;=1+1"]))
+}
+
 test "the tables that have no quotations put an apostrophe before a formula" {
   study = study_quoting(["=A1", "@B2", "Why?", "Late"])
   expect csv.rows(counts_csv(study), ',')[1] == ["'=A1", "1", "1", "Complete", ""]
