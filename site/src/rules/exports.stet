@@ -128,8 +128,12 @@ pub fn needs_formula_warning(study: Study) -> Bool {
   quotation_rows(study).any(row => row.any(cell => looks_like_formula(cell)))
 }
 
+// A spreadsheet that's set to another separator doesn't see the quotes round a cell, and may begin
+// a new one inside it.
 spec fn may_be_run(cell: Str) -> Bool {
-  any sign in ["=", "+", "-", "@"] { cell.trim_start().starts_with(sign) }
+  any part in cell.split_in(ascii_set(",;\t\r\n\"")) {
+    any sign in ["=", "+", "-", "@", "＝", "＋", "－", "＠"] { part.trim_start().starts_with(sign) }
+  }
 }
 
 fn looks_like_formula(cell: Str) -> Bool { cell.trim_start().get(0) is some('=' | '+' | '-' | '@') }

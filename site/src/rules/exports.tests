@@ -93,6 +93,20 @@ test "a formula after a semicolon is warned of, since some spreadsheets begin a 
   expect needs_formula_warning(study_quoting(["Delays", "Ann", "Why?", "Slow;=1+1"]))
 }
 
+test "she's warned of whatever the csv library would guard for a spreadsheet" {
+  start = each("", "Slow", "Slow;")
+  for code in 0..128 {
+    for sign in ["=", "+", "-", "@", "＝", "＋", "－", "＠"] {
+      words = "{start}{Char(u8(code))}{sign}SUM(A1)"
+      var guarded = csv.Writer.for_people(',')
+      guarded.write_row([words])
+      if csv.rows(guarded.take_text(), ',') != [[words]] {
+        expect needs_formula_warning(study_quoting(["Delays", "Ann", "Why?", words]))
+      }
+    }
+  }
+}
+
 test "the tables that have no quotations put an apostrophe before a formula" {
   study = study_quoting(["=A1", "@B2", "Why?", "Late"])
   expect csv.rows(counts_csv(study), ',')[1] == ["'=A1", "1", "1", "Complete", ""]
