@@ -32,7 +32,7 @@ The rules are in site/src/rules, which has no vars or views. The state is in sit
 | A new or split theme queues the earlier answers. | After you add or split a theme, every answer that's been read and has no passage in it is waiting. The queue has every waiting answer, once, in order of score. | The scores, which come from shared words, and that the page offers the whole queue. |
 | A change does just what you asked. | Which themes, tags and noes each change leaves, and which answers count as read. Each passage of a split goes to the half that's named for it. A passage is only lost if you remove its tag or delete its theme. | That each button and key asks for the right change. |
 | An import loses no answer. | Every line, or every cell in the chosen columns, becomes one answer just as it's written, unless it's blank. One is left out exactly when that person has already given those words to that question. | Reading a file into cells, guessing its columns, and that the form passes everything on. |
-| You're warned of formulas. | The quotations file isn't made until you've agreed to a question, if a cell in it starts with =, +, - or @, even after spaces. | What the warning says, and the apostrophe that the other two tables put before a formula. |
+| You're warned of formulas. | The quotations file isn't made until you've agreed to a question, if =, +, - or @ starts a cell or follows a comma, semicolon, tab, line break or " in one. That includes their full-width forms, and those after spaces. | What the warning says, that those are all the places where a formula can start, and the apostrophe that the other two tables put before a formula. |
 | The curve shows whether themes are still turning up. | It has one step for each theme, at the date given below, and is leveling off exactly when the rule below says so. | Its summary, and the drawing. |
 | A project file keeps the study. | Its text decodes to the same study. No change can leave a tag that's repeated, off its text or for a missing theme, or a theme that dates from an answer that hasn't been reached. | That the page's own files pass the checks on their numbering. |
 
@@ -50,7 +50,7 @@ To check it all, run `stet prove --thorough` and `stet test --thorough --scripts
 - **Respondents.** Rows with the same id are one person, and capitals matter, though spaces around an id don't. A row or line with no id is a person of its own. The id's column is guessed from its whole header, with an id preferred to an email address, and that to a name. Percentages are of everyone who wrote something, read or not.
 - **Likeliest first.** A word counts for more the more the theme's name, note and passages use it, and the fewer answers do. Endings and common words are only recognized in English.
 - **The curve** shows when each of today's themes was invented. A merged theme takes the earlier date, and the second half of a split is new. It's leveling off if none turned up in the last fifth of the answers read, or the last ten if that's more.
-- **Formulas.** A quotation that starts with =, +, - or @ is exported exactly too. A spreadsheet might run it, so the page warns you first.
+- **Formulas.** A quotation that looks like a formula is exported exactly too. A spreadsheet might run it, so the page warns you first.
 
 ## Stet's parts
 

@@ -136,7 +136,13 @@ spec fn may_be_run(cell: Str) -> Bool {
   }
 }
 
-fn looks_like_formula(cell: Str) -> Bool { cell.trim_start().get(0) is some('=' | '+' | '-' | '@') }
+fn looks_like_formula(cell: Str) -> Bool {
+  claim result == may_be_run(cell)
+
+  signs = ["=", "+", "-", "@", "＝", "＋", "－", "＠"]
+  parts = cell.split_in(ascii_set(",;\t\r\n\""))
+  parts.any(part => signs.any(sign => part.trim_start().starts_with(sign)))
+}
 
 pub fn counts_csv(study: Study) -> Text {
   people = everyone(study.answers).size

@@ -94,8 +94,11 @@ test "a formula after a semicolon is warned of, since some spreadsheets begin a 
 }
 
 test "she's warned of whatever the csv library would guard for a spreadsheet" {
-  start = each("", "Slow", "Slow;")
-  for code in 0..128 {
+  code = each(0..128)
+
+  // An apostrophe is a guard already. The library only doubles it so that it can be read back.
+  if code == 39 { return }
+  for start in ["", "Slow", "Slow;"] {
     for sign in ["=", "+", "-", "@", "＝", "＋", "－", "＠"] {
       words = "{start}{Char(u8(code))}{sign}SUM(A1)"
       var guarded = csv.Writer.for_people(',')

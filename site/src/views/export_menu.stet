@@ -31,7 +31,7 @@ action export_quotations() {
   skip if running
 
   if exports.needs_formula_warning(session.study) {
-    detail = "They start with =, +, - or @, and are exported exactly as written. A spreadsheet could run them, so import the file with its columns set to Text, and don't open it directly."
+    detail = "They have =, +, - or @ where a formula could start, and are exported exactly as written. A spreadsheet could run them, so import the file with its columns set to Text, and don't open it directly."
     if not await dialog.confirm(
       "Some cells look like formulas",
       detail: detail,
