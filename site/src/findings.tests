@@ -1,4 +1,4 @@
-import test_tabs { css }
+import test_tabs { css, role, wait }
 import ./steps { counts, go_to, heading, invent, open_survey, open_sample }
 
 with test_tabs
@@ -77,4 +77,11 @@ test "the curve steps up where each theme was invented, and levels off after ten
   expect tab.count(css(".window[x^='36.7'][width^='20.4']")) == 1
   expect tab.texts(css(".curve .badge, .curve p"))
     == ["Leveling off", "No new theme in the last 10 answers."]
+}
+
+test "Tab reaches the curve's dots, which then say which theme turned up when" {
+  tab = open_sample()
+  tab.press_in("Change Waiting at the stop", "tab")
+  wait(1s)
+  expect tab.texts(role(:tooltip)) == ["Reliability, at answer 1"]
 }

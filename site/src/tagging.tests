@@ -97,3 +97,9 @@ test "a click with Shift extends the selection, which is drawn on just those wor
   tab.key_up("shift")
   expect tab.texts(css("#answer .selected")).join("") == "safeonthetopdeck"
 }
+
+test "a passage's start can be moved on a keyboard where ] is typed with Option" {
+  tab = open_sample()
+  for key in ["left", "alt+]"] { tab.press(key) }
+  expect selected(tab) == "text my sister the whole way home."
+}
