@@ -21,6 +21,15 @@ test "the arrows select a sentence after a click on a tab, and a tab once it has
   expect heading(tab) == "Answer 19 of 49" and selected(tab) == ""
 }
 
+test "whatever has a tooltip can be reached by Tab, on every screen" {
+  tab = open_sample()
+  for screen in ["Read", "Look back", "Findings", "Answers"] {
+    go_to(tab, screen)
+    tips = tab.count(css("[data-tip]"))
+    expect tips > 0 and tips == tab.count(css("button[data-tip], [data-tip][tabindex='0']"))
+  }
+}
+
 test "every screen fits a phone, even with very long words" {
   set_time_limit(120s)
   tab = open_survey("id,why\nA,{"w".repeat(80)}\nB,{"m".repeat(80)}")

@@ -1,5 +1,5 @@
 import test_tabs { BrowserTab, css }
-import ./steps { heading, invent, open_sample, selected, word }
+import ./steps { heading, invent, open_sample, open_survey, selected, word }
 
 with test_tabs
 
@@ -102,4 +102,22 @@ test "a passage's start can be moved on a keyboard where ] is typed with Option"
   tab = open_sample()
   for key in ["left", "alt+]"] { tab.press(key) }
   expect selected(tab) == "text my sister the whole way home."
+}
+
+test "the keys can select any run of words that a drag can, however the signs are typed" {
+  set_time_limit(120s)
+  (words, held) = (["Far", "too", "dear"], each("", "alt+", "ctrl+alt+"))
+  tab = open_survey("id,why\nA,{words.join(" ")}")
+  for first in 0..words.size {
+    for last in first..words.size {
+      for key in ["escape", "right"] { tab.press(key) }
+      for _ in 1..words.size { tab.press("{held}]") }
+      for _ in first + 1..words.size { tab.press("{held}[") }
+      for _ in last + 1..words.size { tab.press("shift+left") }
+      expect selected(tab) == words[first..last + 1].join(" ")
+    }
+  }
+
+  tab.press("{held}?")
+  expect tab.has_text(css("dialog"), "Start a word later")
 }
