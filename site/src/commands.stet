@@ -68,7 +68,10 @@ pub live available = match session.place.screen {
 pub fn show_help(is_shown: Bool) { @shows_help = is_shown }
 
 pub fn press(key: KeyEvent) {
-  chosen = @listener.press(key, @available) else return
+  // Some keyboards need Option, or Ctrl and Alt, just to type these signs.
+  is_sign = key.alt and key.key is "[" | "]" | "?"
+  typed = if is_sign { KeyEvent { ..key, alt: false, ctrl: false } } else { key }
+  chosen = @listener.press(typed, @available) else return
 
   // A key that's held down mustn't decide answers that nobody has looked at.
   if key.repeat and chosen is not :move(_) { return }

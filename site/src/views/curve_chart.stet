@@ -32,7 +32,7 @@ view Plot(growth: Curve, answers: Int) {
   fn down(themes: Int) -> F64 { 100.0 * F64(@top - themes) / F64(@top) }
 
   <div class="plot">
-    <svg role="img" aria-label="The number of themes, by the number of answers read">
+    <svg role="group" aria-label="The number of themes, by the number of answers read">
       <rect
         class="window"
         x="{across(growth.reached - growth.window())}%"
@@ -51,13 +51,17 @@ view Plot(growth: Curve, answers: Int) {
         <polyline points={@points}/>
       </svg>
       for arrival in growth.arrivals {
+        label = "{arrival.name}, at answer {arrival.turn}"
         <circle
           class="themed"
           style.--hue={hue(arrival.theme)}
           cx="{across(arrival.turn)}%"
           cy="{down(arrival.total)}%"
           r="5"
-          data-tip="{arrival.name}, at answer {arrival.turn}"
+          role="img"
+          tabindex="0"
+          aria-label={label}
+          data-tip={label}
         />
       }
     </svg>
