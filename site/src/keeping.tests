@@ -148,3 +148,12 @@ test "a stored study that's damaged is reported" {
   tab.reload()
   expect tab.has_text(role(:alert), "is damaged")
 }
+
+test "it can be downloaded, so that the work in it can be rescued" {
+  tab = open_tab("/")
+  damaged = project_with("\"tags\":[{late_tag},{late_tag}]")
+  tab.store(:unsent, "study", damaged)
+  tab.reload()
+  tab.click("Download what was stored")
+  expect tab.downloads().map(file => file.text()) == [damaged]
+}
