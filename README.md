@@ -38,7 +38,7 @@ The rules are in site/src/rules, which has no vars or views. The state is in sit
 
 The proofs stop at what the page draws. Everything else is only tested, including selecting, Undo and the browser's storage. The proofs about Copy and the warning rely on Stet's experimental model of a page, and no proof says that the page never panics. The compiler checks that the page's code never uses the network.
 
-A project file or a stored study could have been edited, so it's checked at run time, and refused if it has any fault in the table's last row, or an unread answer that's ruled out. A project file is also refused if its order of reading has a gap or a repeat, or its ids are too large to count on from.
+A project file or a stored study could have been edited, so it's checked at run time, and refused if it has any fault in the table's last row, or an unread answer that's ruled out. A project file is also refused if its order of reading has a gap or a repeat, or its ids are too large to count on from. A stored study that's refused can be downloaded, to be mended by hand.
 
 To check it all, run `stet prove --thorough` and `stet test --thorough --scripts`.
 

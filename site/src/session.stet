@@ -10,6 +10,8 @@ import ./rules/tally
 // Each step is a copy of the study, so this bounds the page's memory.
 const undo_steps = 50
 
+const storage_key = "study"
+
 pub table Screen | label: Str {
   read           | "Read"
   look_back      | "Look back"
@@ -24,7 +26,7 @@ pub data Place { screen: Screen = :read, visiting: Int? = none, theme: ThemeId? 
 data Snapshot { study: Study, place: Place }
 
 live saved = storage.slot(
-  "study",
+  storage_key,
   Study(),
   area: :unsent,
   shows_notice: false,
@@ -55,6 +57,8 @@ pub fn apply(change: Change) -> ignorable Bool {
   if change is not :tag(_, _) | :untag(_, _) | :invent(_, _, _) { @selection = none }
   true
 }
+
+pub fn stored_text() -> Text? { Storage.get(:unsent, storage_key) }
 
 pub fn open(other: Study) { switch_to(other, @study) }
 

@@ -23,7 +23,7 @@ pub view ExportMenu() {
 
 pub fn download(ending: Str, text: Str) {
   Files.download(
-    Files.from_bytes("{session.study.title} {ending}", "application/octet-stream", text)
+    Files.from_bytes("{session.study.title} {ending}".trim(), "application/octet-stream", text)
   )
 }
 

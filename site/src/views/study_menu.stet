@@ -101,7 +101,12 @@ pub view StorageWarning() {
     </p>
   } else if session.is_unreadable {
     <p class="alert warning" role="alert">
-      "The study that this browser had stored is damaged, and couldn't be opened."
+      <span>
+        "The study that this browser had stored is damaged, and couldn't be opened. Starting another will replace it. "
+        <button class="link" on.click={download("damaged study.json", session.stored_text() else return)}>
+          "Download what was stored"
+        </button>
+      </span>
     </p>
   }
 }
