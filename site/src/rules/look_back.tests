@@ -37,3 +37,10 @@ test "the passage that's offered is the likeliest sentence, or else everything" 
   expect clues.likeliest_passage(study.answers[0].text) == Span { start: 12, end: 24 }
   expect clues.likeliest_passage("Rude. Late.") == Span { start: 0, end: 11 }
 }
+
+test "an answer with another form of the theme's word comes first" {
+  (name, text) = each(("Speeding", "They speed"), ("Running", "Run more"), ("Timing", "Bad times"))
+  var study = all_read(["Fine", text])
+  theme = invent(edit study, name)
+  expect order(study, theme) == [1, 0]
+}
