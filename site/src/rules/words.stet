@@ -25,17 +25,36 @@ pub fn stem_of(word: Str) -> Text? {
 
 fn singular(word: Str) -> Text {
   if word.size <= 3 or word.ends_with("ss") or word.ends_with("us") { return word }
-  if word.strip_suffix("ies") is some(start) { return "{start}y" }
-  if word.ends_with("ses") or word.ends_with("xes") { return word.trim_suffix("es") }
+  if word.size > 4 and word.strip_suffix("ies") is some(start) { return "{start}y" }
+  if word.ends_with("sses") or word.ends_with("xes") or word is "buses" | "gases" {
+    return word.trim_suffix("es")
+  }
+
   word.trim_suffix("s")
 }
 
-fn without_ending(word: Str) -> Str {
-  for ending in ["ing", "ed", "ly"] {
-    if word.strip_suffix(ending) is some(start) and start.size >= 3 { return start }
+fn without_ending(word: Str) -> Text {
+  if word.size <= 5 and word.ends_with("eed") { return word }
+  if word.size > 4 and word.strip_suffix("ied") is some(start) { return "{start}y" }
+  if word.size > 4 and word.strip_suffix("ly") is some(start) { return start }
+  for ending in ["ing", "ed"] {
+    start = word.strip_suffix(ending) else continue
+    verb = respelled(start)
+    if verb.size >= 3 { return verb }
   }
 
   word
+}
+
+// Gives a short verb back the spelling that its ending changed, which tells "hope" from "hop".
+fn respelled(start: Str) -> Text {
+  if start.size < 2 or "wxy".has(start[start.size - 1]) { return start }
+  (before, last) = (start[start.size - 2], start[start.size - 1])
+  match start.bytes.map(letter => "aeiou".has(letter)) {
+    [true, false] | [false, true, false] => "{start}e"
+    [false, true, false, false] if last == before and not "flsz".has(last) => start.first_bytes(3)
+    else => start
+  }
 }
 
 // An ending drops the e of "price" and doubles the l of "cancel", so neither letter is compared.

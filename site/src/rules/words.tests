@@ -23,3 +23,7 @@ test "two words have one stem just when they're regular forms of one word" {
   (family, word) = forms[each(0..forms.size)]
   expect forms.filter(it => stem_of(it.1) == stem_of(word)) == forms.filter(it => it.0 == family)
 }
+
+test "an ending never takes the whole word with it, in any script" (start: Text) {
+  for ending in ["s", "ed", "ing", "ly"] { expect not stems("{start}{ending}").has("") }
+}
