@@ -103,7 +103,10 @@ pub view StorageWarning() {
     <p class="alert warning" role="alert">
       <span>
         "The study that this browser had stored is damaged, and couldn't be opened. Starting another will replace it. "
-        <button class="link" on.click={download("damaged study.json", session.stored_text() else return)}>
+        <button
+          class="link"
+          on.click={download("damaged study.json", session.stored_text() else return)}
+        >
           "Download what was stored"
         </button>
       </span>
