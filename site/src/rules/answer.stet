@@ -51,6 +51,8 @@ pub fn Respondent.label(self) -> Text {
 
 // Whether this is one or more whole characters of the text.
 pub fn Span.fits(self, text: Str) -> Bool {
+  claim result == (text.slice(@start, @end) is some(part) and not part.is_empty())
+
   @start < @end and text.is_boundary(@start) and text.is_boundary(@end)
 }
 

@@ -157,6 +157,17 @@ pub fn Change.apply(self, edit study: Study) {
       == (answer.is_read() or (self is :finish(finished) and finished == at))
   }
 
+  // It takes the next place in the order of reading, and keeps it.
+  claim every at, answer in old study.answers {
+    is_first_reading = self is :finish(finished) and finished == at and answer.turn is none
+    if is_first_reading {
+      study.answers[at].turn is some(turn)
+        and turn == old study.answers.count(it => it.is_read()) + 1
+    } else {
+      study.answers[at].turn == answer.turn
+    }
+  }
+
   // The themes are just those that she has made and kept, as she worded them.
   claim every theme: ThemeId {
     study.themes.get(theme)?.wording == wording_after(self, old study, theme)

@@ -51,6 +51,7 @@ pub fn Curve.trend(self) -> Trend {
   // It's leveling off if no theme turned up in the last fifth, or the last ten if that's more.
   spec is_quiet = every it in @arrivals { @reached - it.turn >= max(10, @reached / 5) }
   claim (result == :level) == (@arrivals.size > 0 and @reached >= 10 and is_quiet)
+  claim (result == :rising) == (@reached >= 10 and not is_quiet)
 
   if @arrivals.is_empty() or @reached < shortest_window { return :too_early }
   if @recent() > 0 { :rising } else { :level }
