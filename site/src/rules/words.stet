@@ -20,7 +20,8 @@ const common_words = Set.of(
 pub fn stem_of(word: Str) -> Text? {
   plain = text_search.fold(word).replace("’", "'")
   bare = plain.trim_suffix("'s")
-  if common_words.has(bare) { none } else { without_spelling(without_ending(singular(bare))) }
+  if bare.is_empty() or common_words.has(bare) { return none }
+  without_spelling(without_ending(singular(bare)))
 }
 
 fn singular(word: Str) -> Text {
