@@ -74,6 +74,11 @@ test "a semicolon in an answer doesn't stop a sheet of one column from being rea
     == [["Late; slow"], ["Dear; dirty"], ["Fine"]]
 }
 
+test "nor does an answer of several lines, which each have one" {
+  words = each("Late;\ndirty;\ndear;\ncold;\nslow", "x\t\n\t\n\t\n\t\n")
+  expect read_sheet("id,why\n0,Fine\n1,\"{words}\"").rows == [["0", "Fine"], ["1", words]]
+}
+
 test "cells that are copied from a spreadsheet may open with a quotation mark, and keep it" {
   words = each(`"Late" is putting it mildly`, `"Express", they call it, or "rapid"`)
   expect read_sheet("id\twhy\nA\t{words}\nB\tFine").rows == [["A", words], ["B", "Fine"]]
