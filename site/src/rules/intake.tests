@@ -106,6 +106,17 @@ test "a standard CSV reads back exactly, however its answers are punctuated" (
   expect read_sheet(text) == Sheet { headers: rows[0], rows: rows[1..] }
 }
 
+test "so does a table with any separator, however many lines an answer has" (picks: List<MarkAt>) {
+  for separator in ",;\t".bytes {
+    for lines in [1, 2, 30] {
+      answers = picks.map(at => "Late{marks[at]} slow\n".repeat(lines) + "Thanks") + ["Fine"]
+      var text = ""
+      for cell in ["why".text()] + answers { csv.add_exact_row(edit text, ["id", cell], separator) }
+      expect read_sheet(text).rows.map(row => row[1]) == answers
+    }
+  }
+}
+
 test "importing again skips the people who have ids, and notices those who don't" {
   sheet = read_sheet(export)
   var study = Study()
