@@ -66,12 +66,24 @@ fn read_rows(text: Str, separator: csv.Separator) -> List<List<Text>> {
   }
 }
 
-pub fn read_sheet(text: Str) -> Sheet fails Unreadable {
-  var rows = read_rows(text, csv.guess_separator(text))
+// Punctuation in the answers can be mistaken for the separator, so the guess has to split the
+// header.
+fn read_table(text: Str) -> List<List<Text>> {
+  guess = csv.guess_separator(text)
+  guessed = read_rows(text, guess) catch _ { [] }
+  if guessed.first() is some(header) and header.size > 1 { return guessed }
+  for separator in ",;\t".bytes {
+    rows = read_rows(text, separator) catch _ { continue }
+    if rows.all(row => row.size > 1 and row.size == rows[0].size) { return rows }
+  }
 
-  // A mark that's missing from the header and from some other row is only punctuation. If it's in
-  // every other row, the first may be a title, so that's left to be refused.
-  if rows.first()?.size == 1 and rows[1..].any(row => row.size == 1) { rows = read_rows(text, ',') }
+  // If only the first row is whole, it may be a title, so that's left to be refused.
+  has_one_column = guessed.count(row => row.size == 1) > 1
+  read_rows(text, if has_one_column { ',' } else { guess })
+}
+
+pub fn read_sheet(text: Str) -> Sheet fails Unreadable {
+  var rows = read_table(text)
   if rows.size < 2 {
     fail Unreadable { reason: "A table needs a header row and a row below it." }
   }
