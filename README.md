@@ -26,21 +26,33 @@ The rules are in site/src/rules, which has no vars or views. The state is in sit
 
 | Rule | Proved | Only tested |
 |-|-|-|
-| A respondent counts once per theme, even after a merge. | Each theme's count is the number of different people with a passage in it. After a merge, they're just the people who were in either theme. An imported row belongs to the id in it, capitals and all, and a row with no id gets a number of its own. The next free number is above every one in the study. | That the form numbers newcomers from the next free number. Percentages, and the preview of a merge. |
+| A respondent counts once per theme, even after a merge. | Each theme's count is the number of different people with a passage in it. After a merge, they're just the people who were in either theme. An imported row belongs to the id in it, capitals and all, and a row with no id gets a number of its own. The next free number is above every one in the study. An added answer is counted as a possible repeat exactly when it has an earlier one's words, and either has no id. | That the form numbers newcomers from the next free number, and shows its warning of repeats. Percentages, and the preview of a merge. |
 | A count is incomplete until every answer has been considered. | A count is complete exactly when every answer is tagged with the theme or ruled out of it, and until then its status says "Incomplete" and its share has a +. An answer is only ruled out when you finish reading it, say no to it, or remove its tag, and never while it's unread. | That the page and the exports show those marks, and the + on the count itself. The tables of counts and of respondents. |
 | Exported quotations match the original, character for character. | No change to a study alters an answer's text or author. Every tagged passage gives a quotation, which is exactly that part of its answer. The quotations file, read back as CSV, has every tagged passage beside its theme and its author, and no others. Copy writes only its quotation's own text. | The report. That no row of the file is repeated, how an author is labeled, and the download itself. |
 | A new or split theme queues the earlier answers. | After you add or split a theme, every answer that's been read and has no passage in it is waiting. The queue has every waiting answer, once, in order of score. | The scores, which come from shared words, and that the page offers the whole queue. |
-| A change does just what you asked. | Which themes, tags and noes each change leaves, and which answers count as read. Each passage of a split goes to the half that's named for it. A passage is only lost if you remove its tag or delete its theme. | That each button and key asks for the right change. |
-| An import loses no answer. | Every line, or every cell in the chosen columns, becomes one answer just as it's written, unless it's blank. One is left out exactly when that person has already given those words to that question. | Reading a file into cells, guessing its columns, and that the form passes everything on. |
+| A change does just what you asked. | Which themes, tags and noes each change leaves, and which answers count as read, in what order. Each passage of a split goes to the half that's named for it. A passage is only lost if you remove its tag or delete its theme. | That each button and key asks for the right change. |
+| An import loses no answer. | Every line, or every cell in the chosen columns, becomes one answer just as it's written, unless it's blank. One is left out exactly when the study already has those words from that person for that question. | Reading a file into cells, guessing its columns, and that the form passes everything on. |
 | You're warned of formulas. | The quotations file isn't made until you've agreed to a question, if =, +, - or @ starts a cell or follows a comma, semicolon, tab, line break or " in one. That includes their full-width forms, and those after spaces. | What the warning says, that those are all the places where a formula can start, and the apostrophe that the other two tables put before a formula. |
-| The curve shows whether themes are still turning up. | It has one step for each theme, at the date given below, and is leveling off exactly when the rule below says so. | Its summary, and the drawing. |
+| The curve shows whether themes are still turning up. | It has one step for each theme, at the date given below, and is rising or leveling off exactly when the rule below says so. | Its summary, and the drawing. |
 | A project file keeps the study. | Its text decodes to the same study. No change can leave a tag that's repeated, off its text or for a missing theme, or a theme that dates from an answer that hasn't been reached. | That the page's own files pass the checks on their numbering. |
 
-The proofs stop at what the page draws. Everything else is only tested, including selecting, Undo and the browser's storage. The proofs about Copy and the warning rely on Stet's experimental model of a page, and no proof says that the page never panics. The compiler checks that the page's code never uses the network.
+The proofs stop at what the page draws. Everything else is only tested, including selecting, Undo and the browser's storage. The proofs about Copy and the warning rely on Stet's experimental model of a page, and no proof says that the page never panics. The compiler checks that the page's code never uses the network, and that just one function stores the study. That this function spares another tab's work is only tested, and two saves within a few milliseconds can still lose one.
 
 A project file or a stored study could have been edited, so it's checked at run time, and refused if it has any fault in the table's last row, or an unread answer that's ruled out. A project file is also refused if its order of reading has a gap or a repeat, or its ids are too large to count on from. A stored study that's refused can be downloaded, to be mended by hand.
 
 To check it all, run `stet prove --thorough` and `stet test --thorough --scripts`.
+
+## Open questions for the owner
+
+Each of these can give a wrong finding or lose work, and the proofs allow it.
+
+- **Should repeats with no id be left out?** Adding a later export that has no ids counts everyone in it again, after a warning. Leaving out the same words would also drop a second person who wrote "No".
+- **Is an id always one person?** Two people called Sam in a Name column count once, and so do two waves of a survey that both number from 1. The page could ask whenever an id comes again.
+- **Should an answer be removable?** Only Undo takes one out, so a second header row or a test response stays in every percentage, and someone who withdraws can't be erased.
+- **How should a person with no id be labeled?** The second is "#2", and so is someone whose id is "#2". They're counted apart, but look alike in the exports. Another label would change the files.
+- **Should a split make you sort every passage?** One that you don't touch goes to the first half, and counts as a yes there.
+- **Should a new name reopen a theme?** A rename or a merge keeps its noes, even if the name is broader, so its count can stay "Complete". Tagging a queued answer by mistake and untagging it is a no too.
+- **Should deleting a theme ask first?** Undo is the only way back from that, a merge or a split, and a reload ends it.
 
 ## Where the brief was silent
 
@@ -49,7 +61,7 @@ To check it all, run `stet prove --thorough` and `stet test --thorough --scripts
 - **Revisiting.** Opening an answer again doesn't rule it out of newer themes. Removing a theme's last tag from an answer that's been read counts as a no.
 - **Respondents.** Rows with the same id are one person, and capitals matter, though spaces around an id don't. A row or line with no id is a person of its own. The id's column is guessed from its whole header, with an id preferred to an email address, and that to a name. Percentages are of everyone who wrote something, read or not.
 - **Likeliest first.** A word counts for more the more the theme's name, note and passages use it, and the fewer answers do. Endings and common words are only recognized in English.
-- **The curve** shows when each of today's themes was invented. A merged theme takes the earlier date, and the second half of a split is new. It's leveling off if none turned up in the last fifth of the answers read, or the last ten if that's more.
+- **The curve** shows when each of today's themes was invented. A merged theme takes the earlier date, and the second half of a split is new. It's leveling off if none turned up in the last fifth of the answers read, or the last ten if that's more, and otherwise rising. It's neither until there's a theme and ten answers have been reached.
 - **Formulas.** A quotation that looks like a formula is exported exactly too. A spreadsheet might run it, so the page warns you first.
 
 ## Stet's parts
