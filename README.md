@@ -42,17 +42,19 @@ A project file or a stored study could have been edited, so it's checked at run 
 
 To check it all, run `stet prove --thorough` and `stet test --thorough --scripts`.
 
-## Open questions for the owner
+## Changing a study
 
-Each of these can give a wrong finding or lose work, and the proofs allow it.
+- **Removing an answer** is offered on Read and on Answers, and asks first, showing the author and the words. The answer leaves every count, queue, export and saved file, with its tags, and a person with no answer left leaves the base. No other answer's words, author, tags or noes change. Undo brings it all back. A study's only answer can't be removed.
+- **The order of reading closes up** if the removed answer had been read, and each theme that turned up after it moves one place earlier on the curve. No theme's place is beyond the number of answers left.
+- **A split makes you sort every passage.** Each starts unsorted, and Split is disabled until none is left. One button for each half puts all the unsorted ones there.
+- **Reopening a theme.** Tick "Its meaning has changed, so ask again" as you rename or merge. The theme keeps its passages and loses its noes, so it's incomplete until every answer with no passage in it has been considered anew. That's part of the same Undo step, and has no effect on the curve.
+- **Deleting a theme** asks first if it has any passage, and says how many.
+- **An id that comes again gets a warning,** if an answer that's about to be added has the same id and question as another, in the file or the study. It counts those ids, and names that of the first such answer in the file. You can still go on, and each id counts as one person.
 
-- **Should repeats with no id be left out?** Adding a later export that has no ids counts everyone in it again, after a warning. Leaving out the same words would also drop a second person who wrote "No".
-- **Is an id always one person?** Two people called Sam in a Name column count once, and so do two waves of a survey that both number from 1. The page could ask whenever an id comes again.
-- **Should an answer be removable?** Only Undo takes one out, so a second header row or a test response stays in every percentage, and someone who withdraws can't be erased.
-- **How should a person with no id be labeled?** The second is "#2", and so is someone whose id is "#2". They're counted apart, but look alike in the exports. Another label would change the files.
-- **Should a split make you sort every passage?** One that you don't touch goes to the first half, and counts as a yes there.
-- **Should a new name reopen a theme?** A rename or a merge keeps its noes, even if the name is broader, so its count can stay "Complete". Tagging a queued answer by mistake and untagging it is a no too.
-- **Should deleting a theme ask first?** Undo is the only way back from that, a merge or a split, and a reload ends it.
+## Limits
+
+- Repeats with no id are added, after a warning. So a later export that has no ids counts everyone in it again.
+- People with no id are labeled "#2" and so on. Someone whose id is "#2" is counted apart, but looks the same in the exports.
 
 ## Where the brief was silent
 
