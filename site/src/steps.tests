@@ -34,6 +34,20 @@ pub fn open_survey(table: Str) -> BrowserTab {
   tab
 }
 
+// All three are read, and A and B are tagged Delays. It opens at the findings.
+pub fn open_small_study() -> BrowserTab {
+  tab = open_survey("id,Why?\nA,Late again\nB,Never came\nC,Too dear")
+  invent(tab, "Delays")
+  for key in ["d", "1", "d", "d"] { tab.press(key) }
+  go_to(tab, "Findings")
+  tab
+}
+
+pub fn change_theme(tab: BrowserTab, theme: Str, item: Str) {
+  tab.click("Change {theme}")
+  tab.click(item)
+}
+
 pub fn open_project(contents: [u8]) -> BrowserTab {
   tab = open_tab("/", browser: "laptop")
   tab.add_file("project.json", "application/json", contents)
