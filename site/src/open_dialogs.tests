@@ -1,6 +1,6 @@
 // Another tab changes the study while a dialog is open in this one.
-import test_tabs { open_tab }
-import ./steps { change_theme, open_small_study }
+import test_tabs { BrowserTab, open_tab }
+import ./steps { change_theme, open_sample, open_small_study, stored_study }
 
 with test_tabs
 
@@ -13,4 +13,45 @@ test "a new name doesn't erase the note that another tab has saved meanwhile" {
   tab.click("Save")
   change_theme(other, "Lateness", "Rename or describe…")
   expect other.value("What belongs in it") == "Not cancellations"
+}
+
+table Job | item: Str             | verb: Str | name_field: Str            | note_field: Str? {
+  reword  | "Rename or describe…" | "Save"    | "Name"                     | "What belongs in it"
+  merge   | "Merge with another…" | "Merge"   | "Name of the merged theme" | none
+  split   | "Split in two…"       | "Split"   | "First theme"              | "What belongs in the first"
+}
+
+// Opens a dialog for Fares, and fills in what it needs, and the field that's `touched`.
+fn fill_in(tab: BrowserTab, job: Job, touched: Str) {
+  change_theme(tab, "Fares", job.item)
+  if job == :merge { tab.type("With", "Drivers") }
+  if job == :split { tab.type("Second theme", "Paying") }
+  if touched == "name" { tab.type(job.name_field, "Mine") }
+  if touched == "note" and job.note_field is some(field) { tab.type(field, "") }
+}
+
+test "every dialog shows and saves what's stored, in each field that she didn't touch" {
+  set_time_limit(120s)
+  (job, touched) = (Job.all[each(0..Job.all.size)], each("neither", "name", "note"))
+  tab = open_sample()
+  fill_in(tab, job, touched)
+  theirs = stored_study(tab).replace("Fares", "Theirs").replace("What a ticket costs", "Any cost")
+
+  // A tab that was asleep catches up when its first try is refused.
+  is_heard = each(true, false)
+  tab.store(:unsent, "study", theirs, is_heard: is_heard)
+  if not is_heard { tab.click(job.verb) }
+
+  name = if touched == "name" { "Mine" } else { "Theirs" }
+  note = match (job, touched) {
+    (:merge, _) => "Any cost, and how it's paid for. How drivers treat people, good or bad."
+    (_, "note") => ""
+    else => "Any cost, and how it's paid for."
+  }
+
+  expect tab.value(job.name_field) == name
+  if job.note_field is some(field) { expect tab.value(field) == note }
+  tab.click(job.verb)
+  change_theme(tab, name, "Rename or describe…")
+  expect tab.value("What belongs in it") == note
 }
