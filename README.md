@@ -16,7 +16,7 @@ Try the sample, which is a made-up survey about buses. Or paste your own answers
 - **Findings** has the counts, the quotations and the curve of new themes. It exports a report, the quotations, the counts, and a table of respondents by theme.
 - **Answers** searches everything, and opens any answer.
 
-Press ? for all the keys. Undo goes back 50 steps, until the page is reloaded or another tab makes a change. If a tab has missed such a change, your next step there isn't taken, and it catches up and says so. The Study menu adds later answers, and saves a project file.
+Press ? for all the keys. Undo goes back 50 steps, until the page is reloaded or another tab makes a change. If a tab has missed such a change, your next step there isn't taken, and it catches up and says so. In a theme's dialog, a field that you haven't touched keeps what's stored. The Study menu adds later answers, and saves a project file.
 
 The browser keeps one study, of up to about 5 MB, and the page says so if it can't. You're asked before leaving would lose such work, or answers that you've typed in, or the sorting of a split. With 3,000 answers and 30 themes, a study took 1.2 MB, and a decision about a tenth of a second.
 

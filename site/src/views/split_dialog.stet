@@ -3,33 +3,34 @@ import text_search
 import unicode
 import widgets/toasts
 import ../rules/answer { Side, Span }
+import ../rules/draft { Draft }
 import ../rules/quotations { Quotation, quotations_for }
 import ../rules/study { Split, Wording }
 import ../rules/tally { Standing }
 import ../session
-import ./theme_dialogs { FormDialog }
+import ./theme_dialogs { DraftField, FormDialog }
 import ./unstored { AskBeforeLeaving, may_discard }
 
 pub view SplitDialog(theme: Standing, on.close) {
-  var typed_first = theme.wording.name
-  var typed_second = ""
-  var first_note = theme.wording.note
+  var typed_first = Draft {}
+  var second_name = ""
   var second_note = ""
   var sides = Map<Int, Map<Span, Side>>()
 
-  live first: Text = unicode.trim(@typed_first)
-  live second: Text = unicode.trim(@typed_second)
+  live first = @typed_first.over(theme.wording)
+  live second = Wording { name: unicode.trim(@second_name), note: unicode.trim(@second_note) }
 
   fn problem() -> Text? {
-    if @first.is_empty() or @second.is_empty() { return "Name both themes." }
-    if text_search.equals_no_case(@first, @second) { return "Give them different names." }
-    [@first, @second].filter_map(name => session.study.name_problem(name, [theme.id])).first()
+    names = [@first.name, @second.name]
+    if names.has("") { return "Name both themes." }
+    if text_search.equals_no_case(@first.name, @second.name) { return "Give them different names." }
+    names.filter_map(name => session.study.name_problem(name, [theme.id])).first()
   }
 
   fn label(side: Side) -> Text {
     match side {
-      :first => if @first.is_empty() { "First" } else { @first }
-      :second => if @second.is_empty() { "Second" } else { @second }
+      :first => if @first.name.is_empty() { "First" } else { @first.name }
+      :second => if @second.name.is_empty() { "Second" } else { @second.name }
       :both => "Both"
     }
   }
@@ -39,14 +40,9 @@ pub view SplitDialog(theme: Standing, on.close) {
   }
 
   fn split() {
-    halves = Split {
-      first: Wording { name: @first, note: unicode.trim(@first_note) },
-      second: Wording { name: @second, note: unicode.trim(@second_note) },
-      sides: @sides,
-    }
-
+    halves = Split { first: @first, second: @second, sides: @sides }
     if not session.apply(:split(theme.id, halves)) { return }
-    toasts.show("Split into “{@first}” and “{@second}”. Earlier answers are queued for each.")
+    toasts.show("Split into “{@first.name}” and “{@second.name}”. Earlier answers are queued for each.")
     on.close()
   }
 
@@ -66,9 +62,9 @@ pub view SplitDialog(theme: Standing, on.close) {
     on.close={cancel()}
   >
     <div class="names">
-      <label>"First theme" <input value={edit @typed_first}/></label>
-      <label>"Second theme" <input value={edit @typed_second}/></label>
-      <label>"What belongs in the first" <input value={edit @first_note}/></label>
+      <DraftField label="First theme" stored={theme.wording.name} typed={edit @typed_first.name}/>
+      <label>"Second theme" <input value={edit @second_name}/></label>
+      <DraftField label="What belongs in the first" stored={theme.wording.note} typed={edit @typed_first.note}/>
       <label>"What belongs in the second" <input value={edit @second_note}/></label>
     </div>
     <p class="muted hint">

@@ -1,6 +1,6 @@
 // The dialogs that rename a theme and merge two, and the frame that they share with Split.
-import unicode
 import widgets/dialog
+import ../rules/draft { Draft }
 import ../rules/study { Wording }
 import ../rules/tally { Standing, tally_if_merged }
 import ../session
@@ -29,24 +29,29 @@ pub view FormDialog(
   </dialog.AlertDialog>
 }
 
+// A field of a Draft, which shows what's `stored` until she types.
+pub view DraftField(label: Str, stored: Str, edit typed: Text?) {
+  <label>{label} <input value={@typed else stored} on.input={@typed = value}/></label>
+}
+
 pub view RewordDialog(theme: Standing, on.close) {
-  var name = theme.wording.name
-  var note = theme.wording.note
+  var typed = Draft {}
+
+  live wording = @typed.over(theme.wording)
 
   fn reword() {
-    wording = Wording { name: unicode.trim(@name), note: unicode.trim(@note) }
-    if session.apply(:reword(theme.id, wording)) { on.close() }
+    if session.apply(:reword(theme.id, @wording)) { on.close() }
   }
 
   <FormDialog
     title="Rename or describe"
     verb="Save"
-    problem={session.study.name_problem(@name, [theme.id])}
+    problem={session.study.name_problem(@wording.name, [theme.id])}
     on.accept={reword()}
     on.close={on.close()}
   >
-    <label>"Name" <input value={edit @name}/></label>
-    <label>"What belongs in it" <input value={edit @note}/></label>
+    <DraftField label="Name" stored={theme.wording.name} typed={edit @typed.name}/>
+    <DraftField label="What belongs in it" stored={theme.wording.note} typed={edit @typed.note}/>
     <p class="muted hint">
       "These words help to order the look-back queue. Your earlier decisions stand, so if the meaning has changed, split the theme or add a new one."
     </p>
@@ -55,8 +60,9 @@ pub view RewordDialog(theme: Standing, on.close) {
 
 pub view MergeDialog(theme: Standing, on.close) {
   var chosen: Int? = none
-  var name = theme.wording.name
+  var typed = Draft {}
 
+  live name = @typed.over(theme.wording).name
   live other = session.standings.first_where(it => Int(it.id) == @chosen)
   live problem: Text? = match @other {
     some(it) => session.study.name_problem(@name, [theme.id, it.id])
@@ -66,7 +72,7 @@ pub view MergeDialog(theme: Standing, on.close) {
   fn merge() {
     from = @other else return
     note = "{theme.wording.note} {from.wording.note}"
-    wording = Wording { name: unicode.trim(@name), note: note.trim() }
+    wording = Wording { name: @name, note: note.trim() }
     if session.apply(:merge(from.id, theme.id, wording)) { on.close() }
   }
 
@@ -86,7 +92,7 @@ pub view MergeDialog(theme: Standing, on.close) {
         }
       </select>
     </label>
-    <label>"Name of the merged theme" <input value={edit @name}/></label>
+    <DraftField label="Name of the merged theme" stored={theme.wording.name} typed={edit @typed.name}/>
     if @other is some(other) { <MergePreview from={other} into={theme}/> }
   </FormDialog>
 }
