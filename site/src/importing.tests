@@ -66,3 +66,12 @@ test "answers are stored with all their spaces, whether they're pasted or in a f
   study = read_project(stored_study(tab)) else panic("what's stored is a study")
   expect study.answers.map(answer => answer.text) == ["  Far  too\tdear ", " Cafe\u{301}  shut  "]
 }
+
+test "two files that are dropped together are both refused, with the reason" {
+  tab = open_tab("/")
+  tab.add_file("may.csv", "text/csv", "id,Why?\nA,Late again")
+  tab.add_file("june.csv", "text/csv", "id,Why?\nB,Never came")
+  tab.drop_files(css(".drop-zone"), ["may.csv", "june.csv"])
+  expect tab.texts(css("form .alert")) == ["Add one file at a time."]
+  expect tab.count(css(".preview")) == 0 and tab.is_disabled("Start reading")
+}
