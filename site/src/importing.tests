@@ -1,6 +1,6 @@
 import test_tabs { css, open_tab, role }
 import ./rules/project { read_project }
-import ./steps { answer_shown, drop_file, heading, stored_study }
+import ./steps { answer_shown, drop_file, heading, open_sample, stored_study }
 
 with test_tabs
 
@@ -74,4 +74,22 @@ test "two files that are dropped together are both refused, with the reason" {
   tab.drop_files(css(".drop-zone"), ["may.csv", "june.csv"])
   expect tab.texts(css("form .alert")) == ["Add one file at a time."]
   expect tab.count(css(".preview")) == 0 and tab.is_disabled("Start reading")
+}
+
+test "either form takes all that's dropped, or takes none of it and says so" {
+  (is_first_import, count) = (each(true, false), each(1..4))
+  tab = if is_first_import { open_tab("/") } else { open_sample() }
+  if not is_first_import {
+    for step in ["Study", "Add answers…"] { tab.click(step) }
+  }
+
+  names = ["may.csv", "june.txt", "july.tsv"][..count]
+  for name in names { tab.add_file(name, "text/plain", "Why?\nLate again") }
+  tab.drop_files(css(".drop-zone"), names)
+  expect names.all(name => tab.is_visible(name) == (count == 1))
+  expect tab.is_visible(css(".preview")) == (count == 1)
+  expect tab.is_visible("Add one file at a time.") == (count > 1)
+
+  if count > 1 { tab.drop_files(css(".drop-zone"), ["may.csv"]) }
+  expect tab.is_visible("1 answer from 1 respondent") and tab.count(css("form .alert")) == 0
 }
