@@ -9,7 +9,7 @@ It has no server, and your answers stay in the browser. It's written in Stet, wh
 
 ## Using it
 
-Try the sample, which is a made-up survey about buses. Or paste your own answers, or choose a CSV file and say which column identifies the respondent.
+Try the sample, which is a made-up survey about buses. Or paste your own answers, or choose a CSV file and say which column identifies the respondent. Add one file at a time, since several that are dropped together are all refused.
 
 - **Read.** Click a sentence or drag across words, then pick a theme (keys 1 to 9) or type a new one (T). Press D for the next answer. A theme's ⋯ menu renames, merges, splits or deletes it.
 - **Look back.** Answer Y or N for each earlier answer, likeliest first. Each yes teaches the queue more words. Once the likely ones are gone, you can skim and rule out six at a time.

@@ -43,8 +43,13 @@ pub view ImportForm(verb: Str, edit pasted: Text, on.add: List<Entry>, children:
     sheet.guess_columns()
   }
 
-  action load(chosen: File) {
+  action load(files: List<File>) {
     restart if running
+
+    [chosen] = files else {
+      if files.size > 1 { @file_problem = "Add one file at a time." }
+      return
+    }
 
     name = Files.name(chosen)
     contents = await Files.read_text(chosen) else {
@@ -72,11 +77,11 @@ pub view ImportForm(verb: Str, edit pasted: Text, on.add: List<Entry>, children:
         "Paste the answers"
         <textarea placeholder="One answer on each line" value={edit @pasted}></textarea>
       </label>
-      <uploads.DropZone class="empty" on.files={load(value.first() else return)}>
+      <uploads.DropZone class="empty" on.files={load(value)}>
         <uploads.FileButton
           accept=".csv,.tsv,.txt"
           multiple={false}
-          on.files={load(value.first() else return)}
+          on.files={load(value)}
         >
           <Icon name={icons.upload}/>"Choose a CSV or text file"
         </uploads.FileButton>
