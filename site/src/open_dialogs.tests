@@ -1,5 +1,5 @@
 // Another tab changes the study while a dialog is open in this one.
-import test_tabs { BrowserTab, open_tab }
+import test_tabs { BrowserTab, css, open_tab }
 import ./steps { change_theme, open_sample, open_small_study, stored_study }
 
 with test_tabs
@@ -54,4 +54,13 @@ test "every dialog shows and saves what's stored, in each field that she didn't 
   tab.click(job.verb)
   change_theme(tab, name, "Rename or describe…")
   expect tab.value("What belongs in it") == note
+}
+
+test "a yes to deleting a theme doesn't take a passage that another tab has tagged since" {
+  (tab, other) = (open_sample(), open_tab("/"))
+  change_theme(tab, "Fares", "Delete")
+  other.click("Tag as Fares")
+  theirs = stored_study(other)
+  tab.click("Delete it")
+  expect stored_study(tab) == theirs and tab.has_text(css(".toast"), "That wasn't done")
 }

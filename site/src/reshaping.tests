@@ -1,13 +1,14 @@
 import test_tabs { BrowserTab, css, in_row, open_tab, role }
-import ./steps { counts, go_to, invent, open_sample, open_survey }
+import ./steps {
+  change_theme, counts, go_to, invent, open_sample, open_small_study, open_survey, stored_study,
+}
 
 with test_tabs
 
 fn choose(theme: Str, item: Str) -> BrowserTab {
   tab = open_sample()
   go_to(tab, "Findings")
-  tab.click("Change {theme}")
-  tab.click(item)
+  change_theme(tab, theme, item)
   tab
 }
 
@@ -109,7 +110,32 @@ test "a dialog closes if another tab deletes its theme" {
   other = open_tab("/")
   other.click("Change Fares")
   other.click("Delete")
+  other.click("Delete it")
   expect tab.count(role(:dialog)) == 0 and counts(tab).size == 5
   other.click("Undo")
   expect tab.count(role(:dialog)) == 0 and counts(tab).size == 6
+}
+
+test "deleting a theme asks first, and Cancel changes nothing" {
+  tab = open_small_study()
+  before = stored_study(tab)
+  change_theme(tab, "Delays", "Delete")
+  expect tab.has_text(css("dialog"), "It has 2 passages.")
+  tab.click("Cancel")
+  expect stored_study(tab) == before and counts(tab) == ["Delays 2 of 3 (67%) Complete"]
+}
+
+test "the question counts passages, and not people" {
+  // One of its four respondents has two.
+  expect choose("Reliability", "Delete").has_text(css("dialog"), "It has 5 passages.")
+}
+
+test "a theme with one passage is asked about, and one with none is deleted at once" {
+  tab = open_survey("id,why\nA,Late")
+  invent(tab, "Delays")
+  change_theme(tab, "Delays", "Delete")
+  expect tab.has_text(css("dialog"), "It has 1 passage.")
+  for step in ["Cancel", "Remove this Delays tag"] { tab.click(step) }
+  change_theme(tab, "Delays", "Delete")
+  expect tab.count(css("dialog")) == 0 and not tab.is_visible("Change Delays")
 }

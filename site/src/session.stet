@@ -45,8 +45,11 @@ pub live can_undo = @history.can_undo()
 pub live can_redo = @history.can_redo()
 
 // Returns false, and does nothing, if another tab has changed the study unseen.
-pub fn apply(change: Change) -> ignorable Bool {
-  before = Snapshot { study: @study, place: @place }
+pub fn apply(change: Change) -> ignorable Bool { apply_agreed(change, @study) }
+
+// For a change that asks first. `agreed` is the study as it was when she was asked.
+pub fn apply_agreed(change: Change, agreed: Study) -> Bool {
+  before = Snapshot { study: agreed, place: @place }
   var changed = copy before.study
   change.apply(edit changed)
   if not save(changed, before.study) { return false }

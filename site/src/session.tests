@@ -35,7 +35,7 @@ fn carry_out(tab: BrowserTab, job: Job) {
       tab.type("Second theme", "Paying")
       tab.click("Split")
     }
-    :delete => tab.click("Delete")
+    :delete => for step in ["Delete", "Delete it"] { tab.click(step) }
     :add_answers => {
       tab.click("Study")
       tab.click("Add answers…")

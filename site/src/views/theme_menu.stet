@@ -1,8 +1,10 @@
 // The menu of things to do to a theme, and the dialog that it has opened.
 import icons { Icon }
+import widgets/dialog
 import widgets/menus { Menu, MenuItem }
 import widgets/toasts
 import ../rules/answer { ThemeId }
+import ../rules/quotations { quotations_for }
 import ../rules/tally { Standing }
 import ../session
 import ./split_dialog { SplitDialog }
@@ -12,12 +14,26 @@ type Job = reword | merge | split
 
 var opened: (Job, ThemeId)? = none
 
-pub view ThemeMenu(theme: Standing) {
-  fn delete() {
-    if not session.apply(:remove(theme.id)) { return }
-    toasts.show("Deleted “{theme.wording.name}”. Undo brings it back.")
+action delete(theme: Standing) {
+  skip if running
+
+  (shown, name) = (session.study, theme.wording.name)
+  passages = quotations_for(shown.answers, theme.id).size
+  if passages > 0 and not await dialog.confirm(
+    "Delete “{name}”?",
+    detail: "It has {passages.with_noun("passage", "passages")}. The answers themselves will stay.",
+    accept: "Delete it",
+    is_destructive: true,
+  ) {
+    return
   }
 
+  if session.apply_agreed(:remove(theme.id), shown) {
+    toasts.show("Deleted “{name}”. Undo brings it back.")
+  }
+}
+
+pub view ThemeMenu(theme: Standing) {
   <Menu class="ghost icon small" aria-label="Change {theme.wording.name}">
     view label() { <Icon name={icons.ellipsis}/> }
     <MenuItem on.click={@opened = (:reword, theme.id)}>
@@ -29,7 +45,7 @@ pub view ThemeMenu(theme: Standing) {
     <MenuItem on.click={@opened = (:split, theme.id)}>
       <Icon name={icons.split}/>"Split in two…"
     </MenuItem>
-    <MenuItem class="danger" on.click={delete()}><Icon name={icons.trash}/>"Delete"</MenuItem>
+    <MenuItem class="danger" on.click={delete(theme)}><Icon name={icons.trash}/>"Delete"</MenuItem>
   </Menu>
 }
 
