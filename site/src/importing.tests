@@ -44,6 +44,16 @@ test "people of one gender, or with one name, aren't taken for one respondent" {
   expect tab.texts(css(".preview strong")) == ["2 answers from 2 respondents"]
 }
 
+test "a first import warns of an id with two rows, but not of one with two questions" {
+  tab = open_tab("/")
+  drop_file(tab, "survey.csv", survey)
+  expect tab.has_text(css(".alert.warning"), "1 id has more than one answer")
+  tab.click("Remove the file")
+  row = "Far too dear for me,Always late in the rain"
+  drop_file(tab, "wide.csv", "id,Why?,What else?\nA,{row}\nB,{row}")
+  expect tab.is_visible("4 answers from 2 respondents") and tab.count(css(".alert.warning")) == 0
+}
+
 test "a file that can't be read exactly is refused, with the reason" {
   tab = open_tab("/")
   drop_file(tab, "old.csv", [0x63, 0xe9, 0x0a])

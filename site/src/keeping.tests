@@ -1,5 +1,8 @@
 import test_tabs { BrowserTab, css, open_tab, role }
-import ./steps { counts, drop_file, go_to, heading, invent, open_project, open_sample, open_survey }
+import ./steps {
+  counts, drop_file, go_to, heading, invent, open_project, open_sample, open_small_study,
+  open_survey,
+}
 
 with test_tabs
 
@@ -66,6 +69,18 @@ test "she's warned if people who came with no ids may be coming again with them"
   choose(tab, "Add answers…")
   drop_file(tab, "later.csv", "id,why\nA,Late\nB,Slow\nC,Dear")
   expect tab.has_text(role(:dialog), "already has the words of 2 of these")
+}
+
+test "she's warned of ids that come again, and can go on with each as one person" {
+  tab = open_small_study()
+  choose(tab, "Add answers…")
+  drop_file(tab, "later.csv", "id,Why?\nA,Late again\nB,Rude driver\nD,Fine\nD,Cold")
+  expect tab.texts(css("form .alert")) == [
+    "Leaving out 1 answer that the study already has.",
+    "2 ids have more than one answer to the same question. The first is “B”. Each id counts as one person.",
+  ]
+  tab.click("Add them")
+  expect counts(tab) == ["Delays 2+ of 4 (50%+) Incomplete, 3 to consider"]
 }
 
 test "a project file carries the study to another browser" {

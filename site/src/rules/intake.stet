@@ -225,3 +225,33 @@ pub fn count_lookalikes(entries: [Entry], answers: [Answer]) -> Int {
     :named(_) => without_id.has(entry.text)
   })
 }
+
+// Whether this entry has the same author and question as another, among them or in the study.
+spec fn comes_again(entry: Entry, entries: [Entry], answers: [Answer]) -> Bool {
+  entries.count(it => it.respondent == entry.respondent and it.question == entry.question) > 1
+    or answers.any(it => it.respondent == entry.respondent and it.question == entry.question)
+}
+
+// The ids that would answer a question more than once, and so may each be several people.
+pub fn repeated_ids(entries: [Entry], answers: [Answer]) -> Set<Respondent> {
+  claim every person: Respondent {
+    result.has(person)
+      == (person is :named(_) and any entry in entries {
+        entry.respondent == person and comes_again(entry, entries, answers)
+      })
+  }
+
+  known = Set.of(answers.map(it => (it.respondent, it.question)))
+  var times = Map<(Respondent, Text), Int>()
+  for it in entries { times.get_or_insert((it.respondent, it.question), 0) += 1 }
+
+  var ids = Set<Respondent>()
+  for it in entries {
+    asked = (it.respondent, it.question)
+    if it.respondent is :named(_) and (times[asked] > 1 or known.has(asked)) {
+      ids.add(it.respondent)
+    }
+  }
+
+  ids
+}

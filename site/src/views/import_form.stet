@@ -139,6 +139,7 @@ view ColumnPicker(headers: [Text], columns: Columns, on.choose: Columns) {
 view Preview(entries: [Entry], skipped: Int) {
   live people = Set.of(entries.map(entry => entry.respondent)).size
   live lookalikes = intake.count_lookalikes(entries, session.study.answers)
+  live repeated = intake.repeated_ids(entries, session.study.answers).keys()
 
   if not entries.is_empty() {
     <div class="preview">
@@ -158,6 +159,11 @@ view Preview(entries: [Entry], skipped: Int) {
   if @lookalikes > 0 {
     <p class="alert warning">
       "The study already has the words of {@lookalikes} of these. With no ids to match them by, they'll count as new people."
+    </p>
+  }
+  if @repeated.first() is some(first) {
+    <p class="alert warning">
+      "{@repeated.size.with_noun("id has", "ids have")} more than one answer to the same question. The first is “{first.label()}”. Each id counts as one person."
     </p>
   }
 }
