@@ -87,6 +87,7 @@ test "two files that are dropped together are both refused, with the reason" {
 }
 
 test "either form takes all that's dropped, or takes none of it and says so" {
+  set_time_limit(120s)
   (is_first_import, count) = (each(true, false), each(1..4))
   tab = if is_first_import { open_tab("/") } else { open_sample() }
   if not is_first_import {

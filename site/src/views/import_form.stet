@@ -78,11 +78,7 @@ pub view ImportForm(verb: Str, edit pasted: Text, on.add: List<Entry>, children:
         <textarea placeholder="One answer on each line" value={edit @pasted}></textarea>
       </label>
       <uploads.DropZone class="empty" on.files={load(value)}>
-        <uploads.FileButton
-          accept=".csv,.tsv,.txt"
-          multiple={false}
-          on.files={load(value)}
-        >
+        <uploads.FileButton accept=".csv,.tsv,.txt" multiple={false} on.files={load(value)}>
           <Icon name={icons.upload}/>"Choose a CSV or text file"
         </uploads.FileButton>
         "or drop it here"

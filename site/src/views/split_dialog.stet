@@ -42,7 +42,9 @@ pub view SplitDialog(theme: Standing, on.close) {
   fn split() {
     halves = Split { first: @first, second: @second, sides: @sides }
     if not session.apply(:split(theme.id, halves)) { return }
-    toasts.show("Split into “{@first.name}” and “{@second.name}”. Earlier answers are queued for each.")
+    toasts.show(
+      "Split into “{@first.name}” and “{@second.name}”. Earlier answers are queued for each."
+    )
     on.close()
   }
 
@@ -64,7 +66,11 @@ pub view SplitDialog(theme: Standing, on.close) {
     <div class="names">
       <DraftField label="First theme" stored={theme.wording.name} typed={edit @typed_first.name}/>
       <label>"Second theme" <input value={edit @second_name}/></label>
-      <DraftField label="What belongs in the first" stored={theme.wording.note} typed={edit @typed_first.note}/>
+      <DraftField
+        label="What belongs in the first"
+        stored={theme.wording.note}
+        typed={edit @typed_first.note}
+      />
       <label>"What belongs in the second" <input value={edit @second_note}/></label>
     </div>
     <p class="muted hint">

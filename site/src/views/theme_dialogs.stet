@@ -92,7 +92,11 @@ pub view MergeDialog(theme: Standing, on.close) {
         }
       </select>
     </label>
-    <DraftField label="Name of the merged theme" stored={theme.wording.name} typed={edit @typed.name}/>
+    <DraftField
+      label="Name of the merged theme"
+      stored={theme.wording.name}
+      typed={edit @typed.name}
+    />
     if @other is some(other) { <MergePreview from={other} into={theme}/> }
   </FormDialog>
 }

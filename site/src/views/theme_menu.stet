@@ -19,12 +19,13 @@ action delete(theme: Standing) {
 
   (shown, name) = (session.study, theme.wording.name)
   passages = quotations_for(shown.answers, theme.id).size
-  if passages > 0 and not await dialog.confirm(
-    "Delete “{name}”?",
-    detail: "It has {passages.with_noun("passage", "passages")}. The answers themselves will stay.",
-    accept: "Delete it",
-    is_destructive: true,
-  ) {
+  if passages > 0
+      and not await dialog.confirm(
+        "Delete “{name}”?",
+        detail: "It has {passages.with_noun("passage", "passages")}. The answers themselves will stay.",
+        accept: "Delete it",
+        is_destructive: true,
+      ) {
     return
   }
 
