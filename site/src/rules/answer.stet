@@ -131,6 +131,14 @@ pub fn Answer.rule_out(edit self, theme: ThemeId) {
   if @is_waiting(theme) { @checked.push(theme) }
 }
 
+// Forgets a no to the theme, and keeps its passages.
+pub fn Answer.reopen(edit self, theme: ThemeId) {
+  claim identical(self, Answer { ..old self, checked: @checked })
+  claim every id: ThemeId { @checked.has(id) == (old @checked.has(id) and id != theme) }
+
+  @checked.retain(id => id != theme)
+}
+
 // Forgets all that's known about a theme.
 pub fn Answer.forget(edit self, theme: ThemeId) {
   claim @has_same_words(old self) and @turn == old @turn

@@ -1,7 +1,7 @@
 // Everything that the researcher can do to a study. Each change is one step for Undo.
 import ./answer { Respondent, Span, Tag, ThemeId }
 import ./study { Entry, Split, Study, Wording }
-import ./tally { respondents_for }
+import ./tally { respondents_for, tally }
 
 pub type Change =
   | add_answers(List<Entry>)
@@ -11,8 +11,8 @@ pub type Change =
   | rule_out(positions: List<Int>, theme: ThemeId)
   | add_theme(Wording)
   | invent(wording: Wording, at: Int, span: Span)
-  | reword(theme: ThemeId, wording: Wording)
-  | merge(from: ThemeId, into: ThemeId, wording: Wording)
+  | reword(theme: ThemeId, wording: Wording, asks_again: Bool)
+  | merge(from: ThemeId, into: ThemeId, wording: Wording, asks_again: Bool)
   | split(theme: ThemeId, split: Split)
   | remove(ThemeId)
 
@@ -30,6 +30,16 @@ spec fn are_two_themes(study: Study, one: ThemeId, other: ThemeId) -> Bool {
   one != other and study.themes.has(one) and study.themes.has(other)
 }
 
+// Whether she has said, as she renames or merges this theme, that its meaning has changed.
+spec fn reopens(change: Change, before: Study, theme: ThemeId) -> Bool {
+  match change {
+    :reword(reworded, _, asks_again) => asks_again and theme == reworded
+    :merge(from, into, _, asks_again) =>
+      asks_again and theme == into and are_two_themes(before, from, into)
+    else => false
+  }
+}
+
 // Whether this answer has this tag after the change.
 spec fn leaves_tag(change: Change, before: Study, at: Int, tag: Tag) -> Bool {
   answer = before.answers.get(at) else return false
@@ -41,7 +51,7 @@ spec fn leaves_tag(change: Change, before: Study, at: Int, tag: Tag) -> Bool {
       had or (tag == Tag { theme: before.next_theme, span } and fits)
     :untag(untagged, removed) if untagged == at => had and tag != removed
     :remove(theme) => had and tag.theme != theme
-    :merge(from, into, _) if are_two_themes(before, from, into) => {
+    :merge(from, into, _, _) if are_two_themes(before, from, into) => {
       was_moved = tag.theme == into and answer.tags.has(Tag { theme: from, span: tag.span })
       was_moved or (had and tag.theme != from)
     }
@@ -60,6 +70,7 @@ spec fn leaves_tag(change: Change, before: Study, at: Int, tag: Tag) -> Bool {
 // Whether this answer has been checked for this theme after the change.
 spec fn leaves_checked(change: Change, before: Study, at: Int, theme: ThemeId) -> Bool {
   answer = before.answers.get(at) else return false
+  if reopens(change, before, theme) { return false }
   had = answer.checked.has(theme)
   match change {
     :finish(finished) if finished == at and not answer.is_read() => before.themes.has(theme)
@@ -69,7 +80,7 @@ spec fn leaves_checked(change: Change, before: Study, at: Int, theme: ThemeId) -
     }
     :rule_out(positions, ruled_out) if positions.has(at) and ruled_out == theme =>
       had or (before.themes.has(theme) and answer.is_waiting(theme))
-    :merge(from, into, _) if are_two_themes(before, from, into) =>
+    :merge(from, into, _, _) if are_two_themes(before, from, into) =>
       had and theme != from and (theme != into or answer.checked.has(from))
     :split(changed, _) | :remove(changed) => had and theme != changed
     else => had
@@ -82,8 +93,8 @@ spec fn wording_after(change: Change, before: Study, theme: ThemeId) -> Wording?
   is_new = theme == before.next_theme
   match change {
     :add_theme(wording) | :invent(wording, _, _) if is_new => wording
-    :reword(reworded, wording) if reworded == theme and had is not none => wording
-    :merge(from, into, wording) if are_two_themes(before, from, into) => if theme == from {
+    :reword(reworded, wording, _) if reworded == theme and had is not none => wording
+    :merge(from, into, wording, _) if are_two_themes(before, from, into) => if theme == from {
       none
     } else if theme == into {
       wording
@@ -106,19 +117,19 @@ spec fn wording_after(change: Change, before: Study, theme: ThemeId) -> Wording?
 spec fn turn_after(change: Change, before: Study, theme: ThemeId) -> Int {
   in_hand = min(before.answers.count(answer => answer.is_read()) + 1, before.answers.size)
   had = before.themes.get(theme)?.turn else return in_hand
-  if change is :merge(from, into, _) and are_two_themes(before, from, into) and theme == into {
+  if change is :merge(from, into, _, _) and are_two_themes(before, from, into) and theme == into {
     return min(had, before.themes[from].turn)
   }
 
   had
 }
 
-// Whether the change invents this theme, or makes it one half of a split.
+// Whether the change invents this theme, makes it one half of a split, or reopens it.
 spec fn starts_afresh(change: Change, before: Study, theme: ThemeId) -> Bool {
   match change {
     :add_theme(_) | :invent(_, _, _) => theme == before.next_theme
     :split(first, _) => before.themes.has(first) and (theme == first or theme == before.next_theme)
-    else => false
+    else => reopens(change, before, theme)
   }
 }
 
@@ -176,12 +187,19 @@ pub fn Change.apply(self, edit study: Study) {
   // Each has its right place on the curve.
   claim every id, theme in study.themes { theme.turn == turn_after(self, old study, id) }
 
-  // A new or split theme queues every answer that's been read and has no passage in it.
+  // A new, split or reopened theme queues every answer that's been read and has no passage in it.
   claim every theme: ThemeId {
     if starts_afresh(self, old study, theme) {
       every answer in study.answers {
         answer.is_waiting(theme) == (answer.is_read() and not answer.mentions(theme))
       }
+    }
+  }
+
+  // A reopened theme's count is only left complete if every answer has a passage in it.
+  claim every theme: ThemeId {
+    if reopens(self, old study, theme) {
+      tally(study.answers, theme).is_complete() == study.answers.all(it => it.mentions(theme))
     }
   }
 
@@ -202,7 +220,7 @@ pub fn Change.apply(self, edit study: Study) {
   }
 
   // A merged theme has just the people who were behind either one.
-  claim if self is :merge(from, into, _) and are_two_themes(old study, from, into) {
+  claim if self is :merge(from, into, _, _) and are_two_themes(old study, from, into) {
     every person: Respondent {
       respondents_for(study.answers, into).has(person)
         == (respondents_for(old study.answers, from).has(person)
@@ -221,8 +239,14 @@ pub fn Change.apply(self, edit study: Study) {
       theme = study.add_theme(wording)
       study.tag(at, Tag { theme, span })
     }
-    :reword(theme, wording) => study.reword(theme, wording)
-    :merge(from, into, wording) => study.merge(from, into, wording)
+    :reword(theme, wording, asks_again) => {
+      study.reword(theme, wording)
+      if asks_again { study.reopen(theme) }
+    }
+    :merge(from, into, wording, asks_again) => if study.can_merge(from, into) {
+      study.merge(from, into, wording)
+      if asks_again { study.reopen(into) }
+    }
     :split(theme, split) => study.split(theme, split)
     :remove(theme) => study.remove_theme(theme)
   }

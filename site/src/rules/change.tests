@@ -2,7 +2,6 @@
 import ./answer { Side }
 import ./fixtures { study_of }
 import ./project { read_project, write_project }
-import ./tally { tally }
 
 type Pick = Int where 0 <= it < 4
 type Mark = unknown | no | yes
@@ -13,7 +12,8 @@ type Step =
   | tag(at: Pick, theme: Pick)
   | untag(at: Pick, theme: Pick)
   | rule_out(at: Pick, theme: Pick)
-  | merge(from: Pick, into: Pick)
+  | reword(theme: Pick, asks_again: Bool)
+  | merge(from: Pick, into: Pick, asks_again: Bool)
   | split(theme: Pick, sides: [Side; 4])
   | remove(theme: Pick)
 
@@ -24,6 +24,12 @@ const span = Span { start: 0, end: 1 }
 fn Model.add(edit self, marks: [Mark; 4]) {
   @marks[@next] = marks
   @next += 1
+}
+
+fn Model.lose_noes(edit self, id: Int) {
+  for edit mark in @marks[id] {
+    if mark == :no { mark = :unknown }
+  }
 }
 
 table merged(first: Mark, second: Mark) -> Mark {
@@ -53,12 +59,14 @@ fn Model.follow(edit self, step: Step) {
     :rule_out(at, id) => if @marks.has(id) and @is_read[at] and @marks[id][at] == :unknown {
       @marks[id][at] = :no
     }
-    :merge(from, into) => if from != into and @marks.has(from) and @marks.has(into) {
+    :reword(id, asks_again) => if asks_again and @marks.has(id) { @lose_noes(id) }
+    :merge(from, into, asks_again) => if from != into and @marks.has(from) and @marks.has(into) {
       for at in 0..4 {
         @marks[into][at] = merged(@marks[from][at], @marks[into][at])
       }
 
       @marks.swap_remove(from)
+      if asks_again { @lose_noes(into) }
     }
     :split(id, sides) => if @marks.has(id) {
       var first = [Mark.unknown; 4], second = [Mark.unknown; 4]
@@ -82,7 +90,8 @@ fn change_for(step: Step) -> Change {
     :tag(at, id) => :tag(at, Tag { theme: ThemeId(id), span })
     :untag(at, id) => :untag(at, Tag { theme: ThemeId(id), span })
     :rule_out(at, id) => :rule_out([at], ThemeId(id))
-    :merge(from, into) => :merge(ThemeId(from), ThemeId(into), wording)
+    :reword(id, asks_again) => :reword(ThemeId(id), wording, asks_again)
+    :merge(from, into, asks_again) => :merge(ThemeId(from), ThemeId(into), wording, asks_again)
     :split(id, sides) => {
       var split = Split { first: wording, second: wording }
       for at, side in sides { split.sides.get_or_insert(at, Map())[span] = side }

@@ -94,6 +94,10 @@ pub fn Study.reword(edit self, id: ThemeId, wording: Wording) {
   if edit @themes.get(id) is some(theme) { theme.wording = wording }
 }
 
+pub fn Study.reopen(edit self, id: ThemeId) {
+  for edit answer in @answers { answer.reopen(id) }
+}
+
 pub fn Study.finish(edit self, at: Int) {
   // An answer that's read is considered for just the themes that exist now.
   claim if 0 <= at < @answers.size and not (old @answers)[at].is_read() {

@@ -73,8 +73,9 @@ pub fn tally(answers: [Answer], theme: ThemeId) -> Tally {
   }
 }
 
-pub fn tally_if_merged(take study: Study, from: ThemeId, into: ThemeId) -> Tally {
+pub fn tally_if_merged(take study: Study, from: ThemeId, into: ThemeId, asks_again: Bool) -> Tally {
   study.merge(from, into, Wording { name: "" })
+  if asks_again { study.reopen(into) }
   tally(study.answers, into)
 }
 

@@ -34,13 +34,20 @@ pub view DraftField(label: Str, stored: Str, edit typed: Text?) {
   <label>{label} <input value={@typed else stored} on.input={@typed = value}/></label>
 }
 
+view AskAgainBox(edit is_ticked: Bool) {
+  <label>
+    <input type="checkbox" checked={edit @is_ticked}/>"Its meaning has changed, so ask again"
+  </label>
+}
+
 pub view RewordDialog(theme: Standing, on.close) {
   var typed = Draft {}
+  var asks_again = false
 
   live wording = @typed.over(theme.wording)
 
   fn reword() {
-    if session.apply(:reword(theme.id, @wording)) { on.close() }
+    if session.apply(:reword(theme.id, @wording, @asks_again)) { on.close() }
   }
 
   <FormDialog
@@ -52,8 +59,14 @@ pub view RewordDialog(theme: Standing, on.close) {
   >
     <DraftField label="Name" stored={theme.wording.name} typed={edit @typed.name}/>
     <DraftField label="What belongs in it" stored={theme.wording.note} typed={edit @typed.note}/>
+    <p class="muted hint">"These words help to order the look-back queue."</p>
+    <AskAgainBox is_ticked={edit @asks_again}/>
     <p class="muted hint">
-      "These words help to order the look-back queue. Your earlier decisions stand, so if the meaning has changed, split the theme or add a new one."
+      if @asks_again {
+        "It will keep its passages, and queue the other answers that you've read."
+      } else {
+        "Your earlier decisions stand."
+      }
     </p>
   </FormDialog>
 }
@@ -61,6 +74,7 @@ pub view RewordDialog(theme: Standing, on.close) {
 pub view MergeDialog(theme: Standing, on.close) {
   var chosen: Int? = none
   var typed = Draft {}
+  var asks_again = false
 
   live name = @typed.over(theme.wording).name
   live other = session.standings.first_where(it => Int(it.id) == @chosen)
@@ -73,7 +87,7 @@ pub view MergeDialog(theme: Standing, on.close) {
     from = @other else return
     note = "{theme.wording.note} {from.wording.note}"
     wording = Wording { name: @name, note: note.trim() }
-    if session.apply(:merge(from.id, theme.id, wording)) { on.close() }
+    if session.apply(:merge(from.id, theme.id, wording, @asks_again)) { on.close() }
   }
 
   <FormDialog
@@ -97,13 +111,17 @@ pub view MergeDialog(theme: Standing, on.close) {
       stored={theme.wording.name}
       typed={edit @typed.name}
     />
-    if @other is some(other) { <MergePreview from={other} into={theme}/> }
+    <AskAgainBox is_ticked={edit @asks_again}/>
+    if @other is some(other) {
+      <MergePreview from={other} into={theme} asks_again={@asks_again}/>
+    }
   </FormDialog>
 }
 
-view MergePreview(from: Standing, into: Standing) {
-  live merged = tally_if_merged(session.study, from.id, into.id)
+view MergePreview(from: Standing, into: Standing, asks_again: Bool) {
+  live merged = tally_if_merged(session.study, from.id, into.id, asks_again)
   live shared = from.tally.respondents + into.tally.respondents - @merged.respondents
+  live kept = if asks_again { "a yes" } else { "a no to both themes" }
 
   <dl class="sum">
     <div><dt><ThemeName id={into.id}/></dt><dd><Count tally={into.tally}/></dd></div>
@@ -113,7 +131,7 @@ view MergePreview(from: Standing, into: Standing) {
   </dl>
   if @merged.waiting > 0 {
     <p class="muted hint">
-      "It will have {@merged.waiting.with_noun("answer", "answers")} to look back at, since only a no to both themes carries over."
+      "It will have {@merged.waiting.with_noun("answer", "answers")} to look back at, since only {@kept} carries over."
     </p>
   }
 }
