@@ -72,6 +72,7 @@ test "a split offers every passage, and can move the last" {
   expect tab.texts(css(".split-dialog .verbatim")) == for_everyone(at => "{at} is late")
   tab.type("Second theme", "Nights")
   tab.click(in_row("129 is late", "Nights"))
+  tab.click("Put the rest in Delays")
   tab.click("Split")
   expect counts(tab)[..2] == [
     "Delays 129+ of 130 (99%+) Incomplete, 1 to consider",

@@ -39,6 +39,7 @@ fn store(tab: BrowserTab, work: Work) {
     :later_answers => tab.click("Add them")
     :sorting => {
       tab.type("Second theme", "Paying")
+      tab.click("Put the rest in Fares")
       tab.click("Split")
     }
   }

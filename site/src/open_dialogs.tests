@@ -25,7 +25,11 @@ table Job | item: Str             | verb: Str | name_field: Str            | not
 fn fill_in(tab: BrowserTab, job: Job, touched: Str) {
   change_theme(tab, "Fares", job.item)
   if job == :merge { tab.type("With", "Drivers") }
-  if job == :split { tab.type("Second theme", "Paying") }
+  if job == :split {
+    tab.type("Second theme", "Paying")
+    tab.click("Put the rest in Paying")
+  }
+
   if touched == "name" { tab.type(job.name_field, "Mine") }
   if touched == "note" and job.note_field is some(field) { tab.type(field, "") }
 }
@@ -63,4 +67,12 @@ test "a yes to deleting a theme doesn't take a passage that another tab has tagg
   theirs = stored_study(other)
   tab.click("Delete it")
   expect stored_study(tab) == theirs and tab.has_text(css(".toast"), "That wasn't done")
+}
+
+test "a passage that another tab tags during a split has to be sorted too" {
+  (tab, other) = (open_sample(), open_tab("/"))
+  fill_in(tab, :split, "neither")
+  expect not tab.is_disabled("Split")
+  other.click("Tag as Fares")
+  expect tab.is_disabled("Split") and tab.is_visible("1 passage to sort")
 }

@@ -36,6 +36,7 @@ test "merging with a newer theme takes on its queue" {
 test "a split needs two free names, sorts the passages and queues the rest" {
   tab = choose("Fares", "Split in two…")
   tab.type("First theme", "Price")
+  tab.click("Put the rest in Price")
   for name in [" ", "price", "Drivers"] {
     tab.type("Second theme", name)
     expect tab.is_disabled("Split")
@@ -55,6 +56,27 @@ test "a split needs two free names, sorts the passages and queues the rest" {
   expect tab.is_visible("Cards and change.")
 }
 
+test "a split waits until every passage is sorted, and either half can take the rest" {
+  tab = open_small_study()
+  change_theme(tab, "Delays", "Split in two…")
+  tab.type("First theme", "Late")
+  tab.type("Second theme", "Cancelled")
+  expect tab.is_disabled("Split") and tab.is_visible("2 passages to sort")
+  expect tab.count(css("dialog [aria-pressed=true]")) == 0
+  (passage, half, rest) =
+    each(("Never came", "Cancelled", "Late"), ("Late again", "Late", "Cancelled"))
+  tab.click(in_row(passage, half))
+  expect tab.is_disabled("Split") and tab.is_visible("1 passage to sort")
+  tab.click("Put the rest in {rest}")
+  expect tab.texts(css("dialog [aria-pressed=true]")) == ["Late", "Cancelled"]
+  tab.click("Split")
+  expect counts(tab) == [
+    "Late 1+ of 3 (33%+) Incomplete, 2 to consider",
+    "Cancelled 1+ of 3 (33%+) Incomplete, 2 to consider",
+  ]
+  expect tab.texts(css("blockquote")) == ["Late again"]
+}
+
 test "passages of one answer are each sorted by themselves" {
   tab = open_survey("id,why\nA,Too dear. No cards. Odd zones.")
   tab.press("right")
@@ -66,6 +88,8 @@ test "passages of one answer are each sorted by themselves" {
   tab.type("Second theme", "Paying")
   tab.click(in_row("No cards.", "Paying"))
   tab.click(in_row("Odd zones.", "Both"))
+  expect tab.is_disabled("Split")
+  tab.click(in_row("Too dear.", "Fares"))
   tab.click("Split")
   expect tab.texts(css("blockquote")) == ["Too dear.", "Odd zones."]
   tab.click("Paying")
@@ -78,6 +102,7 @@ test "Escape asks before it throws away the sorting of a split" {
   tab.click(in_row("Child fares should run to 18", "Paying"))
   tab.press("escape")
   tab.click("Keep it")
+  tab.click("Put the rest in Fares")
   tab.click("Split")
   expect counts(tab).has("Paying 1+ of 44 (2%+) Incomplete, 48 to consider")
 }

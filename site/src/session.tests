@@ -33,6 +33,7 @@ fn carry_out(tab: BrowserTab, job: Job) {
     :split => {
       tab.click("Split in two…")
       tab.type("Second theme", "Paying")
+      tab.click("Put the rest in Fares")
       tab.click("Split")
     }
     :delete => for step in ["Delete", "Delete it"] { tab.click(step) }

@@ -199,9 +199,15 @@ pub spec fn is_merge_of(after: Answer, before: Answer, from: ThemeId, into: Them
     and after.is_considered(into) == (is_yes or was_considered)
 }
 
+// Whether each of the theme's passages has been given a side.
+pub fn Answer.is_sorted(self, theme: ThemeId, sides: Map<Span, Side>) -> Bool {
+  @tags.all(tag => tag.theme != theme or sides.has(tag.span))
+}
+
 // Both halves mean something that the old theme didn't, so no earlier decision stands. An answer
 // is considered for a half only if one of its passages is put there.
 pub fn Answer.split(edit self, first: ThemeId, second: ThemeId, sides: Map<Span, Side>) {
+  require @is_sorted(first, sides)
   claim @has_same_words(old self) and @turn == old @turn
   claim every id: ThemeId { @checked.has(id) == (old @checked.has(id) and id != first) }
 
@@ -226,13 +232,13 @@ pub fn Answer.split(edit self, first: ThemeId, second: ThemeId, sides: Map<Span,
   for at, tag in passages {
     invariant every other: Tag {
       is_sorted = passages[..at].has(Tag { theme: first, span: other.span })
-      chosen = sides.get(other.span) else :first
-      is_chosen =
-        (other.theme == first and chosen != :second) or (other.theme == second and chosen != :first)
+      chosen = sides.get(other.span)
+      is_chosen = (other.theme == first and chosen is some(:first | :both))
+        or (other.theme == second and chosen is some(:second | :both))
       @tags.has(other) == (others.has(other) or (is_sorted and is_chosen))
     }
 
-    side = sides.get(tag.span) else :first
+    side = sides[tag.span]
     if side != :second { @tag(tag) }
     if side != :first { @tag(Tag { theme: second, span: tag.span }) }
   }
@@ -249,6 +255,6 @@ pub spec fn is_split_tag(
   if tag.theme == second {
     before.has(Tag { theme: first, span: tag.span }) and side is some(:second | :both)
   } else {
-    before.has(tag) and (tag.theme != first or side is not some(:second))
+    before.has(tag) and (tag.theme != first or side is some(:first | :both))
   }
 }

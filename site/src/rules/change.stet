@@ -55,12 +55,12 @@ spec fn leaves_tag(change: Change, before: Study, at: Int, tag: Tag) -> Bool {
       was_moved = tag.theme == into and answer.tags.has(Tag { theme: from, span: tag.span })
       was_moved or (had and tag.theme != from)
     }
-    :split(theme, split) if before.themes.has(theme) => {
-      side = split.sides.get(at)?.get(tag.span) else :first
+    :split(theme, split) if before.can_split(theme, split) => {
+      side = split.sides.get(at)?.get(tag.span)
       if tag.theme == before.next_theme {
-        answer.tags.has(Tag { theme, span: tag.span }) and side is :second | :both
+        answer.tags.has(Tag { theme, span: tag.span }) and side is some(:second | :both)
       } else {
-        had and (tag.theme != theme or side is :first | :both)
+        had and (tag.theme != theme or side is some(:first | :both))
       }
     }
     else => had
@@ -82,7 +82,8 @@ spec fn leaves_checked(change: Change, before: Study, at: Int, theme: ThemeId) -
       had or (before.themes.has(theme) and answer.is_waiting(theme))
     :merge(from, into, _, _) if are_two_themes(before, from, into) =>
       had and theme != from and (theme != into or answer.checked.has(from))
-    :split(changed, _) | :remove(changed) => had and theme != changed
+    :split(first, split) if before.can_split(first, split) => had and theme != first
+    :remove(removed) => had and theme != removed
     else => had
   }
 }
@@ -101,7 +102,7 @@ spec fn wording_after(change: Change, before: Study, theme: ThemeId) -> Wording?
     } else {
       had
     }
-    :split(first, split) if before.themes.has(first) => if theme == first {
+    :split(first, split) if before.can_split(first, split) => if theme == first {
       split.first
     } else if is_new {
       split.second
@@ -128,7 +129,8 @@ spec fn turn_after(change: Change, before: Study, theme: ThemeId) -> Int {
 spec fn starts_afresh(change: Change, before: Study, theme: ThemeId) -> Bool {
   match change {
     :add_theme(_) | :invent(_, _, _) => theme == before.next_theme
-    :split(first, _) => before.themes.has(first) and (theme == first or theme == before.next_theme)
+    :split(first, split) =>
+      before.can_split(first, split) and (theme == first or theme == before.next_theme)
     else => reopens(change, before, theme)
   }
 }
@@ -207,6 +209,17 @@ pub fn Change.apply(self, edit study: Study) {
   claim every at in 0..old study.answers.size {
     every tag: Tag {
       study.answers[at].tags.has(tag) == leaves_tag(self, old study, at, tag)
+    }
+  }
+
+  // Once a split has made a second half, neither half has a passage that she didn't put there.
+  claim if self is :split(first, split) and study.themes.has(old study.next_theme) {
+    every at, answer in study.answers {
+      every tag in answer.tags {
+        side = split.sides.get(at)?.get(tag.span)
+        (tag.theme != first or side is some(:first | :both))
+          and (tag.theme != old study.next_theme or side is some(:second | :both))
+      }
     }
   }
 

@@ -19,8 +19,7 @@ pub data Theme { wording: Wording, turn: Int }
 // An answer as it's imported, before anything is known about it.
 pub data Entry { respondent: Respondent, text: Text, question: Text = "" }
 
-// `sides` says where each passage goes, by its answer and its span. One that's left out goes to
-// the first half.
+// `sides` says where each passage goes, by its answer and its span.
 pub data Split { first: Wording, second: Wording, sides: Map<Int, Map<Span, Side>> = Map() }
 
 pub type Study {
@@ -193,18 +192,32 @@ pub fn Study.merge(edit self, from: ThemeId, into: ThemeId, wording: Wording) {
   @themes.retain((id, _) => id != from)
 }
 
+// A theme can't be split until she has sorted every one of its passages.
+pub fn Study.can_split(self, id: ThemeId, split: Split) -> Bool {
+  claim result
+    == (@themes.has(id) and every at, answer in @answers {
+      every tag in answer.tags {
+        tag.theme != id or split.sides.get(at)?.get(tag.span) is not none
+      }
+    })
+
+  @themes.has(id)
+    and every at, answer in @answers { answer.is_sorted(id, split.sides.get(at) else Map()) }
+}
+
 // The first half keeps the theme's id, and so its color and its key.
 pub fn Study.split(edit self, id: ThemeId, split: Split) {
-  claim old @themes.has(id) or identical(self, old self)
+  spec goes_ahead = old @can_split(id, split)
+  claim goes_ahead or identical(self, old self)
 
   // The halves are worded as she asked.
-  claim if old @themes.has(id) {
+  claim if goes_ahead {
     @themes.get(id)?.wording == split.first
       and @themes.get(old @next_theme)?.wording == split.second
   }
 
   // The first half keeps the theme's place on the curve, and the second turns up now.
-  claim if (old @themes).get(id) is some(whole) {
+  claim if goes_ahead and (old @themes).get(id) is some(whole) {
     @themes.get(id)?.turn == whole.turn
       and @themes.get(old @next_theme)?.turn == min(old @read_count() + 1, @answers.size)
   }
@@ -214,7 +227,7 @@ pub fn Study.split(edit self, id: ThemeId, split: Split) {
   }
 
   // Every answer that's been read is queued for each half that it has no passage in.
-  claim if old @themes.has(id) {
+  claim if goes_ahead {
     every answer in @answers {
       every half in [id, old @next_theme] { answer.is_considered(half) == answer.mentions(half) }
     }
@@ -229,7 +242,7 @@ pub fn Study.split(edit self, id: ThemeId, split: Split) {
   }
 
   // Each passage goes to the half that she chose, or to both.
-  claim if old @themes.has(id) {
+  claim if goes_ahead {
     every at, answer in old @answers {
       every tag: Tag {
         side = split.sides.get(at)?.get(tag.span)
@@ -241,11 +254,12 @@ pub fn Study.split(edit self, id: ThemeId, split: Split) {
   // A split rules nothing out, and every other theme keeps its noes.
   claim every at, answer in old @answers {
     every theme: ThemeId {
-      @answers[at].checked.has(theme) == (answer.checked.has(theme) and theme != id)
+      @answers[at].checked.has(theme)
+        == (answer.checked.has(theme) and not (goes_ahead and theme == id))
     }
   }
 
-  if not @themes.has(id) { return }
+  if not @can_split(id, split) { return }
   @reword(id, split.first)
   second = @add_theme(split.second)
   for at in 0..@answers.size {

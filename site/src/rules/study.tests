@@ -36,6 +36,13 @@ test "a split shares out the passages and queues every other answer for each hal
   var split = Split { first: Wording { name: "Price" }, second: Wording { name: "Paying" } }
   split.sides.get_or_insert(1, Map())[span_of("No change", "No change")] = :second
   split.sides.get_or_insert(2, Map())[span_of("Tickets", "Tickets")] = :both
+
+  // Nothing happens while a passage is unsorted.
+  before = copy study
+  study.split(fares, split)
+  expect study == before
+
+  split.sides.get_or_insert(0, Map())[span_of("Dear", "Dear")] = :first
   paying = study.next_theme
   study.split(fares, split)
   expect study.answers.map(answer => answer.mentions(fares)) == [true, false, true, false]

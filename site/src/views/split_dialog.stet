@@ -19,12 +19,18 @@ pub view SplitDialog(theme: Standing, on.close) {
 
   live first = @typed_first.over(theme.wording)
   live second = Wording { name: unicode.trim(@second_name), note: unicode.trim(@second_note) }
+  live passages = quotations_for(session.study.answers, theme.id)
+  live unsorted = @passages.filter(it => side_of(it) is none)
 
   fn problem() -> Text? {
     names = [@first.name, @second.name]
     if names.has("") { return "Name both themes." }
     if text_search.equals_no_case(@first.name, @second.name) { return "Give them different names." }
-    names.filter_map(name => session.study.name_problem(name, [theme.id])).first()
+    for name in names {
+      if session.study.name_problem(name, [theme.id]) is some(reason) { return reason }
+    }
+
+    if @unsorted.is_empty() { none } else { "Sort every passage." }
   }
 
   fn label(side: Side) -> Text {
@@ -35,8 +41,10 @@ pub view SplitDialog(theme: Standing, on.close) {
     }
   }
 
-  fn side_of(quotation: Quotation) -> Side {
-    @sides.get(quotation.at)?.get(quotation.span) else :first
+  fn side_of(quotation: Quotation) -> Side? { @sides.get(quotation.at)?.get(quotation.span) }
+
+  fn put(quotations: [Quotation], side: Side) {
+    for it in quotations { @sides.get_or_insert(it.at, Map())[it.span] = side }
   }
 
   fn split() {
@@ -76,9 +84,21 @@ pub view SplitDialog(theme: Standing, on.close) {
     <p class="muted hint">
       "Sort the passages. Both themes count as new, so each will queue the other answers that you've read."
     </p>
+    <div class="row unsorted">
+      <strong role="status">"{@unsorted.size.with_noun("passage", "passages")} to sort"</strong>
+      for half in [Side.first, Side.second] {
+        <button
+          type="button"
+          class="small"
+          disabled={@unsorted.is_empty()}
+          on.click={put(copy @unsorted, half)}
+        >
+          "Put the rest in {label(half)}"
+        </button>
+      }
+    </div>
     <ul>
-      for quotation in quotations_for(session.study.answers, theme.id)
-          key (quotation.at, quotation.span) {
+      for quotation in @passages key (quotation.at, quotation.span) {
         <li>
           <p class="verbatim" dir="auto">{quotation.text}</p>
           <div class="segmented">
@@ -87,7 +107,7 @@ pub view SplitDialog(theme: Standing, on.close) {
                 type="button"
                 class="small"
                 aria-pressed={side_of(quotation) == side}
-                on.click={@sides.get_or_insert(quotation.at, Map())[quotation.span] = side}
+                on.click={put([quotation], side)}
               >
                 {label(side)}
               </button>
