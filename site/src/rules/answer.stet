@@ -102,6 +102,16 @@ pub fn Answer.finish(edit self, turn: Int, themes: [ThemeId]) {
   @checked = copy themes
 }
 
+// Where a place in the order of reading moves to, once the answer at the place `gone` is removed.
+// A stored study's numbering isn't checked, so `gone` may be any number.
+pub fn closed_up(turn: Int, gone: Int?) -> Int {
+  if gone is some(gap) and 1 <= gap < turn { turn - 1 } else { turn }
+}
+
+pub fn Answer.close_up(edit self, gone: Int?) {
+  if @turn is some(turn) { @turn = closed_up(turn, gone) }
+}
+
 pub fn Answer.tag(edit self, tag: Tag) {
   claim identical(self, Answer { ..old self, tags: @tags })
   claim every other: Tag {

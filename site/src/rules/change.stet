@@ -5,6 +5,7 @@ import ./tally { respondents_for, tally }
 
 pub type Change =
   | add_answers(List<Entry>)
+  | remove_answer(at: Int)
   | finish(at: Int)
   | tag(at: Int, tag: Tag)
   | untag(at: Int, tag: Tag)
@@ -15,6 +16,25 @@ pub type Change =
   | merge(from: ThemeId, into: ThemeId, wording: Wording, asks_again: Bool)
   | split(theme: ThemeId, split: Split)
   | remove(ThemeId)
+
+// The position of the answer that the change removes. A study's only answer stays.
+spec fn removed_at(change: Change, before: Study) -> Int? {
+  :remove_answer(at) = change else return none
+  if 0 <= at < before.answers.size and before.answers.size != 1 { at } else { none }
+}
+
+// Where this answer is after the change, or none if it's gone.
+spec fn moved_to(change: Change, before: Study, at: Int) -> Int? {
+  gone = removed_at(change, before) else return at
+  if at < gone { at } else if at > gone { at - 1 } else { none }
+}
+
+// Whether the change removes an answer that was read before this place in the order of reading.
+spec fn removes_earlier(change: Change, before: Study, turn: Int) -> Bool {
+  removed_at(change, before) is some(at)
+    and before.answers[at].turn is some(gone)
+    and 0 < gone < turn
+}
 
 // Whether the change is her own no to this theme for this answer.
 spec fn decides(change: Change, at: Int, theme: ThemeId) -> Bool {
@@ -116,13 +136,19 @@ spec fn wording_after(change: Change, before: Study, theme: ThemeId) -> Wording?
 
 // When a theme that the change leaves counts as having turned up.
 spec fn turn_after(change: Change, before: Study, theme: ThemeId) -> Int {
-  in_hand = min(before.answers.count(answer => answer.is_read()) + 1, before.answers.size)
+  read = before.answers.count(answer => answer.is_read())
+  in_hand = min(read + 1, before.answers.size)
   had = before.themes.get(theme)?.turn else return in_hand
   if change is :merge(from, into, _, _) and are_two_themes(before, from, into) and theme == into {
     return min(had, before.themes[from].turn)
   }
 
-  had
+  gone = removed_at(change, before) else return had
+  moved =
+    min(if removes_earlier(change, before, had) { had - 1 } else { had }, before.answers.size - 1)
+
+  // Only a stored study that was edited by hand can have an answer that's numbered this high.
+  if before.answers[gone].turn is some(turn) and turn > read { min(moved, read) } else { moved }
 }
 
 // Whether the change invents this theme, makes it one half of a split, or reopens it.
@@ -136,13 +162,29 @@ spec fn starts_afresh(change: Change, before: Study, theme: ThemeId) -> Bool {
 }
 
 pub fn Change.apply(self, edit study: Study) {
-  // No change loses an answer, or alters its text or who wrote it.
-  claim study.answers.size >= old study.answers.size
-  claim every at, answer in old study.answers { study.answers[at].has_same_words(answer) }
+  // No change loses an answer that she didn't remove, or alters its text or who wrote it.
+  spec removed = if removed_at(self, old study) is none { 0 } else { 1 }
+  claim study.answers.size >= old study.answers.size - removed
+  claim every at, answer in old study.answers {
+    if moved_to(self, old study, at) is some(now) { study.answers[now].has_same_words(answer) }
+  }
+
+  // Removing an answer changes nothing about any other, except its place in the order of reading.
+  claim if removed_at(self, old study) is some(gone) {
+    every at, answer in study.answers {
+      was = (old study.answers)[if at < gone { at } else { at + 1 }]
+      answer.has_same_words(was) and answer.tags == was.tags and answer.checked == was.checked
+    }
+  }
+
+  // It never empties the study, or leaves a theme beyond the end of the curve.
+  claim if removed > 0 {
+    study.answers.size > 0 and every _, theme in study.themes { theme.turn <= study.answers.size }
+  }
 
   // Answers are only added when she adds them, and each arrives as it was given, and unread.
   spec added = if self is :add_answers(entries) { entries } else { [] }
-  claim study.answers.size == old study.answers.size + added.size
+  claim study.answers.size == old study.answers.size + added.size - removed
   claim every at, entry in added {
     answer = study.answers[old study.answers.size + at]
     entry == Entry { respondent: answer.respondent, question: answer.question, text: answer.text }
@@ -152,32 +194,42 @@ pub fn Change.apply(self, edit study: Study) {
 
   // No answer is ever ruled out on her behalf.
   claim every at, answer in old study.answers {
-    every theme in study.answers[at].checked {
-      answer.checked.has(theme) or decides(self, at, theme)
+    if moved_to(self, old study, at) is some(now) {
+      every theme in study.answers[now].checked {
+        answer.checked.has(theme) or decides(self, at, theme)
+      }
     }
   }
 
   // Each no is recorded, and stands for as long as its theme keeps its meaning.
   claim every at in 0..old study.answers.size {
-    every theme: ThemeId {
-      study.answers[at].checked.has(theme) == leaves_checked(self, old study, at, theme)
+    if moved_to(self, old study, at) is some(now) {
+      every theme: ThemeId {
+        study.answers[now].checked.has(theme) == leaves_checked(self, old study, at, theme)
+      }
     }
   }
 
   // An answer counts as read from when she finishes it.
   claim every at, answer in old study.answers {
-    study.answers[at].is_read()
-      == (answer.is_read() or (self is :finish(finished) and finished == at))
+    if moved_to(self, old study, at) is some(now) {
+      study.answers[now].is_read()
+        == (answer.is_read() or (self is :finish(finished) and finished == at))
+    }
   }
 
-  // It takes the next place in the order of reading, and keeps it.
+  // It takes the next place in the order of reading, and only moves up to close a gap.
   claim every at, answer in old study.answers {
     is_first_reading = self is :finish(finished) and finished == at and answer.turn is none
     if is_first_reading {
       study.answers[at].turn is some(turn)
         and turn == old study.answers.count(it => it.is_read()) + 1
-    } else {
-      study.answers[at].turn == answer.turn
+    } else if moved_to(self, old study, at) is some(now) {
+      if answer.turn is some(had) and removes_earlier(self, old study, had) {
+        study.answers[now].turn is some(turn) and turn == had - 1
+      } else {
+        study.answers[now].turn == answer.turn
+      }
     }
   }
 
@@ -207,8 +259,10 @@ pub fn Change.apply(self, edit study: Study) {
 
   // Every passage is where she put it, and no other appears.
   claim every at in 0..old study.answers.size {
-    every tag: Tag {
-      study.answers[at].tags.has(tag) == leaves_tag(self, old study, at, tag)
+    if moved_to(self, old study, at) is some(now) {
+      every tag: Tag {
+        study.answers[now].tags.has(tag) == leaves_tag(self, old study, at, tag)
+      }
     }
   }
 
@@ -223,11 +277,13 @@ pub fn Change.apply(self, edit study: Study) {
     }
   }
 
-  // A passage is only lost if she removes its tag or deletes its theme.
+  // A passage is only lost if she removes its tag or its answer, or deletes its theme.
   claim if self is not :untag(_, _) | :remove(_) {
     every at, answer in old study.answers {
-      every tag in answer.tags {
-        any kept in study.answers[at].tags { kept.span == tag.span }
+      if moved_to(self, old study, at) is some(now) {
+        every tag in answer.tags {
+          any kept in study.answers[now].tags { kept.span == tag.span }
+        }
       }
     }
   }
@@ -243,6 +299,7 @@ pub fn Change.apply(self, edit study: Study) {
 
   match self {
     :add_answers(entries) => study.add_answers(entries)
+    :remove_answer(at) => study.remove_answer(at)
     :finish(at) => study.finish(at)
     :tag(at, tag) => study.tag(at, tag)
     :untag(at, tag) => study.untag(at, tag)

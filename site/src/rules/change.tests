@@ -16,14 +16,21 @@ type Step =
   | merge(from: Pick, into: Pick, asks_again: Bool)
   | split(theme: Pick, sides: [Side; 4])
   | remove(theme: Pick)
+  | remove_answer(at: Pick)
 
-type Model { is_read: [Bool; 4] = [false; 4], marks: Map<Int, [Mark; 4]> = Map(), next: Int = 0 }
+// Here and in a Step, an answer keeps the number that it began with.
+type Model {
+  kept: List<Int> = [0, 1, 2, 3],
+  read_in_order: List<Int> = [],
+  marks: Map<Int, [Mark; 4]> = Map(),
+  places: List<Int> = [],
+}
 
 const span = Span { start: 0, end: 1 }
 
 fn Model.add(edit self, marks: [Mark; 4]) {
-  @marks[@next] = marks
-  @next += 1
+  @marks[@places.size] = marks
+  @places.push(min(@read_in_order.size + 1, @kept.size))
 }
 
 fn Model.lose_noes(edit self, id: Int) {
@@ -41,8 +48,8 @@ table merged(first: Mark, second: Mark) -> Mark {
 
 fn Model.follow(edit self, step: Step) {
   match step {
-    :finish(at) => if not @is_read[at] {
-      @is_read[at] = true
+    :finish(at) => if @kept.has(at) and not @read_in_order.has(at) {
+      @read_in_order.push(at)
       for id in @marks.keys() {
         if @marks[id][at] == :unknown { @marks[id][at] = :no }
       }
@@ -54,9 +61,11 @@ fn Model.follow(edit self, step: Step) {
     }
     :tag(at, id) => if @marks.has(id) { @marks[id][at] = :yes }
     :untag(at, id) => if @marks.has(id) and @marks[id][at] == :yes {
-      @marks[id][at] = if @is_read[at] { :no } else { :unknown }
+      @marks[id][at] = if @read_in_order.has(at) { :no } else { :unknown }
     }
-    :rule_out(at, id) => if @marks.has(id) and @is_read[at] and @marks[id][at] == :unknown {
+    :rule_out(at, id) => if @marks.has(id)
+        and @read_in_order.has(at)
+        and @marks[id][at] == :unknown {
       @marks[id][at] = :no
     }
     :reword(id, asks_again) => if asks_again and @marks.has(id) { @lose_noes(id) }
@@ -66,6 +75,7 @@ fn Model.follow(edit self, step: Step) {
       }
 
       @marks.swap_remove(from)
+      @places[into] = min(@places[from], @places[into])
       if asks_again { @lose_noes(into) }
     }
     :split(id, sides) => if @marks.has(id) {
@@ -79,42 +89,59 @@ fn Model.follow(edit self, step: Step) {
       @add(second)
     }
     :remove(id) => _ = @marks.swap_remove(id)
+    :remove_answer(at) => if @kept.size > 1 {
+      @kept.retain(other => other != at)
+      for edit place in @places {
+        if @read_in_order[..place - 1].has(at) { place -= 1 }
+        place = min(place, @kept.size)
+      }
+
+      @read_in_order.retain(other => other != at)
+    }
   }
 }
 
-fn change_for(step: Step) -> Change {
+// An answer that has gone is given a position that the study doesn't have.
+fn Model.position(self, at: Int) -> Int { @kept.find(at) else @kept.size }
+
+fn Model.change_for(self, step: Step) -> Change {
   wording = Wording { name: "A theme" }
   match step {
-    :finish(at) => :finish(at)
-    :invent(at) => :invent(wording, at, span)
-    :tag(at, id) => :tag(at, Tag { theme: ThemeId(id), span })
-    :untag(at, id) => :untag(at, Tag { theme: ThemeId(id), span })
-    :rule_out(at, id) => :rule_out([at], ThemeId(id))
+    :finish(at) => :finish(@position(at))
+    :invent(at) => :invent(wording, @position(at), span)
+    :tag(at, id) => :tag(@position(at), Tag { theme: ThemeId(id), span })
+    :untag(at, id) => :untag(@position(at), Tag { theme: ThemeId(id), span })
+    :rule_out(at, id) => :rule_out([@position(at)], ThemeId(id))
     :reword(id, asks_again) => :reword(ThemeId(id), wording, asks_again)
     :merge(from, into, asks_again) => :merge(ThemeId(from), ThemeId(into), wording, asks_again)
     :split(id, sides) => {
       var split = Split { first: wording, second: wording }
-      for at, side in sides { split.sides.get_or_insert(at, Map())[span] = side }
+      for at, side in sides { split.sides.get_or_insert(@position(at), Map())[span] = side }
       :split(ThemeId(id), split)
     }
     :remove(id) => :remove(ThemeId(id))
+    :remove_answer(at) => :remove_answer(@position(at))
   }
 }
 
 test "counts and queues match a plain model after every change" (steps: List<Step>) {
-  var study = study_of([("Ann", "a"), ("Bo", "b"), ("Ann", "c"), ("Cy", "d")]), model = Model {}
+  rows = [("Ann", "a"), ("Bo", "b"), ("Ann", "c"), ("Cy", "d")]
+  var study = study_of(rows), model = Model {}
   opening: List<Step> = [:invent(0), :finish(0), :finish(1), :invent(2)]
   for step in opening + steps {
-    change_for(step).apply(edit study)
+    model.change_for(step).apply(edit study)
     model.follow(step)
+    expect study.answers.map(it => it.text) == model.kept.map(at => rows[at].1.text())
+    expect study.answers.map(it => it.turn)
+      == model.kept.map(at => model.read_in_order.find(at).map(before => before + 1))
     expect study.themes.size == model.marks.size
     for id, marks in model.marks {
       counted = tally(study.answers, ThemeId(id))
-      people = [marks[0] == :yes or marks[2] == :yes, marks[1] == :yes, marks[3] == :yes]
-      expect counted.respondents == people.count(said_it => said_it)
-      expect counted.is_complete() == not marks.has(:unknown)
-      expect counted.waiting
-        == [0, 1, 2, 3].count(at => model.is_read[at] and marks[at] == :unknown)
+      people = model.kept.filter(at => marks[at] == :yes).map(at => rows[at].0.text())
+      expect counted.respondents == Set.of(people).size
+      expect counted.is_complete() == model.kept.all(at => marks[at] != :unknown)
+      expect counted.waiting == model.read_in_order.count(at => marks[at] == :unknown)
+      expect study.themes[ThemeId(id)].turn == model.places[id]
     }
   }
 

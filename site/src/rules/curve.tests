@@ -1,4 +1,5 @@
 import ./fixtures { invent, study_of }
+import ./project { read_project, write_project }
 
 // Reads this many answers out of 200, inventing a theme during each of the `turns`.
 fn curve_after(read: Int, turns: [Int]) -> Curve {
@@ -19,6 +20,20 @@ expect curve_after(20, [1, 11]).summary() == "1 new theme in the last 10 answers
 expect curve_after(21, [1, 11]).summary() == "No new theme in the last 10 answers."
 expect curve_after(100, [81]).trend() == :rising
 expect curve_after(100, [80]).trend() == :level
+
+test "the curve closes up as answers are removed, and a project file keeps it" {
+  var study = study_of(List.filled(12, ("Ann", "Fine")))
+  for at in 0..12 {
+    if at + 1 is 1 | 5 | 12 { _ = invent(edit study, "Theme {at}") }
+    study.finish(at)
+  }
+
+  study.remove_answer(2)
+  expect Curve(study).arrivals.map(it => it.turn) == [1, 4, 11]
+  study.remove_answer(10)
+  expect Curve(study).arrivals.map(it => it.turn) == [1, 4, 10]
+  expect read_project(write_project(study)).map(opened => Curve(opened)) == Curve(study)
+}
 
 expect ticks(1) == [0, 1]
 expect ticks(7) == [0, 2, 4, 6]

@@ -1,12 +1,13 @@
 // A whole piece of research: the answers, and the themes that have been invented for them.
 //
-// An answer is known by its position, since none is ever removed or moved. A change that names an
-// answer or a theme that isn't there does nothing, because another tab may have removed it.
+// An answer is known by its position, which changes if an earlier one is removed. A change that
+// names an answer or a theme that isn't there does nothing.
 import json { Json }
 import text_search
 import unicode
 import ./answer {
-  Answer, Respondent, Side, Span, Tag, ThemeId, is_merge_of, is_merged_check, is_split_tag,
+  Answer, Respondent, Side, Span, Tag, ThemeId, closed_up, is_merge_of, is_merged_check,
+  is_split_tag,
 }
 import ./tally { respondents_for }
 
@@ -52,6 +53,11 @@ pub fn Study.new(title: Str = "") -> Study {
 
 pub fn Study.read_count(self) -> Int { @answers.count(answer => answer.is_read()) }
 
+// The latest place in the order of reading at which a theme can have turned up.
+fn turn_in_hand(answers: [Answer]) -> Int {
+  min(answers.count(answer => answer.is_read()) + 1, answers.size)
+}
+
 pub fn Study.next_unread(self) -> Int? { @answers.find_where(answer => not answer.is_read()) }
 
 pub fn Study.theme_named(self, name: Str) -> ThemeId? {
@@ -74,6 +80,30 @@ pub fn Study.add_answers(edit self, entries: [Entry]) {
 
 fn unread_answer(entry: Entry) -> Answer { Answer(entry.respondent, entry.text, entry.question) }
 
+pub fn Study.can_remove_answer(self, at: Int) -> Bool {
+  @answers.size > 1 and 0 <= at < @answers.size
+}
+
+pub fn Study.remove_answer(edit self, at: Int) {
+  claim if is_numbered(old @answers) { is_numbered(@answers) }
+
+  if not @can_remove_answer(at) { return }
+  gone = @answers.remove(at).turn
+  for edit answer in @answers { answer.close_up(gone) }
+  latest = turn_in_hand(@answers)
+  for _, edit theme in @themes { theme.turn = min(closed_up(theme.turn, gone), latest) }
+}
+
+// Whether the answers that have been read are numbered from 1, with no gap or repeat.
+spec fn is_numbered(answers: [Answer]) -> Bool {
+  every at, answer in answers {
+    if answer.turn is some(turn) {
+      1 <= turn <= answers.count(it => it.is_read())
+        and every earlier in 0..at { answers[earlier].turn != turn }
+    }
+  }
+}
+
 pub fn Study.add_theme(edit self, wording: Wording) -> ThemeId {
   claim @themes.has(result) and not (old @themes).has(result)
   claim identical(@answers, old @answers)
@@ -84,7 +114,7 @@ pub fn Study.add_theme(edit self, wording: Wording) -> ThemeId {
   }
 
   id = @next_theme
-  @themes[id] = Theme { wording, turn: min(@read_count() + 1, @answers.size) }
+  @themes[id] = Theme { wording, turn: turn_in_hand(@answers) }
   @next_theme = ThemeId(Int(id) + 1)
   id
 }

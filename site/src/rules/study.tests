@@ -78,3 +78,12 @@ test "a saved study is refused if a theme dates from an answer that hasn't been 
   saved = json.encode(study).replace(`"turn":1`, "\"turn\":{turn}")
   expect (json.try_decode<Study>(saved) is not none) == is_sound
 }
+
+test "a stored study whose order of reading is wrong can still be read back after a removal" {
+  var study = study_of([("Ann", "Late"), ("Bo", "Slow"), ("Cy", "Dear"), ("Di", "Fine")])
+  study.finish(0)
+  _ = invent(edit study, "Slow")
+  var edited = json.decode<Study>(json.encode(study).replace(`"turn":1`, "\"turn\":{each(-1, 9)}"))
+  edited.remove_answer(0)
+  expect edited.answers.size == 3 and json.try_decode<Study>(json.encode(edited)) == edited
+}
