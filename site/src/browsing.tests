@@ -9,7 +9,7 @@ test "a search finds answers, with their themes and how far each has got" {
   tab.type(css("input[type=search]"), "bench")
   expect tab.texts(css("tbody td:first-child")) == ["8", "18"]
   expect tab.texts(css("tbody .theme-name")) == ["Hours of service", "Waiting at the stop"]
-  expect tab.texts(css("tbody td:last-child")) == ["Queued", "Done"]
+  expect tab.texts(css("tbody td:nth-child(5)")) == ["Queued", "Done"]
 }
 
 test "an answer that's read out of order isn't offered again" {

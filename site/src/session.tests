@@ -17,7 +17,16 @@ test "Undo goes back 50 steps and no further, and Redo returns over all of them"
   expect heading(tab) == "Answer 53 of 60" and tab.is_disabled("Redo")
 }
 
-type Job = finish | tag | invent | merge | split | delete | add_answers | remove_study
+type Job =
+  | finish
+  | tag
+  | invent
+  | merge
+  | split
+  | delete
+  | add_answers
+  | remove_answer
+  | remove_study
 
 fn carry_out(tab: BrowserTab, job: Job) {
   if job is :merge | :split | :delete { tab.click("Change Fares") }
@@ -43,6 +52,7 @@ fn carry_out(tab: BrowserTab, job: Job) {
       tab.type("Paste the answers", "Late\nSlow")
       tab.click("Add them")
     }
+    :remove_answer => for step in ["Remove answer 19", "Remove it"] { tab.click(step) }
     :remove_study => {
       tab.click("Study")
       tab.click("Start or open another…")
@@ -52,6 +62,7 @@ fn carry_out(tab: BrowserTab, job: Job) {
 }
 
 test "one Undo stores the study just as it was, and Redo just as it became" {
+  set_time_limit(120s)
   tab = open_sample()
   before = stored_study(tab)
   carry_out(tab, Job.all[each(0..Job.all.size)])

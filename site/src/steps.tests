@@ -48,6 +48,12 @@ pub fn change_theme(tab: BrowserTab, theme: Str, item: Str) {
   tab.click(item)
 }
 
+pub fn remove_answer(tab: BrowserTab, number: Int) {
+  go_to(tab, "Answers")
+  tab.click("Remove answer {number}")
+  tab.click("Remove it")
+}
+
 pub fn open_project(contents: [u8]) -> BrowserTab {
   tab = open_tab("/", browser: "laptop")
   tab.add_file("project.json", "application/json", contents)

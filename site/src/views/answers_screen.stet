@@ -1,9 +1,10 @@
-// Every answer, to search and to open.
+// Every answer, to search, open or remove.
 import fields
 import extra/data_table { DataTable }
 import ../rules/answer { Answer, ThemeId }
 import ../session
 import ./parts { ThemeName }
+import ./remove_answer { RemoveAnswerButton }
 
 pub data Row { number: Int, respondent: Text, text: Text, themes: Text, status: Text }
 pub Row is fields.Fields
@@ -37,6 +38,7 @@ pub view AnswersScreen() {
     data_table.column("text", "Answer"),
     data_table.column("themes", "Themes", width: 260),
     data_table.column("status", "Status", filter: true, width: 90, searchable: false),
+    data_table.actions_column("Remove"),
   ]
   live table = data_table.table(@rows, row => "{row.number}", @columns)
 
@@ -56,6 +58,7 @@ pub view AnswersScreen() {
           "themes" => <div class="row">
             for id in themes_of(answer) { <ThemeName id={id}/> }
           </div>
+          "actions" => <RemoveAnswerButton at={row.number - 1}/>
           else => "{@table.cell_text(row, field)}"
         }
       }

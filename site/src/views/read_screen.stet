@@ -9,6 +9,7 @@ import ./codebook { Codebook }
 import ./curve_chart { CurveChart }
 import ./next_step { NextStep }
 import ./parts { Byline, StepButton, ThemeName }
+import ./remove_answer { RemoveAnswerButton }
 
 pub view ReadScreen() {
   <div class="desk">
@@ -39,6 +40,7 @@ view AnswerCard(at: Int, answer: Answer) {
         value={session.study.read_count()}
         max={@total}
       ></progress>
+      <RemoveAnswerButton at={at}/>
     </header>
     <Byline answer={answer}/>
     <AnswerText key={at} answer={answer}/>
