@@ -1,6 +1,6 @@
 // Another tab changes the study while a dialog is open in this one.
-import test_tabs { BrowserTab, css, open_tab }
-import ./steps { change_theme, open_sample, open_small_study, stored_study }
+import test_tabs { BrowserTab, css, in_row, open_tab }
+import ./steps { change_theme, open_sample, open_small_study, remove_answer, stored_study }
 
 with test_tabs
 
@@ -75,4 +75,22 @@ test "a passage that another tab tags during a split has to be sorted too" {
   expect not tab.is_disabled("Split")
   other.click("Tag as Fares")
   expect tab.is_disabled("Split") and tab.is_visible("1 passage to sort")
+}
+
+test "a split's sorting stays with its passages when another tab removes an earlier answer" {
+  set_time_limit(120s)
+  (tab, other) = (open_small_study(), open_tab("/"))
+  change_theme(tab, "Delays", "Split in two…")
+  tab.type("Second theme", "Cancelled")
+
+  // The two passages have the same span, and B's is about to take A's position.
+  tab.click(in_row("Late again", "Delays"))
+  is_sorted = each(true, false)
+  if is_sorted { tab.click(in_row("Never came", "Cancelled")) }
+  remove_answer(other, 1)
+  expect tab.is_disabled("Split") == not is_sorted
+  if not is_sorted { tab.click("Put the rest in Cancelled") }
+  tab.click("Split")
+  expect tab.texts(css(".counts .theme-name, .counts .count"))
+    == ["Cancelled", "1+", "Delays", "0+"]
 }

@@ -10,7 +10,7 @@ import ./session
 pub const numbered_themes = 9
 
 pub live at: Int? = match session.place.visiting {
-  some(visited) if visited < session.study.answers.size => visited
+  some(mark) if session.bookmarks.find(mark) is some(visited) => visited
   else => session.study.next_unread()
 }
 

@@ -87,3 +87,24 @@ test "every screen follows when another tab removes the last answer" {
   remove_answer(other, 2)
   expect tab.texts(css("[role=tab]"))[1] == "Look back 1"
 }
+
+test "an answer that she has opened stays open when another tab removes an earlier one" {
+  (tab, other) = (open_sample(), open_tab("/"))
+  tab.click("Previous")
+  opened = answer_shown(tab)
+  remove_answer(other, 1)
+  expect heading(tab) == "Answer 17 of 48" and answer_shown(tab) == opened
+}
+
+test "removing an answer that she has opened carries on with the reading, and Undo goes back" {
+  tab = open_sample()
+  for step in ["Previous", "Previous", "Remove answer 17", "Remove it"] { tab.click(step) }
+  expect heading(tab) == "Answer 18 of 48"
+  for number in [17, 16] {
+    tab.click("Previous")
+    expect heading(tab) == "Answer {number} of 48"
+  }
+
+  tab.click("Undo")
+  expect heading(tab) == "Answer 17 of 49" and answer_shown(tab).starts_with("Child fares")
+}

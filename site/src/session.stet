@@ -3,6 +3,7 @@ import storage
 import extra/undo { History }
 import widgets/toasts
 import ./rules/answer { Span, ThemeId }
+import ./rules/bookmark { Bookmark }
 import ./rules/change { Change }
 import ./rules/study { Study }
 import ./rules/tally
@@ -20,7 +21,7 @@ pub table Screen | label: Str {
 }
 
 // `visiting` is an answer that she has opened in place of the next unread one.
-pub data Place { screen: Screen = :read, visiting: Int? = none, theme: ThemeId? = none }
+pub data Place { screen: Screen = :read, visiting: Bookmark? = none, theme: ThemeId? = none }
 
 // Undo returns to where a change was made, so that she can see it go.
 data Snapshot { study: Study, place: Place }
@@ -39,6 +40,7 @@ var history = History<Snapshot>.new(undo_steps)
 
 pub live study = @saved.value
 pub live standings = tally.standings(@study)
+pub live bookmarks = bookmark.bookmarks(@study.answers)
 pub live is_unsaved = @saved.has_failed
 pub live is_unreadable = @saved.is_unreadable
 pub live can_undo = @history.can_undo()
@@ -70,7 +72,7 @@ pub fn remove(agreed: Study) { switch_to(Study(), agreed) }
 
 pub fn show(screen: Screen, theme: ThemeId? = none) { go(Place { screen, theme }) }
 
-pub fn visit(at: Int) { go(Place { visiting: at }) }
+pub fn visit(at: Int) { go(Place { visiting: @bookmarks[at] }) }
 
 pub fn select(span: Span?) { @selection = span }
 

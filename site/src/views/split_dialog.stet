@@ -3,6 +3,7 @@ import text_search
 import unicode
 import widgets/toasts
 import ../rules/answer { Side, Span }
+import ../rules/bookmark { Bookmark }
 import ../rules/draft { Draft }
 import ../rules/quotations { Quotation, quotations_for }
 import ../rules/study { Split, Wording }
@@ -15,7 +16,7 @@ pub view SplitDialog(theme: Standing, on.close) {
   var typed_first = Draft {}
   var second_name = ""
   var second_note = ""
-  var sides = Map<Int, Map<Span, Side>>()
+  var sides = Map<(Bookmark, Span), Side>()
 
   live first = @typed_first.over(theme.wording)
   live second = Wording { name: unicode.trim(@second_name), note: unicode.trim(@second_note) }
@@ -41,14 +42,21 @@ pub view SplitDialog(theme: Standing, on.close) {
     }
   }
 
-  fn side_of(quotation: Quotation) -> Side? { @sides.get(quotation.at)?.get(quotation.span) }
+  fn side_of(quotation: Quotation) -> Side? {
+    @sides.get((session.bookmarks[quotation.at], quotation.span))
+  }
 
   fn put(quotations: [Quotation], side: Side) {
-    for it in quotations { @sides.get_or_insert(it.at, Map())[it.span] = side }
+    for it in quotations { @sides[(session.bookmarks[it.at], it.span)] = side }
   }
 
   fn split() {
-    halves = Split { first: @first, second: @second, sides: @sides }
+    var halves = Split { first: @first, second: @second }
+    for it in @passages {
+      halves.sides.get_or_insert(it.at, Map())[it.span] =
+        side_of(it) else panic("the form waits until they're all sorted")
+    }
+
     if not session.apply(:split(theme.id, halves)) { return }
     toasts.show(
       "Split into “{@first.name}” and “{@second.name}”. Earlier answers are queued for each."
