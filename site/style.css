@@ -64,6 +64,9 @@ h2 { font-family: var(--font-serif); font-size: 1.35rem }
   overflow-wrap: anywhere;
 }
 
+/* A long answer mustn't push the question about it out of view. */
+dialog.confirm p { max-height: 50vh; overflow-y: auto; white-space: pre-wrap; overflow-wrap: anywhere }
+
 button kbd {
   min-width: 1.35rem;
   padding: 0 0.3rem;

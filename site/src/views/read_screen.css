@@ -1,4 +1,4 @@
-progress { width: min(12rem, 25%) }
+progress { flex: 1; width: 0; min-width: 1.5rem; max-width: min(12rem, 25%) }
 
 footer {
   padding-top: 1rem;

@@ -1,7 +1,7 @@
 .split-dialog { width: min(46rem, 100vw - 2rem); max-width: none }
 .names { display: grid; grid-template-columns: 1fr 1fr; gap: 1rem }
 .names input { min-width: 0; width: 100% }
-.unsorted strong { margin-inline-end: auto }
+.unsorted strong { flex: 1 1 16rem }
 .unsorted button { height: auto; min-height: 2rem; white-space: normal; overflow-wrap: anywhere }
 ul { max-height: 45vh; margin: 0; padding: 0; overflow-y: auto; list-style: none }
 
