@@ -1,6 +1,6 @@
 // Everything that the researcher can do to a study. Each change is one step for Undo.
 import ./answer { Respondent, Span, Tag, ThemeId }
-import ./study { Entry, Split, Study, Wording }
+import ./study { Entry, Split, Study, Wording, is_without }
 import ./tally { respondents_for, tally }
 
 pub type Change =
@@ -147,8 +147,12 @@ spec fn turn_after(change: Change, before: Study, theme: ThemeId) -> Int {
   moved =
     min(if removes_earlier(change, before, had) { had - 1 } else { had }, before.answers.size - 1)
 
-  // Only a stored study that was edited by hand can have an answer that's numbered this high.
-  if before.answers[gone].turn is some(turn) and turn > read { min(moved, read) } else { moved }
+  // Only a stored study that was edited by hand can have an answer that's numbered out of range.
+  if before.answers[gone].turn is some(turn) and not (1 <= turn <= read) {
+    min(moved, read)
+  } else {
+    moved
+  }
 }
 
 // Whether the change invents this theme, makes it one half of a split, or reopens it.
@@ -171,10 +175,7 @@ pub fn Change.apply(self, edit study: Study) {
 
   // Removing an answer changes nothing about any other, except its place in the order of reading.
   claim if removed_at(self, old study) is some(gone) {
-    every at, answer in study.answers {
-      was = (old study.answers)[if at < gone { at } else { at + 1 }]
-      answer.has_same_words(was) and answer.tags == was.tags and answer.checked == was.checked
-    }
+    is_without(study.answers, old study.answers, gone)
   }
 
   // It never empties the study, or leaves a theme beyond the end of the curve.

@@ -243,10 +243,24 @@ pub fn repeated_ids(entries: [Entry], answers: [Answer]) -> Set<Respondent> {
 
   known = Set.of(answers.map(it => (it.respondent, it.question)))
   var times = Map<(Respondent, Text), Int>()
-  for it in entries { times.get_or_insert((it.respondent, it.question), 0) += 1 }
+  for at, entry in entries {
+    invariant every asked: (Respondent, Text) {
+      (times.get(asked) else 0)
+        == entries[..at].count(it => it.respondent == asked.0 and it.question == asked.1)
+    }
+
+    times.get_or_insert((entry.respondent, entry.question), 0) += 1
+  }
 
   var ids = Set<Respondent>()
-  for it in entries {
+  for at, it in entries {
+    invariant every person: Respondent {
+      ids.has(person)
+        == (person is :named(_) and any entry in entries[..at] {
+          entry.respondent == person and comes_again(entry, entries, answers)
+        })
+    }
+
     asked = (it.respondent, it.question)
     if it.respondent is :named(_) and (times[asked] > 1 or known.has(asked)) {
       ids.add(it.respondent)

@@ -86,12 +86,52 @@ pub fn Study.can_remove_answer(self, at: Int) -> Bool {
 
 pub fn Study.remove_answer(edit self, at: Int) {
   claim if is_numbered(old @answers) { is_numbered(@answers) }
+  claim if old @can_remove_answer(at) {
+    is_without(@answers, old @answers, at)
+  } else {
+    identical(self, old self)
+  }
+
+  // The order of reading closes up, and the curve with it.
+  claim if old @can_remove_answer(at) {
+    every now, answer in @answers {
+      was = (old @answers)[if now < at { now } else { now + 1 }]
+      answer.turn == was.turn.map(turn => closed_up(turn, (old @answers)[at].turn))
+    }
+  }
+
+  claim every id: ThemeId { @themes.get(id)?.wording == (old @themes).get(id)?.wording }
+  claim if old @can_remove_answer(at) {
+    every id, theme in old @themes {
+      @themes.get(id)?.turn
+        == min(closed_up(theme.turn, (old @answers)[at].turn), turn_in_hand(@answers))
+    }
+  }
+
+  claim if old @can_remove_answer(at) {
+    @read_count() == old @read_count() - (if (old @answers)[at].is_read() { 1 } else { 0 })
+  }
 
   if not @can_remove_answer(at) { return }
   gone = @answers.remove(at).turn
   for edit answer in @answers { answer.close_up(gone) }
+  prove every now, answer in @answers {
+    answer.turn == (old @answers)[if now < at { now } else { now + 1 }].turn.map(
+      turn => closed_up(turn, gone)
+    )
+  }
+
+  prove @answers.count(it => it.is_read()) == old @read_count() - (if gone is none { 0 } else { 1 })
   latest = turn_in_hand(@answers)
   for _, edit theme in @themes { theme.turn = min(closed_up(theme.turn, gone), latest) }
+}
+
+// Whether just this answer has gone, and the rest have their own words, author, tags and noes.
+pub spec fn is_without(after: [Answer], before: [Answer], gone: Int) -> Bool {
+  after.size == before.size - 1 and every at, answer in after {
+    was = before[if at < gone { at } else { at + 1 }]
+    answer.has_same_words(was) and answer.tags == was.tags and answer.checked == was.checked
+  }
 }
 
 // Whether the answers that have been read are numbered from 1, with no gap or repeat.
@@ -124,6 +164,24 @@ pub fn Study.reword(edit self, id: ThemeId, wording: Wording) {
 }
 
 pub fn Study.reopen(edit self, id: ThemeId) {
+  claim identical(self, Study { ..old self, answers: @answers })
+    and @answers.size == old @answers.size
+
+  // Its noes go, and nothing else changes.
+  claim every at, answer in old @answers {
+    now = @answers[at]
+    now.has_same_words(answer)
+      and now.turn == answer.turn
+      and now.tags == answer.tags
+      and every theme: ThemeId {
+        now.checked.has(theme) == (answer.checked.has(theme) and theme != id)
+      }
+  }
+
+  claim every person: Respondent {
+    respondents_for(@answers, id).has(person) == respondents_for(old @answers, id).has(person)
+  }
+
   for edit answer in @answers { answer.reopen(id) }
 }
 
@@ -196,6 +254,26 @@ pub fn Study.merge(edit self, from: ThemeId, into: ThemeId, wording: Wording) {
     every tag in answer.tags {
       @answers[at].tags.has(tag) or @answers[at].tags.has(Tag { theme: into, span: tag.span })
     }
+  }
+
+  // Every passage of either theme ends up in the merged one, and no other appears.
+  claim if old @can_merge(from, into) {
+    every at, answer in old @answers {
+      every tag: Tag {
+        was_moved = tag.theme == into and answer.tags.has(Tag { theme: from, span: tag.span })
+        @answers[at].tags.has(tag) == (was_moved or (tag.theme != from and answer.tags.has(tag)))
+      }
+    }
+  }
+
+  // The two themes become one, and the rest are as they were.
+  claim if old @can_merge(from, into) {
+    turn = min((old @themes)[from].turn, (old @themes)[into].turn)
+    not @themes.has(from) and @themes.get(into) == Theme { wording, turn }
+  }
+
+  claim every id: ThemeId {
+    id == from or id == into or @themes.get(id) == old @themes.get(id)
   }
 
   // A no carries over if it was a no to both.
