@@ -14,9 +14,9 @@ Try the sample, which is a made-up survey about buses. Or paste your own answers
 - **Read.** Click a sentence or drag across words, then pick a theme (keys 1 to 9) or type a new one (T). Press D for the next answer. A theme's ⋯ menu renames, merges, splits or deletes it.
 - **Look back.** Answer Y or N for each earlier answer, likeliest first. Each yes teaches the queue more words. Once the likely ones are gone, you can skim and rule out six at a time.
 - **Findings** has the counts, the quotations and the curve of new themes. It exports a report, the quotations, the counts, and a table of respondents by theme.
-- **Answers** searches everything, and opens any answer.
+- **Answers** searches everything, and opens or removes any answer.
 
-Press ? for all the keys. Undo goes back 50 steps, until the page is reloaded or another tab makes a change. If a tab has missed such a change, your next step there isn't taken, and it catches up and says so. In a theme's dialog, a field that you haven't touched keeps what's stored. The Study menu adds later answers, and saves a project file.
+Press ? for all the keys. Undo goes back 50 steps, until the page is reloaded or another tab makes a change. If a tab has missed such a change, your next step there isn't taken, and it catches up and says so. In a theme's dialog, a field that you haven't touched keeps what's stored. A yes to removing or deleting something isn't taken if another tab has changed the study since you were asked. The Study menu adds later answers, and saves a project file.
 
 The browser keeps one study, of up to about 5 MB, and the page says so if it can't. You're asked before leaving would lose such work, or answers that you've typed in, or the sorting of a split. With 3,000 answers and 30 themes, a study took 1.2 MB, and a decision about a tenth of a second.
 
@@ -29,8 +29,10 @@ The rules are in site/src/rules, which has no vars or views. The state is in sit
 | A respondent counts once per theme, even after a merge. | Each theme's count is the number of different people with a passage in it. After a merge, they're just the people who were in either theme. An imported row belongs to the id in it, capitals and all, and a row with no id gets a number of its own. The next free number is above every one in the study. An added answer is counted as a possible repeat exactly when it has an earlier one's words, and either has no id. | That the form numbers newcomers from the next free number, and shows its warning of repeats. Percentages, and the preview of a merge. |
 | A count is incomplete until every answer has been considered. | A count is complete exactly when every answer is tagged with the theme or ruled out of it, and until then its status says "Incomplete" and its share has a +. An answer is only ruled out when you finish reading it, say no to it, or remove its tag, and never while it's unread. | That the page and the exports show those marks, and the + on the count itself. The tables of counts and of respondents. |
 | Exported quotations match the original, character for character. | No change to a study alters an answer's text or author. Every tagged passage gives a quotation, which is exactly that part of its answer. The quotations file, read back as CSV, has every tagged passage beside its theme and its author, and no others. Copy writes only its quotation's own text. | The report. That no row of the file is repeated, how an author is labeled, and the download itself. |
-| A new or split theme queues the earlier answers. | After you add or split a theme, every answer that's been read and has no passage in it is waiting. The queue has every waiting answer, once, in order of score. | The scores, which come from shared words, and that the page offers the whole queue. |
-| A change does just what you asked. | Which themes, tags and noes each change leaves, and which answers count as read, in what order. Each passage of a split goes to the half that's named for it. A passage is only lost if you remove its tag or delete its theme. | That each button and key asks for the right change. |
+| A new, split or reopened theme queues the earlier answers. | After you add, split or reopen a theme, every answer that's been read and has no passage in it is waiting. The queue has every waiting answer, once, in order of score. | The scores, which come from shared words, and that the page offers the whole queue. |
+| A change does just what you asked. | Which themes, tags and noes each change leaves, and which answers count as read, in what order. A split happens exactly when every passage has been sorted, and each goes just where it was put. A passage is only lost if you remove its tag or its answer, or delete its theme. | That each button and key asks for the right change, and asks you first where it should. That a dialog's untouched fields, and a split's sorting, follow another tab's changes. |
+| Removing an answer changes no other. | Just that answer goes, unless it's the only one. The rest keep their words, authors, tags and noes. The order of reading closes up, and gains no gap or repeat. Each later theme moves one place earlier, and none is left beyond the last answer. | That it's gone from the screens, the downloads and the browser's stored study. |
+| You're warned of an id that comes again. | The ids that are counted are exactly those of a new answer that has the same id and question as another. | Which one is named, and that the form shows the warning. |
 | An import loses no answer. | Every line, or every cell in the chosen columns, becomes one answer just as it's written, unless it's blank. One is left out exactly when the study already has those words from that person for that question. | Reading a file into cells, guessing its columns, and that the form passes everything on. |
 | You're warned of formulas. | The quotations file isn't made until you've agreed to a question, if =, +, - or @ starts a cell or follows a comma, semicolon, tab, line break or " in one. That includes their full-width forms, and those after spaces. | What the warning says, that those are all the places where a formula can start, and the apostrophe that the other two tables put before a formula. |
 | The curve shows whether themes are still turning up. | It has one step for each theme, at the date given below, and is rising or leveling off exactly when the rule below says so. | Its summary, and the drawing. |
@@ -55,6 +57,8 @@ To check it all, run `stet prove --thorough` and `stet test --thorough --scripts
 
 - Repeats with no id are added, after a warning. So a later export that has no ids counts everyone in it again.
 - People with no id are labeled "#2" and so on. Someone whose id is "#2" is counted apart, but looks the same in the exports.
+- The study keeps no trace of a removed answer. So a later export that still has it brings it back, and if the highest "#" number has gone, the next person with no id may get it.
+- Removing an answer doesn't alter the files that you've already downloaded, or the copy that the browser keeps of a stored study that was damaged.
 
 ## Where the brief was silent
 
