@@ -7,6 +7,10 @@ It has no server, and your answers stay in the browser. It's written in Stet, wh
     stet run --watch    # serves it at http://127.0.0.1:8080 (needs Node 22.15 or later)
     stet release        # writes the site to site/dist
 
+## An open question
+
+Should a view ever have two groups? The choice offers one group of one column. But with Town chosen and the table compared by Age, a cell is the people who are in both. Choosing it keeps Town and adds the age, so that its quotations are the ones that it counted. The choice, the report and the files' names then give both.
+
 ## Using it
 
 Try the sample, which is a made-up survey about buses. Or paste your own answers, or choose a CSV file and say which column identifies the respondent. Add one file at a time, since several that are dropped together are all refused.
@@ -52,6 +56,26 @@ To check it all, run `stet prove --thorough` and `stet test --thorough --scripts
 - **Reopening a theme.** Tick "Its meaning has changed, so ask again" as you rename or merge. The theme keeps its passages and loses its noes, so it's incomplete until every answer with no passage in it has been considered anew. That's part of the same Undo step, and has no effect on the curve.
 - **Deleting a theme** asks first if it has any passage, and says how many.
 - **An id that comes again gets a warning,** if an answer that's about to be added has the same id and question as another, in the file or the study. It counts those ids, and names that of the first such answer in the file. You can still go on, and each id counts as one person.
+
+## Groups, views and comparisons
+
+- **Columns to compare by** are ticked as a table is imported, and none is at first. In that import, such a column can't also be coded or be the id. It's known by its header, exactly as written.
+- **A person's value** is their cell, without the spaces around it. Capitals matter. The last one that isn't blank stands, from a later row or a later file. People with none are "Not given". So is someone whose cell says that, even if they had a value before.
+- **A later file gives values by id,** even if it adds no answer. An import is one Undo step. Values are only kept for people with an answer, so removing someone's last answer erases theirs. The column itself stays.
+- **The preview** says how many people gain or change a value. It warns of those who are given two different values in a column, counting the stored one, and names whoever has the first such cell in the file. Going from a stored "Not given" to a value is a gain, and has no warning.
+- **The view** on Findings is the answers that meet two choices: a question or all, and a group or everyone. Pasted lines come under "No question". The figures at the top, the counts, strips, quotations and exports follow it. Its base is the people with an answer in it, and a count is complete once every answer in it has been considered.
+- **The report's heading and each export's name** say what was chosen. An empty view says so, and exports nothing. The curve, the other screens, a project file and every change to a theme cover the whole study.
+- **A choice lasts** until a reload, or until its question or group is gone. It isn't an Undo step, and Undo doesn't bring it back.
+- **Compare by** shows the view as a table, with a row for each theme, ranked by its count in view. After All comes each group that has someone in view. Questions are in the study's order. Values are sorted as text, character by character, so "10" is before "9" and "Village" before "town", with "Not given" last.
+- **A cell** has its count, base and percentage, with a + while it's incomplete. A base under 30 is marked "small base". Choosing a cell narrows the view to it, and shows its quotations.
+- **Comparison (CSV)** has a row for each cell. The respondent table has the columns to compare by after Respondent, blank where not given. Both put an apostrophe before a formula.
+- **Numbers** have commas on every screen. The exports write them as they did.
+
+These must always hold:
+
+- In any view or cell, a person counts once, and only for answers in it. Its count is marked incomplete until all of those have been considered.
+- A column's groups add up to All, in both counts and bases.
+- Narrowing, comparing and adding values change no answer, tag or no.
 
 ## Limits
 
