@@ -1,10 +1,10 @@
 // Everything that the researcher can do to a study. Each change is one step for Undo.
 import ./answer { Respondent, Span, Tag, ThemeId }
-import ./study { Entry, Split, Study, Wording, is_without }
+import ./study { Batch, Entry, Split, Study, Wording, is_without }
 import ./tally { respondents_for, tally }
 
 pub type Change =
-  | add_answers(List<Entry>)
+  | add(Batch)
   | remove_answer(at: Int)
   | finish(at: Int)
   | tag(at: Int, tag: Tag)
@@ -184,7 +184,7 @@ pub fn Change.apply(self, edit study: Study) {
   }
 
   // Answers are only added when she adds them, and each arrives as it was given, and unread.
-  spec added = if self is :add_answers(entries) { entries } else { [] }
+  spec added = if self is :add(batch) { batch.entries } else { [] }
   claim study.answers.size == old study.answers.size + added.size - removed
   claim every at, entry in added {
     answer = study.answers[old study.answers.size + at]
@@ -299,7 +299,7 @@ pub fn Change.apply(self, edit study: Study) {
   }
 
   match self {
-    :add_answers(entries) => study.add_answers(entries)
+    :add(batch) => study.add(batch)
     :remove_answer(at) => study.remove_answer(at)
     :finish(at) => study.finish(at)
     :tag(at, tag) => study.tag(at, tag)

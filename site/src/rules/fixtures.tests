@@ -1,5 +1,6 @@
 // Helpers that the rules' tests share.
 import ./answer { Span, Tag, ThemeId }
+import ./groups { Value }
 import ./study { Entry, Study, Wording }
 
 // A study of these answers, each given as its respondent and its text.
@@ -18,4 +19,9 @@ pub fn span_of(text: Str, passage: Str) -> Span {
 
 pub fn tag_words(edit study: Study, at: Int, theme: ThemeId, passage: Str) {
   study.tag(at, Tag { theme, span: span_of(study.answers[at].text, passage) })
+}
+
+// Cells of one column, each given as its respondent and its text.
+pub fn values_in(column: Str, cells: [(Str, Str)]) -> List<Value> {
+  cells.map(((name, text)) => Value { respondent: :named(name), column, text })
 }

@@ -1,6 +1,7 @@
 // A project file, which holds a whole study.
 import json
 import ./study { Study }
+import ./tally { everyone }
 
 pub fn write_project(study: Study) -> Text {
   claim json.try_decode<Study>(result) == study
@@ -9,7 +10,7 @@ pub fn write_project(study: Study) -> Text {
 }
 
 // Decoding refuses a file that breaks a claim of Study or Answer. This also refuses one whose
-// numbers the page couldn't count on from.
+// numbers the page couldn't count on from, or that has a value for someone with no answer.
 pub fn read_project(text: Str) -> Study? {
   claim if result is some(opened) { json.try_decode<Study>(text) == opened }
 
@@ -18,7 +19,12 @@ pub fn read_project(text: Str) -> Study? {
     return none
   }
 
-  study
+  if has_stray_value(study) { none } else { study }
+}
+
+fn has_stray_value(study: Study) -> Bool {
+  people = everyone(study.answers)
+  study.columns.any((_, column) => column.any((person, _) => not people.has(person)))
 }
 
 // Whether the answers that have been read are numbered from 1, with no gap or repeat.

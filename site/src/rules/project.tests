@@ -1,4 +1,5 @@
 import ./fixtures { invent, tag_words }
+import ./groups { Value }
 import ./study { Entry }
 
 // Its answers were read out of order, and one is still unread.
@@ -23,4 +24,13 @@ test "a file is refused if its order of reading or its ids couldn't have come fr
     (`"numbered":8`, `"numbered":9223372036854775807`),
   )
   expect read_project(write_project(sound_study()).replace(sound, damaged)) is none
+}
+
+test "a file keeps its columns in order, and is refused if a value's owner has no answer" {
+  var study = sound_study()
+  headers: List<Text> = ["Area", "2027", "1"]
+  study.add_values(headers.map(column => Value { respondent: :numbered(8), column, text: "Town" }))
+  text = write_project(study)
+  expect read_project(text) == study and read_project(text)?.columns.keys() == headers
+  expect read_project(text.replace(`8},"Town"`, `6},"Town"`)) is none
 }

@@ -9,7 +9,8 @@ import ./answer {
   Answer, Respondent, Side, Span, Tag, ThemeId, closed_up, is_merge_of, is_merged_check,
   is_split_tag,
 }
-import ./tally { respondents_for }
+import ./groups { Value, last_given, not_given }
+import ./tally { everyone, respondents_for }
 
 // What the researcher calls a theme, and her note on what belongs in it.
 pub data Wording { name: Text, note: Text = "" }
@@ -20,6 +21,9 @@ pub data Theme { wording: Wording, turn: Int }
 // An answer as it's imported, before anything is known about it.
 pub data Entry { respondent: Respondent, text: Text, question: Text = "" }
 
+// All that one import brings.
+pub data Batch { entries: List<Entry>, values: List<Value> = [] }
+
 // `sides` says where each passage goes, by its answer and its span.
 pub data Split { first: Wording, second: Wording, sides: Map<Int, Map<Span, Side>> = Map() }
 
@@ -28,6 +32,9 @@ pub type Study {
   pub readonly answers: List<Answer>,
   pub readonly themes: Map<ThemeId, Theme>,
   pub readonly next_theme: ThemeId,
+
+  // The columns to compare by. Under each header is the value of each person who has one.
+  pub readonly columns: Map<Text, Map<Respondent, Text>> = Map(),
 }
   claim every id, _ in @themes { id < @next_theme }
 
@@ -80,6 +87,52 @@ pub fn Study.add_answers(edit self, entries: [Entry]) {
 
 fn unread_answer(entry: Entry) -> Answer { Answer(entry.respondent, entry.text, entry.question) }
 
+pub fn Study.stored_value(self, person: Respondent, column: Str) -> read Text? {
+  @columns.get(column)?.get(person)
+}
+
+// The group that this person is in, under this column.
+pub fn Study.value_of(self, person: Respondent, column: Str) -> Text {
+  @stored_value(person, column) else not_given
+}
+
+pub fn Study.has_answer_from(self, person: Respondent) -> Bool {
+  @answers.any(answer => answer.respondent == person)
+}
+
+pub fn Study.add_values(edit self, values: [Value]) {
+  // No answer, tag or no changes.
+  claim identical(self, Study { ..old self, columns: @columns })
+  claim has_taken(self, old self, values)
+
+  people = everyone(@answers)
+  for done, value in values {
+    invariant has_taken(self, old self, values[..done])
+
+    if not people.has(value.respondent) { continue }
+    edit column = @columns.get_or_insert(value.column, Map())
+    if not value.text.is_empty() { column[value.respondent] = value.text }
+  }
+}
+
+// Whether each person with an answer has their last value that isn't blank, and nobody else's
+// has changed.
+pub spec fn has_taken(after: Study, before: Study, values: [Value]) -> Bool {
+  every person: Respondent {
+    every column: Text {
+      had = before.stored_value(person, column)
+      after.stored_value(person, column)
+        == if after.has_answer_from(person) { last_given(values, person, column, had) } else { had }
+    }
+  }
+}
+
+// The answers go in first, so that their authors can be given values.
+pub fn Study.add(edit self, batch: Batch) {
+  @add_answers(batch.entries)
+  @add_values(batch.values)
+}
+
 pub fn Study.can_remove_answer(self, at: Int) -> Bool {
   @answers.size > 1 and 0 <= at < @answers.size
 }
@@ -112,7 +165,19 @@ pub fn Study.remove_answer(edit self, at: Int) {
     @read_count() == old @read_count() - (if (old @answers)[at].is_read() { 1 } else { 0 })
   }
 
+  // Someone's values go with their last answer, and nobody else's change.
+  claim if old @can_remove_answer(at) {
+    every person: Respondent {
+      has_left = person == (old @answers)[at].respondent and not @has_answer_from(person)
+      every column: Text {
+        @stored_value(person, column)
+          == if has_left { none } else { (old self).stored_value(person, column) }
+      }
+    }
+  }
+
   if not @can_remove_answer(at) { return }
+  author = @answers[at].respondent
   gone = @answers.remove(at).turn
   for edit answer in @answers { answer.close_up(gone) }
   prove every now, answer in @answers {
@@ -124,6 +189,9 @@ pub fn Study.remove_answer(edit self, at: Int) {
   prove @answers.count(it => it.is_read()) == old @read_count() - (if gone is none { 0 } else { 1 })
   latest = turn_in_hand(@answers)
   for _, edit theme in @themes { theme.turn = min(closed_up(theme.turn, gone), latest) }
+  if not @has_answer_from(author) {
+    for _, edit column in @columns { column.swap_remove(author) }
+  }
 }
 
 // Whether just this answer has gone, and the rest have their own words, author, tags and noes.

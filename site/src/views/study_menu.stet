@@ -5,7 +5,7 @@ import widgets/dialog
 import widgets/menus { Menu, MenuItem }
 import widgets/toasts
 import ../rules/project { read_project, write_project }
-import ../rules/study { Entry, Study }
+import ../rules/study { Batch, Entry, Study }
 import ../session
 import ./export_menu { download }
 import ./import_form { ImportForm }
@@ -29,7 +29,7 @@ view AddAnswersDialog(on.close) {
   var pasted = ""
 
   fn add(entries: List<Entry>) {
-    if not session.apply(:add_answers(entries)) { return }
+    if not session.apply(:add(Batch { entries })) { return }
     toasts.show("Added {entries.size.with_noun("answer", "answers")} to read.", kind: :success)
     on.close()
   }
