@@ -1,5 +1,5 @@
 // Steps and questions that the page's tests share.
-import test_tabs { BrowserTab, css, open_tab }
+import test_tabs { BrowserTab, css, open_tab, role }
 
 pub fn open_sample() -> BrowserTab {
   tab = open_tab("/")
@@ -71,4 +71,34 @@ pub fn export_as(tab: BrowserTab, item: Str) {
 
 pub fn stored_study(tab: BrowserTab) -> Text {
   tab.stored(:unsent, "study") else panic("a study is open")
+}
+
+pub const bus_file = """
+  id,Area,Like,Change
+  A,Town,Kind drivers,Rude drivers
+  B,Town,Cheap fares,
+  C,Village,Drivers wait,High fares
+  D,Village,,Drivers speed
+  E,,Clean seats,More buses
+  """
+
+// All are read. Drivers has four passages and Fares has two, and A's answers wait for Fares. It
+// opens at the findings.
+pub fn open_bus_study() -> BrowserTab {
+  tab = open_tab("/")
+  drop_file(tab, "buses.csv", bus_file)
+  for target in [role(:checkbox, "Like"), "Compare by Area", "Start reading"] { tab.click(target) }
+  invent(tab, "Drivers")
+  for key in ["d", "1", "d"] { tab.press(key) }
+  invent(tab, "Fares")
+  for key in ["d", "1", "d", "2", "d", "1", "d", "d", "d"] { tab.press(key) }
+  go_to(tab, "Findings")
+  tab
+}
+
+// Goes as far as the preview of a later file, with Area to compare by.
+pub fn offer_areas(tab: BrowserTab, table: Str) {
+  for step in ["Study", "Add answers…"] { tab.click(step) }
+  drop_file(tab, "later.csv", table)
+  tab.click("Compare by Area")
 }

@@ -2,13 +2,30 @@
 import csv
 import unicode
 import ./answer { Answer, Respondent }
+import ./groups { Value }
 import ./study { Entry }
 
 // Every row has a cell for each header.
 pub data Sheet { headers: List<Text>, rows: List<List<Text>> }
 
-// Which column says who answered, and which ones hold answers.
-pub data Columns { respondent: Int?, answers: List<Int> }
+// Which column says who answered, which ones hold answers, and which ones are to compare by.
+pub data Columns { respondent: Int?, answers: List<Int>, groups: List<Int> = [] }
+
+pub type Use = coded | compared
+
+// A column has only one use, so ticking it for one unticks it for the other.
+pub fn Columns.with_use(self, column: Int, use: Use?) -> Columns {
+  var changed = copy self
+  changed.answers.retain(other => other != column)
+  changed.groups.retain(other => other != column)
+  if use == :coded { changed.answers.push(column) }
+  if use == :compared { changed.groups.push(column) }
+  changed
+}
+
+fn Columns.compares_by(self, column: Int) -> Bool {
+  @groups.has(column) and not @answers.has(column) and column != @respondent
+}
 
 pub data Unreadable { reason: Text }
 
@@ -133,8 +150,28 @@ spec fn is_answer_cell(columns: Columns, row: [Text], column: Int) -> Bool {
     and has_words(row.get(column) else "")
 }
 
-// Whether the entry is this cell as it's written. An id only loses the spaces around it, and a row
-// with no id is a person of its own, whichever of its cells they filled in.
+// An id only loses the spaces around it, and a row with no id is a person of its own, whichever of
+// its cells they filled in.
+spec fn Sheet.is_author(
+  self,
+  person: Respondent,
+  at: Int,
+  columns: Columns,
+  first_number: Int,
+) -> Bool {
+  id = if columns.respondent is some(who) { unicode.trim(@rows[at].get(who) else "") } else { "" }
+  match person {
+    :named(name) => name == id and id != ""
+    :numbered(number) => number == first_number + at and id == ""
+  }
+}
+
+fn Columns.author_of(self, row: [Text], number: Int) -> Respondent {
+  id = if @respondent is some(column) { unicode.trim(row[column]) } else { "" }
+  if id.is_empty() { :numbered(number) } else { :named(id) }
+}
+
+// Whether the entry is this cell as it's written.
 spec fn Sheet.is_entry_for(
   self,
   entry: Entry,
@@ -143,14 +180,9 @@ spec fn Sheet.is_entry_for(
   columns: Columns,
   first_number: Int,
 ) -> Bool {
-  row = @rows[at]
-  id = if columns.respondent is some(who) { unicode.trim(row.get(who) else "") } else { "" }
-  is_author = match entry.respondent {
-    :named(name) => name == id and id != ""
-    :numbered(number) => number == first_number + at and id == ""
-  }
-
-  is_author and entry.text == row[column] and entry.question == @headers.get(column)
+  @is_author(entry.respondent, at, columns, first_number)
+    and entry.text == @rows[at][column]
+    and entry.question == @headers.get(column)
 }
 
 pub fn Sheet.entries(self, columns: Columns, first_number: Int) -> List<Entry> {
@@ -177,8 +209,7 @@ pub fn Sheet.entries(self, columns: Columns, first_number: Int) -> List<Entry> {
 
   var entries = List<Entry>()
   for at, row in @rows {
-    id = if columns.respondent is some(column) { unicode.trim(row[column]) } else { "" }
-    respondent: Respondent = if id.is_empty() { :numbered(first_number + at) } else { :named(id) }
+    respondent = columns.author_of(row, first_number + at)
     for column, text in row {
       if columns.answers.has(column) and column != columns.respondent and not is_blank(text) {
         entries.push(Entry { respondent, question: @headers[column], text })
@@ -187,6 +218,21 @@ pub fn Sheet.entries(self, columns: Columns, first_number: Int) -> List<Entry> {
   }
 
   entries
+}
+
+// Every cell of the columns to compare by, row by row.
+pub fn Sheet.values(self, columns: Columns, first_number: Int) -> List<Value> {
+  var values = List<Value>()
+  for at, row in @rows {
+    respondent = columns.author_of(row, first_number + at)
+    for column, text in row {
+      if columns.compares_by(column) {
+        values.push(Value { respondent, column: @headers[column], text: unicode.trim(text) })
+      }
+    }
+  }
+
+  values
 }
 
 // Leaves out what the study already has, so that a later export of one survey adds just its new

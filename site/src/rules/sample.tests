@@ -7,3 +7,11 @@ test "the sample is partly read, with earlier answers waiting" {
   expect tallies.map(it => it.respondents) == [4, 4, 3, 3, 2, 1]
   expect tallies.map(it => it.waiting) == [0, 0, 0, 0, 0, 17]
 }
+
+test "the sample can be compared by area" {
+  study = sample()
+  areas = everyone(study.answers).map(person => study.value_of(person, "Area"))
+  expect study.columns.keys() == ["Area"]
+  expect ["Suburbs", "Town", "Village", "Not given"].map(area => areas.count(it => it == area))
+    == [15, 17, 10, 2]
+}

@@ -1,8 +1,9 @@
 // Takes answers from pasted text or a file, and shows how they'll be read before they're added.
 import icons { Icon }
 import uploads
-import ../rules/intake { Columns, Sheet }
-import ../rules/study { Entry }
+import ../rules/groups { people_moved, people_with_two_values }
+import ../rules/intake { Columns, Sheet, Use }
+import ../rules/study { Batch, Entry }
 import ../session
 import ./unstored { AskBeforeLeaving }
 
@@ -19,7 +20,7 @@ fn source_of(text: Str, is_table: Bool) -> Source {
 }
 
 // `children` are any fields that go above the answers.
-pub view ImportForm(verb: Str, edit pasted: Text, on.add: List<Entry>, children: view()) {
+pub view ImportForm(verb: Str, edit pasted: Text, on.add: Batch, children: view()) {
   var file: ChosenFile? = none
   var file_problem = ""
   var is_table = false
@@ -36,7 +37,17 @@ pub view ImportForm(verb: Str, edit pasted: Text, on.add: List<Entry>, children:
     :unreadable(_) => []
   }
 
-  live entries = intake.only_new(@found, session.study.answers)
+  live batch = Batch {
+    entries: intake.only_new(@found, session.study.answers),
+    values: if @source is :sheet(sheet) {
+      sheet.values(columns_for(sheet), @first_number)
+    } else {
+      []
+    },
+  }
+
+  live moved = people_moved(@batch, session.study).size
+  live can_add = not @batch.entries.is_empty() or @moved > 0
 
   fn columns_for(sheet: Sheet) -> Columns {
     if @choice is some((headers, columns)) and headers == sheet.headers { return columns }
@@ -62,7 +73,7 @@ pub view ImportForm(verb: Str, edit pasted: Text, on.add: List<Entry>, children:
     @file = ChosenFile { name, text: contents }
   }
 
-  <form on.submit={if not @entries.is_empty() { on.add(@entries) }}>
+  <form on.submit={if @can_add { on.add(@batch) }}>
     if not @pasted.is_blank() { <AskBeforeLeaving/> }
     children()
     if @file is some(file) {
@@ -95,16 +106,15 @@ pub view ImportForm(verb: Str, edit pasted: Text, on.add: List<Entry>, children:
       />
       :unreadable(reason) => <p class="alert danger" role="alert">{reason}</p>
     }
-    <Preview entries={@entries} skipped={@found.size - @entries.size}/>
-    <footer><button class="primary" disabled={@entries.is_empty()}>{verb}</button></footer>
+    <Preview entries={@batch.entries} skipped={@found.size - @batch.entries.size}/>
+    if not @batch.values.is_empty() { <ValuesPreview batch={@batch} moved={@moved}/> }
+    <footer><button class="primary" disabled={not @can_add}>{verb}</button></footer>
   </form>
 }
 
 view ColumnPicker(headers: [Text], columns: Columns, on.choose: Columns) {
-  fn set_included(column: Int, is_included: Bool) {
-    var answers = columns.answers.filter(other => other != column)
-    if is_included { answers.push(column) }
-    on.choose(Columns { ..columns, answers })
+  fn tick(column: Int, use: Use, is_ticked: Bool) {
+    on.choose(columns.with_use(column, if is_ticked { use } else { none }))
   }
 
   <label>
@@ -124,7 +134,21 @@ view ColumnPicker(headers: [Text], columns: Columns, on.choose: Columns) {
         <input
           type="checkbox"
           checked={columns.answers.has(column)}
-          on.change={set_included(column, checked)}
+          on.change={tick(column, :coded, checked)}
+        />
+        {header}
+      </label>
+    }
+  </fieldset>
+  <fieldset>
+    <legend>"Columns to compare by"</legend>
+    for column, header in headers if column != columns.respondent key column {
+      <label>
+        <input
+          type="checkbox"
+          aria-label="Compare by {header}"
+          checked={columns.groups.has(column)}
+          on.change={tick(column, :compared, checked)}
         />
         {header}
       </label>
@@ -160,6 +184,19 @@ view Preview(entries: [Entry], skipped: Int) {
   if @repeated.first() is some(first) {
     <p class="alert warning">
       "{@repeated.size.with_noun("id has", "ids have")} more than one answer to the same question. The first is “{first.label()}”. Each id counts as one person."
+    </p>
+  }
+}
+
+view ValuesPreview(batch: Batch, moved: Int) {
+  live clashing = people_with_two_values(batch, session.study).keys()
+
+  <p class="alert">
+    "{moved.with_noun("person gains or changes", "people gain or change")} a value."
+  </p>
+  if @clashing.first() is some(first) {
+    <p class="alert warning">
+      "{@clashing.size.with_noun("person has", "people have")} been given two different values in a column. The first is “{first.label()}”. The last value stands."
     </p>
   }
 }

@@ -4,8 +4,9 @@ import uploads
 import widgets/dialog
 import widgets/menus { Menu, MenuItem }
 import widgets/toasts
+import ../rules/groups { people_moved }
 import ../rules/project { read_project, write_project }
-import ../rules/study { Batch, Entry, Study }
+import ../rules/study { Batch, Study }
 import ../session
 import ./export_menu { download }
 import ./import_form { ImportForm }
@@ -28,9 +29,15 @@ pub view StudyMenu() {
 view AddAnswersDialog(on.close) {
   var pasted = ""
 
-  fn add(entries: List<Entry>) {
-    if not session.apply(:add(Batch { entries })) { return }
-    toasts.show("Added {entries.size.with_noun("answer", "answers")} to read.", kind: :success)
+  fn add(batch: Batch) {
+    notice = if batch.entries.is_empty() {
+      "Updated the values of {people_moved(batch, session.study).size.with_noun("person", "people")}."
+    } else {
+      "Added {batch.entries.size.with_noun("answer", "answers")} to read."
+    }
+
+    if not session.apply(:add(batch)) { return }
+    toasts.show(notice, kind: :success)
     on.close()
   }
 

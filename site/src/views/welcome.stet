@@ -1,7 +1,7 @@
 // The first screen, for someone who has no study yet.
 import icons { Icon }
 import ../rules/sample { sample }
-import ../rules/study { Entry, Study }
+import ../rules/study { Batch, Study }
 import ../session
 import ./import_form { ImportForm }
 import ./study_menu { OpenProjectButton }
@@ -30,9 +30,9 @@ view NewStudy() {
   var title = ""
   var pasted = ""
 
-  fn start(entries: [Entry]) {
+  fn start(batch: Batch) {
     var fresh = Study(if @title.is_blank() { "Untitled survey" } else { @title.trim() })
-    fresh.add_answers(entries)
+    fresh.add(batch)
     session.open(fresh)
   }
 
