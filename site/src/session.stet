@@ -39,7 +39,7 @@ pub var selection: Span? = none
 var history = History<Snapshot>.new(undo_steps)
 
 pub live study = @saved.value
-pub live standings = tally.standings(@study)
+pub live standings = tally.standings(@study, @study.answers)
 pub live bookmarks = bookmark.bookmarks(@study.answers)
 pub live is_unsaved = @saved.has_failed
 pub live is_unreadable = @saved.is_unreadable

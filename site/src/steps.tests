@@ -102,3 +102,8 @@ pub fn offer_areas(tab: BrowserTab, table: Str) {
   drop_file(tab, "later.csv", table)
   tab.click("Compare by Area")
 }
+
+// What a select shows.
+pub fn picked(tab: BrowserTab) -> List<Text> { tab.texts(css(".scope option:checked")) }
+
+pub fn pick(tab: BrowserTab, label: Str, option: Str) { tab.type(role(:field, label), option) }

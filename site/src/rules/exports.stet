@@ -18,7 +18,7 @@ pub fn report(study: Study) -> Text {
     {Curve(study).summary()}
 
     """
-  for theme in ranked(standings(study)) {
+  for theme in ranked(standings(study, study.answers)) {
     text.add(report_heading(theme, people))
     for quotation in quotations_for(study.answers, theme.id) {
       text.add("\n“{quotation.text}” ({quotation.respondent.label()})\n")
@@ -55,7 +55,7 @@ pub fn quotation_rows(study: Study) -> List<List<Text>> {
 
   claim every row in result { is_tagged_row(row, study) }
 
-  themes = ranked(standings(study))
+  themes = ranked(standings(study, study.answers))
   var rows = List<List<Text>>()
   for done, theme in themes {
     invariant every earlier in themes[..done] { has_passages(rows, study, earlier.id) }
@@ -148,7 +148,7 @@ pub fn counts_csv(study: Study) -> Text {
   people = everyone(study.answers).size
   var sheet = csv.Writer.for_people(',')
   sheet.write_row(["Theme", "Respondents", "Out of", "Status", "What belongs in it"])
-  for it in ranked(standings(study)) {
+  for it in ranked(standings(study, study.answers)) {
     sheet.write_row([
       it.wording.name,
       "{it.tally.respondents}",

@@ -82,17 +82,17 @@ pub fn tally_if_merged(take study: Study, from: ThemeId, into: ThemeId, asks_aga
 // How a theme stands just now.
 pub data Standing { key id: ThemeId, wording: Wording, tally: Tally }
 
-pub fn standings(study: Study) -> List<Standing> {
-  // Every theme is listed once, with its own count over all the answers.
+pub fn standings(study: Study, answers: [Answer]) -> List<Standing> {
+  // Every theme is listed once, with its own count over these answers.
   claim result.map(it => it.id) == study.themes.keys()
   claim every it in result {
-    study.themes.get(it.id)?.wording == it.wording and it.tally == tally(study.answers, it.id)
+    study.themes.get(it.id)?.wording == it.wording and it.tally == tally(answers, it.id)
   }
 
   study.themes.map((id, theme) => Standing {
     id,
     wording: theme.wording,
-    tally: tally(study.answers, id),
+    tally: tally(answers, id),
   })
 }
 

@@ -1,6 +1,7 @@
 // Each theme's count, beside a strip that shows which answers have been considered for it.
 import fields
 import extra/data_table
+import ../narrowing
 import ../rules/answer { ThemeId }
 import ../rules/coverage { Cover }
 import ../rules/tally { Standing, percent }
@@ -12,8 +13,8 @@ import ./theme_menu { ThemeMenu }
 pub data Row { id: Int, name: Text, respondents: Int, unconsidered: Int }
 pub Row is fields.Fields
 
-pub view CountsTable(people: Int, chosen: ThemeId?) {
-  live rows = session.standings.map(it => Row {
+pub view CountsTable(chosen: ThemeId?) {
+  live rows = narrowing.standings.map(it => Row {
     id: Int(it.id),
     name: it.wording.name,
     respondents: it.tally.respondents,
@@ -37,10 +38,10 @@ pub view CountsTable(people: Int, chosen: ThemeId?) {
       empty="Counts will appear as you invent themes."
     >
       view cell(row, field) {
-        standing = session.standings.first_where(it => Int(it.id) == row.id) else return
+        standing = narrowing.standings.first_where(it => Int(it.id) == row.id) else return
         match field {
           "name" => <NameButton id={standing.id} is_chosen={standing.id == chosen}/>
-          "respondents" => <Bar standing={standing} largest={@largest} people={people}/>
+          "respondents" => <Bar standing={standing} largest={@largest} people={narrowing.people}/>
           "unconsidered" => <Strip standing={standing}/>
           else => <ThemeMenu theme={standing}/>
         }
@@ -78,11 +79,11 @@ view Strip(standing: Standing) {
   <div class="measure">
     <svg
       class="strip"
-      viewBox="0 0 {session.study.answers.size} 1"
+      viewBox="0 0 {narrowing.answers.size} 1"
       preserveAspectRatio="none"
       aria-hidden="true"
     >
-      for run in coverage.runs(session.study.answers, standing.id) {
+      for run in coverage.runs(narrowing.answers, standing.id) {
         <rect class="cover-{run.cover.name}" x={run.start} width={run.size} height="1"/>
       }
     </svg>

@@ -3,7 +3,7 @@ import ../rules/curve { Curve, ticks }
 import ../session
 import ./parts { hue }
 
-pub view CurveChart(is_small: Bool = false) {
+pub view CurveChart(is_small: Bool = false, is_beside_a_part: Bool = false) {
   live growth = Curve(session.study)
 
   <section class="paper stack curve" class.compact={is_small}>
@@ -18,6 +18,9 @@ pub view CurveChart(is_small: Bool = false) {
       </span>
     </header>
     <p class="muted">{@growth.summary()}</p>
+    if is_beside_a_part {
+      <p class="muted">"This curve is of the whole study, and not just what's in view."</p>
+    }
     <Plot growth={@growth} answers={session.study.answers.size}/>
   </section>
 }

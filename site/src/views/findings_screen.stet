@@ -1,39 +1,56 @@
 // What the study has found so far, and how far it can be trusted.
-import ../looking_back
-import ../rules/tally { everyone, ranked }
+import ../narrowing
+import ../rules/tally { ranked }
 import ../session
 import ./counts_table { CountsTable }
 import ./curve_chart { CurveChart }
 import ./export_menu { ExportMenu }
 import ./quotation_list { QuotationList }
+import ./scope_bar { ScopeBar }
 
 pub view FindingsScreen() {
-  live people = everyone(session.study.answers).size
-  live complete = session.standings.count(it => it.tally.is_complete())
+  live is_empty = narrowing.answers.is_empty()
   live chosen = match session.standings.first_where(it => it.id == session.place.theme) {
     some(standing) => some(standing)
-    none => ranked(session.standings).first()
+    none => session.standings.first_where(it => it.id == @leader)
   }
+
+  live leader = ranked(narrowing.standings).first()?.id
 
   <div class="stack findings">
     <header class="row">
       <h1>{session.study.title}</h1>
       <ExportMenu/>
     </header>
-    <dl class="stats">
-      <div><dt>"Respondents"</dt><dd>{@people.with_commas()}</dd></div>
-      <div>
-        <dt>"Answers read"</dt>
-        <dd>"{session.study.read_count()} of {session.study.answers.size}"</dd>
-      </div>
-      <div><dt>"Look-backs waiting"</dt><dd>{looking_back.waiting.with_commas()}</dd></div>
-      <div><dt>"Complete counts"</dt><dd>"{@complete} of {session.standings.size}"</dd></div>
-    </dl>
+    <ScopeBar/>
+    if @is_empty {
+      <p class="alert" role="status">"No answers are in view. Choose another question or group."</p>
+    } else {
+      <Figures/>
+    }
     <div class="desk">
-      <div class="stack"><CountsTable people={@people} chosen={@chosen?.id}/><CurveChart/></div>
+      <div class="stack">
+        if not @is_empty { <CountsTable chosen={@chosen?.id}/> }
+        <CurveChart is_beside_a_part={not narrowing.scope.is_whole()}/>
+      </div>
       <aside class="stack">
-        if @chosen is some(theme) { <QuotationList theme={theme}/> }
+        if not @is_empty and @chosen is some(theme) {
+          <QuotationList theme={theme} scope={narrowing.scope}/>
+        }
       </aside>
     </div>
   </div>
+}
+
+view Figures() {
+  live read = narrowing.answers.count(answer => answer.is_read())
+  live waiting = narrowing.standings.sum(it => it.tally.waiting)
+  live complete = narrowing.standings.count(it => it.tally.is_complete())
+
+  <dl class="stats">
+    <div><dt>"Respondents"</dt><dd>{narrowing.people.with_commas()}</dd></div>
+    <div><dt>"Answers read"</dt><dd>"{@read} of {narrowing.answers.size}"</dd></div>
+    <div><dt>"Look-backs waiting"</dt><dd>{@waiting.with_commas()}</dd></div>
+    <div><dt>"Complete counts"</dt><dd>"{@complete} of {narrowing.standings.size}"</dd></div>
+  </dl>
 }

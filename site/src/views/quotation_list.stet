@@ -3,26 +3,32 @@ import browser
 import icons { Icon }
 import widgets/toasts
 import ../rules/quotations { Quotation, quotations_for }
+import ../rules/scope { Scope }
 import ../rules/tally { Standing }
 import ../session
 import ./parts { ThemeName, hue }
 
-pub view QuotationList(theme: Standing) {
+// `theme` is how it stands in the whole study, since looking back isn't narrowed.
+pub view QuotationList(theme: Standing, scope: Scope = Scope {}) {
   live found = quotations_for(session.study.answers, theme.id)
+    .filter(it => { scope.has(session.study.answers[it.at], session.study) })
 
   <section class="paper stack themed" style.--hue={hue(theme.id)}>
     <h2 id="quotations">{@found.size.with_noun("quotation", "quotations")}</h2>
     <p><ThemeName id={theme.id}/></p>
     if @found.is_empty() {
-      <p class="muted">"Nothing has been tagged with this theme."</p>
+      <p class="muted">
+        "Nothing{if scope.is_whole() { "" } else { " in view" }} has been tagged with this theme."
+      </p>
     }
-    <ul key={theme.id}>
+    <ul key={(theme.id, copy scope)}>
       for quotation in @found key (quotation.at, quotation.span) { <Quote quotation={quotation}/> }
     </ul>
     if theme.tally.waiting > 0 and session.place.screen != :look_back {
       <button on.click={session.show(:look_back, theme: theme.id)}>
         <Icon name={icons.history}/>
         "Look for more in {theme.tally.waiting.with_noun("earlier answer", "earlier answers")}"
+        if not scope.is_whole() { ", in the whole study" }
       </button>
     }
   </section>
