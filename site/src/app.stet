@@ -24,8 +24,8 @@ claim never uses network
 claim never uses Storage.set except [session.save]
 
 // A quotations file that a spreadsheet could run isn't made until she has agreed to it.
-claim before exports.quotations_csv(study) {
-  exports.needs_formula_warning(study) returned false or dialog.confirm returned true
+claim before exports.quotations_csv(study, scope) {
+  exports.needs_formula_warning(study, scope) returned false or dialog.confirm returned true
 }
 
 view Page() {

@@ -1,5 +1,5 @@
 import test_tabs
-import ./steps { export_as, invent, open_project, open_sample, open_survey }
+import ./steps { export_as, invent, open_bus_study, open_project, open_sample, open_survey, pick }
 
 with test_tabs
 
@@ -56,5 +56,43 @@ test "each item gives the file that it names" {
     == ["report.txt", "counts.csv", "respondents.csv"]
   expect files[0].text().contains("“It's always late” (R04)")
   expect files[1].text().contains(`Reliability,4,44,"Incomplete, 31 to consider"`)
-  expect files[2].text().contains("\r\nR04,1,0,0,0,0,\r\n")
+  expect files[2].text().contains("\r\nR04,Village,1,0,0,0,0,\r\n")
+}
+
+test "every export follows the view and is named for it, but a project file is whole" {
+  tab = open_bus_study()
+  pick(tab, "Question", "Change")
+  pick(tab, "Group", "Area: Town")
+  for item in [
+    "Report with quotations (text)",
+    "Quotations (CSV)",
+    "Theme counts (CSV)",
+    "Respondents by theme (CSV)",
+  ] {
+    export_as(tab, item)
+  }
+
+  for step in ["Study", "Save a project file"] { tab.click(step) }
+  [report, quotations, counts, respondents, project] = tab.downloads() else panic("there are five")
+  expect [report, quotations, counts, respondents].map(it => it.name)
+    == ["report.txt", "quotations.csv", "counts.csv", "respondents.csv"].map(
+      ending => "Untitled survey (Change, Area Town) {ending}"
+    )
+  expect report.text().lines().filter(line => not line.is_empty()) == [
+    "Untitled survey (Change, Area: Town)",
+    "1 of 1 answers read, from 1 respondent.",
+    "In the whole study: 2 new themes in the last 8 answers.",
+    "Drivers",
+    "-------",
+    "Respondents: 1 of 1 (100%). Complete.",
+    "“Rude drivers” (A)",
+    "Fares",
+    "-----",
+    "Respondents: 0 of 1 (0%+). Incomplete, 1 to consider.",
+  ]
+  expect quotations.text().lines()[1..] == ["Drivers,A,Change,Rude drivers"]
+  expect counts.text().lines()[1..]
+    == ["Drivers,1,1,Complete,", `Fares,0,1,"Incomplete, 1 to consider",`]
+  expect respondents.text() == "\u{feff}Respondent,Area,Drivers,Fares\r\nA,Town,1,\r\n"
+  expect project.name == "Untitled survey project.json" and project.text().contains("More buses")
 }

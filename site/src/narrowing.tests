@@ -48,7 +48,7 @@ test "a choice ends when its group has gone, and Undo brings back just the group
   expect counts(tab)[0] == "Drivers 0+ of 1 (0%+) Incomplete, 1 to consider"
   pick(tab, "Question", "Like")
   expect tab.is_visible("No answers are in view. Choose another question or group.")
-  expect tab.count(css(".stats, .counts, #quotations")) == 0
+  expect tab.count(css(".stats, .counts, #quotations")) == 0 and tab.is_disabled("Export")
 
   remove_answer(tab, 9)
   go_to(tab, "Findings")

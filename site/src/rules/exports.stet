@@ -2,25 +2,43 @@
 import csv
 import ./answer { Answer, Respondent, Tag, ThemeId }
 import ./curve { Curve }
+import ./groups { not_given }
 import ./quotations { Quotation, quotations_for }
+import ./scope { Scope, is_in_view }
 import ./study { Study }
 import ./tally { Standing, everyone, ranked, standings }
 
 // Without this, Excel takes a file for an older encoding and garbles its accents.
 const byte_order_mark = "\u{feff}"
 
+// A question can be longer than a device lets a file's name be.
+const longest_label_in_name = 100
+
+fn with_choices(title: Str, labels: [Text]) -> Text {
+  if labels.is_empty() { title } else { "{title} ({labels.join(", ")})" }
+}
+
+// What an export's name begins with. A colon isn't allowed there.
+pub fn file_title(study: Study, scope: Scope) -> Text {
+  with_choices(study.title, scope.labels().map(label => {
+    cut = if label.size > longest_label_in_name { "…" } else { "" }
+    "{label.first_bytes(longest_label_in_name)}{cut}".replace(": ", " ")
+  }))
+}
+
 // The report is plain text, which has nothing to escape.
-pub fn report(study: Study) -> Text {
-  people = everyone(study.answers).size
+pub fn report(study: Study, scope: Scope = Scope {}) -> Text {
+  answers = scope.answers(study)
+  (read, people) = (answers.count(answer => answer.is_read()), everyone(answers).size)
   var text = """
-    {study.title}
-    {study.read_count()} of {study.answers.size} answers read, from {people.with_noun("respondent", "respondents")}.
-    {Curve(study).summary()}
+    {with_choices(study.title, scope.labels())}
+    {read} of {answers.size} answers read, from {people.with_noun("respondent", "respondents")}.
+    {if scope.is_whole() { "" } else { "In the whole study: " }}{Curve(study).summary()}
 
     """
-  for theme in ranked(standings(study, study.answers)) {
+  for theme in ranked(standings(study, answers)) {
     text.add(report_heading(theme, people))
-    for quotation in quotations_for(study.answers, theme.id) {
+    for quotation in quotations_for(answers, theme.id) {
       text.add("\n“{quotation.text}” ({quotation.respondent.label()})\n")
     }
   }
@@ -45,61 +63,70 @@ spec fn is_row_for(row: [Text], study: Study, answer: Answer, tag: Tag) -> Bool 
     and words == answer.text[tag.span.start..tag.span.end]
 }
 
-pub fn quotation_rows(study: Study) -> List<List<Text>> {
-  // Every tagged passage has a row, and there are no others.
+pub fn quotation_rows(study: Study, scope: Scope) -> List<List<Text>> {
+  // Every tagged passage in view has a row, and there are no others.
   claim every answer in study.answers {
-    every tag in answer.tags {
-      any row in result { is_row_for(row, study, answer, tag) }
+    if is_in_view(answer, scope, study) {
+      every tag in answer.tags {
+        any row in result { is_row_for(row, study, answer, tag) }
+      }
     }
   }
 
-  claim every row in result { is_tagged_row(row, study) }
+  claim every row in result {
+    any answer in study.answers {
+      is_in_view(answer, scope, study)
+        and any tag in answer.tags { is_row_for(row, study, answer, tag) }
+    }
+  }
 
-  themes = ranked(standings(study, study.answers))
+  answers = scope.answers(study)
+  themes = ranked(standings(study, answers))
   var rows = List<List<Text>>()
   for done, theme in themes {
-    invariant every earlier in themes[..done] { has_passages(rows, study, earlier.id) }
+    invariant every earlier in themes[..done] { has_passages(rows, study, answers, earlier.id) }
+    invariant every row in rows { is_tagged_row(row, study, answers) }
 
-    rows.append(theme_rows(study, theme))
+    rows.append(theme_rows(study, answers, theme))
   }
 
   rows
 }
 
-spec fn is_tagged_row(row: [Text], study: Study) -> Bool {
-  any answer in study.answers {
+spec fn is_tagged_row(row: [Text], study: Study, answers: [Answer]) -> Bool {
+  any answer in answers {
     any tag in answer.tags { is_row_for(row, study, answer, tag) }
   }
 }
 
-spec fn has_passages(rows: [List<Text>], study: Study, theme: ThemeId) -> Bool {
-  every answer in study.answers {
+spec fn has_passages(rows: [List<Text>], study: Study, answers: [Answer], theme: ThemeId) -> Bool {
+  every answer in answers {
     every tag in answer.tags {
       tag.theme != theme or any row in rows { is_row_for(row, study, answer, tag) }
     }
   }
 }
 
-fn theme_rows(study: Study, theme: Standing) -> List<List<Text>> {
+fn theme_rows(study: Study, answers: [Answer], theme: Standing) -> List<List<Text>> {
   proved require study.themes.get(theme.id)?.wording == theme.wording
-  claim has_passages(result, study, theme.id)
-  claim every row in result { is_tagged_row(row, study) }
+  claim has_passages(result, study, answers, theme.id)
+  claim every row in result { is_tagged_row(row, study, answers) }
 
-  quotations_for(study.answers, theme.id).map(it => quotation_row(study, theme, it))
+  quotations_for(answers, theme.id).map(it => quotation_row(answers, theme, it))
 }
 
-fn quotation_row(study: Study, theme: Standing, quotation: Quotation) -> List<Text> {
-  question = study.answers[quotation.at].question
+fn quotation_row(answers: [Answer], theme: Standing, quotation: Quotation) -> List<Text> {
+  question = answers[quotation.at].question
   [theme.wording.name, quotation.respondent.label(), question, quotation.text]
 }
 
 // The usual guard against formulas puts an apostrophe in the cell, which would alter a quotation.
 // So the cells are written exactly, and the page asks first if `needs_formula_warning`.
-pub fn quotations_csv(study: Study) -> Text {
-  claim csv.rows(result, ',')[1..] == quotation_rows(study)
+pub fn quotations_csv(study: Study, scope: Scope = Scope {}) -> Text {
+  claim csv.rows(result, ',')[1..] == quotation_rows(study, scope)
 
   header: List<Text> = ["Theme", "Respondent", "Question", "Quotation"]
-  exact_csv([header] + quotation_rows(study))
+  exact_csv([header] + quotation_rows(study, scope))
 }
 
 fn exact_csv(rows: [List<Text>]) -> Text {
@@ -120,12 +147,12 @@ fn exact_csv(rows: [List<Text>]) -> Text {
   "{byte_order_mark}{text}"
 }
 
-pub fn needs_formula_warning(study: Study) -> Bool {
-  claim result == any row in quotation_rows(study) {
+pub fn needs_formula_warning(study: Study, scope: Scope = Scope {}) -> Bool {
+  claim result == any row in quotation_rows(study, scope) {
     any cell in row { may_be_run(cell) }
   }
 
-  quotation_rows(study).any(row => row.any(cell => looks_like_formula(cell)))
+  quotation_rows(study, scope).any(row => row.any(cell => looks_like_formula(cell)))
 }
 
 // A spreadsheet that's set to another separator doesn't see the quotes round a cell, and may begin
@@ -144,11 +171,12 @@ fn looks_like_formula(cell: Str) -> Bool {
   parts.any(part => signs.any(sign => part.trim_start().starts_with(sign)))
 }
 
-pub fn counts_csv(study: Study) -> Text {
-  people = everyone(study.answers).size
+pub fn counts_csv(study: Study, scope: Scope = Scope {}) -> Text {
+  answers = scope.answers(study)
+  people = everyone(answers).size
   var sheet = csv.Writer.for_people(',')
   sheet.write_row(["Theme", "Respondents", "Out of", "Status", "What belongs in it"])
-  for it in ranked(standings(study, study.answers)) {
+  for it in ranked(standings(study, answers)) {
     sheet.write_row([
       it.wording.name,
       "{it.tally.respondents}",
@@ -162,17 +190,26 @@ pub fn counts_csv(study: Study) -> Text {
 }
 
 // A row for each respondent and a column for each theme, to join to the rest of the survey.
-pub fn matrix_csv(study: Study) -> Text {
+pub fn matrix_csv(study: Study, scope: Scope = Scope {}) -> Text {
   var by_person = Map<Respondent, List<Answer>>()
-  for answer in study.answers { by_person.get_or_insert(answer.respondent, []).push(answer) }
+  for answer in scope.answers(study) { by_person.get_or_insert(answer.respondent, []).push(answer) }
 
   var sheet = csv.Writer.for_people(',')
-  sheet.write_row(["Respondent"] + study.themes.map((_, theme) => theme.wording.name))
+  sheet.write_row(
+    ["Respondent"] + study.columns.keys() + study.themes.map((_, theme) => theme.wording.name)
+  )
   for person, answers in by_person {
-    sheet.write_row([person.label()] + study.themes.map((id, _) => matrix_cell(answers, id)))
+    values = study.columns.keys().map(column => value_cell(study.value_of(person, column)))
+    sheet.write_row(
+      [person.label()] + values + study.themes.map((id, _) => matrix_cell(answers, id))
+    )
   }
 
   "{byte_order_mark}{sheet.take_text()}"
+}
+
+fn value_cell(value: Str) -> Text {
+  if value == not_given { "" } else { value }
 }
 
 // A 0 says that they didn't raise it, so the cell stays blank until that's known.

@@ -1,5 +1,5 @@
 import ./answer { Span, Tag }
-import ./fixtures { invent, study_of, tag_words }
+import ./fixtures { invent, study_of, tag_words, values_in }
 import ./study { Entry }
 
 fn small_study() -> Study {
@@ -115,3 +115,24 @@ test "the tables that have no quotations put an apostrophe before a formula" {
   expect csv.rows(counts_csv(study), ',')[1] == ["'=A1", "1", "1", "Complete", ""]
   expect csv.rows(matrix_csv(study), ',') == [["Respondent", "'=A1"], ["'@B2", "1"]]
 }
+
+test "the respondent table has each column to compare by, blank where it's not given" {
+  var study = small_study()
+  study.add_values(values_in("Area", [("Ann", "Town"), ("Bo", "Not given")]))
+  study.add_values(values_in("@Age", [("Cy", "=1+1")]))
+  expect csv.rows(matrix_csv(study), ',') == [
+    ["Respondent", "Area", "'@Age", "Cost", "Delays"],
+    ["Ann", "Town", "", "1", ""],
+    ["Bo", "", "", "0", "1"],
+    ["Cy", "", "'=1+1", "0", "1"],
+  ]
+}
+
+test "only a formula that's in view is warned of" {
+  study = study_quoting(["Sums", "Ann", "Why?", "=1+1"])
+  expect needs_formula_warning(study, scope: Scope { question: "Why?" })
+  expect not needs_formula_warning(study, scope: Scope { question: "What else?" })
+}
+
+expect file_title(small_study(), Scope { question: "" }) == "Buses (No question)"
+expect file_title(small_study(), Scope { question: "é".repeat(300) }) == "Buses ({"é".repeat(50)}…)"

@@ -2,35 +2,53 @@ import browser
 import icons { Icon }
 import widgets/dialog
 import widgets/menus { Menu, MenuItem }
+import ../narrowing
 import ../rules/exports
 import ../session
 
 pub view ExportMenu() {
-  <Menu class="primary end" disabled={session.standings.is_empty()}>
+  <Menu class="primary end" disabled={session.standings.is_empty() or narrowing.answers.is_empty()}>
     view label() { <Icon name={icons.download}/>"Export" }
-    <MenuItem on.click={download("report.txt", exports.report(session.study))}>
+    <MenuItem
+      on.click={export_view("report.txt", exports.report(session.study, scope: narrowing.scope))}
+    >
       "Report with quotations (text)"
     </MenuItem>
     <MenuItem on.click={export_quotations()}>"Quotations (CSV)"</MenuItem>
-    <MenuItem on.click={download("counts.csv", exports.counts_csv(session.study))}>
+    <MenuItem
+      on.click={export_view(
+        "counts.csv",
+        exports.counts_csv(session.study, scope: narrowing.scope),
+      )}
+    >
       "Theme counts (CSV)"
     </MenuItem>
-    <MenuItem on.click={download("respondents.csv", exports.matrix_csv(session.study))}>
+    <MenuItem
+      on.click={export_view(
+        "respondents.csv",
+        exports.matrix_csv(session.study, scope: narrowing.scope),
+      )}
+    >
       "Respondents by theme (CSV)"
     </MenuItem>
   </Menu>
 }
 
-pub fn download(ending: Str, text: Str) {
-  Files.download(
-    Files.from_bytes("{session.study.title} {ending}".trim(), "application/octet-stream", text)
-  )
+pub fn download(ending: Str, text: Str, title: Str? = none) {
+  name = "{title else session.study.title} {ending}"
+  Files.download(Files.from_bytes(name.trim(), "application/octet-stream", text))
+}
+
+// Another tab can empty the view while the menu or the warning of formulas is open.
+fn export_view(ending: Str, text: Str) {
+  if narrowing.answers.is_empty() { return }
+  download(ending, text, title: exports.file_title(session.study, narrowing.scope))
 }
 
 action export_quotations() {
   skip if running
 
-  if exports.needs_formula_warning(session.study) {
+  if exports.needs_formula_warning(session.study, scope: narrowing.scope) {
     detail = "They have =, +, - or @ where a formula could start, and are exported exactly as written. A spreadsheet could run them, so import the file with its columns set to Text, and don't open it directly."
     if not await dialog.confirm(
       "Some cells look like formulas",
@@ -41,5 +59,5 @@ action export_quotations() {
     }
   }
 
-  download("quotations.csv", exports.quotations_csv(session.study))
+  export_view("quotations.csv", exports.quotations_csv(session.study, scope: narrowing.scope))
 }
