@@ -2,7 +2,9 @@
 import test_tabs { BrowserTab, css, in_row }
 import ./rules/fixtures { invent, study_of, tag_words }
 import ./rules/project { write_project }
-import ./steps { counts, drop_file, export_as, go_to, heading, open_project, open_survey }
+import ./steps {
+  counts, drop_file, export_as, go_to, heading, offer_areas, open_project, open_survey, pick,
+}
 
 with test_tabs
 
@@ -78,4 +80,24 @@ test "a split offers every passage, and can move the last" {
     "Delays 129+ of 130 (99%+) Incomplete, 1 to consider",
     "Nights 1+ of 130 (1%+) Incomplete, 129 to consider",
   ]
+}
+
+test "a comparison has every theme, pages its groups, and marks just the small bases" {
+  set_time_limit(120s)
+  tab = open_findings()
+  offer_areas(
+    tab,
+    "id,Area\n{for_everyone(at => "R{at},{if at < 30 { "A" } else if at < 59 { "B" } else { "C{at.zero_pad(3)}" }}").join("\n")}",
+  )
+  tab.click("Add them")
+  pick(tab, "Compare by", "Area")
+  expect tab.count(css(".comparison tbody tr")) == themes
+  expect tab.texts(css(".comparison tbody tr:first-child button"))[..3]
+    == ["130 of 130 (100%)", "30 of 30 (100%)", "29 of 29 (100%) small base"]
+  first_page = tab.texts(css(".comparison th"))
+  tab.click(css(".comparison nav button", text: "2"))
+  second_page = tab.texts(css(".comparison th"))
+  expect first_page + second_page[2..]
+    == ["Theme", "All", "A", "B"] + for_everyone(at => "C{at.zero_pad(3)}")[59..]
+  expect exported_lines(tab, "Comparison (CSV)").size == 1 + themes * (3 + people - 59)
 }

@@ -54,8 +54,8 @@ pub fn remove_answer(tab: BrowserTab, number: Int) {
   tab.click("Remove it")
 }
 
-pub fn open_project(contents: [u8]) -> BrowserTab {
-  tab = open_tab("/", browser: "laptop")
+pub fn open_project(contents: [u8], browser: Str = "laptop") -> BrowserTab {
+  tab = open_tab("/", browser: browser)
   tab.add_file("project.json", "application/json", contents)
   tab.type(css("input[accept='.json']"), "project.json")
   tab

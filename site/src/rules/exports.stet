@@ -1,6 +1,7 @@
 // The files that findings leave in.
 import csv
 import ./answer { Answer, Respondent, Tag, ThemeId }
+import ./comparison { Comparison }
 import ./curve { Curve }
 import ./groups { not_given }
 import ./quotations { Quotation, quotations_for }
@@ -18,12 +19,15 @@ fn with_choices(title: Str, labels: [Text]) -> Text {
   if labels.is_empty() { title } else { "{title} ({labels.join(", ")})" }
 }
 
-// What an export's name begins with. A colon isn't allowed there.
+// A colon isn't allowed there.
+pub fn in_file_name(label: Str) -> Text {
+  cut = if label.size > longest_label_in_name { "…" } else { "" }
+  "{label.first_bytes(longest_label_in_name)}{cut}".replace(": ", " ")
+}
+
+// What an export's name begins with.
 pub fn file_title(study: Study, scope: Scope) -> Text {
-  with_choices(study.title, scope.labels().map(label => {
-    cut = if label.size > longest_label_in_name { "…" } else { "" }
-    "{label.first_bytes(longest_label_in_name)}{cut}".replace(": ", " ")
-  }))
+  with_choices(study.title, scope.labels().map(label => in_file_name(label)))
 }
 
 // The report is plain text, which has nothing to escape.
@@ -184,6 +188,26 @@ pub fn counts_csv(study: Study, scope: Scope = Scope {}) -> Text {
       it.tally.status(),
       it.wording.note,
     ])
+  }
+
+  "{byte_order_mark}{sheet.take_text()}"
+}
+
+// A row for each cell, in the order that the table is read.
+pub fn comparison_csv(compared: Comparison) -> Text {
+  var sheet = csv.Writer.for_people(',')
+  sheet.write_row(["Theme", "Group", "Respondents", "Out of", "Status"])
+  for rank, theme in compared.themes {
+    for part in compared.parts {
+      counted = part.tallies[rank]
+      sheet.write_row([
+        theme.wording.name,
+        part.label,
+        "{counted.respondents}",
+        "{part.base}",
+        counted.status(),
+      ])
+    }
   }
 
   "{byte_order_mark}{sheet.take_text()}"

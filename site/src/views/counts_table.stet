@@ -5,8 +5,8 @@ import ../narrowing
 import ../rules/answer { ThemeId }
 import ../rules/coverage { Cover }
 import ../rules/tally { Standing, percent }
-import ../session
 import ./parts { Count, ThemeName, hue }
+import ./quotation_list { show_quotations }
 import ./theme_menu { ThemeMenu }
 
 // What the table sorts by.
@@ -53,12 +53,7 @@ pub view CountsTable(chosen: ThemeId?) {
 }
 
 view NameButton(id: ThemeId, is_chosen: Bool) {
-  fn show_quotations() {
-    session.show(:findings, theme: id)
-    Window.scroll_into_view("quotations")
-  }
-
-  <button class="plain name" aria-current={is_chosen} on.click={show_quotations()}>
+  <button class="plain name" aria-current={is_chosen} on.click={show_quotations(id)}>
     <ThemeName id={id}/>
   </button>
 }

@@ -31,6 +31,9 @@ pub view ExportMenu() {
     >
       "Respondents by theme (CSV)"
     </MenuItem>
+    <MenuItem disabled={narrowing.basis is none} on.click={export_comparison()}>
+      "Comparison (CSV)"
+    </MenuItem>
   </Menu>
 }
 
@@ -43,6 +46,14 @@ pub fn download(ending: Str, text: Str, title: Str? = none) {
 fn export_view(ending: Str, text: Str) {
   if narrowing.answers.is_empty() { return }
   download(ending, text, title: exports.file_title(session.study, narrowing.scope))
+}
+
+fn export_comparison() {
+  (some(basis), some(compared)) = (narrowing.basis, narrowing.compared) else return
+  export_view(
+    "comparison by {exports.in_file_name(basis.label())}.csv",
+    exports.comparison_csv(compared),
+  )
 }
 
 action export_quotations() {

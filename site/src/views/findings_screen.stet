@@ -2,6 +2,7 @@
 import ../narrowing
 import ../rules/tally { ranked }
 import ../session
+import ./comparison_table { ComparisonTable }
 import ./counts_table { CountsTable }
 import ./curve_chart { CurveChart }
 import ./export_menu { ExportMenu }
@@ -27,6 +28,9 @@ pub view FindingsScreen() {
       <p class="alert" role="status">"No answers are in view. Choose another question or group."</p>
     } else {
       <Figures/>
+      if narrowing.basis is some(basis) and narrowing.compared is some(compared) {
+        <ComparisonTable key={basis} basis={basis} compared={compared}/>
+      }
     }
     <div class="desk">
       <div class="stack">

@@ -2,20 +2,31 @@
 import browser
 import icons { Icon }
 import widgets/toasts
+import ../rules/answer { ThemeId }
 import ../rules/quotations { Quotation, quotations_for }
 import ../rules/scope { Scope }
 import ../rules/tally { Standing }
 import ../session
 import ./parts { ThemeName, hue }
 
+pub fn show_quotations(theme: ThemeId) {
+  session.show(:findings, theme: theme)
+  Window.scroll_into_view("quotations")
+}
+
 // `theme` is how it stands in the whole study, since looking back isn't narrowed.
 pub view QuotationList(theme: Standing, scope: Scope = Scope {}) {
   live found = quotations_for(session.study.answers, theme.id)
     .filter(it => { scope.has(session.study.answers[it.at], session.study) })
 
-  <section class="paper stack themed" style.--hue={hue(theme.id)}>
-    <h2 id="quotations">{@found.size.with_noun("quotation", "quotations")}</h2>
-    <p><ThemeName id={theme.id}/></p>
+  <section id="quotations" class="paper stack themed" style.--hue={hue(theme.id)}>
+    <h2>{@found.size.with_noun("quotation", "quotations")}</h2>
+    <p>
+      <ThemeName id={theme.id}/>
+      if not scope.is_whole() {
+        <span class="muted chosen">" {scope.labels().join(", ")}"</span>
+      }
+    </p>
     if @found.is_empty() {
       <p class="muted">
         "Nothing{if scope.is_whole() { "" } else { " in view" }} has been tagged with this theme."

@@ -1,10 +1,11 @@
-// The choices that narrow the findings.
+// The choices that narrow the findings, and compare them.
 import ../narrowing
+import ../rules/comparison { bases }
 import ../rules/scope { Group, Scope, groups_in, question_label, questions }
 import ../session
 
 pub view ScopeBar() {
-  <div class="row scope"><QuestionPicker/><GroupPicker/></div>
+  <div class="row scope"><QuestionPicker/><GroupPicker/><BasisPicker/></div>
 }
 
 view QuestionPicker() {
@@ -38,6 +39,18 @@ view GroupPicker() {
       ..narrowing.scope,
       groups: value.map(at => @offered[at]) else [],
     })}
+  />
+}
+
+view BasisPicker() {
+  live offered = bases(session.study)
+
+  <Picker
+    label="Compare by"
+    nothing="Nothing"
+    options={@offered.map(basis => basis.label())}
+    chosen={@offered.find_where(basis => basis == narrowing.basis)}
+    on.pick={narrowing.compare_by(value.map(at => @offered[at]))}
   />
 }
 
