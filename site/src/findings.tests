@@ -16,9 +16,9 @@ test "the sample's figures, bars and strips" {
     "Waiting at the stop 1+ of 44 (2%+) Incomplete, 48 to consider",
   ]
   expect tab.count(css(".bar[style*='75%']")) == 2 and tab.count(css(".bar[style*='25%']")) == 1
-  expect tab.count(css(".cover-waiting[x='0'][width='17'] + .cover-tagged[x='17'][width='1']")) == 1
-  expect tab.count(css(".cover-ruled_out[x='1'][width='2'] + .cover-tagged[x='3'][width='2']")) == 1
-  expect tab.count(css(".cover-unread[x='18'][width='31']")) == 6
+  expect tab.count(css(".cover-tagged[d='M17 0h1v1H17z'] + .cover-waiting[d='M0 0h17v1H0z']")) == 1
+  expect tab.count(css(".cover-tagged[d*='M3 0h2v1H3z'] + .cover-ruled_out[d^='M1 0h2v1H1z']")) == 1
+  expect tab.count(css(".cover-unread[d='M18 0h31v1H18z']")) == 6
 }
 
 test "a count is incomplete until the last answer is read and the last look-back is done" {

@@ -18,7 +18,7 @@ test "the figures, counts, strips and quotations follow the view, and the curve 
   expect tab.texts(css(".stats dd")) == ["1", "1 of 1", "1", "1 of 2"]
   expect counts(tab)
     == ["Drivers 1 of 1 (100%) Complete", "Fares 0+ of 1 (0%+) Incomplete, 1 to consider"]
-  expect tab.count(css(".strip rect")) == 2 and tab.count(css(".strip [x='0'][width='1']")) == 2
+  expect tab.count(css(".strip path")) == 2 and tab.count(css(".strip [d='M0 0h1v1H0z']")) == 2
   expect tab.texts(css("blockquote")) == ["Rude drivers"]
   expect tab.attribute(css(".plot polyline"), "points") == curve and tab.is_visible(note)
   expect tab.texts(css("[role=tab]"))[1] == "Look back 2" and stored_study(tab) == stored

@@ -70,7 +70,10 @@ view Bar(standing: Standing, largest: Int, people: Int) {
   </div>
 }
 
+// A large study has thousands of runs, so all those of one kind are drawn as one shape.
 view Strip(standing: Standing) {
+  live runs = coverage.runs(narrowing.answers, standing.id)
+
   <div class="measure">
     <svg
       class="strip"
@@ -78,8 +81,11 @@ view Strip(standing: Standing) {
       preserveAspectRatio="none"
       aria-hidden="true"
     >
-      for run in coverage.runs(narrowing.answers, standing.id) {
-        <rect class="cover-{run.cover.name}" x={run.start} width={run.size} height="1"/>
+      for cover in Cover.all {
+        boxes = @runs
+          .filter(run => run.cover == cover)
+          .map(run => "M{run.start} 0h{run.size}v1H{run.start}z")
+        if not boxes.is_empty() { <path class="cover-{cover.name}" d={boxes.join("")}/> }
       }
     </svg>
     <small class={if standing.tally.is_complete() { "success" } else { "muted" }}>
