@@ -1,5 +1,7 @@
 import test_tabs { css, role, wait }
-import ./steps { counts, go_to, heading, invent, open_survey, open_sample }
+import ./steps {
+  counts, go_to, heading, invent, open_bus_study, open_small_study, open_survey, open_sample,
+}
 
 with test_tabs
 
@@ -84,4 +86,14 @@ test "Tab reaches the curve's dots, which then say which theme turned up when" {
   tab.press_in("Change Waiting at the stop", "tab")
   wait(1s)
   expect tab.texts(role(:tooltip)) == ["Reliability, at answer 1"]
+}
+
+test "each quotation has its question, if the study has several" {
+  if each(true, false) {
+    expect open_bus_study().texts(css("#quotations .question"))
+      == ["Like", "Change", "Like", "Change"]
+  } else {
+    tab = open_small_study()
+    expect tab.count(css("blockquote")) == 2 and tab.count(css("#quotations .question")) == 0
+  }
 }

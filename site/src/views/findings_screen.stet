@@ -1,5 +1,6 @@
 // What the study has found so far, and how far it can be trusted.
 import ../narrowing
+import ../rules/scope { questions }
 import ../rules/tally { ranked }
 import ../session
 import ./comparison_table { ComparisonTable }
@@ -11,6 +12,7 @@ import ./scope_bar { ScopeBar }
 
 pub view FindingsScreen() {
   live is_empty = narrowing.answers.is_empty()
+  live has_several_questions = questions(session.study).size > 1
   live chosen = match session.standings.first_where(it => it.id == session.place.theme) {
     some(standing) => some(standing)
     none => session.standings.first_where(it => it.id == @leader)
@@ -39,7 +41,11 @@ pub view FindingsScreen() {
       </div>
       <aside class="stack">
         if not @is_empty and @chosen is some(theme) {
-          <QuotationList theme={theme} scope={narrowing.scope}/>
+          <QuotationList
+            theme={theme}
+            scope={narrowing.scope}
+            shows_questions={@has_several_questions}
+          />
         }
       </aside>
     </div>

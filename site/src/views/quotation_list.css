@@ -2,4 +2,4 @@ ul { display: grid; gap: 1rem; max-height: min(36rem, 65vh); margin: 0; padding:
 li { margin: 0; padding-inline-start: 0.8rem; border-inline-start: 3px solid var(--ink) }
 blockquote { padding: 0; border: 0; color: inherit; font-size: 1.1rem; line-height: 1.45 }
 .link { font-size: inherit }
-.chosen { overflow-wrap: anywhere }
+.chosen, .question { overflow-wrap: anywhere }

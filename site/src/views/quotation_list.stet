@@ -4,7 +4,7 @@ import icons { Icon }
 import widgets/toasts
 import ../rules/answer { ThemeId }
 import ../rules/quotations { Quotation, quotations_for }
-import ../rules/scope { Scope }
+import ../rules/scope { Scope, question_label }
 import ../rules/tally { Standing }
 import ../session
 import ./parts { ThemeName, hue }
@@ -15,7 +15,7 @@ pub fn show_quotations(theme: ThemeId) {
 }
 
 // `theme` is how it stands in the whole study, since looking back isn't narrowed.
-pub view QuotationList(theme: Standing, scope: Scope = Scope {}) {
+pub view QuotationList(theme: Standing, scope: Scope = Scope {}, shows_questions: Bool = false) {
   live found = quotations_for(session.study.answers, theme.id)
     .filter(it => { scope.has(session.study.answers[it.at], session.study) })
 
@@ -33,7 +33,13 @@ pub view QuotationList(theme: Standing, scope: Scope = Scope {}) {
       </p>
     }
     <ul key={(theme.id, copy scope)}>
-      for quotation in @found key (quotation.at, quotation.span) { <Quote quotation={quotation}/> }
+      for quotation in @found key (quotation.at, quotation.span) {
+        question = session.study.answers[quotation.at].question
+        <Quote
+          quotation={quotation}
+          question={if shows_questions { question_label(question) } else { none }}
+        />
+      }
     </ul>
     if theme.tally.waiting > 0 and session.place.screen != :look_back {
       <button on.click={session.show(:look_back, theme: theme.id)}>
@@ -45,12 +51,13 @@ pub view QuotationList(theme: Standing, scope: Scope = Scope {}) {
   </section>
 }
 
-view Quote(quotation: Quotation) {
+view Quote(quotation: Quotation, question: Text?) {
   claim before Clipboard.write(copied) { copied == quotation.text }
 
   live who = quotation.respondent.label()
 
   <li>
+    if question is some(asked) { <p class="hint muted question">{asked}</p> }
     <blockquote class="verbatim" dir="auto">{quotation.text}</blockquote>
     <div class="row hint">
       <span class="muted">{@who}</span>
