@@ -1,5 +1,7 @@
-import test_tabs { open_tab }
-import ./steps { answer_shown, heading, open_sample }
+import test_tabs { css, open_tab }
+import ./rules/fixtures
+import ./rules/project { write_project }
+import ./steps { open_project, answer_shown, heading, open_sample }
 
 with test_tabs
 
@@ -41,4 +43,18 @@ test "two tabs share one study, and neither can undo the other's work" {
   first.press("d")
   second.press("d")
   expect heading(first) == "Answer 21 of 49" and first.is_disabled("Undo")
+}
+
+test "all of 30 themes are laid out, and the answer stays in sight beside the last" {
+  set_time_limit(120s)
+  var study = fixtures.study_of([("A", "Late again")])
+  for number in 1..=30 { _ = fixtures.invent(edit study, "Theme {number}") }
+  tab = open_project(write_project(study))
+  tab.resize(1280, 800)
+  (list, last) =
+    (tab.bounding_box(css("[aria-label=Themes] ul")), tab.bounding_box("Tag as Theme 30"))
+  expect last.y + last.height <= list.y + list.height
+  tab.click("Tag as Theme 30")
+  expect 0.0 <= tab.bounding_box(css("#answer")).y <= 400.0
+  expect tab.texts(css(".tags .theme-name")) == ["Theme 30"]
 }

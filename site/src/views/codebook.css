@@ -3,10 +3,8 @@ section { --gap: 0.75rem }
 ul {
   display: grid;
   gap: 2px;
-  max-height: 60vh;
   margin: 0 -0.5rem;
   padding: 2px;
-  overflow-y: auto;
   list-style: none;
 }
 

@@ -13,7 +13,7 @@ import ./remove_answer { RemoveAnswerButton }
 
 pub view ReadScreen() {
   <div class="desk">
-    <div class="stack">
+    <div class="stack in-hand">
       if reading.at is some(at) {
         <AnswerCard at={at} answer={session.study.answers[at]}/>
         <Tags at={at} answer={session.study.answers[at]}/>
