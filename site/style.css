@@ -67,6 +67,12 @@ h2 { font-family: var(--font-serif); font-size: 1.35rem }
 /* A long answer mustn't push the question about it out of view. */
 dialog.confirm p { max-height: 50vh; overflow-y: auto; white-space: pre-wrap; overflow-wrap: anywhere }
 
+/* The split dialog has buttons all the way down, so it leaves a band below it for the newest notice. */
+dialog.split-dialog { inset-block: 1rem 5.5rem; max-height: calc(100dvh - 6.5rem) }
+.split-dialog .toasts { --toasts-inset: auto 1rem 0.5rem auto }
+.split-dialog .toast { max-height: 4.5rem; overflow-y: auto }
+.split-dialog .toast ~ .toast { display: none }
+
 button kbd {
   min-width: 1.35rem;
   padding: 0 0.3rem;

@@ -164,3 +164,15 @@ test "a theme with one passage is asked about, and one with none is deleted at o
   change_theme(tab, "Delays", "Delete")
   expect tab.count(css("dialog")) == 0 and not tab.is_visible("Change Delays")
 }
+
+test "notices stay clear of the split dialog, and the newest can still be read" {
+  set_time_limit(120s)
+  tab = open_sample()
+  (width, height) = each((1280, 800), (360, 640))
+  for name in ["Safety", "Routes", "Crowding"] { invent(tab, name) }
+  change_theme(tab, "Reliability", "Split in two…")
+  tab.resize(width, height)
+  (frame, notices) = (tab.bounding_box(css(".split-dialog")), tab.bounding_box(css(".toasts")))
+  expect frame.y >= 0.0 and frame.y + frame.height <= notices.y
+  expect tab.is_visible("Queued 18 earlier answers for “Crowding”.")
+}

@@ -3,7 +3,7 @@
 .names input { min-width: 0; width: 100% }
 .unsorted strong { flex: 1 1 16rem }
 .unsorted button { height: auto; min-height: 2rem; white-space: normal; overflow-wrap: anywhere }
-ul { max-height: 45vh; margin: 0; padding: 0; overflow-y: auto; list-style: none }
+ul { max-height: min(45vh, max(16rem, 100dvh - 32rem)); margin: 0; padding: 0; overflow-y: auto; list-style: none }
 
 li {
   display: flex;
