@@ -101,3 +101,23 @@ test "a comparison has every theme, pages its groups, and marks just the small b
     == ["Theme", "All", "A", "B"] + for_everyone(at => "C{at.zero_pad(3)}")[59..]
   expect exported_lines(tab, "Comparison (CSV)").size == 1 + themes * (3 + people - 59)
 }
+
+test "thousands have commas on the screens, and not in a table that's exported" {
+  set_time_limit(120s)
+  names = List.filled_by(2200, at => "R{at}")
+  var study = study_of(names.map(name => (name[..], "Late")))
+  _ = invent(edit study, "Delays")
+  for at in 0..1100 { study.finish(at) }
+  tab = open_project(write_project(study))
+  expect heading(tab) == "Answer 1,101 of 2,200" and tab.is_visible("Remove answer 1,101")
+  go_to(tab, "Findings")
+  expect tab.texts(css(".stats dd")) == ["2,200", "1,100 of 2,200", "0", "0 of 1"]
+  expect counts(tab) == ["Delays 0+ of 2,200 (0%+) Incomplete, 1,100 to consider"]
+  expect tab.is_visible("No new theme in the last 1,099 answers.")
+  expect tab.texts(css(".plot text")).has("2,000")
+  expect exported_lines(tab, "Theme counts (CSV)")[1]
+    == `Delays,0,2200,"Incomplete, 1100 to consider",`
+  go_to(tab, "Answers")
+  tab.type(css("input[type=search]"), "R2199")
+  expect tab.texts(css("tbody td:first-child")) == ["2,200"]
+}

@@ -1,6 +1,7 @@
 // How the number of themes has grown with the number of answers read.
 import ./answer { ThemeId }
 import ./study { Study }
+import ./tally { figure }
 
 // The curve is judged by its last fifth, or by this many answers if that's more.
 const shortest_window = 10
@@ -57,13 +58,13 @@ pub fn Curve.trend(self) -> Trend {
   if @recent() > 0 { :rising } else { :level }
 }
 
-pub fn Curve.summary(self) -> Text {
+pub fn Curve.summary(self, has_commas: Bool = false) -> Text {
   last = @arrivals.last() else return "No themes have turned up yet."
   if @recent() == 0 {
-    return "No new theme in the last {@reached - last.turn} answers."
+    return "No new theme in the last {figure(@reached - last.turn, has_commas)} answers."
   }
 
-  answers = if @window() == 1 { "answer" } else { "{@window()} answers" }
+  answers = if @window() == 1 { "answer" } else { "{figure(@window(), has_commas)} answers" }
   "{@recent().with_noun("new theme", "new themes")} in the last {answers}."
 }
 

@@ -78,7 +78,7 @@ fn read_rows(text: Str, separator: csv.Separator) -> List<List<Text>> {
   repaired = csv.repair(text, separator, csv.Leniency { quotes: :allow_stray })
   csv.rows(repaired, separator) catch problem {
     fail Unreadable {
-      reason: "Line {problem.line} has a quotation mark or a line break out of place.",
+      reason: "Line {problem.line.with_commas()} has a quotation mark or a line break out of place.",
     }
   }
 }
@@ -109,7 +109,7 @@ pub fn read_sheet(text: Str) -> Sheet fails Unreadable {
   for at, edit row in rows {
     // Dropping the extra cells would cut someone's answer short.
     if row.size > header.size and not row[header.size..].all(cell => is_blank(cell)) {
-      fail Unreadable { reason: "Row {at + 2} has more cells than the header row." }
+      fail Unreadable { reason: "Row {(at + 2).with_commas()} has more cells than the header row." }
     }
 
     row = List.filled_by(header.size, column => row.get(column) else "")

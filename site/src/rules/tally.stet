@@ -10,10 +10,19 @@ pub fn Tally.is_complete(self) -> Bool { @waiting == 0 and @unread == 0 }
 
 pub fn Tally.unconsidered(self) -> Int { @waiting + @unread }
 
-pub fn Tally.status(self) -> Text {
+// The screens write a number with commas, and the exports without.
+pub fn figure(number: Int, has_commas: Bool) -> Text {
+  if has_commas { number.with_commas() } else { "{number}" }
+}
+
+pub fn Tally.status(self, has_commas: Bool = false) -> Text {
   claim if @is_complete() { result == "Complete" } else { result.starts_with("Incomplete") }
 
-  if @is_complete() { "Complete" } else { "Incomplete, {@unconsidered()} to consider" }
+  if @is_complete() {
+    "Complete"
+  } else {
+    "Incomplete, {figure(@unconsidered(), has_commas)} to consider"
+  }
 }
 
 // The count as a share of this many people. It's marked with a + while it may still grow.

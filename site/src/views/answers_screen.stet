@@ -48,6 +48,7 @@ pub view AnswersScreen() {
       view cell(row, field) {
         answer = session.study.answers.get(row.number - 1) else return
         match field {
+          "number" => "{row.number.with_commas()}"
           "text" => <button
             class="plain verbatim"
             dir="auto"

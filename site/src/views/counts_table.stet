@@ -65,7 +65,7 @@ view Bar(standing: Standing, largest: Int, people: Int) {
     <div class="bar" style.width="{percent(@count, largest)}%"></div>
     <span>
       <Count tally={standing.tally}/>
-      <small class="muted">" of {people} ({standing.tally.share(people)})"</small>
+      <small class="muted">" of {people.with_commas()} ({standing.tally.share(people)})"</small>
     </span>
   </div>
 }
@@ -89,7 +89,7 @@ view Strip(standing: Standing) {
       }
     </svg>
     <small class={if standing.tally.is_complete() { "success" } else { "muted" }}>
-      {standing.tally.status()}
+      {standing.tally.status(has_commas: true)}
     </small>
   </div>
 }

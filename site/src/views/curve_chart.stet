@@ -17,7 +17,7 @@ pub view CurveChart(is_small: Bool = false, is_beside_a_part: Bool = false) {
         {@growth.trend().label}
       </span>
     </header>
-    <p class="muted">{@growth.summary()}</p>
+    <p class="muted">{@growth.summary(has_commas: true)}</p>
     if is_beside_a_part {
       <p class="muted">"This curve is of the whole study, and not just what's in view."</p>
     }
@@ -44,17 +44,17 @@ view Plot(growth: Curve, answers: Int) {
       />
       for themes in ticks(@top) {
         <line x2="100%" y1="{down(themes)}%" y2="{down(themes)}%"/>
-        <text x="-8" y="{down(themes)}%" dy="4" text-anchor="end">"{themes}"</text>
+        <text x="-8" y="{down(themes)}%" dy="4" text-anchor="end">{themes.with_commas()}</text>
       }
       for read in ticks(answers) {
-        <text x="{across(read)}%" y="100%" dy="16" text-anchor="middle">"{read}"</text>
+        <text x="{across(read)}%" y="100%" dy="16" text-anchor="middle">{read.with_commas()}</text>
       }
       <text x="50%" y="100%" dy="32" text-anchor="middle">"Themes so far, by answers read"</text>
       <svg viewBox="0 0 {answers} {@top}" preserveAspectRatio="none">
         <polyline points={@points}/>
       </svg>
       for arrival in growth.arrivals {
-        label = "{arrival.name}, at answer {arrival.turn}"
+        label = "{arrival.name}, at answer {arrival.turn.with_commas()}"
         <circle
           class="themed"
           style.--hue={hue(arrival.theme)}

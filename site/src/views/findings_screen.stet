@@ -59,8 +59,14 @@ view Figures() {
 
   <dl class="stats">
     <div><dt>"Respondents"</dt><dd>{narrowing.people.with_commas()}</dd></div>
-    <div><dt>"Answers read"</dt><dd>"{@read} of {narrowing.answers.size}"</dd></div>
+    <div>
+      <dt>"Answers read"</dt>
+      <dd>"{@read.with_commas()} of {narrowing.answers.size.with_commas()}"</dd>
+    </div>
     <div><dt>"Look-backs waiting"</dt><dd>{@waiting.with_commas()}</dd></div>
-    <div><dt>"Complete counts"</dt><dd>"{@complete} of {narrowing.standings.size}"</dd></div>
+    <div>
+      <dt>"Complete counts"</dt>
+      <dd>"{@complete.with_commas()} of {narrowing.standings.size.with_commas()}"</dd>
+    </div>
   </dl>
 }

@@ -178,7 +178,7 @@ view Preview(entries: [Entry], skipped: Int) {
   }
   if @lookalikes > 0 {
     <p class="alert warning">
-      "The study already has the words of {@lookalikes} of these. With no ids to match them by, they'll count as new people."
+      "The study already has the words of {@lookalikes.with_commas()} of these. With no ids to match them by, they'll count as new people."
     </p>
   }
   if @repeated.first() is some(first) {

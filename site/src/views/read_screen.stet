@@ -32,7 +32,7 @@ view AnswerCard(at: Int, answer: Answer) {
 
   <article class="paper stack">
     <header class="row">
-      <h1 class="eyebrow">"Answer {at + 1} of {@total}"</h1>
+      <h1 class="eyebrow">"Answer {(at + 1).with_commas()} of {@total.with_commas()}"</h1>
       if answer.is_read() { <span class="badge">"Already read"</span> }
       <progress
         class="end"

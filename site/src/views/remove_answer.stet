@@ -7,7 +7,7 @@ import ../session
 pub view RemoveAnswerButton(at: Int) {
   <button
     class="ghost icon small"
-    aria-label="Remove answer {at + 1}"
+    aria-label="Remove answer {(at + 1).with_commas()}"
     data-tip="Remove this answer"
     disabled={not session.study.can_remove_answer(at)}
     on.click={remove(at)}

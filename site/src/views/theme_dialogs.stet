@@ -126,7 +126,7 @@ view MergePreview(from: Standing, into: Standing, asks_again: Bool) {
   <dl class="sum">
     <div><dt><ThemeName id={into.id}/></dt><dd><Count tally={into.tally}/></dd></div>
     <div><dt><ThemeName id={from.id}/></dt><dd><Count tally={from.tally}/></dd></div>
-    <div><dt>"In both, and counted once"</dt><dd>{@shared}</dd></div>
+    <div><dt>"In both, and counted once"</dt><dd>{@shared.with_commas()}</dd></div>
     <div><dt>"Respondents after the merge"</dt><dd><Count tally={@merged}/></dd></div>
   </dl>
   if @merged.waiting > 0 {
