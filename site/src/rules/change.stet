@@ -1,6 +1,6 @@
 // Everything that the researcher can do to a study. Each change is one step for Undo.
 import ./answer { Respondent, Span, Tag, ThemeId }
-import ./study { Batch, Entry, Split, Study, Wording, is_without }
+import ./study { Batch, Entry, Split, Study, Wording, has_let_go, has_taken, is_without }
 import ./tally { respondents_for, tally }
 
 pub type Change =
@@ -296,6 +296,19 @@ pub fn Change.apply(self, edit study: Study) {
         == (respondents_for(old study.answers, from).has(person)
           or respondents_for(old study.answers, into).has(person))
     }
+  }
+
+  // Only an import gives values. With no answers in it, it changes nothing else.
+  claim if self is :add(batch) {
+    has_taken(study, old study, batch.values)
+      and (batch.entries.size > 0 or study.answers == old study.answers)
+  } else if removed_at(self, old study) is none {
+    identical(study.columns, old study.columns)
+  }
+
+  // Someone's values go with their last answer, and nobody else's change.
+  claim if removed_at(self, old study) is some(gone) {
+    has_let_go(study, old study, old study.answers[gone].respondent)
   }
 
   match self {

@@ -1,4 +1,4 @@
-import ./answer { Span, Tag, ThemeId }
+import ./answer { Span, Tag }
 import ./fixtures { invent, study_of, values_in }
 import ./groups { Value }
 import ./study { Entry }

@@ -220,8 +220,41 @@ pub fn Sheet.entries(self, columns: Columns, first_number: Int) -> List<Entry> {
   entries
 }
 
+// Whether this cell is in a column that's just to compare by, and the value is its author's.
+spec fn Sheet.is_value_for(
+  self,
+  value: Value,
+  at: Int,
+  column: Int,
+  columns: Columns,
+  first_number: Int,
+) -> Bool {
+  is_group_column(columns, column)
+    and @is_author(value.respondent, at, columns, first_number)
+    and value.text == unicode.trim(@rows[at][column])
+    and value.column == @headers.get(column)
+}
+
+spec fn is_group_column(columns: Columns, column: Int) -> Bool {
+  columns.groups.has(column) and column != columns.respondent and not columns.answers.has(column)
+}
+
 // Every cell of the columns to compare by, row by row.
 pub fn Sheet.values(self, columns: Columns, first_number: Int) -> List<Value> {
+  claim every at, row in @rows {
+    every column in 0..row.size {
+      if is_group_column(columns, column) {
+        any value in result { @is_value_for(value, at, column, columns, first_number) }
+      }
+    }
+  }
+
+  claim every value in result {
+    any at, row in @rows {
+      any column in 0..row.size { @is_value_for(value, at, column, columns, first_number) }
+    }
+  }
+
   var values = List<Value>()
   for at, row in @rows {
     respondent = columns.author_of(row, first_number + at)

@@ -165,16 +165,7 @@ pub fn Study.remove_answer(edit self, at: Int) {
     @read_count() == old @read_count() - (if (old @answers)[at].is_read() { 1 } else { 0 })
   }
 
-  // Someone's values go with their last answer, and nobody else's change.
-  claim if old @can_remove_answer(at) {
-    every person: Respondent {
-      has_left = person == (old @answers)[at].respondent and not @has_answer_from(person)
-      every column: Text {
-        @stored_value(person, column)
-          == if has_left { none } else { (old self).stored_value(person, column) }
-      }
-    }
-  }
+  claim if old @can_remove_answer(at) { has_let_go(self, old self, (old @answers)[at].respondent) }
 
   if not @can_remove_answer(at) { return }
   author = @answers[at].respondent
@@ -191,6 +182,18 @@ pub fn Study.remove_answer(edit self, at: Int) {
   for _, edit theme in @themes { theme.turn = min(closed_up(theme.turn, gone), latest) }
   if not @has_answer_from(author) {
     for _, edit column in @columns { column.swap_remove(author) }
+  }
+}
+
+// Whether this author's values have gone if they have no answer left, and nobody else's have
+// changed.
+pub spec fn has_let_go(after: Study, before: Study, author: Respondent) -> Bool {
+  every person: Respondent {
+    has_left = person == author and not after.has_answer_from(person)
+    every column: Text {
+      after.stored_value(person, column)
+        == if has_left { none } else { before.stored_value(person, column) }
+    }
   }
 }
 
