@@ -110,14 +110,7 @@ fn group_under(
   claim is_true_to_label(result, basis, scope, study)
 
   label = if basis == :question { question_label(key) } else { key }
-  narrowed = basis.narrowed(scope, key)
-  prove is_in_view(answers[0], scope, study)
-  prove every answer: Answer {
-    is_in_view(answer, narrowed, study)
-      == (is_in_view(answer, scope, study) and is_under(answer, key, basis, study))
-  }
-
-  part_of(label, narrowed, answers, themes, study)
+  part_of(label, basis.narrowed(scope, key), answers, themes, study)
 }
 
 // A part for each question or value that has an answer in view.

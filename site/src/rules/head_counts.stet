@@ -126,23 +126,6 @@ pub proof fn keys_cover(groups: [Part], keys: [Text], basis: Basis, scope: Scope
   }
 
   claim covers(groups, scope, study)
-
-  prove every at, key in keys { is_part_under(groups[at], key, basis, scope, study) }
-}
-
-proof fn counts_add<T: Exact>(
-  items: [T],
-  one: fn(T) -> Bool,
-  other: fn(T) -> Bool,
-  either: fn(T) -> Bool,
-) {
-  require every item in items {
-    either(item) == (one(item) or other(item)) and not (one(item) and other(item))
-  }
-
-  claim items.count(either) == items.count(one) + items.count(other)
-
-  if items.size > 0 { counts_add(items[..items.size - 1], one, other, either) }
 }
 
 // A person has one value in a column, so each is counted in just one of its groups.
@@ -162,21 +145,11 @@ proof fn heads_add_up(
 
   if groups.size > 0 {
     last = groups.size - 1
-    earlier = keys[..last]
-    last_scope = groups[last].scope
-    heads_add_up(groups[..last], earlier, header, theme, scope, study)
+    heads_add_up(groups[..last], keys[..last], header, theme, scope, study)
     prove every person: Respondent {
-      is_among(person, theme, last_scope, study)
+      is_among(person, theme, groups[last].scope, study)
         == (is_among(person, theme, scope, study) and group_of(person, header, study) == keys[last])
     }
-
-    counts_add(
-      authors(study.answers),
-      person => is_among(person, theme, scope, study)
-        and earlier.has(group_of(person, header, study)),
-      person => is_among(person, theme, last_scope, study),
-      person => is_among(person, theme, scope, study) and keys.has(group_of(person, header, study)),
-    )
   }
 }
 
@@ -211,12 +184,6 @@ pub proof fn groups_add_up(
     groups.sum(part => head_count(theme, part.scope, study)) == head_count(theme, all.scope, study)
   } by {
     heads_add_up(groups, keys, header, theme, all.scope, study)
-    count_same(
-      authors(study.answers),
-      person => is_among(person, theme, all.scope, study)
-        and keys.has(group_of(person, header, study)),
-      person => is_among(person, theme, all.scope, study),
-    )
   }
 
   sum_same(groups, part => part.base, part => head_count(none, part.scope, study))
