@@ -69,6 +69,7 @@ test "by area, the file has a row for each cell, and a cell leads to its quotati
   choose_cell(tab, 1, 3)
   expect tab.texts(css("blockquote")) == ["Drivers wait", "Drivers speed"]
   expect tab.texts(css("#quotations > p")) == ["Drivers Area: Village"]
+    and tab.is_focused(css("#quotations"))
   expect picked(tab) == ["All questions", "Area: Village", "Area"]
   expect headers(tab) == ["Theme", "All", "Village"] and stored_study(tab) == before
 }

@@ -73,6 +73,9 @@ view Cell(theme: Standing, part: Part, tally: Tally) {
   fn choose() {
     narrowing.narrow(part.scope)
     show_quotations(theme.id)
+
+    // Narrowing takes the other columns away, and may move this one.
+    Window.focus("quotations")
   }
 
   <button

@@ -19,7 +19,7 @@ pub view QuotationList(theme: Standing, scope: Scope = Scope {}, shows_questions
   live found = quotations_for(session.study.answers, theme.id)
     .filter(it => { scope.has(session.study.answers[it.at], session.study) })
 
-  <section id="quotations" class="paper stack themed" style.--hue={hue(theme.id)}>
+  <section id="quotations" tabindex="-1" class="paper stack themed" style.--hue={hue(theme.id)}>
     <h2>{@found.size.with_noun("quotation", "quotations")}</h2>
     <p>
       <ThemeName id={theme.id}/>
