@@ -51,7 +51,7 @@ test "by area, the file has a row for each cell, and a cell leads to its quotati
   tab.press("escape")
   expect_table_by_area(tab)
   export_as(tab, "Comparison (CSV)")
-  expect tab.downloads()[0].name == "Untitled survey comparison by Area.csv"
+  expect tab.downloads()[0].name == "Untitled survey (by Area) comparison.csv"
   expect tab.downloads()[0].text().starts_with("\u{feff}")
   expect tab.downloads()[0].text().lines() == [
     "Theme,Group,Respondents,Out of,Status",

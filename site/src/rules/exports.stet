@@ -1,33 +1,39 @@
 // The files that findings leave in.
 import csv
 import ./answer { Answer, Respondent, Tag, ThemeId }
-import ./comparison { Comparison }
+import ./comparison { Basis, Comparison }
 import ./curve { Curve }
 import ./groups { not_given }
 import ./quotations { Quotation, quotations_for }
-import ./scope { Scope, is_in_view }
+import ./scope { Scope, is_in_view, question_label }
 import ./study { Study }
 import ./tally { Standing, everyone, ranked, standings }
 
 // Without this, Excel takes a file for an older encoding and garbles its accents.
 const byte_order_mark = "\u{feff}"
 
-// A question can be longer than a device lets a file's name be.
-const longest_label_in_name = 100
+// A device allows 255 bytes, and the browser adds a few. A download with a longer name is lost.
+const longest_file_name = 230
 
 fn with_choices(title: Str, labels: [Text]) -> Text {
   if labels.is_empty() { title } else { "{title} ({labels.join(", ")})" }
 }
 
-// A colon isn't allowed there.
-pub fn in_file_name(label: Str) -> Text {
-  cut = if label.size > longest_label_in_name { "…" } else { "" }
-  "{label.first_bytes(longest_label_in_name)}{cut}".replace(": ", " ")
+// It says what was chosen. If that won't fit, the longest parts are cut short.
+pub fn file_name(study: Study, scope: Scope, ending: Str, by: Basis? = none) -> Text {
+  var longest = longest_file_name
+  loop {
+    var labels = scope.groups.map(it => "{cut(it.column, longest)} {cut(it.value, longest)}")
+    if scope.question is some(asked) { labels.insert(0, cut(question_label(asked), longest)) }
+    if by is some(basis) { labels.push("by {cut(basis.label(), longest)}") }
+    name = "{with_choices(cut(study.title, longest), labels)} {ending}"
+    if name.size <= longest_file_name or longest == 0 { return name.trim() }
+    longest -= 1
+  }
 }
 
-// What an export's name begins with.
-pub fn file_title(study: Study, scope: Scope) -> Text {
-  with_choices(study.title, scope.labels().map(label => in_file_name(label)))
+fn cut(text: Str, longest: Int) -> Text {
+  if text.size <= longest { text } else { "{text.first_bytes(longest)}…" }
 }
 
 // The report is plain text, which has nothing to escape.

@@ -1,5 +1,6 @@
 import ./answer { Span, Tag }
 import ./fixtures { invent, study_of, tag_words, values_in }
+import ./scope { Group }
 import ./study { Entry }
 
 fn small_study() -> Study {
@@ -134,5 +135,17 @@ test "only a formula that's in view is warned of" {
   expect not needs_formula_warning(study, scope: Scope { question: "What else?" })
 }
 
-expect file_title(small_study(), Scope { question: "" }) == "Buses (No question)"
-expect file_title(small_study(), Scope { question: "é".repeat(300) }) == "Buses ({"é".repeat(50)}…)"
+expect file_name(small_study(), Scope { question: "" }, "report.txt")
+  == "Buses (No question) report.txt"
+
+test "a file's name fits on a device, and keeps its short parts whole" {
+  long = "é".repeat(300)
+  scope = Scope {
+    question: "Why {long}",
+    groups: [Group { column: "Where {long}", value: "Town" }],
+  }
+
+  name = file_name(small_study(), scope, "comparison.csv", by: :column("Age {long}"))
+  expect 200 < name.size <= 230
+  expect name.replace("é", "") == "Buses (Why …, Where … Town, by Age …) comparison.csv"
+}

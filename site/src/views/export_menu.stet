@@ -3,6 +3,7 @@ import icons { Icon }
 import widgets/dialog
 import widgets/menus { Menu, MenuItem }
 import ../narrowing
+import ../rules/comparison { Basis }
 import ../rules/exports
 import ../session
 
@@ -37,23 +38,21 @@ pub view ExportMenu() {
   </Menu>
 }
 
-pub fn download(ending: Str, text: Str, title: Str? = none) {
-  name = "{title else session.study.title} {ending}"
-  Files.download(Files.from_bytes(name.trim(), "application/octet-stream", text))
+pub fn download(ending: Str, text: Str) { save_as("{session.study.title} {ending}".trim(), text) }
+
+fn save_as(name: Str, text: Str) {
+  Files.download(Files.from_bytes(name, "application/octet-stream", text))
 }
 
 // Another tab can empty the view while the menu or the warning of formulas is open.
-fn export_view(ending: Str, text: Str) {
+fn export_view(ending: Str, text: Str, by: Basis? = none) {
   if narrowing.answers.is_empty() { return }
-  download(ending, text, title: exports.file_title(session.study, narrowing.scope))
+  save_as(exports.file_name(session.study, narrowing.scope, ending, by: by), text)
 }
 
 fn export_comparison() {
-  (some(basis), some(compared)) = (narrowing.basis, narrowing.compared) else return
-  export_view(
-    "comparison by {exports.in_file_name(basis.label())}.csv",
-    exports.comparison_csv(compared),
-  )
+  compared = narrowing.compared else return
+  export_view("comparison.csv", exports.comparison_csv(compared), by: narrowing.basis)
 }
 
 action export_quotations() {
