@@ -121,3 +121,16 @@ test "thousands have commas on the screens, and not in a table that's exported" 
   tab.type(css("input[type=search]"), "R2199")
   expect tab.texts(css("tbody td:first-child")) == ["2,200"]
 }
+
+test "the last of a very long list of quotations can be scrolled to" {
+  set_time_limit(120s)
+  names = List.filled_by(300, at => "R{at}")
+  var study = study_of(names.map(name => (name[..], name[..])))
+  delays = invent(edit study, "Delays")
+  for at, name in names { tag_words(edit study, at, delays, name) }
+  tab = open_project(write_project(study))
+  go_to(tab, "Findings")
+  expect tab.is_visible("300 quotations") and tab.texts(css("blockquote"))[..3] == names[..3]
+  tab.scroll_by(css("#quotations ul"), 0, 100_000)
+  expect tab.texts(css("blockquote")).last() == "R299"
+}

@@ -9,6 +9,9 @@ import ../rules/tally { Standing }
 import ../session
 import ./parts { ThemeName, hue }
 
+// A longer list is drawn as it's scrolled, or each choice on Findings would wait for it.
+const most_drawn_at_once = 200
+
 pub fn show_quotations(theme: ThemeId) {
   session.show(:findings, theme: theme)
   Window.scroll_into_view("quotations")
@@ -17,7 +20,12 @@ pub fn show_quotations(theme: ThemeId) {
 // `theme` is how it stands in the whole study, since looking back isn't narrowed.
 pub view QuotationList(theme: Standing, scope: Scope = Scope {}, shows_questions: Bool = false) {
   live found = quotations_for(session.study.answers, theme.id)
-    .filter(it => { scope.has(session.study.answers[it.at], session.study) })
+    .filter(it => scope.has(session.study.answers[it.at], session.study))
+
+  fn question_of(quotation: Quotation) -> Text? {
+    if not shows_questions { return none }
+    question_label(try session.study.answers.get(quotation.at)?.question)
+  }
 
   <section id="quotations" tabindex="-1" class="paper stack themed" style.--hue={hue(theme.id)}>
     <h2>{@found.size.with_noun("quotation", "quotations")}</h2>
@@ -33,12 +41,12 @@ pub view QuotationList(theme: Standing, scope: Scope = Scope {}, shows_questions
       </p>
     }
     <ul key={(theme.id, copy scope)}>
-      for quotation in @found key (quotation.at, quotation.span) {
-        question = session.study.answers[quotation.at].question
-        <Quote
-          quotation={quotation}
-          question={if shows_questions { question_label(question) } else { none }}
-        />
+      if @found.size <= most_drawn_at_once {
+        for it in @found key (it.at, it.span) { <Quote quotation={it} question={question_of(it)}/> }
+      } else {
+        for it in @found key (it.at, it.span) row_height 105 {
+          <Quote quotation={it} question={question_of(it)}/>
+        }
       }
     </ul>
     if theme.tally.waiting > 0 and session.place.screen != :look_back {
