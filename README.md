@@ -13,16 +13,16 @@ Should a view ever have two groups? The choice offers one group of one column. B
 
 ## Using it
 
-Try the sample, which is a made-up survey about buses. Or paste your own answers, or choose a CSV file and say which column identifies the respondent. Add one file at a time, since several that are dropped together are all refused.
+Try the sample, which is a made-up survey about buses. Or paste your own answers, or choose a CSV file and say which column identifies the respondent, and which ones to compare by. Add one file at a time, since several that are dropped together are all refused.
 
 - **Read.** Click a sentence or drag across words, then pick a theme (keys 1 to 9) or type a new one (T). Press D for the next answer. A theme's ⋯ menu renames, merges, splits or deletes it.
 - **Look back.** Answer Y or N for each earlier answer, likeliest first. Each yes teaches the queue more words. Once the likely ones are gone, you can skim and rule out six at a time.
-- **Findings** has the counts, the quotations and the curve of new themes. It exports a report, the quotations, the counts, and a table of respondents by theme.
+- **Findings** has the counts, the quotations and the curve of new themes. Narrow it to a question or a group, or compare them side by side. It exports a report, the quotations, the counts, the comparison, and a table of respondents by theme.
 - **Answers** searches everything, and opens or removes any answer.
 
-Press ? for all the keys. Undo goes back 50 steps, until the page is reloaded or another tab makes a change. If a tab has missed such a change, your next step there isn't taken, and it catches up and says so. In a theme's dialog, a field that you haven't touched keeps what's stored. A yes to removing or deleting something isn't taken if another tab has changed the study since you were asked. The Study menu adds later answers, and saves a project file.
+Press ? for all the keys. Undo goes back 50 steps, until the page is reloaded or another tab makes a change. If a tab has missed such a change, your next step there isn't taken, and it catches up and says so. In a theme's dialog, a field that you haven't touched keeps what's stored. A yes to removing or deleting something isn't taken if another tab has changed the study since you were asked. The Study menu adds later answers or values, and saves a project file.
 
-The browser keeps one study, of up to about 5 MB, and the page says so if it can't. You're asked before leaving would lose such work, or answers that you've typed in, or the sorting of a split. With 3,000 answers and 30 themes, a study took 1.2 MB, and a decision about a tenth of a second.
+The browser keeps one study, of up to about 5 MB, and the page says so if it can't. You're asked before leaving would lose such work, or answers that you've typed in, or the sorting of a split. With 3,000 answers and 30 themes, a study took 1.2 MB, and a decision about a tenth of a second. With 6,000 answers, 30 themes and 12 groups, narrowing or comparing took 0.2 to 0.4 seconds.
 
 ## Its rules
 
@@ -32,19 +32,22 @@ The rules are in site/src/rules, which has no vars or views. The state is in sit
 |-|-|-|
 | A respondent counts once per theme, even after a merge. | Each theme's count is the number of different people with a passage in it. After a merge, they're just the people who were in either theme. An imported row belongs to the id in it, capitals and all, and a row with no id gets a number of its own. The next free number is above every one in the study. An added answer is counted as a possible repeat exactly when it has an earlier one's words, and either has no id. | That the form numbers newcomers from the next free number, and shows its warning of repeats. Percentages, and the preview of a merge. |
 | A count is incomplete until every answer has been considered. | A count is complete exactly when every answer is tagged with the theme or ruled out of it, and until then its status says "Incomplete" and its share has a +. An answer is only ruled out when you finish reading it, say no to it, or remove its tag, and never while it's unread. | That the page and the exports show those marks, and the + on the count itself. The tables of counts and of respondents. |
-| Exported quotations match the original, character for character. | No change to a study alters an answer's text or author. Every tagged passage gives a quotation, which is exactly that part of its answer. The quotations file, read back as CSV, has every tagged passage beside its theme and its author, and no others. Copy writes only its quotation's own text. | The report. That no row of the file is repeated, how an author is labeled, and the download itself. |
+| Exported quotations match the original, character for character. | No change to a study alters an answer's text or author. Every tagged passage gives a quotation, which is exactly that part of its answer. The quotations file, read back as CSV, has every tagged passage in view beside its theme and its author, and no others. Copy writes only its quotation's own text. | The report. That no row of the file is repeated, how an author is labeled, and the download itself. |
 | A new, split or reopened theme queues the earlier answers. | After you add, split or reopen a theme, every answer that's been read and has no passage in it is waiting. The queue has every waiting answer, once, in order of score. | The scores, which come from shared words, and that the page offers the whole queue. |
 | A change does just what you asked. | Which themes, tags and noes each change leaves, and which answers count as read, in what order. A split happens exactly when every passage has been sorted, and each goes just where it was put. A passage is only lost if you remove its tag or its answer, or delete its theme. | That each button and key asks for the right change, and asks you first where it should. That a dialog's untouched fields, and a split's sorting, follow another tab's changes. |
 | Removing an answer changes no other. | Just that answer goes, unless it's the only one. The rest keep their words, authors, tags and noes. The order of reading closes up, and gains no gap or repeat. Each later theme moves one place earlier, and none is left beyond the last answer. | That it's gone from the screens, the downloads and the browser's stored study. |
 | You're warned of an id that comes again. | The ids that are counted are exactly those of a new answer that has the same id and question as another. | Which one is named, and that the form shows the warning. |
 | An import loses no answer. | Every line, or every cell in the chosen columns, becomes one answer just as it's written, unless it's blank. One is left out exactly when the study already has those words from that person for that question. | Reading a file into cells, guessing its columns, and that the form passes everything on. |
-| You're warned of formulas. | The quotations file isn't made until you've agreed to a question, if =, +, - or @ starts a cell or follows a comma, semicolon, tab, line break or " in one. That includes their full-width forms, and those after spaces. | What the warning says, that those are all the places where a formula can start, and the apostrophe that the other two tables put before a formula. |
+| In any view or cell, a person counts once, and only for answers in it. | The answers in view are just those that meet the choices. A cell's base is the number of different people with an answer in it, and its count is those of them with a passage there. It's complete exactly when all its answers have been considered. A group has just the answers in view that come under its label, and none is left out. Every theme has a row, ranked by its count in view. | That the figures, strips, quotations and table on the page follow the view, as do the report and the tables of counts, respondents and the comparison. The order of the groups, that none is empty, "small base", and how long a choice lasts. |
+| A column's groups add up to All. | They do in the bases, and in each theme's counts, in any view. | That the page and the file show those numbers. |
+| Values belong to the right people, and change no answer, tag or no. | Every cell of a column to compare by is taken for its row's author, without the spaces around it, and no other cell is. Someone with an answer gets the last one that isn't blank, and nobody else gets any. Their values go with their last answer, and no other change touches them. Adding values alone leaves every answer, tag and no as it was. | That the cells are taken in the file's order. The preview and its warning. That narrowing and comparing store nothing. |
+| You're warned of formulas. | The quotations file isn't made until you've agreed to a question, if =, +, - or @ starts a cell or follows a comma, semicolon, tab, line break or " in one. That includes their full-width forms, and those after spaces. | What the warning says, that those are all the places where a formula can start, and the apostrophe that the other three tables put before a formula. |
 | The curve shows whether themes are still turning up. | It has one step for each theme, at the date given below, and is rising or leveling off exactly when the rule below says so. | Its summary, and the drawing. |
 | A project file keeps the study. | Its text decodes to the same study. No change can leave a tag that's repeated, off its text or for a missing theme, or a theme that dates from an answer that hasn't been reached. | That the page's own files pass the checks on their numbering. |
 
 The proofs stop at what the page draws. Everything else is only tested, including selecting, Undo and the browser's storage. The proofs about Copy and the warning rely on Stet's experimental model of a page, and no proof says that the page never panics. The compiler checks that the page's code never uses the network, and that just one function stores the study. That this function spares another tab's work is only tested, and two saves within a few milliseconds can still lose one.
 
-A project file or a stored study could have been edited, so it's checked at run time, and refused if it has any fault in the table's last row, or an unread answer that's ruled out. A project file is also refused if its order of reading has a gap or a repeat, or its ids are too large to count on from. A stored study that's refused can be downloaded, to be mended by hand.
+A project file or a stored study could have been edited, so it's checked at run time, and refused if it has any fault in the table's last row, or an unread answer that's ruled out. A project file is also refused if its order of reading has a gap or a repeat, or its ids are too large to count on from, or it has a value for someone with no answer. A stored study that's refused can be downloaded, to be mended by hand.
 
 To check it all, run `stet prove --thorough` and `stet test --thorough --scripts`.
 
@@ -64,11 +67,13 @@ To check it all, run `stet prove --thorough` and `stet test --thorough --scripts
 - **A later file gives values by id,** even if it adds no answer. An import is one Undo step. Values are only kept for people with an answer, so removing someone's last answer erases theirs. The column itself stays.
 - **The preview** says how many people gain or change a value. It warns of those who are given two different values in a column, counting the stored one, and names whoever has the first such cell in the file. Going from a stored "Not given" to a value is a gain, and has no warning.
 - **The view** on Findings is the answers that meet two choices: a question or all, and a group or everyone. Pasted lines come under "No question". The figures at the top, the counts, strips, quotations and exports follow it. Its base is the people with an answer in it, and a count is complete once every answer in it has been considered.
-- **The report's heading and each export's name** say what was chosen. An empty view says so, and exports nothing. The curve, the other screens, a project file and every change to a theme cover the whole study.
+- **The report's heading and each export's name** say what was chosen. A name that would be too long for a device has its longest parts cut short. An empty view says so, and exports nothing. The curve, the other screens, a project file and every change to a theme cover the whole study.
 - **A choice lasts** until a reload, or until its question or group is gone. It isn't an Undo step, and Undo doesn't bring it back.
-- **Compare by** shows the view as a table, with a row for each theme, ranked by its count in view. After All comes each group that has someone in view. Questions are in the study's order. Values are sorted as text, character by character, so "10" is before "9" and "Village" before "town", with "Not given" last.
+- **Compare by** shows the view as a table, with a row for each theme, ranked by its count in view. After All comes each group that has someone in view. Questions are in the study's order. Values are sorted as text, character by character, so "10" is before "9" and "Village" before "town", with "Not given" last. More than 50 groups are shown in pages, and all are exported. On a phone, each theme is a card.
 - **A cell** has its count, base and percentage, with a + while it's incomplete. A base under 30 is marked "small base". Choosing a cell narrows the view to it, and shows its quotations.
 - **Comparison (CSV)** has a row for each cell. The respondent table has the columns to compare by after Respondent, blank where not given. Both put an apostrophe before a formula.
+- **Each quotation** on Findings has its question, if the study has several.
+- **Read lists every theme,** and the answer stays in sight as you scroll down them. While the split dialog is open, just the newest notice shows, below it.
 - **Numbers** have commas on every screen. The exports write them as they did.
 
 These must always hold:
@@ -82,6 +87,7 @@ These must always hold:
 - Repeats with no id are added, after a warning. So a later export that has no ids counts everyone in it again.
 - People with no id are labeled "#2" and so on. Someone whose id is "#2" is counted apart, but looks the same in the exports.
 - The study keeps no trace of a removed answer. So a later export that still has it brings it back, and if the highest "#" number has gone, the next person with no id may get it.
+- A column to compare by can't be renamed or removed, except by Undo. A later file can only reach the values of people who have an id.
 - Removing an answer doesn't alter the files that you've already downloaded, or the copy that the browser keeps of a stored study that was damaged.
 
 ## Where the brief was silent
@@ -96,8 +102,9 @@ These must always hold:
 
 ## Stet's parts
 
-It uses the look, data_table, undo, uploads, icons, dialog, toasts, tabs, menus, tooltips, shortcuts and combobox. These were left out:
+It uses the look, data_table and its pagination, undo, uploads, icons, dialog, toasts, tabs, menus, tooltips, shortcuts and combobox. These were left out:
 
 - **sortable,** for sorting passages in a split, since a passage can go to both halves and their order means nothing.
 - **MultiSelect,** for tags, since all the themes have to be in view while an answer is read.
 - **panes** and **tree_view,** since the columns have to stack on a phone, and themes don't nest.
+- **text_order,** for the groups, since it ignores capitals and reads digits as numbers, and values are to be sorted as text.
