@@ -90,7 +90,13 @@ pub fn quotation_rows(study: Study, scope: Scope) -> List<List<Text>> {
     }
   }
 
-  answers = scope.answers(study)
+  rows_of(study, scope.answers(study))
+}
+
+fn rows_of(study: Study, answers: [Answer]) -> List<List<Text>> {
+  claim every id, _ in study.themes { has_passages(result, study, answers, id) }
+  claim every row in result { is_tagged_row(row, study, answers) }
+
   themes = ranked(standings(study, answers))
   var rows = List<List<Text>>()
   for done, theme in themes {
