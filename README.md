@@ -7,10 +7,6 @@ It has no server, and your answers stay in the browser. It's written in Stet, wh
     stet run --watch    # serves it at http://127.0.0.1:8080 (needs Node 22.15 or later)
     stet release        # writes the site to site/dist
 
-## An open question
-
-Should a view ever have two groups? The choice offers one group of one column. But with Town chosen and the table compared by Age, a cell is the people who are in both. Choosing it keeps Town and adds the age, so that its quotations are the ones that it counted. The choice, the report and the files' names then give both.
-
 ## Using it
 
 Try the sample, which is a made-up survey about buses. Or paste your own answers, or choose a CSV file and say which column identifies the respondent, and which ones to compare by. Add one file at a time, since several that are dropped together are all refused.
@@ -60,6 +56,20 @@ To check it all, run `stet prove --thorough` and `stet test --thorough --scripts
 - **Deleting a theme** asks first if it has any passage, and says how many.
 - **An id that comes again gets a warning,** if an answer that's about to be added has the same id and question as another, in the file or the study. It counts those ids, and names that of the first such answer in the file. You can still go on, and each id counts as one person.
 
+## Skipping repeats
+
+- **Skip repeats** is one tick, shared by Read and Look back. It's off at first and after a reload, and isn't an Undo step. Ticking changes nothing by itself.
+- **An answer repeats another** if it's to the same question, and is the same apart from capitals and surrounding spaces. Letters are compared one for one, so "É" is "é", but "ß" isn't "ss". Accents, punctuation and the spaces between words all matter.
+- **"Done, next answer"** passes over the unread answers that would be shown next, for as long as each repeats one that's been read. It stops at one that already has a tag. "Carry on reading", on an answer that's been read, passes over nothing. The page says how many it passed, until you move on.
+- **An answer that's passed over** counts as read, in its turn. It's coded like the one that was read first of those that it repeats, as that one stands now: it gets its tags, on the matching words, and its noes. So if that one is still queued for a theme, the repeat is too. After that they're separate, and editing one on Read changes just that one.
+- **Look back** says how many others in that queue repeat the answer shown, and Yes or No goes for them too. Yes tags the matching words in each. "No to all shown" takes just the answers that are shown.
+
+These must always hold:
+
+- An answer whose words are new for its question is never passed over.
+- Passing over an answer changes no other answer.
+- One Undo takes back all that one Done, Yes or No did.
+
 ## Groups, views and comparisons
 
 - **Columns to compare by** are ticked as a table is imported, and none is at first. In that import, such a column can't also be coded or be the id. It's known by its header, exactly as written.
@@ -69,8 +79,9 @@ To check it all, run `stet prove --thorough` and `stet test --thorough --scripts
 - **The view** on Findings is the answers that meet two choices: a question or all, and a group or everyone. Pasted lines come under "No question". The figures at the top, the counts, strips, quotations and exports follow it. Its base is the people with an answer in it, and a count is complete once every answer in it has been considered.
 - **The report's heading and each export's name** say what was chosen. A name that would be too long for a device has its longest parts cut short. An empty view says so, and exports nothing. The curve, the other screens, a project file and every change to a theme cover the whole study.
 - **A choice lasts** until a reload, or until its question or group is gone. It isn't an Undo step, and Undo doesn't bring it back.
-- **Compare by** shows the view as a table, with a row for each theme, ranked by its count in view. After All comes each group that has someone in view. Questions are in the study's order. Values are sorted as text, character by character, so "10" is before "9" and "Village" before "town", with "Not given" last. More than 50 groups are shown in pages, and all are exported. On a phone, each theme is a card.
-- **A cell** has its count, base and percentage, with a + while it's incomplete. A base under 30 is marked "small base". Choosing a cell narrows the view to it, and shows its quotations.
+- **Compare by** shows the view as a table, with a row for each theme, ranked by its count in view. After All comes each group that has someone in view. Questions are in the study's order. More than 50 groups are shown in pages, and all are exported. If the table is wider than the page, it shows that there's more to the side. On a phone, each theme is a card.
+- **Values are sorted** character by character, so "Village" is before "town", with "Not given" last. A run of digits is read as a whole number, so "Zone 2" is before "Zone 10". A minus sign or a decimal point is just a character. Ties go by their characters, so "07" is before "7".
+- **A cell** has its count, base and percentage, with a + while it's incomplete. A base under 30 is marked "small base". Choosing a cell narrows the view to it, and shows its quotations. It keeps a group that's in view and adds its own, and then the choice, the report and the files' names give both.
 - **Comparison (CSV)** has a row for each cell. The respondent table has the columns to compare by after Respondent, blank where not given. Both put an apostrophe before a formula.
 - **Each quotation** on Findings has its question, if the study has several.
 - **Read lists every theme,** and the answer stays in sight as you scroll down them. While the split dialog is open, just the newest notice shows, below it.
@@ -107,4 +118,4 @@ It uses the look, data_table and its pagination, undo, uploads, icons, dialog, t
 - **sortable,** for sorting passages in a split, since a passage can go to both halves and their order means nothing.
 - **MultiSelect,** for tags, since all the themes have to be in view while an answer is read.
 - **panes** and **tree_view,** since the columns have to stack on a phone, and themes don't nest.
-- **text_order,** for the groups, since it ignores capitals and reads digits as numbers, and values are to be sorted as text.
+- **text_order,** for the groups, since it ignores capitals and accents, and "Village" has to come before "town".
