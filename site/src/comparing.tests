@@ -163,6 +163,21 @@ test "a value that looks like a formula is a group like any other, and is guarde
   expect files[1].map(row => row[1]) == ["Area", "'=1+1", "town", ""]
 }
 
+test "numbered groups are in order in the choice, the table and the file" {
+  tab = open_tab("/")
+  rows_given = "A,10,a\nB,9,b\nC,0,c\nD,Zone 10,d\nE,Zone 2,e\nF,town,f\nG,Village,g\nH,,h"
+  drop_file(tab, "zones.csv", "id,Area,Why\n{rows_given}")
+  for step in ["Compare by Area", "Start reading"] { tab.click(step) }
+  invent(tab, "Delays")
+  go_to(tab, "Findings")
+  pick(tab, "Compare by", "Area")
+  export_as(tab, "Comparison (CSV)")
+  groups: List<Text> = ["0", "9", "10", "Village", "Zone 2", "Zone 10", "town", "Not given"]
+  expect tab.texts(css(".scope label:nth-child(2) option"))[1..] == groups.map(it => "Area: {it}")
+  expect headers(tab)[2..] == groups
+  expect csv.rows(tab.downloads()[0].text(), ',')[2..].map(row => row[1]) == groups
+}
+
 test "on a phone, every cell is in sight sideways, even with very long words" {
   set_time_limit(120s)
   (value, question) = ("v".repeat(70), "q".repeat(90))

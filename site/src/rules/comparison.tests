@@ -7,12 +7,36 @@ fn labels(study: Study, scope: Scope, basis: Basis) -> List<Text> {
   compare(study, scope, basis).parts.map(part => part.label)
 }
 
-test "values are sorted as text, with Not given last" {
+test "values are sorted as text, and digits as numbers, with Not given last" {
   cells = [("A", "town"), ("B", ""), ("C", "9"), ("D", "Village"), ("E", "10"), ("F", "All")]
   var study = study_of(cells.map(((name, _)) => (name, "Late")))
   study.add_values(values_in("Area", cells))
   expect labels(study, Scope {}, :column("Area"))
-    == ["All", "10", "9", "All", "Village", "town", "Not given"]
+    == ["All", "9", "10", "All", "Village", "town", "Not given"]
+}
+
+fn as_sorted(cells: [Str]) -> List<Text> {
+  var study = study_of(cells.map(cell => (cell, "Late")))
+  study.add_values(values_in("Area", cells.map(cell => (cell, cell))))
+  labels(study, Scope {}, :column("Area"))[1..]
+}
+
+test "a run of digits is a number wherever it is, and the rest go by their characters" {
+  in_order: List<Str> = each(
+    ["0", "00", "007", "07", "7", "10"],
+    ["1a", "01b", "2"],
+    ["1.5", "1.25", "2-9", "2-10", "10-2"],
+    ["#9", "-1", "9", "10", "<5", "A", "A 3", "A2", "A10", "AB", "a1", "é"],
+    ["99999999999999999999", "100000000000000000000"],
+    ["10", "Z", "２０代", "１００代"],
+  )
+  expect as_sorted(in_order.reversed()) == in_order.map(cell => cell.text())
+}
+
+test "numbers come in the order of their values" (numbers: Set<u32>) {
+  cells = numbers.keys().map(number => "Zone {number}b")
+  expect as_sorted(cells.map(cell => cell[..]))
+    == numbers.keys().sorted().map(number => "Zone {number}b")
 }
 
 test "questions stay in the study's order, whatever is in view" {
