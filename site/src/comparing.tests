@@ -1,5 +1,5 @@
 import csv
-import test_tabs { BrowserTab, css, open_tab, role }
+import test_tabs { BrowserTab, becomes_true, css, open_tab, role }
 import ./steps {
   bus_file, change_theme, drop_file, export_as, go_to, invent, offer_areas, open_bus_study,
   open_project, pick, picked, stored_study,
@@ -16,6 +16,10 @@ fn rows(tab: BrowserTab) -> List<Text> {
 
 fn choose_cell(tab: BrowserTab, row: Int, part: Int) {
   tab.click(css(".comparison tbody tr:nth-child({row}) > :nth-child({part + 1}) button"))
+}
+
+fn expect_signs(tab: BrowserTab, signs: List<Text>) {
+  expect becomes_true(1s, () => tab.texts(css(".sideways span")) == signs)
 }
 
 fn expect_table_by_area(tab: BrowserTab) {
@@ -176,6 +180,29 @@ test "numbered groups are in order in the choice, the table and the file" {
   expect tab.texts(css(".scope label:nth-child(2) option"))[1..] == groups.map(it => "Area: {it}")
   expect headers(tab)[2..] == groups
   expect csv.rows(tab.downloads()[0].text(), ',')[2..].map(row => row[1]) == groups
+}
+
+test "a table that's too wide says which side has more, for as long as it does" {
+  set_time_limit(120s)
+  tab = open_tab("/")
+  tab.resize(1280, 800)
+  people = List.filled_by(12, at => "R{at},Zone {at},Late every day")
+  drop_file(tab, "zones.csv", "id,Area,Why\n{people.join("\n")}")
+  for step in ["Compare by Area", "Start reading"] { tab.click(step) }
+  invent(tab, "Delays")
+  go_to(tab, "Findings")
+  pick(tab, "Compare by", "Area")
+  expect_signs(tab, ["More groups to the right"])
+  tab.scroll_by(css(".pin-first"), 50, 0)
+  expect_signs(tab, ["More to the left", "More groups to the right"])
+  tab.scroll_by(css(".pin-first"), 5000, 0)
+  expect_signs(tab, ["More to the left"])
+  pick(tab, "Group", "Area: Zone 3")
+  expect_signs(tab, [])
+  pick(tab, "Group", "Everyone")
+  expect_signs(tab, ["More groups to the right"])
+  tab.resize(360, 740)
+  expect_signs(tab, [])
 }
 
 test "on a phone, every cell is in sight sideways, even with very long words" {

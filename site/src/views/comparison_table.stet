@@ -1,5 +1,7 @@
 // The view as a table, with a row for each theme and a column for each question or group.
+import browser { ResizeObserver }
 import fields
+import icons { Icon }
 import extra/data_table { Query }
 import extra/data_table/pagination { Pagination }
 import ../narrowing
@@ -17,6 +19,8 @@ pub Row is fields.Fields
 
 pub view ComparisonTable(basis: Basis, compared: Comparison) {
   var wanted_page = 1
+  var has_more_before = false
+  var has_more_after = false
 
   live groups = compared.parts.size - 1
   live page_count = max(1, @groups.ceil_div(groups_per_page))
@@ -36,17 +40,39 @@ pub view ComparisonTable(basis: Basis, compared: Comparison) {
     page_size: max(1, @rows.size),
   })
 
-  <section class="paper stack comparison">
+  // Widths are rounded and the scrolling isn't, so the end can seem up to a pixel away.
+  fn measure(box: Element) {
+    @has_more_before = box.scroll_left > 1.0
+    @has_more_after = F64(box.scroll_width - box.client_width) - box.scroll_left > 1.0
+  }
+
+  fn watch(box: Element) {
+    observer = ResizeObserver(_ => measure(box))
+    observer.observe(box)
+    if box.query_selector("table") is some(inside) { observer.observe(inside) }
+    box.on_scroll(_ => measure(box))
+  }
+
+  <section class="paper stack comparison" class.is-cut-off={@has_more_after}>
     <h2>"Compared by {basis.label()}"</h2>
     <p class="hint muted">
       "{compared.themes.size.with_noun("theme", "themes")} in {@groups.with_noun("group", "groups")}. "
       "Choose a cell to see its quotations. A + marks a count that's incomplete."
     </p>
+    if @has_more_before or @has_more_after {
+      <p class="row hint sideways">
+        if @has_more_before { <span><Icon name={icons.arrow_left}/>"More to the left"</span> }
+        if @has_more_after {
+          <span class="end">"More groups to the right"<Icon name={icons.arrow_right}/></span>
+        }
+      </p>
+    }
     <data_table.Table
       table={@table}
       label="Comparison"
       empty="Counts will appear as you invent themes."
       class="pin-first"
+      on.mount={watch(element)}
     >
       view cell(row, field) {
         theme = compared.themes.get(row.rank) else return
