@@ -26,7 +26,7 @@ pub live previous: Int? = {
 }
 
 pub fn finish() {
-  session.apply(:finish(@at else return))
+  session.apply(:finish(@at else return, false))
   session.show(:read)
 }
 

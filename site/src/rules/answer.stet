@@ -1,6 +1,7 @@
 // One survey answer, with the passages that are tagged in it and the themes that it has been
 // considered for.
 import json { Json }
+import ./repeats { matching_span }
 
 pub type ThemeId = distinct Int
 
@@ -100,6 +101,28 @@ pub fn Answer.finish(edit self, turn: Int, themes: [ThemeId]) {
   if @is_read() { return }
   @turn = turn
   @checked = copy themes
+}
+
+// Counts it as read, with the tags and noes of an answer that it repeats. So it's still waiting for
+// any theme that the other is.
+pub fn Answer.code_like(edit self, source: Answer, turn: Int) {
+  claim @has_same_words(old self) and @turn == turn and @checked == source.checked
+  claim every tag: Tag {
+    @tags.has(tag) == (old @tags.has(tag) or is_matching_tag(tag, source, @text))
+  }
+
+  @turn = turn
+  @checked = copy source.checked
+  for tag in source.tags {
+    @tag(Tag { theme: tag.theme, span: matching_span(tag.span, source.text, @text) })
+  }
+}
+
+// Whether this is one of the source's tags, on the matching words of this text.
+pub spec fn is_matching_tag(tag: Tag, source: Answer, text: Str) -> Bool {
+  tag.span.fits(text) and any own in source.tags {
+    own.theme == tag.theme and matching_span(own.span, source.text, text) == tag.span
+  }
 }
 
 // Where a place in the order of reading moves to, once the answer at the place `gone` is removed.

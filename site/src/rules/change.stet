@@ -1,12 +1,13 @@
 // Everything that the researcher can do to a study. Each change is one step for Undo.
-import ./answer { Respondent, Span, Tag, ThemeId }
+import ./answer { Respondent, Span, Tag, ThemeId, is_matching_tag }
+import ./repeats { is_done, is_repeat, repeats_after }
 import ./study { Batch, Entry, Split, Study, Wording, has_let_go, has_taken, is_without }
 import ./tally { respondents_for, tally }
 
 pub type Change =
   | add(Batch)
   | remove_answer(at: Int)
-  | finish(at: Int)
+  | finish(at: Int, skips_repeats: Bool)
   | tag(at: Int, tag: Tag)
   | untag(at: Int, tag: Tag)
   | rule_out(positions: List<Int>, theme: ThemeId)
@@ -36,10 +37,16 @@ spec fn removes_earlier(change: Change, before: Study, turn: Int) -> Bool {
     and 0 < gone < turn
 }
 
+// If the change passes over this answer, the position of the one that it's coded like.
+spec fn source_of(change: Change, before: Study, at: Int) -> Int? {
+  :finish(finished, true) = change else return none
+  repeats_after(before.answers, finished).get(at)
+}
+
 // Whether the change is her own no to this theme for this answer.
 spec fn decides(change: Change, at: Int, theme: ThemeId) -> Bool {
   match change {
-    :finish(finished) => finished == at
+    :finish(finished, _) => finished == at
     :untag(untagged, tag) => untagged == at and tag.theme == theme
     :rule_out(positions, ruled_out) => positions.has(at) and ruled_out == theme
     else => false
@@ -64,6 +71,10 @@ spec fn reopens(change: Change, before: Study, theme: ThemeId) -> Bool {
 spec fn leaves_tag(change: Change, before: Study, at: Int, tag: Tag) -> Bool {
   answer = before.answers.get(at) else return false
   (had, fits) = (answer.tags.has(tag), tag.span.fits(answer.text))
+  if source_of(change, before, at) is some(source) {
+    return before.answers.get(source) is some(coded) and is_matching_tag(tag, coded, answer.text)
+  }
+
   match change {
     :tag(tagged, added) if tagged == at and before.themes.has(added.theme) =>
       had or (tag == added and fits)
@@ -91,9 +102,14 @@ spec fn leaves_tag(change: Change, before: Study, at: Int, tag: Tag) -> Bool {
 spec fn leaves_checked(change: Change, before: Study, at: Int, theme: ThemeId) -> Bool {
   answer = before.answers.get(at) else return false
   if reopens(change, before, theme) { return false }
+  if source_of(change, before, at) is some(source) {
+    coded = before.answers.get(source) else return false
+    return if coded.is_read() { coded.checked.has(theme) } else { before.themes.has(theme) }
+  }
+
   had = answer.checked.has(theme)
   match change {
-    :finish(finished) if finished == at and not answer.is_read() => before.themes.has(theme)
+    :finish(finished, _) if finished == at and not answer.is_read() => before.themes.has(theme)
     :untag(untagged, removed) if untagged == at and removed.theme == theme => {
       is_last = every tag in answer.tags { tag == removed or tag.theme != theme }
       had or (answer.is_read() and answer.tags.has(removed) and is_last)
@@ -193,11 +209,14 @@ pub fn Change.apply(self, edit study: Study) {
       and answer.tags.is_empty()
   }
 
-  // No answer is ever ruled out on her behalf.
+  // No answer is ever ruled out on her behalf, unless she has ruled out the same words.
   claim every at, answer in old study.answers {
     if moved_to(self, old study, at) is some(now) {
       every theme in study.answers[now].checked {
-        answer.checked.has(theme) or decides(self, at, theme)
+        answer.checked.has(theme)
+          or decides(self, at, theme)
+          or (source_of(self, old study, at) is some(source)
+            and (old study.answers[source].checked.has(theme) or decides(self, source, theme)))
       }
     }
   }
@@ -211,25 +230,52 @@ pub fn Change.apply(self, edit study: Study) {
     }
   }
 
-  // An answer counts as read from when she finishes it.
+  // An answer counts as read from when she finishes it, or it's passed over.
   claim every at, answer in old study.answers {
     if moved_to(self, old study, at) is some(now) {
       study.answers[now].is_read()
-        == (answer.is_read() or (self is :finish(finished) and finished == at))
+        == (answer.is_read()
+          or (self is :finish(finished, _) and finished == at)
+          or source_of(self, old study, at) is not none)
     }
   }
 
   // It takes the next place in the order of reading, and only moves up to close a gap.
   claim every at, answer in old study.answers {
-    is_first_reading = self is :finish(finished) and finished == at and answer.turn is none
+    is_first_reading = self is :finish(finished, _) and finished == at and answer.turn is none
     if is_first_reading {
       study.answers[at].turn is some(turn)
         and turn == old study.answers.count(it => it.is_read()) + 1
+    } else if source_of(self, old study, at) is not none {
+      passed_before = range_list(0, at).count(it => source_of(self, old study, it) is not none)
+      study.answers[at].turn is some(turn)
+        and turn == old study.answers.count(it => it.is_read()) + 2 + passed_before
     } else if moved_to(self, old study, at) is some(now) {
       if answer.turn is some(had) and removes_earlier(self, old study, had) {
         study.answers[now].turn is some(turn) and turn == had - 1
       } else {
         study.answers[now].turn == answer.turn
+      }
+    }
+  }
+
+  // An answer whose words are new for its question is never passed over.
+  claim if self is :finish(finished, _) {
+    every at, answer in old study.answers {
+      if study.answers[at].is_read() and not is_done(old study.answers, finished, at) {
+        any other, seen in old study.answers {
+          is_done(old study.answers, finished, other) and is_repeat(answer, seen)
+        }
+      }
+    }
+  }
+
+  // Passing over an answer changes no other, and so none that was read or had a tag.
+  claim if self is :finish(finished, _) {
+    every at, answer in old study.answers {
+      stays_unread = not study.answers[at].is_read()
+      if at != finished and (stays_unread or answer.is_read() or not answer.tags.is_empty()) {
+        identical(study.answers[at], answer)
       }
     }
   }
@@ -314,7 +360,8 @@ pub fn Change.apply(self, edit study: Study) {
   match self {
     :add(batch) => study.add(batch)
     :remove_answer(at) => study.remove_answer(at)
-    :finish(at) => study.finish(at)
+    :finish(at, false) => study.finish(at)
+    :finish(at, true) => study.finish_with_repeats(at)
     :tag(at, tag) => study.tag(at, tag)
     :untag(at, tag) => study.untag(at, tag)
     :rule_out(positions, theme) => study.rule_out_all(positions, theme)

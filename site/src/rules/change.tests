@@ -7,7 +7,7 @@ type Pick = Int where 0 <= it < 4
 type Mark = unknown | no | yes
 
 type Step =
-  | finish(at: Pick)
+  | finish(at: Pick, skips_repeats: Bool)
   | invent(at: Pick)
   | tag(at: Pick, theme: Pick)
   | untag(at: Pick, theme: Pick)
@@ -20,6 +20,7 @@ type Step =
 
 // Here and in a Step, an answer keeps the number that it began with.
 type Model {
+  texts: List<Text>,
   kept: List<Int> = [0, 1, 2, 3],
   read_in_order: List<Int> = [],
   marks: Map<Int, [Mark; 4]> = Map(),
@@ -27,6 +28,10 @@ type Model {
 }
 
 const span = Span { start: 0, end: 1 }
+
+// Answers with the same letter repeat each other, whether or not it's a capital.
+type Letter = Int where 0 <= it < 6
+const letters = ["a", "A", "a", "b", "B", "c"]
 
 fn Model.add(edit self, marks: [Mark; 4]) {
   @marks[@places.size] = marks
@@ -46,13 +51,26 @@ table merged(first: Mark, second: Mark) -> Mark {
   _    | _    => :unknown
 }
 
+fn Model.pass_over_repeats(edit self) {
+  while @kept.first_where(at => not @read_in_order.has(at)) is some(next) {
+    if @marks.any((_, marks) => marks[next] == :yes) { return }
+    source = @read_in_order.first_where(
+      at => @texts[at].lower_ascii() == @texts[next].lower_ascii()
+    ) else return
+    for id in @marks.keys() { @marks[id][next] = @marks[id][source] }
+    @read_in_order.push(next)
+  }
+}
+
 fn Model.follow(edit self, step: Step) {
   match step {
-    :finish(at) => if @kept.has(at) and not @read_in_order.has(at) {
+    :finish(at, skips_repeats) => if @kept.has(at) and not @read_in_order.has(at) {
       @read_in_order.push(at)
       for id in @marks.keys() {
         if @marks[id][at] == :unknown { @marks[id][at] = :no }
       }
+
+      if skips_repeats { @pass_over_repeats() }
     }
     :invent(at) => {
       var marks = [Mark.unknown; 4]
@@ -107,7 +125,7 @@ fn Model.position(self, at: Int) -> Int { @kept.find(at) else @kept.size }
 fn Model.change_for(self, step: Step) -> Change {
   wording = Wording { name: "A theme" }
   match step {
-    :finish(at) => :finish(@position(at))
+    :finish(at, skips_repeats) => :finish(@position(at), skips_repeats)
     :invent(at) => :invent(wording, @position(at), span)
     :tag(at, id) => :tag(@position(at), Tag { theme: ThemeId(id), span })
     :untag(at, id) => :untag(@position(at), Tag { theme: ThemeId(id), span })
@@ -124,11 +142,16 @@ fn Model.change_for(self, step: Step) -> Change {
   }
 }
 
-test "counts and queues match a plain model after every change" (steps: List<Step>) {
-  rows = [("Ann", "a"), ("Bo", "b"), ("Ann", "c"), ("Cy", "d")]
-  var study = study_of(rows), model = Model {}
-  opening: List<Step> = [:invent(0), :finish(0), :finish(1), :invent(2)]
-  for step in opening + steps {
+test "counts and queues match a plain model after every change" (
+  steps: List<Step>,
+  written: [Letter; 4],
+) {
+  rows = List.filled_by(4, at => (["Ann", "Bo", "Ann", "Cy"][at], letters[written[at]]))
+  var study = study_of(rows), model = Model { texts: rows.map(row => row.1.text()) }
+  opening: List<Step> = [:invent(0), :finish(0, false), :finish(1, false), :invent(2)]
+
+  // The shorter opening leaves a longer run to pass over.
+  for step in opening[..each(4, 1)] + steps {
     model.change_for(step).apply(edit study)
     model.follow(step)
     expect study.answers.map(it => it.text) == model.kept.map(at => rows[at].1.text())

@@ -10,6 +10,7 @@ import ./answer {
   is_split_tag,
 }
 import ./groups { Value, last_given, not_given }
+import ./repeats { repeats_after }
 import ./tally { everyone, respondents_for }
 
 // What the researcher calls a theme, and her note on what belongs in it.
@@ -264,6 +265,18 @@ pub fn Study.finish(edit self, at: Int) {
 
   turn = @read_count() + 1
   if edit @answers.get(at) is some(answer) { answer.finish(turn, @themes.keys()) }
+}
+
+// Finishes this answer, and passes over the repeats that come next.
+pub fn Study.finish_with_repeats(edit self, at: Int) {
+  sources = repeats_after(@answers, at)
+  @finish(at)
+  var turn = @read_count()
+  for next in 0..@answers.size {
+    source = sources.get(next) else continue
+    turn += 1
+    @answers[next].code_like(copy @answers[source], turn)
+  }
 }
 
 pub fn Study.tag(edit self, at: Int, tag: Tag) {
