@@ -26,8 +26,10 @@ pub live previous: Int? = {
 }
 
 pub fn finish() {
-  session.apply(:finish(@at else return, false))
-  session.show(:read)
+  read_before = session.study.read_count()
+  is_done = session.apply(:finish(@at else return, session.skips_repeats))
+  newly_read = session.study.read_count() - read_before
+  session.read_on(if is_done and newly_read > 0 { newly_read - 1 } else { 0 })
 }
 
 pub fn go_back() { session.visit(@previous else return) }

@@ -20,8 +20,9 @@ pub table Screen | label: Str {
   answers        | "Answers"
 }
 
-// `visiting` is an answer that she has opened in place of the next unread one.
-pub data Place { screen: Screen = :read, visiting: Bookmark? = none, theme: ThemeId? = none }
+// `visiting` is an answer that she has opened in place of the next unread one, and `passed_over` is
+// how many repeats she passed on her way here.
+pub data Place { screen: Screen = :read, visiting: Bookmark? = none, theme: ThemeId? = none, passed_over: Int = 0 }
 
 // Undo returns to where a change was made, so that she can see it go.
 data Snapshot { study: Study, place: Place }
@@ -36,6 +37,7 @@ live saved = storage.slot(
 
 pub var place = Place {}
 pub var selection: Span? = none
+pub var skips_repeats = false
 var history = History<Snapshot>.new(undo_steps)
 
 pub live study = @saved.value
@@ -73,6 +75,10 @@ pub fn remove(agreed: Study) { switch_to(Study(), agreed) }
 pub fn show(screen: Screen, theme: ThemeId? = none) { go(Place { screen, theme }) }
 
 pub fn visit(at: Int) { go(Place { visiting: @bookmarks[at] }) }
+
+pub fn read_on(passed_over: Int) { go(Place { passed_over }) }
+
+pub fn skip_repeats(is_on: Bool) { @skips_repeats = is_on }
 
 pub fn select(span: Span?) { @selection = span }
 

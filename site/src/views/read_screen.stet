@@ -10,10 +10,12 @@ import ./curve_chart { CurveChart }
 import ./next_step { NextStep }
 import ./parts { Byline, StepButton, ThemeName }
 import ./remove_answer { RemoveAnswerButton }
+import ./repeats_tick { RepeatsTick }
 
 pub view ReadScreen() {
   <div class="desk">
     <div class="stack in-hand">
+      <RepeatsTick/>
       if reading.at is some(at) {
         <AnswerCard at={at} answer={session.study.answers[at]}/>
         <Tags at={at} answer={session.study.answers[at]}/>
