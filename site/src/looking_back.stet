@@ -1,6 +1,7 @@
 // The theme that's being looked back for, its queue, and the yes or no.
 import ./rules/answer { Span, Tag, ThemeId }
 import ./rules/look_back { Candidate, Clues }
+import ./rules/repeats { queued_repeats }
 import ./rules/tally { Standing }
 import ./rules/words { WordIndex }
 import ./session
@@ -28,17 +29,24 @@ pub live queue: List<Candidate> = match @theme {
 
 pub live text: Text? = @queue.first().map(it => session.study.answers[it.at].text)
 
+// The others in the queue that a yes or a no would go for too.
+pub live repeats: List<Int> = match (@theme, @queue.first()) {
+  (some(it), some(first)) if session.skips_repeats => queued_repeats(session.study.answers, first.at, it.id)
+  else => []
+}
+
 // What a yes would tag.
 pub live passage: Span? = @text.map(it => session.selection else @clues.likeliest_passage(it))
 
 pub fn say_yes() {
   (some(standing), some(first), some(span)) = (@theme, @queue.first(), @passage) else return
   (id, at) = (standing.id, first.at)
-  session.apply(:tag(at, Tag { theme: id, span }))
+  tag = Tag { theme: id, span }
+  session.apply(if session.skips_repeats { :tag_with_repeats(at, tag) } else { :tag(at, tag) })
   stay_on(id)
 }
 
-pub fn say_no() { rule_out([@queue.first()?.at else return]) }
+pub fn say_no() { rule_out([@queue.first()?.at else return] + @repeats) }
 
 pub fn rule_out(positions: [Int]) {
   id = @theme?.id else return

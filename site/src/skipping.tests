@@ -140,3 +140,79 @@ test "each tab has its own tick, and neither loses what the other passed over" {
   expect author(second) == "E" and not second.is_checked("Skip repeats")
   expect done(second) == ("F", "") and author(first) == "F"
 }
+
+// Reads them all, invents a theme on the answer that's `back` from the end, and opens its queue.
+fn open_queue(theme: Str, back: Int, sentence: Int) -> BrowserTab {
+  tab = open_with_fares()
+  for _ in 0..3 { tab.press("d") }
+  for _ in 0..back { tab.press("b") }
+  for _ in 0..sentence { tab.press("right") }
+  invent(tab, theme)
+  go_to(tab, "Look back")
+  tab
+}
+
+fn queued(tab: BrowserTab) -> List<Text> {
+  tab.texts(css("#answer, .coming li")).map(it => it.trim().text())
+}
+
+fn others(tab: BrowserTab) -> Text { tab.texts(css(".others")).join("") }
+
+test "a No goes for the repeats in the queue, and one Undo brings them back" {
+  set_time_limit(120s)
+  tab = open_queue("Delays", back: 6, sentence: 2)
+  expect tab.is_visible("5 to go, likeliest first") and tab.is_checked("Skip repeats")
+  expect author(tab) == "C" and others(tab) == "No other answer in this queue repeats it."
+  tab.click("Yes")
+  expect author(tab) == "B"
+  expect others(tab) == "2 other answers in this queue repeat it. Yes or No goes for them too."
+  before = stored_study(tab)
+  tab.press("n")
+  expect author(tab) == "E" and queued(tab) == ["N/A."]
+  tab.click("Undo")
+  expect queued(tab) == ["N/A", "n/a", "N/A.", "N/A"] and stored_study(tab) == before
+}
+
+test "a Yes tags the matching words in each repeat, as one step" {
+  set_time_limit(120s)
+  tab = open_queue("No comment", back: 2, sentence: 0)
+  before = stored_study(tab)
+  expect author(tab) == "B"
+  for step in ["Yes", "Undo"] { tab.click(step) }
+  expect stored_study(tab) == before
+  tab.press("y")
+  expect author(tab) == "A"
+  expect others(tab) == "1 other answer in this queue repeats it. Yes or No goes for that one too."
+  tab.press("n")
+  expect heading(tab) == "No comment has caught up"
+  expect findings(tab)[0] == "No comment 4 of 6 (67%) Complete"
+  expect findings(tab)[2..] == ["N/A", "n/a", "N/A.", "N/A"]
+}
+
+test "a Yes follows the passage that she chose" {
+  set_time_limit(120s)
+  tab = open_queue("Delays", back: 2, sentence: 0)
+  for key in ["n", "left", "y"] { tab.press(key) }
+  expect tab.texts(css("blockquote")) == ["Always late.", "ALWAYS late.", "N/A."]
+}
+
+test "unticked on Look back, a Yes or a No is for one answer, and Read is unticked too" {
+  set_time_limit(120s)
+  tab = open_queue("No comment", back: 2, sentence: 0)
+  tab.click("Skip repeats")
+  expect others(tab) == ""
+  for key in ["y", "n"] { tab.press(key) }
+  expect tab.is_visible("3 to go, likeliest first") and author(tab) == "F"
+  go_to(tab, "Read")
+  expect not tab.is_checked("Skip repeats")
+}
+
+test "No to all shown leaves the repeats that aren't shown" {
+  tab = open_tab("/")
+  tab.paste("Paste the answers", "{"N/A\n".repeat(8)}Late")
+  for step in ["Start reading", "Skip repeats", "Done, next answer"] { tab.click(step) }
+  invent(tab, "Delays")
+  go_to(tab, "Look back")
+  tab.click("No to all 6 shown")
+  expect queued(tab) == ["N/A", "N/A"]
+}

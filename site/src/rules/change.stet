@@ -1,6 +1,6 @@
 // Everything that the researcher can do to a study. Each change is one step for Undo.
 import ./answer { Respondent, Span, Tag, ThemeId, is_matching_tag }
-import ./repeats { is_done, is_repeat, repeats_after }
+import ./repeats { is_done, is_queued_repeat, is_repeat, matching_span, repeats_after }
 import ./study { Batch, Entry, Split, Study, Wording, has_let_go, has_taken, is_without }
 import ./tally { respondents_for, tally }
 
@@ -9,6 +9,7 @@ pub type Change =
   | remove_answer(at: Int)
   | finish(at: Int, skips_repeats: Bool)
   | tag(at: Int, tag: Tag)
+  | tag_with_repeats(at: Int, tag: Tag)
   | untag(at: Int, tag: Tag)
   | rule_out(positions: List<Int>, theme: ThemeId)
   | add_theme(Wording)
@@ -76,8 +77,15 @@ spec fn leaves_tag(change: Change, before: Study, at: Int, tag: Tag) -> Bool {
   }
 
   match change {
-    :tag(tagged, added) if tagged == at and before.themes.has(added.theme) =>
-      had or (tag == added and fits)
+    :tag(tagged, added) | :tag_with_repeats(tagged, added)
+      if tagged == at and before.themes.has(added.theme) => had or (tag == added and fits)
+    :tag_with_repeats(shown, added)
+        if before.themes.has(added.theme)
+          and is_queued_repeat(before.answers, shown, added.theme, at) => {
+      text = before.answers[shown].text
+      matching = Tag { theme: added.theme, span: matching_span(added.span, text, answer.text) }
+      had or (added.span.fits(text) and tag == matching and fits)
+    }
     :invent(_, tagged, span) if tagged == at =>
       had or (tag == Tag { theme: before.next_theme, span } and fits)
     :untag(untagged, removed) if untagged == at => had and tag != removed
@@ -363,6 +371,7 @@ pub fn Change.apply(self, edit study: Study) {
     :finish(at, false) => study.finish(at)
     :finish(at, true) => study.finish_with_repeats(at)
     :tag(at, tag) => study.tag(at, tag)
+    :tag_with_repeats(at, tag) => study.tag_with_repeats(at, tag)
     :untag(at, tag) => study.untag(at, tag)
     :rule_out(positions, theme) => study.rule_out_all(positions, theme)
     :add_theme(wording) => _ = study.add_theme(wording)

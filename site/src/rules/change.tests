@@ -10,6 +10,7 @@ type Step =
   | finish(at: Pick, skips_repeats: Bool)
   | invent(at: Pick)
   | tag(at: Pick, theme: Pick)
+  | tag_with_repeats(at: Pick, theme: Pick)
   | untag(at: Pick, theme: Pick)
   | rule_out(at: Pick, theme: Pick)
   | reword(theme: Pick, asks_again: Bool)
@@ -51,12 +52,14 @@ table merged(first: Mark, second: Mark) -> Mark {
   _    | _    => :unknown
 }
 
+fn Model.are_alike(self, one: Int, other: Int) -> Bool {
+  @texts[one].lower_ascii() == @texts[other].lower_ascii()
+}
+
 fn Model.pass_over_repeats(edit self) {
   while @kept.first_where(at => not @read_in_order.has(at)) is some(next) {
     if @marks.any((_, marks) => marks[next] == :yes) { return }
-    source = @read_in_order.first_where(
-      at => @texts[at].lower_ascii() == @texts[next].lower_ascii()
-    ) else return
+    source = @read_in_order.first_where(at => @are_alike(at, next)) else return
     for id in @marks.keys() { @marks[id][next] = @marks[id][source] }
     @read_in_order.push(next)
   }
@@ -78,6 +81,13 @@ fn Model.follow(edit self, step: Step) {
       @add(marks)
     }
     :tag(at, id) => if @marks.has(id) { @marks[id][at] = :yes }
+    :tag_with_repeats(at, id) => if @marks.has(id) and @kept.has(at) {
+      for other in @read_in_order {
+        if @marks[id][other] == :unknown and @are_alike(at, other) { @marks[id][other] = :yes }
+      }
+
+      @marks[id][at] = :yes
+    }
     :untag(at, id) => if @marks.has(id) and @marks[id][at] == :yes {
       @marks[id][at] = if @read_in_order.has(at) { :no } else { :unknown }
     }
@@ -128,6 +138,7 @@ fn Model.change_for(self, step: Step) -> Change {
     :finish(at, skips_repeats) => :finish(@position(at), skips_repeats)
     :invent(at) => :invent(wording, @position(at), span)
     :tag(at, id) => :tag(@position(at), Tag { theme: ThemeId(id), span })
+    :tag_with_repeats(at, id) => :tag_with_repeats(@position(at), Tag { theme: ThemeId(id), span })
     :untag(at, id) => :untag(@position(at), Tag { theme: ThemeId(id), span })
     :rule_out(at, id) => :rule_out([@position(at)], ThemeId(id))
     :reword(id, asks_again) => :reword(ThemeId(id), wording, asks_again)

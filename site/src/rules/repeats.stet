@@ -1,6 +1,6 @@
 // Finds the answers that say the same as another, and the matching words in them.
 import unicode
-import ./answer { Answer, Span }
+import ./answer { Answer, Span, ThemeId }
 
 // Whether they're to the same question, and the same apart from capitals and surrounding spaces.
 pub spec fn is_repeat(one: Answer, other: Answer) -> Bool {
@@ -105,4 +105,26 @@ pub fn repeats_after(answers: [Answer], finished: Int) -> Map<Int, Int> {
   }
 
   sources
+}
+
+// Whether this is another answer in the theme's queue, which repeats the one that's shown.
+pub spec fn is_queued_repeat(answers: [Answer], shown: Int, theme: ThemeId, at: Int) -> Bool {
+  0 <= shown < answers.size
+    and 0 <= at < answers.size
+    and at != shown
+    and answers[at].is_waiting(theme)
+    and is_repeat(answers[at], answers[shown])
+}
+
+pub fn queued_repeats(answers: [Answer], shown: Int, theme: ThemeId) -> List<Int> {
+  claim every at: Int { result.has(at) == is_queued_repeat(answers, shown, theme, at) }
+  claim every place in 1..result.size { result[place - 1] < result[place] }
+
+  var found = List<Int>()
+  key = key_of(answers.get(shown) else return found)
+  for at, answer in answers {
+    if at != shown and answer.is_waiting(theme) and key_of(answer) == key { found.push(at) }
+  }
+
+  found
 }

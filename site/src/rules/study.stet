@@ -10,7 +10,7 @@ import ./answer {
   is_split_tag,
 }
 import ./groups { Value, last_given, not_given }
-import ./repeats { repeats_after }
+import ./repeats { matching_span, queued_repeats, repeats_after }
 import ./tally { everyone, respondents_for }
 
 // What the researcher calls a theme, and her note on what belongs in it.
@@ -281,6 +281,17 @@ pub fn Study.finish_with_repeats(edit self, at: Int) {
 
 pub fn Study.tag(edit self, at: Int, tag: Tag) {
   if @themes.has(tag.theme) and edit @answers.get(at) is some(answer) { answer.tag(tag) }
+}
+
+// Also tags the matching words of each answer in the theme's queue that repeats this one.
+pub fn Study.tag_with_repeats(edit self, at: Int, tag: Tag) {
+  text = copy (@answers.get(at)?.text else return)
+  if not tag.span.fits(text) { return }
+  for other in queued_repeats(@answers, at, tag.theme) {
+    @tag(other, Tag { ..tag, span: matching_span(tag.span, text, @answers[other].text) })
+  }
+
+  @tag(at, tag)
 }
 
 pub fn Study.untag(edit self, at: Int, tag: Tag) {

@@ -9,6 +9,7 @@ import ./answer_text { AnswerText }
 import ./next_step { NextStep }
 import ./parts { Byline, StepButton, ThemeName, hue }
 import ./quotation_list { QuotationList }
+import ./repeats_tick { RepeatsTick }
 
 // This many answers after the first are shown in full, and can be ruled out together.
 const skim_size = 5
@@ -16,6 +17,7 @@ const skim_size = 5
 pub view LookBackScreen() {
   <div class="desk">
     <div class="stack themed" style.--hue={looking_back.theme.map(it => hue(it.id))}>
+      <RepeatsTick/>
       match (looking_back.theme, looking_back.queue.first()) {
         (some(theme), some(first)) => {
           <Question theme={theme} at={first.at} answer={session.study.answers[first.at]}/>
@@ -48,11 +50,22 @@ view Question(theme: Standing, at: Int, answer: Answer) {
       </span>
       " Yes tags the marked passage. Click or drag to choose another."
     </p>
+    if session.skips_repeats { <Repeats others={looking_back.repeats.size}/> }
     <footer class="row">
       <StepButton shortcut="N" on.press={looking_back.say_no()}>"No"</StepButton>
       <StepButton class="primary" shortcut="Y" on.press={looking_back.say_yes()}>"Yes"</StepButton>
     </footer>
   </article>
+}
+
+view Repeats(others: Int) {
+  <p class="hint others" class.muted={others == 0}>
+    match others {
+      0 => "No other answer in this queue repeats it."
+      1 => "1 other answer in this queue repeats it. Yes or No goes for that one too."
+      else => "{others.with_commas()} other answers in this queue repeat it. Yes or No goes for them too."
+    }
+  </p>
 }
 
 view ComingUp() {
