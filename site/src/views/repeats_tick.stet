@@ -9,7 +9,7 @@ pub view RepeatsTick() {
       <input type="checkbox" checked={session.skips_repeats} on.change={session.skip_repeats(checked)}/>
       "Skip repeats"
     </label>
-    <p class="end passed" role="status">
+    <p class="passed" role="status">
       if @passed > 0 { "Passed over {@passed.with_noun("repeat", "repeats")}." }
     </p>
   </div>
