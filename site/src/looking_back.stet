@@ -31,7 +31,8 @@ pub live text: Text? = @queue.first().map(it => session.study.answers[it.at].tex
 
 // The others in the queue that a yes or a no would go for too.
 pub live repeats: List<Int> = match (@theme, @queue.first()) {
-  (some(it), some(first)) if session.skips_repeats => queued_repeats(session.study.answers, first.at, it.id)
+  (some(it), some(first)) if session.skips_repeats =>
+    queued_repeats(session.study.answers, first.at, it.id)
   else => []
 }
 

@@ -22,7 +22,12 @@ pub table Screen | label: Str {
 
 // `visiting` is an answer that she has opened in place of the next unread one, and `passed_over` is
 // how many repeats she passed on her way here.
-pub data Place { screen: Screen = :read, visiting: Bookmark? = none, theme: ThemeId? = none, passed_over: Int = 0 }
+pub data Place {
+  screen: Screen = :read,
+  visiting: Bookmark? = none,
+  theme: ThemeId? = none,
+  passed_over: Int = 0,
+}
 
 // Undo returns to where a change was made, so that she can see it go.
 data Snapshot { study: Study, place: Place }

@@ -1,7 +1,7 @@
 // One survey answer, with the passages that are tagged in it and the themes that it has been
 // considered for.
 import json { Json }
-import ./repeats { matching_span }
+import ./repeats { is_match, matching_span }
 
 pub type ThemeId = distinct Int
 
@@ -106,9 +106,15 @@ pub fn Answer.finish(edit self, turn: Int, themes: [ThemeId]) {
 // Counts it as read, with the tags and noes of an answer that it repeats. So it's still waiting for
 // any theme that the other is.
 pub fn Answer.code_like(edit self, source: Answer, turn: Int) {
-  claim @has_same_words(old self) and @turn == turn and @checked == source.checked
-  claim every tag: Tag {
-    @tags.has(tag) == (old @tags.has(tag) or is_matching_tag(tag, source, @text))
+  claim @has_same_words(old self) and @turn == turn
+  claim if old @tags.is_empty() { is_coded_like(self, source) }
+
+  // A repeat never drops out of a count, or completes one that its source leaves incomplete.
+  claim if old @tags.is_empty() and not @text.is_empty() {
+    every theme: ThemeId {
+      @mentions(theme) == source.mentions(theme)
+        and @is_considered(theme) == source.is_considered(theme)
+    }
   }
 
   @turn = turn
@@ -118,10 +124,10 @@ pub fn Answer.code_like(edit self, source: Answer, turn: Int) {
   }
 }
 
-// Whether this is one of the source's tags, on the matching words of this text.
-pub spec fn is_matching_tag(tag: Tag, source: Answer, text: Str) -> Bool {
-  tag.span.fits(text) and any own in source.tags {
-    own.theme == tag.theme and matching_span(own.span, source.text, text) == tag.span
+// Whether it has just the source's noes, and just its tags, on the matching words.
+pub spec fn is_coded_like(answer: Answer, source: Answer) -> Bool {
+  answer.checked == source.checked and every tag: Tag {
+    answer.tags.has(tag) == any own in source.tags { is_match(tag, answer.text, own, source.text) }
   }
 }
 

@@ -1,7 +1,9 @@
 // Everything that the researcher can do to a study. Each change is one step for Undo.
-import ./answer { Respondent, Span, Tag, ThemeId, is_matching_tag }
-import ./repeats { is_done, is_queued_repeat, is_repeat, matching_span, repeats_after }
-import ./study { Batch, Entry, Split, Study, Wording, has_let_go, has_taken, is_without }
+import ./answer { Respondent, Span, Tag, ThemeId }
+import ./repeats { is_done, is_match, is_passed_over, is_queued_repeat, is_repeat }
+import ./study {
+  Batch, Entry, Split, Study, Wording, has_followed, has_let_go, has_taken, is_without,
+}
 import ./tally { respondents_for, tally }
 
 pub type Change =
@@ -38,10 +40,8 @@ spec fn removes_earlier(change: Change, before: Study, turn: Int) -> Bool {
     and 0 < gone < turn
 }
 
-// If the change passes over this answer, the position of the one that it's coded like.
-spec fn source_of(change: Change, before: Study, at: Int) -> Int? {
-  :finish(finished, true) = change else return none
-  repeats_after(before.answers, finished).get(at)
+spec fn passes_over(change: Change, before: Study, at: Int) -> Bool {
+  change is :finish(finished, true) and is_passed_over(before.answers, finished, at)
 }
 
 // Whether the change is her own no to this theme for this answer.
@@ -72,19 +72,13 @@ spec fn reopens(change: Change, before: Study, theme: ThemeId) -> Bool {
 spec fn leaves_tag(change: Change, before: Study, at: Int, tag: Tag) -> Bool {
   answer = before.answers.get(at) else return false
   (had, fits) = (answer.tags.has(tag), tag.span.fits(answer.text))
-  if source_of(change, before, at) is some(source) {
-    return before.answers.get(source) is some(coded) and is_matching_tag(tag, coded, answer.text)
-  }
-
   match change {
     :tag(tagged, added) | :tag_with_repeats(tagged, added)
       if tagged == at and before.themes.has(added.theme) => had or (tag == added and fits)
     :tag_with_repeats(shown, added)
         if before.themes.has(added.theme)
           and is_queued_repeat(before.answers, shown, added.theme, at) => {
-      text = before.answers[shown].text
-      matching = Tag { theme: added.theme, span: matching_span(added.span, text, answer.text) }
-      had or (added.span.fits(text) and tag == matching and fits)
+      had or is_match(tag, answer.text, added, before.answers[shown].text)
     }
     :invent(_, tagged, span) if tagged == at =>
       had or (tag == Tag { theme: before.next_theme, span } and fits)
@@ -110,11 +104,6 @@ spec fn leaves_tag(change: Change, before: Study, at: Int, tag: Tag) -> Bool {
 spec fn leaves_checked(change: Change, before: Study, at: Int, theme: ThemeId) -> Bool {
   answer = before.answers.get(at) else return false
   if reopens(change, before, theme) { return false }
-  if source_of(change, before, at) is some(source) {
-    coded = before.answers.get(source) else return false
-    return if coded.is_read() { coded.checked.has(theme) } else { before.themes.has(theme) }
-  }
-
   had = answer.checked.has(theme)
   match change {
     :finish(finished, _) if finished == at and not answer.is_read() => before.themes.has(theme)
@@ -217,21 +206,26 @@ pub fn Change.apply(self, edit study: Study) {
       and answer.tags.is_empty()
   }
 
-  // No answer is ever ruled out on her behalf, unless she has ruled out the same words.
+  // Done passes over the repeats that come next. Each is read in its turn, and gets the tags and
+  // noes of the first to be read of those that it repeats.
+  claim every at in 0..old study.answers.size {
+    if self is :finish(finished, _) and passes_over(self, old study, at) {
+      has_followed(study.answers, old study.answers, finished, at)
+    }
+  }
+
+  // No other answer is ever ruled out on her behalf.
   claim every at, answer in old study.answers {
-    if moved_to(self, old study, at) is some(now) {
+    if moved_to(self, old study, at) is some(now) and not passes_over(self, old study, at) {
       every theme in study.answers[now].checked {
-        answer.checked.has(theme)
-          or decides(self, at, theme)
-          or (source_of(self, old study, at) is some(source)
-            and (old study.answers[source].checked.has(theme) or decides(self, source, theme)))
+        answer.checked.has(theme) or decides(self, at, theme)
       }
     }
   }
 
   // Each no is recorded, and stands for as long as its theme keeps its meaning.
   claim every at in 0..old study.answers.size {
-    if moved_to(self, old study, at) is some(now) {
+    if moved_to(self, old study, at) is some(now) and not passes_over(self, old study, at) {
       every theme: ThemeId {
         study.answers[now].checked.has(theme) == leaves_checked(self, old study, at, theme)
       }
@@ -244,7 +238,7 @@ pub fn Change.apply(self, edit study: Study) {
       study.answers[now].is_read()
         == (answer.is_read()
           or (self is :finish(finished, _) and finished == at)
-          or source_of(self, old study, at) is not none)
+          or passes_over(self, old study, at))
     }
   }
 
@@ -254,11 +248,7 @@ pub fn Change.apply(self, edit study: Study) {
     if is_first_reading {
       study.answers[at].turn is some(turn)
         and turn == old study.answers.count(it => it.is_read()) + 1
-    } else if source_of(self, old study, at) is not none {
-      passed_before = range_list(0, at).count(it => source_of(self, old study, it) is not none)
-      study.answers[at].turn is some(turn)
-        and turn == old study.answers.count(it => it.is_read()) + 2 + passed_before
-    } else if moved_to(self, old study, at) is some(now) {
+    } else if moved_to(self, old study, at) is some(now) and not passes_over(self, old study, at) {
       if answer.turn is some(had) and removes_earlier(self, old study, had) {
         study.answers[now].turn is some(turn) and turn == had - 1
       } else {
@@ -314,7 +304,7 @@ pub fn Change.apply(self, edit study: Study) {
 
   // Every passage is where she put it, and no other appears.
   claim every at in 0..old study.answers.size {
-    if moved_to(self, old study, at) is some(now) {
+    if moved_to(self, old study, at) is some(now) and not passes_over(self, old study, at) {
       every tag: Tag {
         study.answers[now].tags.has(tag) == leaves_tag(self, old study, at, tag)
       }

@@ -1,16 +1,28 @@
 // Finds the answers that say the same as another, and the matching words in them.
 import unicode
-import ./answer { Answer, Span, ThemeId }
+import ./answer { Answer, Span, Tag, ThemeId }
 
 // Whether they're to the same question, and the same apart from capitals and surrounding spaces.
 pub spec fn is_repeat(one: Answer, other: Answer) -> Bool {
+  opaque
+
   one.question == other.question
     and unicode.equals_no_case(unicode.trim(one.text), unicode.trim(other.text))
 }
 
-// Two answers have the same key exactly when one repeats the other.
-fn key_of(answer: Answer) -> (Text, Text) {
+type Key = (Text, Text)
+
+fn key_of(answer: Answer) -> Key {
   (answer.question, unicode.fold_simple(unicode.trim(answer.text)))
+}
+
+fn keys_of(answers: [Answer]) -> List<Key> {
+  claim result.size == answers.size
+  claim every at, one in answers {
+    every next, other in answers { (result[at] == result[next]) == is_repeat(one, other) }
+  }
+
+  answers.map(answer => key_of(answer))
 }
 
 // Where each character starts, and where the last one ends, leaving out the surrounding spaces.
@@ -40,12 +52,25 @@ pub fn matching_span(span: Span, from: Str, to: Str) -> Span {
   Span { start: 0, end: to.size }
 }
 
+// Whether this tag, in the text `to`, is the original's theme on the matching words.
+pub spec fn is_match(tag: Tag, to: Str, original: Tag, from: Str) -> Bool {
+  original.span.fits(from)
+    and tag.span.fits(to)
+    and tag.theme == original.theme
+    and tag.span == matching_span(original.span, from, to)
+}
+
 // The position of the answer that was read first, of each set of repeats.
-fn first_read(answers: [Answer]) -> Map<(Text, Text), Int> {
-  var firsts = Map<(Text, Text), Int>()
+fn first_read(answers: [Answer], keys: [Key]) -> Map<Key, Int> {
+  proved require keys.size == answers.size
+  claim are_firsts(result, answers, keys, answers.size)
+
+  var firsts = Map<Key, Int>()
   for at, answer in answers {
+    invariant are_firsts(firsts, answers, keys, at)
+
     turn = answer.turn else continue
-    key = key_of(answer)
+    key = keys[at]
     if firsts.get(key) is some(other) and answers[other].turn is some(earlier) and earlier <= turn {
       continue
     }
@@ -56,9 +81,25 @@ fn first_read(answers: [Answer]) -> Map<(Text, Text), Int> {
   firsts
 }
 
+spec fn are_firsts(firsts: Map<Key, Int>, answers: [Answer], keys: [Key], end: Int) -> Bool {
+  are_read = every key, at in firsts { 0 <= at < end and answers[at].is_read() and keys[at] == key }
+  are_read and every next in 0..end {
+    if answers[next].turn is some(turn) {
+      firsts.get(keys[next]) is some(at) and answers[at].turn is some(first) and first <= turn
+    }
+  }
+}
+
 // Whether this answer has been read, once the one at `finished` has.
 pub spec fn is_done(answers: [Answer], finished: Int, at: Int) -> Bool {
   at == finished or answers.get(at)?.turn is not none
+}
+
+// Whether this answer has no tag, and repeats one that's been read.
+spec fn is_known(answers: [Answer], finished: Int, at: Int) -> Bool {
+  0 <= at < answers.size and answers[at].tags.is_empty() and any other in 0..answers.size {
+    is_done(answers, finished, other) and is_repeat(answers[at], answers[other])
+  }
 }
 
 // Whether a Done on the answer at `finished` passes over this one.
@@ -68,10 +109,7 @@ pub spec fn is_passed_over(answers: [Answer], finished: Int, at: Int) -> Bool {
     and 0 <= at < answers.size
     and not is_done(answers, finished, at)
     and every next in 0..=at {
-      is_done(answers, finished, next)
-        or (answers[next].tags.is_empty() and any other in 0..answers.size {
-          is_done(answers, finished, other) and is_repeat(answers[next], answers[other])
-        })
+      is_done(answers, finished, next) or is_known(answers, finished, next)
     }
 }
 
@@ -96,12 +134,34 @@ pub fn repeats_after(answers: [Answer], finished: Int) -> Map<Int, Int> {
   var sources = Map<Int, Int>()
   in_hand = answers.get(finished) else return sources
   if in_hand.is_read() { return sources }
-  var firsts = first_read(answers)
-  if not firsts.has(key_of(in_hand)) { firsts[key_of(in_hand)] = finished }
+  keys = keys_of(answers)
+  var firsts = first_read(answers, keys)
+  if not firsts.has(keys[finished]) { firsts[keys[finished]] = finished }
+  prove every other in 0..answers.size {
+    if is_done(answers, finished, other) { firsts.has(keys[other]) }
+  }
+
+  prove every key, other in firsts {
+    0 <= other < answers.size and is_done(answers, finished, other) and keys[other] == key
+  }
+
   for at, answer in answers {
+    invariant every next in 0..at {
+      is_done(answers, finished, next) or is_known(answers, finished, next)
+    }
+
+    invariant every next: Int {
+      sources.has(next) == (0 <= next < at and not is_done(answers, finished, next))
+    }
+
+    invariant every next, source in sources { is_source(answers, finished, next, source) }
+
     if at == finished or answer.is_read() { continue }
+    prove is_known(answers, finished, at) == (answer.tags.is_empty() and firsts.has(keys[at]))
     if not answer.tags.is_empty() { break }
-    sources[at] = firsts.get(key_of(answer)) else break
+    source = firsts.get(keys[at]) else break
+    prove is_source(answers, finished, at, source)
+    sources[at] = source
   }
 
   sources
@@ -117,7 +177,10 @@ pub spec fn is_queued_repeat(answers: [Answer], shown: Int, theme: ThemeId, at: 
 }
 
 pub fn queued_repeats(answers: [Answer], shown: Int, theme: ThemeId) -> List<Int> {
-  claim every at: Int { result.has(at) == is_queued_repeat(answers, shown, theme, at) }
+  claim every at: Int {
+    result.has(at) == is_queued_repeat(answers, shown, theme, at)
+  }
+
   claim every place in 1..result.size { result[place - 1] < result[place] }
 
   var found = List<Int>()

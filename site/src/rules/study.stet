@@ -6,11 +6,14 @@ import json { Json }
 import text_search
 import unicode
 import ./answer {
-  Answer, Respondent, Side, Span, Tag, ThemeId, closed_up, is_merge_of, is_merged_check,
-  is_split_tag,
+  Answer, Respondent, Side, Span, Tag, ThemeId, closed_up, is_coded_like, is_merge_of,
+  is_merged_check, is_split_tag,
 }
 import ./groups { Value, last_given, not_given }
-import ./repeats { matching_span, queued_repeats, repeats_after }
+import ./repeats {
+  is_match, is_passed_over, is_queued_repeat, is_source, matching_span, queued_repeats,
+  repeats_after,
+}
 import ./tally { everyone, respondents_for }
 
 // What the researcher calls a theme, and her note on what belongs in it.
@@ -269,14 +272,109 @@ pub fn Study.finish(edit self, at: Int) {
 
 // Finishes this answer, and passes over the repeats that come next.
 pub fn Study.finish_with_repeats(edit self, at: Int) {
+  claim identical(self, Study { ..old self, answers: @answers })
+    and @answers.size == old @answers.size
+  claim every next, was in old @answers {
+    now = @answers[next]
+    if is_passed_over(old @answers, at, next) {
+      now.has_same_words(was) and has_followed(@answers, old @answers, at, next)
+    } else if next == at and not was.is_read() {
+      now.has_same_words(was)
+        and now.tags == was.tags
+        and now.checked == @themes.keys()
+        and now.turn is some(turn)
+        and turn == old @read_count() + 1
+    } else {
+      identical(now, was)
+    }
+  }
+
   sources = repeats_after(@answers, at)
   @finish(at)
+  spec finished = @answers
+  prove sources.is_empty() or @read_count() == old @read_count() + 1
+  prove not sources.has(at)
+  @code_repeats(sources)
+  prove every next in 0..@answers.size {
+    range_list(0, next).count(it => sources.has(it))
+      == range_list(0, next).count(it => is_passed_over(old @answers, at, it))
+  }
+
+  prove every next, source in sources {
+    is_source(old @answers, at, next, source)
+      and identical(@answers[source], finished[source])
+      and is_coded_like(@answers[next], @answers[source])
+  }
+
+  prove every next, _ in sources {
+    @answers[next].turn is some(turn)
+      and turn
+        == old @read_count()
+          + 2
+          + range_list(0, next).count(it => is_passed_over(old @answers, at, it))
+  }
+
+  prove every next, source in sources { has_followed(@answers, old @answers, at, next) } by {
+    prove 0 <= source < @answers.size and follows(@answers, old @answers, at, next, source)
+  }
+}
+
+// Whether an answer that was passed over is read in its turn, and coded like the one that it
+// follows.
+pub spec fn has_followed(after: [Answer], before: [Answer], finished: Int, at: Int) -> Bool {
+  opaque
+
+  passed_before = range_list(0, at).count(it => is_passed_over(before, finished, it))
+  after.get(at)?.turn is some(turn)
+    and turn == before.count(it => it.is_read()) + 2 + passed_before
+    and any source in 0..after.size { follows(after, before, finished, at, source) }
+}
+
+spec fn follows(after: [Answer], before: [Answer], finished: Int, at: Int, source: Int) -> Bool {
+  opaque
+
+  is_source(before, finished, at, source)
+    and (after.get(at), after.get(source)) is (some(repeat), some(coded))
+    and is_coded_like(repeat, coded)
+}
+
+fn Study.code_repeats(edit self, sources: Map<Int, Int>) {
+  proved require every at, source in sources {
+    0 <= at < @answers.size
+      and 0 <= source < @answers.size
+      and not sources.has(source)
+      and @answers[at].tags.is_empty()
+  }
+
+  claim are_coded(self, old self, sources, @answers.size)
+
   var turn = @read_count()
   for next in 0..@answers.size {
+    invariant are_coded(self, old self, sources, next)
+    invariant turn == old @read_count() + range_list(0, next).count(it => sources.has(it))
+
     source = sources.get(next) else continue
     turn += 1
     @answers[next].code_like(copy @answers[source], turn)
   }
+}
+
+// Whether all that has changed is that the repeats before `end` have been coded and read.
+spec fn are_coded(after: Study, before: Study, sources: Map<Int, Int>, end: Int) -> Bool {
+  identical(after, Study { ..before, answers: after.answers })
+    and after.answers.size == before.answers.size
+    and every at, was in before.answers {
+      now = after.answers[at]
+      if at < end and sources.get(at) is some(source) {
+        now.has_same_words(was)
+          and before.answers.get(source) is some(coded)
+          and is_coded_like(now, coded)
+          and now.turn is some(turn)
+          and turn == before.read_count() + 1 + range_list(0, at).count(it => sources.has(it))
+      } else {
+        identical(now, was)
+      }
+    }
 }
 
 pub fn Study.tag(edit self, at: Int, tag: Tag) {
@@ -285,13 +383,46 @@ pub fn Study.tag(edit self, at: Int, tag: Tag) {
 
 // Also tags the matching words of each answer in the theme's queue that repeats this one.
 pub fn Study.tag_with_repeats(edit self, at: Int, tag: Tag) {
+  claim has_only_tagged(self, old self)
+  claim every other, was in old @answers {
+    every it: Tag {
+      is_added = if other == at {
+        it == tag and it.span.fits(was.text)
+      } else {
+        is_queued_repeat(old @answers, at, tag.theme, other)
+          and is_match(it, was.text, tag, (old @answers)[at].text)
+      }
+
+      @answers[other].tags.has(it) == (was.tags.has(it) or (@themes.has(tag.theme) and is_added))
+    }
+  }
+
   text = copy (@answers.get(at)?.text else return)
   if not tag.span.fits(text) { return }
-  for other in queued_repeats(@answers, at, tag.theme) {
-    @tag(other, Tag { ..tag, span: matching_span(tag.span, text, @answers[other].text) })
+  others = queued_repeats(@answers, at, tag.theme)
+  for done, next in others {
+    invariant has_only_tagged(self, old self)
+    invariant every other, was in old @answers {
+      every it: Tag {
+        is_added = others[..done].has(other) and is_match(it, was.text, tag, text)
+        @answers[other].tags.has(it) == (was.tags.has(it) or (@themes.has(tag.theme) and is_added))
+      }
+    }
+
+    @tag(next, Tag { ..tag, span: matching_span(tag.span, text, @answers[next].text) })
   }
 
   @tag(at, tag)
+}
+
+// Whether nothing has changed but the answers' tags.
+spec fn has_only_tagged(after: Study, before: Study) -> Bool {
+  identical(after, Study { ..before, answers: after.answers })
+    and after.answers.size == before.answers.size
+    and every at, was in before.answers {
+      now = after.answers[at]
+      now.has_same_words(was) and now.turn == was.turn and now.checked == was.checked
+    }
 }
 
 pub fn Study.untag(edit self, at: Int, tag: Tag) {

@@ -61,7 +61,9 @@ pub view ComparisonTable(basis: Basis, compared: Comparison) {
     </p>
     if @has_more_before or @has_more_after {
       <p class="row hint sideways">
-        if @has_more_before { <span><Icon name={icons.arrow_left}/>"More to the left"</span> }
+        if @has_more_before {
+          <span><Icon name={icons.arrow_left}/>"More to the left"</span>
+        }
         if @has_more_after {
           <span class="end">"More groups to the right"<Icon name={icons.arrow_right}/></span>
         }

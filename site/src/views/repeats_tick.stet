@@ -6,7 +6,11 @@ pub view RepeatsTick() {
 
   <div class="row repeats">
     <label>
-      <input type="checkbox" checked={session.skips_repeats} on.change={session.skip_repeats(checked)}/>
+      <input
+        type="checkbox"
+        checked={session.skips_repeats}
+        on.change={session.skip_repeats(checked)}
+      />
       "Skip repeats"
     </label>
     <p class="passed" role="status">
