@@ -12,17 +12,14 @@ pub spec fn is_repeat(one: Answer, other: Answer) -> Bool {
 
 type Key = (Text, Text)
 
-fn key_of(answer: Answer) -> Key {
-  (answer.question, unicode.fold_simple(unicode.trim(answer.text)))
-}
-
+// Two answers have the same key exactly when one repeats the other.
 fn keys_of(answers: [Answer]) -> List<Key> {
   claim result.size == answers.size
   claim every at, one in answers {
     every next, other in answers { (result[at] == result[next]) == is_repeat(one, other) }
   }
 
-  answers.map(answer => key_of(answer))
+  answers.map(answer => (answer.question, unicode.fold_simple(unicode.trim(answer.text))))
 }
 
 // Where each character starts, and where the last one ends, leaving out the surrounding spaces.
@@ -184,9 +181,10 @@ pub fn queued_repeats(answers: [Answer], shown: Int, theme: ThemeId) -> List<Int
   claim every place in 1..result.size { result[place - 1] < result[place] }
 
   var found = List<Int>()
-  key = key_of(answers.get(shown) else return found)
+  keys = keys_of(answers)
+  key = keys.get(shown) else return found
   for at, answer in answers {
-    if at != shown and answer.is_waiting(theme) and key_of(answer) == key { found.push(at) }
+    if at != shown and answer.is_waiting(theme) and keys[at] == key { found.push(at) }
   }
 
   found
