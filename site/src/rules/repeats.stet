@@ -60,12 +60,18 @@ pub spec fn is_match(tag: Tag, to: Str, original: Tag, from: Str) -> Bool {
 // The position of the answer that was read first, of each set of repeats.
 fn first_read(answers: [Answer], keys: [Key]) -> Map<Key, Int> {
   proved require keys.size == answers.size
-  claim are_firsts(result, answers, keys, answers.size)
+  claim every key, at in result {
+    0 <= at < answers.size and answers[at].is_read() and keys[at] == key
+  }
+
+  claim every next, answer in answers {
+    if answer.turn is some(turn) {
+      result.get(keys[next]) is some(at) and answers[at].turn is some(first) and first <= turn
+    }
+  }
 
   var firsts = Map<Key, Int>()
   for at, answer in answers {
-    invariant are_firsts(firsts, answers, keys, at)
-
     turn = answer.turn else continue
     key = keys[at]
     if firsts.get(key) is some(other) and answers[other].turn is some(earlier) and earlier <= turn {
@@ -76,15 +82,6 @@ fn first_read(answers: [Answer], keys: [Key]) -> Map<Key, Int> {
   }
 
   firsts
-}
-
-spec fn are_firsts(firsts: Map<Key, Int>, answers: [Answer], keys: [Key], end: Int) -> Bool {
-  are_read = every key, at in firsts { 0 <= at < end and answers[at].is_read() and keys[at] == key }
-  are_read and every next in 0..end {
-    if answers[next].turn is some(turn) {
-      firsts.get(keys[next]) is some(at) and answers[at].turn is some(first) and first <= turn
-    }
-  }
 }
 
 // Whether this answer has been read, once the one at `finished` has.
@@ -150,8 +147,6 @@ pub fn repeats_after(answers: [Answer], finished: Int) -> Map<Int, Int> {
     invariant every next: Int {
       sources.has(next) == (0 <= next < at and not is_done(answers, finished, next))
     }
-
-    invariant every next, source in sources { is_source(answers, finished, next, source) }
 
     if at == finished or answer.is_read() { continue }
     prove is_known(answers, finished, at) == (answer.tags.is_empty() and firsts.has(keys[at]))
