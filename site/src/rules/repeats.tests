@@ -100,3 +100,11 @@ test "a passage that runs into the surrounding space still has a match" {
   )
   expect matching_span(span_of(from, passage), from, "late AGAIN").text_in("late AGAIN") == expected
 }
+
+test "blank answers, which only an edited project file has, repeat each other" {
+  var study = study_saying([" ", "\n\n", ""])
+  theme = invent(edit study, "Blank")
+  tag_words(edit study, 0, theme, " ")
+  study.finish_with_repeats(0)
+  expect turns(study) == [1, 2, 3] and quoted(study.answers[1]) == ["\n\n"]
+}
