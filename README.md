@@ -11,14 +11,14 @@ It has no server, and your answers stay in the browser. It's written in Stet, wh
 
 Try the sample, which is a made-up survey about buses. Or paste your own answers, or choose a CSV file and say which column identifies the respondent, and which ones to compare by. Add one file at a time, since several that are dropped together are all refused.
 
-- **Read.** Click a sentence or drag across words, then pick a theme (keys 1 to 9) or type a new one (T). Press D for the next answer. A theme's ⋯ menu renames, merges, splits or deletes it.
+- **Read.** Click a sentence or drag across words, then pick a theme (keys 1 to 9) or type a new one (T). Press D for the next answer. Tick "Skip repeats" to pass over the ones that you've seen before. A theme's ⋯ menu renames, merges, splits or deletes it.
 - **Look back.** Answer Y or N for each earlier answer, likeliest first. Each yes teaches the queue more words. Once the likely ones are gone, you can skim and rule out six at a time.
 - **Findings** has the counts, the quotations and the curve of new themes. Narrow it to a question or a group, or compare them side by side. It exports a report, the quotations, the counts, the comparison, and a table of respondents by theme.
 - **Answers** searches everything, and opens or removes any answer.
 
 Press ? for all the keys. Undo goes back 50 steps, until the page is reloaded or another tab makes a change. If a tab has missed such a change, your next step there isn't taken, and it catches up and says so. In a theme's dialog, a field that you haven't touched keeps what's stored. A yes to removing or deleting something isn't taken if another tab has changed the study since you were asked. The Study menu adds later answers or values, and saves a project file.
 
-The browser keeps one study, of up to about 5 MB, and the page says so if it can't. You're asked before leaving would lose such work, or answers that you've typed in, or the sorting of a split. With 3,000 answers and 30 themes, a study took 1.2 MB, and a decision about a tenth of a second. With 6,000 answers, 30 themes and 12 groups, narrowing or comparing took 0.2 to 0.4 seconds.
+The browser keeps one study, of up to about 5 MB, and the page says so if it can't. You're asked before leaving would lose such work, or answers that you've typed in, or the sorting of a split. With 3,000 answers and 30 themes, a study took 1.2 MB, and a decision about a tenth of a second. With 6,000 answers, 30 themes and 12 groups, narrowing or comparing took 0.2 to 0.4 seconds. Passing over 2,999 short repeats took under a tenth of a second, and 5,999 long ones with three tags each took half a second.
 
 ## Its rules
 
@@ -27,14 +27,17 @@ The rules are in site/src/rules, which has no vars or views. The state is in sit
 | Rule | Proved | Only tested |
 |-|-|-|
 | A respondent counts once per theme, even after a merge. | Each theme's count is the number of different people with a passage in it. After a merge, they're just the people who were in either theme. An imported row belongs to the id in it, capitals and all, and a row with no id gets a number of its own. The next free number is above every one in the study. An added answer is counted as a possible repeat exactly when it has an earlier one's words, and either has no id. | That the form numbers newcomers from the next free number, and shows its warning of repeats. Percentages, and the preview of a merge. |
-| A count is incomplete until every answer has been considered. | A count is complete exactly when every answer is tagged with the theme or ruled out of it, and until then its status says "Incomplete" and its share has a +. An answer is only ruled out when you finish reading it, say no to it, or remove its tag, and never while it's unread. | That the page and the exports show those marks, and the + on the count itself. The tables of counts and of respondents. |
+| A count is incomplete until every answer has been considered. | A count is complete exactly when every answer is tagged with the theme or ruled out of it, and until then its status says "Incomplete" and its share has a +. An answer is only ruled out when you finish reading it, say no to it, or remove its tag, or it's passed over as a repeat of one that's ruled out, and never while it's unread. | That the page and the exports show those marks, and the + on the count itself. The tables of counts and of respondents. |
 | Exported quotations match the original, character for character. | No change to a study alters an answer's text or author. Every tagged passage gives a quotation, which is exactly that part of its answer. The quotations file, read back as CSV, has every tagged passage in view beside its theme and its author, and no others. Copy writes only its quotation's own text. | The report. That no row of the file is repeated, how an author is labeled, and the download itself. |
 | A new, split or reopened theme queues the earlier answers. | After you add, split or reopen a theme, every answer that's been read and has no passage in it is waiting. The queue has every waiting answer, once, in order of score. | The scores, which come from shared words, and that the page offers the whole queue. |
 | A change does just what you asked. | Which themes, tags and noes each change leaves, and which answers count as read, in what order. A split happens exactly when every passage has been sorted, and each goes just where it was put. A passage is only lost if you remove its tag or its answer, or delete its theme. | That each button and key asks for the right change, and asks you first where it should. That a dialog's untouched fields, and a split's sorting, follow another tab's changes. |
+| An answer whose words are new for its question is never passed over. | Done passes over just the unread answers that come next, have no tag and repeat one that's been read. Each takes the next turn, and gets just the tags and noes of the first to be read of those that it repeats. So it counts for the same themes, and waits for the same ones, unless its text is empty. | That its tags are on the matching words. That Done follows the tick, and the number that the page gives. |
+| Passing over an answer changes no other. | Every other answer keeps its words, tags, noes and turn, apart from the one that you finished, which is read just as it is with the tick off. | That one Undo takes back a whole Done, Yes or No. |
+| A Yes or a No goes for the repeats in its queue. | The repeats that are found are just the others in that queue that repeat the answer shown. A Yes tags that answer and those, and no other. | That the tags are on the matching words. That Yes and No follow the tick, that No is given those repeats, and the number that the page gives. |
 | Removing an answer changes no other. | Just that answer goes, unless it's the only one. The rest keep their words, authors, tags and noes. The order of reading closes up, and gains no gap or repeat. Each later theme moves one place earlier, and none is left beyond the last answer. | That it's gone from the screens, the downloads and the browser's stored study. |
 | You're warned of an id that comes again. | The ids that are counted are exactly those of a new answer that has the same id and question as another. | Which one is named, and that the form shows the warning. |
 | An import loses no answer. | Every line, or every cell in the chosen columns, becomes one answer just as it's written, unless it's blank. One is left out exactly when the study already has those words from that person for that question. | Reading a file into cells, guessing its columns, and that the form passes everything on. |
-| In any view or cell, a person counts once, and only for answers in it. | The answers in view are just those that meet the choices. A cell's base is the number of different people with an answer in it, and its count is those of them with a passage there. It's complete exactly when all its answers have been considered. A group has just the answers in view that come under its label, and none is left out. Every theme has a row, ranked by its count in view. | That the figures, strips, quotations and table on the page follow the view, as do the report and the tables of counts, respondents and the comparison. The order of the groups, that none is empty, "small base", and how long a choice lasts. |
+| In any view or cell, a person counts once, and only for answers in it. | The answers in view are just those that meet the choices. A cell's base is the number of different people with an answer in it, and its count is those of them with a passage there. It's complete exactly when all its answers have been considered. A group has just the answers in view that come under its label, and none is left out. Every theme has a row, ranked by its count in view. | That the figures, strips, quotations and table on the page follow the view, as do the report and the tables of counts, respondents and the comparison. The order of the groups, the sign that there are more to the side, that none is empty, "small base", and how long a choice lasts. |
 | A column's groups add up to All. | They do in the bases, and in each theme's counts, in any view. | That the page and the file show those numbers. |
 | Values belong to the right people, and change no answer, tag or no. | Every cell of a column to compare by is taken for its row's author, without the spaces around it, and no other cell is. Someone with an answer gets the last one that isn't blank, and nobody else gets any. Their values go with their last answer, and no other change touches them. Adding values alone leaves every answer, tag and no as it was. | That the cells are taken in the file's order. The preview and its warning. That narrowing and comparing store nothing. |
 | You're warned of formulas. | The quotations file isn't made until you've agreed to a question, if =, +, - or @ starts a cell or follows a comma, semicolon, tab, line break or " in one. That includes their full-width forms, and those after spaces. | What the warning says, that those are all the places where a formula can start, and the apostrophe that the other three tables put before a formula. |
@@ -61,7 +64,7 @@ To check it all, run `stet prove --thorough` and `stet test --thorough --scripts
 - **Skip repeats** is one tick, shared by Read and Look back. It's off at first and after a reload, and isn't an Undo step. Ticking changes nothing by itself.
 - **An answer repeats another** if it's to the same question, and is the same apart from capitals and surrounding spaces. Letters are compared one for one, so "É" is "é", but "ß" isn't "ss". Accents, punctuation and the spaces between words all matter.
 - **"Done, next answer"** passes over the unread answers that would be shown next, for as long as each repeats one that's been read. It stops at one that already has a tag. "Carry on reading", on an answer that's been read, passes over nothing. The page says how many it passed, until you move on.
-- **An answer that's passed over** counts as read, in its turn. It's coded like the one that was read first of those that it repeats, as that one stands now: it gets its tags, on the matching words, and its noes. So if that one is still queued for a theme, the repeat is too. After that they're separate, and editing one on Read changes just that one.
+- **An answer that's passed over** counts as read, in its turn, on the curve too. It's coded like the one that was read first of those that it repeats, as that one stands now: it gets its tags, on the matching words, and its noes. So if that one is still queued for a theme, the repeat is too. After that they're separate, and editing one on Read changes just that one.
 - **Look back** says how many others in that queue repeat the answer shown, and Yes or No goes for them too. Yes tags the matching words in each. "No to all shown" takes just the answers that are shown.
 
 These must always hold:
@@ -95,7 +98,7 @@ These must always hold:
 
 ## Limits
 
-- Repeats with no id are added, after a warning. So a later export that has no ids counts everyone in it again.
+- Imported rows with no id are added even if the study has their words, after a warning. So a later export that has no ids counts everyone in it again.
 - People with no id are labeled "#2" and so on. Someone whose id is "#2" is counted apart, but looks the same in the exports.
 - The study keeps no trace of a removed answer. So a later export that still has it brings it back, and if the highest "#" number has gone, the next person with no id may get it.
 - A column to compare by can't be renamed or removed, except by Undo. A later file can only reach the values of people who have an id.
@@ -118,4 +121,5 @@ It uses the look, data_table and its pagination, undo, uploads, icons, dialog, t
 - **sortable,** for sorting passages in a split, since a passage can go to both halves and their order means nothing.
 - **MultiSelect,** for tags, since all the themes have to be in view while an answer is read.
 - **panes** and **tree_view,** since the columns have to stack on a phone, and themes don't nest.
+- **toasts,** for how many were passed over, since they'd pile up as you press D, and outlast an Undo.
 - **text_order,** for the groups, since it ignores capitals and accents, and "Village" has to come before "town".
