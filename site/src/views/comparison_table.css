@@ -22,7 +22,7 @@
 
 /* On a phone each theme is a card. Elsewhere, the headers and themes stay put as the rest scrolls. */
 @media screen and (min-width: 40rem) {
-  .comparison :global(.pin-first) { max-height: 80vh }
+  .comparison :global(.pin-first) { max-height: 80vh; margin-inline-start: 0; padding-inline-start: 0 }
   .is-cut-off :global(.pin-first) { mask-image: linear-gradient(to left, #0005, #000 4rem) }
   .comparison :global(:is(th, td):first-child) { width: 12rem; min-width: 12rem }
   .comparison :global(td) { padding-block: 0.35rem; vertical-align: top }
