@@ -24,27 +24,35 @@ The browser keeps one study, of up to about 5 MB, and the page says so if it can
 
 The rules are in site/src/rules, which has no vars or views. The state is in site/src, and the views are in site/src/views.
 
+In the table, a *passage* is the words that a tag is on, and a *no* rules an answer out of a theme. An answer has been *considered* for a theme once it has a tag or a no for it. A *base* is the number of people that a count is out of.
+
+Three gaps apply to many of the rules:
+
+- **The proofs stop short of the screen and the browser.** It's only tested that each button, key and form asks for the right change, and that the page shows the right figures and warnings. The same goes for selecting, Undo, storage and downloads. No proof says that the page never panics.
+- **Of the exports, only the quotations file is proved.** The report and the other three tables are only tested.
+- **"The same question" means the same header.** Two columns with one header are taken as one question, so Skip repeats can code an answer in one like an answer in the other. Give each column its own header before you import.
+
 | Rule | Proved | Only tested |
 |-|-|-|
-| A respondent counts once per theme, even after a merge. | Each theme's count is the number of different people with a passage in it. After a merge, they're just the people who were in either theme. An imported row belongs to the id in it, capitals and all, and a row with no id gets a number of its own. The next free number is above every one in the study. An added answer is counted as a possible repeat exactly when it has an earlier one's words, and either has no id. | That the form numbers newcomers from the next free number, and shows its warning of repeats. Percentages, and the preview of a merge. |
-| A count is incomplete until every answer has been considered. | A count is complete exactly when every answer is tagged with the theme or ruled out of it, and until then its status says "Incomplete" and its share has a +. An answer is only ruled out when you finish reading it, say no to it, or remove its tag, or it's passed over as a repeat of one that's ruled out, and never while it's unread. | That the page and the exports show those marks, and the + on the count itself. The tables of counts and of respondents. |
-| Exported quotations match the original, character for character. | No change to a study alters an answer's text or author. Every tagged passage gives a quotation, which is exactly that part of its answer. The quotations file, read back as CSV, has every tagged passage in view beside its theme and its author, and no others. Copy writes only its quotation's own text. | The report. That no row of the file is repeated, how an author is labeled, and the download itself. |
-| A new, split or reopened theme queues the earlier answers. | After you add, split or reopen a theme, every answer that's been read and has no passage in it is waiting. The queue has every waiting answer, once, in order of score. | The scores, which come from shared words, and that the page offers the whole queue. |
-| A change does just what you asked. | Which themes, tags and noes each change leaves, and which answers count as read, in what order. A split happens exactly when every passage has been sorted, and each goes just where it was put. A passage is only lost if you remove its tag or its answer, or delete its theme. | That each button and key asks for the right change, and asks you first where it should. That a dialog's untouched fields, and a split's sorting, follow another tab's changes. |
-| An answer whose words are new for its question is never passed over. | Done passes over just the unread answers that come next, have no tag and repeat one that's been read. Each takes the next turn, and gets just the tags and noes of the first to be read of those that it repeats. So it counts for the same themes, and waits for the same ones, unless its text is empty. | That its tags are on the matching words. That Done follows the tick, and the number that the page gives. |
-| Passing over an answer changes no other. | Every other answer keeps its words, tags, noes and turn, apart from the one that you finished, which is read just as it is with the tick off. | That one Undo takes back a whole Done, Yes or No. |
-| A Yes or a No goes for the repeats in its queue. | The repeats that are found are just the others in that queue that repeat the answer shown. A Yes tags that answer and those, and no other. | That the tags are on the matching words. That Yes and No follow the tick, that No is given those repeats, and the number that the page gives. |
-| Removing an answer changes no other. | Just that answer goes, unless it's the only one. The rest keep their words, authors, tags and noes. The order of reading closes up, and gains no gap or repeat. Each later theme moves one place earlier, and none is left beyond the last answer. | That it's gone from the screens, the downloads and the browser's stored study. |
-| You're warned of an id that comes again. | The ids that are counted are exactly those of a new answer that has the same id and question as another. | Which one is named, and that the form shows the warning. |
-| An import loses no answer. | Every line, or every cell in the chosen columns, becomes one answer just as it's written, unless it's blank. One is left out exactly when the study already has those words from that person for that question. | Reading a file into cells, guessing its columns, and that the form passes everything on. |
-| In any view or cell, a person counts once, and only for answers in it. | The answers in view are just those that meet the choices. A cell's base is the number of different people with an answer in it, and its count is those of them with a passage there. It's complete exactly when all its answers have been considered. A group has just the answers in view that come under its label, and none is left out. Every theme has a row, ranked by its count in view. | That the figures, strips, quotations and table on the page follow the view, as do the report and the tables of counts, respondents and the comparison. The order of the groups, the sign that there are more to the side, that none is empty, "small base", and how long a choice lasts. |
-| A column's groups add up to All. | They do in the bases, and in each theme's counts, in any view. | That the page and the file show those numbers. |
-| Values belong to the right people, and change no answer, tag or no. | Every cell of a column to compare by is taken for its row's author, without the spaces around it, and no other cell is. Someone with an answer gets the last one that isn't blank, and nobody else gets any. Their values go with their last answer, and no other change touches them. Adding values alone leaves every answer, tag and no as it was. | That the cells are taken in the file's order. The preview and its warning. That narrowing and comparing store nothing. |
-| You're warned of formulas. | The quotations file isn't made until you've agreed to a question, if =, +, - or @ starts a cell or follows a comma, semicolon, tab, line break or " in one. That includes their full-width forms, and those after spaces. | What the warning says, that those are all the places where a formula can start, and the apostrophe that the other three tables put before a formula. |
-| The curve shows whether themes are still turning up. | It has one step for each theme, at the date given below, and is rising or leveling off exactly when the rule below says so. | Its summary, and the drawing. |
-| A project file keeps the study. | Its text decodes to the same study. No change can leave a tag that's repeated, off its text or for a missing theme, or a theme that dates from an answer that hasn't been reached. | That the page's own files pass the checks on their numbering. |
+| A respondent counts once per theme, even after a merge. | A theme's count is the number of different people with a passage in it. After a merge, they're just the people who were in either theme. An imported row belongs to the id in it, capitals and all. A row with no id gets a number of its own, and the next free number is above every one in the study. | That the form starts from that free number. Percentages, and the preview of a merge. |
+| A count is incomplete until every answer has been considered. | A count is complete exactly when every answer has been considered. Until then its status says "Incomplete", and its percentage has a +. An answer only gets a no when you finish reading it, say no to it or remove its tag, or when it's passed over as a repeat of one that has a no. An unread answer never has one. | The + on the count itself. |
+| Exported quotations match the original, character for character. | No change alters an answer's text or author. Every passage gives a quotation, which is exactly that part of its answer. The quotations file, read back as CSV, has every passage in view beside its theme and its author, and no others. Copy writes only its quotation's own text. | That no row of the file is repeated, and how an author is labeled. |
+| A new, split or reopened theme queues the earlier answers. | After you add, split or reopen a theme, its queue has every answer that's been read and has no passage in it. Each is there once, with the highest score first. | The scores, which come from shared words. |
+| A change does just what you asked. | Each change leaves just the themes, tags, noes and order of reading that are described below. A split happens exactly when every passage has been sorted, and each goes just where it was put. A passage is only lost if you remove its tag or its answer, or delete its theme. | That you're asked first where you should be. That a dialog's untouched fields, and a split's sorting, follow another tab's changes. |
+| An answer whose words are new for its question is never passed over. | With Skip repeats on, Done passes over just the unread answers that come next, have no tag and repeat one that's been read. Each counts as read, in its turn. It gets just the tags and noes of the answer that it repeats, or of the one read first if there are several. | That its tags land on the matching words. |
+| Passing over an answer changes no other. | The answer that you finished is read just as it is with the tick off. Every other that isn't passed over stays exactly as it was. | That one Undo takes back a whole Done, Yes or No. |
+| A Yes or a No goes for the repeats in its queue. | The repeats that are found are just the others in that queue that repeat the answer shown. A Yes tags that answer and those, and no other. | That the tags land on the matching words, and that a No goes for those same repeats. |
+| Removing an answer changes no other. | Just that answer goes, unless it's the only one. The rest keep their words, authors, tags and noes. The order of reading closes up. On the curve, each later theme moves one place earlier, and none is left beyond the last answer. | That it's gone from the downloads and the browser's stored study. |
+| You're warned if people may be counted wrongly. | One warning counts exactly the ids that would answer a question more than once. Another counts exactly the new answers that have the very same text as one in the study, where either has no id. | Which id the warning names. |
+| An import loses no answer. | Every line, or every cell in the chosen columns, becomes one answer just as it's written, unless it's blank. One is left out exactly when the study already has those words from that person for that question. | Reading a file into cells, and guessing its columns. |
+| In any view or cell, a person counts once, and only for answers in it. | The answers in view are just those that meet your choices. A cell's base is the number of different people with an answer in it, and its count is those of them with a passage there. It's complete exactly when all its answers have been considered. Each group has just the answers in view that come under its label, and no answer is left out. Every theme has a row, ranked by its count in view. | The order of the groups, and that none is empty. The mark "small base", and how long a choice lasts. |
+| A column's groups add up to All. | They do in the bases, and in each theme's counts, in any view. | |
+| Values belong to the right people, and change no answer, tag or no. | Each cell of a column to compare by goes to its row's author, without the spaces around it, and no other cell does. Someone with an answer keeps the last value that isn't blank, and nobody else gets any. Their values go when their last answer is removed, and otherwise only an import changes them. Adding values alone leaves every answer, tag and no as it was. | That "last" follows the file's order. The preview and its warning. That narrowing and comparing store nothing. |
+| You're warned of formulas. | If a cell looks like a formula, the quotations file isn't made until you've agreed to a question. A cell does if =, +, - or @ starts it, or follows a comma, semicolon, tab, line break or " in it. Full-width signs count too, and so do signs after plain spaces. | What the question says, and that those are all the places where a formula can start. |
+| The curve shows whether themes are still turning up. | It has one step for each theme. Each step's place, and whether the curve is rising or leveling off, are as given under "Where the brief was silent". | The sentence that sums it up. |
+| A project file keeps the study. | The file's text holds the whole study exactly. No change can leave a tag that's repeated, off its text or for a missing theme, or a theme that dates from an answer that hasn't been reached. | That the page accepts its own files when you open them. The download can fail if the study's name is over 231 bytes (see REVIEWS.md). |
 
-The proofs stop at what the page draws. Everything else is only tested, including selecting, Undo and the browser's storage. The proofs about Copy and the warning rely on Stet's experimental model of a page, and no proof says that the page never panics. The compiler checks that the page's code never uses the network, and that just one function stores the study. That this function spares another tab's work is only tested, and two saves within a few milliseconds can still lose one.
+The proofs about Copy and formulas rely on Stet's experimental model of a page. The compiler also checks that the page's code never uses the network, and that just one function stores the study. That this function spares another tab's work is only tested, and two saves within a few milliseconds can still lose one.
 
 A project file or a stored study could have been edited, so it's checked at run time, and refused if it has any fault in the table's last row, or an unread answer that's ruled out. A project file is also refused if its order of reading has a gap or a repeat, or its ids are too large to count on from, or it has a value for someone with no answer. A stored study that's refused can be downloaded, to be mended by hand.
 
