@@ -45,3 +45,90 @@ I saw each of these. README.md names the first five.
 - **Should a tab with full storage hear of another tab's change?** It keeps its work, and goes on saying that it couldn't store it, even once she has made room. It never says that the other tab is the reason. Downloading a project file is then the only way to keep that work.
 - **Should spaces around a header matter?** If a later export has "Why? " for "Why?", every answer is added again with no warning, under a second question that looks the same.
 - **Should a group called "All" be told apart from the total?** The comparison file has two rows for each theme that both say "All".
+
+## 2027-01-08, at a5f5817
+
+The code is as it was for the review above, so I looked where that didn't, again with the built page in headless Chromium. I tried a finger on a phone's screen, later exports of one survey, cells pasted from a spreadsheet, and tables with stray quotation marks, other separators or extra header rows. I found three bugs, numbered on from those above, which are still open.
+
+These held:
+
+- Work survived killing the browser, and a removed answer stayed gone. Going Back to the page picked up another tab's change. With storage blocked, the page worked and said that it couldn't store.
+- Hebrew, Hindi, HTML, control characters and `__proto__` came through the quotations file and a project file exactly.
+- Scrolling reached all of 400 quotations of very uneven lengths. Holding down D or Enter decided just one answer.
+- No step took over 2 seconds with 200 themes and 3,000 answers, or with 30,000 answers. The latter's project file, of 15 MB, opened again.
+
+### Bugs
+
+**3. A later export of the same survey is read differently from the first, with no warning, so a "Complete" count is wrong.**
+
+*Answers are left out.* Import this file, and keep the guess, which codes both questions. Invent Fares on the first answer, and read all four.
+
+    id,Why,Anything else?
+    A,The fares are far too dear,Please run more buses on Sundays
+    B,It is always so very late,The shelter has no roof
+
+Add the same file with these two rows at its end, keep the guess again, and read on.
+
+    C,I can never get a seat,No
+    D,The drivers are rude to me,Too dear
+
+- **Right:** four answers are added, since the study already codes "Anything else?", and D's "Too dear" makes Fares 2 of 4. At the least, the import should say that it's leaving out new answers to one of the study's questions.
+- **Seen:** "Anything else?" is now unticked, and two answers are added. The only notice is "Leaving out 2 answers that the study already has". Then "Every answer has been read", and Fares is "1 of 4 (25%), Complete". D is in the base, and D's "Too dear" was never shown.
+
+*People are counted twice.* Import this file, and choose Customer under "Who answered". Invent Fares on Ann's answer, and read both.
+
+    ID,Customer,Why
+    1,Ann,The fares are far too dear
+    2,Bob,It is always so very late
+
+Add the same file with the row `3,Cy,I can never get a seat`, and leave the form as it comes. Read on, and tag the answer about fares.
+
+- **Right:** one answer is added, and Fares is 1 of 3, since a respondent counts once. Or else there's a warning, as README.md says: "You're warned if people may be counted wrongly".
+- **Seen:** "Who answered" is back at ID, and all three rows are added with no warning. Fares is "2 of 5 (40%), Complete", and both are Ann.
+
+The form does show its new guess each time, but nothing says that it differs from the study's.
+
+**4. On a touch screen, scrolling changes the passage, so the wrong words are quoted.**
+
+At 390 by 700 with touch, paste this answer and any second one.
+
+    The buses are always late in the morning. The fares are far too dear for a family of four. The drivers are kind, though, and they wait for you when you run.
+
+Tap the sentence about fares. The themes are below the answer, so put a finger on "drivers" and swipe straight up to reach them. Invent Fares. Press Done, invent "Late mornings", and go to Look back, which marks the first sentence. Swipe up from "drivers" again, and press Yes.
+
+- **Right:** the swipes only scroll, as one that starts outside the answer does. The quotations are the second sentence and the first.
+- **Seen:** the page scrolls, and the passage is replaced too. The exported quotation for "Late mornings" is "drivers". The one for Fares is "drivers" as well, or with a faster swipe "are far too dear for a family of four. The drivers". The highlight does move, but it's scrolling away as it does so.
+
+This was Chromium's emulated touch, and not a real phone.
+
+**5. If a question has a comma in it, answers can be cut at their commas.**
+
+Paste this column, as it's copied from a spreadsheet, tick "It's a table with a header row", and keep the guess.
+
+    What should we change, if anything?
+    Nothing comes to mind
+    Run more buses on a Sunday
+    Keep the fares as they are
+    The drivers are lovely, but always late
+
+- **Right:** the fourth answer is whole, or the table is refused, as it is when only an answer has a comma. An import loses no answer, and a quotation has to match the original.
+- **Seen:** the preview says "4 answers from 4 respondents", and shows three whole ones, with no warning. The study has "The drivers are lovely", and the complaint is gone. The one sign is a second column, "if anything?". A .csv file of this shape is cut too.
+
+So is this .tsv file, though it has a tab in every row, shown here as →. Its ids are lost, and its answers become " and the seats are always dirty" and " but the drivers can be rude".
+
+    id→What of the fares, seats, and drivers?
+    A→Too dear, and the seats are always dirty
+    B→Fine, but the drivers can be rude
+
+Small batches are most at risk, since one answer with more commas than the header gets a table refused.
+
+### For the owner to decide
+
+I saw each of these.
+
+- **Should Enter invent the theme that she typed?** If there's a theme "Unsafe", typing "Safe" and pressing Enter tags the passage as Unsafe, and makes no new theme. The list does show Unsafe first.
+- **Should a pasted cell of two lines be one person?** A spreadsheet copies it in quotation marks. Unless she ticks that it's a table, it becomes two respondents with no warning, and each keeps one of the marks.
+- **Should a quotation mark in tab-separated cells be just a character?** `"Never again"` loses its marks. Worse, if D writes `"Express is a joke`, and F's answer two rows later ends in `14"`, then E and F vanish, and their ids and words become part of D's answer, with no warning. Two ditto marks do the same.
+- **Should extra header rows be noticed?** Some survey tools export two or three. They become respondents, such as "Response ID", and are in every base until she removes them.
+- **Should Answers show the question?** It neither shows nor searches it, so one person's "Nothing" to two questions would look the same.
+- **Should other scripts work as English does?** The Hindi full stop "।" doesn't end a sentence, so selecting a sentence takes the whole answer. With a Russian keyboard layout, the D key does nothing.
