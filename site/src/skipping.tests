@@ -1,6 +1,7 @@
 import test_tabs { BrowserTab, css, open_tab, role }
 import ./steps {
-  answer_shown, counts, drop_file, go_to, heading, invent, pick, selected, stored_study,
+  answer_shown, counts, drop_file, go_to, heading, invent, open_survey, pick, selected,
+  stored_study,
 }
 
 with test_tabs
@@ -215,4 +216,20 @@ test "No to all shown leaves the repeats that aren't shown" {
   go_to(tab, "Look back")
   tab.click("No to all 6 shown")
   expect queued(tab) == ["N/A", "N/A"]
+}
+
+test "an answer isn't a repeat of one in another column, even if the headers are the same" {
+  tab = open_survey("""
+    Drivers,Why?,Fares,Why?
+    Good,No problems with them at all,Bad,They cost far too much
+    Bad,They are rude to me,Good,No problems with them at all
+    """)
+  tab.click("Skip repeats")
+  invent(tab, "Happy with drivers")
+  for _ in 0..3 { tab.press("d") }
+  expect tab.texts(css("article .byline")) == ["#2 · Why? (2)"]
+  expect answer_shown(tab) == "No problems with them at all"
+  go_to(tab, "Findings")
+  expect counts(tab) == ["Happy with drivers 1+ of 2 (50%+) Incomplete, 1 to consider"]
+  expect tab.texts(css(".scope label:first-child option")) == ["All questions", "Why?", "Why? (2)"]
 }
