@@ -6,7 +6,9 @@ import ./groups { Value }
 import ./study { Entry }
 
 // Every row has a cell for each header.
-pub data Sheet { headers: List<Text>, rows: List<List<Text>> }
+pub type Sheet { pub readonly headers: List<Text>, pub readonly rows: List<List<Text>> }
+  // A study knows a column by its header, so two columns of one file never have the same one.
+  claim @headers.all_distinct(header => header)
 
 // Which column says who answered, which ones hold answers, and which ones are to compare by.
 pub data Columns { respondent: Int?, answers: List<Int>, groups: List<Int> = [] }
