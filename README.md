@@ -26,11 +26,10 @@ The rules are in site/src/rules, which has no vars or views. The state is in sit
 
 In the table, a *passage* is the words that a tag is on, and a *no* rules an answer out of a theme. An answer has been *considered* for a theme once it has a tag or a no for it. A *base* is the number of people that a count is out of.
 
-Three gaps apply to many of the rules:
+Two gaps apply to many of the rules:
 
 - **The proofs stop short of the screen and the browser.** It's only tested that each button, key and form asks for the right change, and that the page shows the right figures and warnings. The same goes for selecting, Undo, storage and downloads. No proof says that the page never panics.
 - **Of the exports, only the quotations file is proved.** The report and the other three tables are only tested.
-- **"The same question" means the same header.** Two columns with one header are taken as one question, so Skip repeats can code an answer in one like an answer in the other. Give each column its own header before you import.
 
 | Rule | Proved | Only tested |
 |-|-|-|
@@ -45,6 +44,7 @@ Three gaps apply to many of the rules:
 | Removing an answer changes no other. | Just that answer goes, unless it's the only one. The rest keep their words, authors, tags and noes. The order of reading closes up. On the curve, each later theme moves one place earlier, and none is left beyond the last answer. | That it's gone from the downloads and the browser's stored study. |
 | You're warned if people may be counted wrongly. | One warning counts exactly the ids that would answer a question more than once. Another counts exactly the new answers that have the very same text as one in the study, where either has no id. | Which id the warning names. |
 | An import loses no answer. | Every line, or every cell in the chosen columns, becomes one answer just as it's written, unless it's blank. One is left out exactly when the study already has those words from that person for that question. | Reading a file into cells, and guessing its columns. |
+| Two columns of one file are never one question. | No two columns of a table have the same name, and an answer's question is its column's name. | Which name a repeated header gets. |
 | In any view or cell, a person counts once, and only for answers in it. | The answers in view are just those that meet your choices. A cell's base is the number of different people with an answer in it, and its count is those of them with a passage there. It's complete exactly when all its answers have been considered. Each group has just the answers in view that come under its label, and no answer is left out. Every theme has a row, ranked by its count in view. | The order of the groups, and that none is empty. The mark "small base", and how long a choice lasts. |
 | A column's groups add up to All. | They do in the bases, and in each theme's counts, in any view. | |
 | Values belong to the right people, and change no answer, tag or no. | Each cell of a column to compare by goes to its row's author, without the spaces around it, and no other cell does. Someone with an answer keeps the last value that isn't blank, and nobody else gets any. Their values go when their last answer is removed, and otherwise only an import changes them. Adding values alone leaves every answer, tag and no as it was. | That "last" follows the file's order. The preview and its warning. That narrowing and comparing store nothing. |
@@ -57,6 +57,14 @@ The proofs about Copy and formulas rely on Stet's experimental model of a page. 
 A project file or a stored study could have been edited, so it's checked at run time, and refused if it has any fault in the table's last row, or an unread answer that's ruled out. A project file is also refused if its order of reading has a gap or a repeat, or its ids are too large to count on from, or it has a value for someone with no answer. A stored study that's refused can be downloaded, to be mended by hand.
 
 To check it all, run `stet prove --thorough` and `stet test --thorough --scripts`.
+
+## Importing a table
+
+- **A column is known by its header,** exactly as written, and a blank one is "Column 3" or the like. A header that comes again is "Why? (2)", then "Why? (3)", from the left, skipping any name that the file already has. It has that name everywhere, whatever the column is used for.
+
+These must always hold:
+
+- Two columns of one file are never one question.
 
 ## Changing a study
 
@@ -83,7 +91,7 @@ These must always hold:
 
 ## Groups, views and comparisons
 
-- **Columns to compare by** are ticked as a table is imported, and none is at first. In that import, such a column can't also be coded or be the id. It's known by its header, exactly as written.
+- **Columns to compare by** are ticked as a table is imported, and none is at first. In that import, such a column can't also be coded or be the id.
 - **A person's value** is their cell, without the spaces around it. Capitals matter. The last one that isn't blank stands, from a later row or a later file. People with none are "Not given". So is someone whose cell says that, even if they had a value before.
 - **A later file gives values by id,** even if it adds no answer. An import is one Undo step. Values are only kept for people with an answer, so removing someone's last answer erases theirs. The column itself stays.
 - **The preview** says how many people gain or change a value. It warns of those who are given two different values in a column, counting the stored one, and names whoever has the first such cell in the file. Going from a stored "Not given" to a value is a gain, and has no warning.

@@ -117,13 +117,27 @@ pub fn read_sheet(text: Str) -> Sheet fails Unreadable {
     row = List.filled_by(header.size, column => row.get(column) else "")
   }
 
-  headers = List.filled_by(header.size, at => if is_blank(header[at]) {
-    "Column {at + 1}"
-  } else {
-    header[at]
-  })
+  Sheet { headers: column_names(header), rows }
+}
 
-  Sheet { headers, rows }
+// A header that comes again is numbered, skipping any name that the file already has.
+fn column_names(written: [Text]) -> List<Text> {
+  claim result.size == written.size and result.all_distinct(name => name)
+
+  in_file = Set.of(written)
+  var names = Set<Text>()
+  for at, header in written {
+    plain: Text = if is_blank(header) { "Column {at + 1}" } else { header }
+    var name = copy plain, number = 1
+    while names.has(name) or (name != header and in_file.has(name)) {
+      number += 1
+      name = "{plain} ({number})"
+    }
+
+    names.add(name)
+  }
+
+  names.keys()
 }
 
 pub fn Sheet.guess_columns(self) -> Columns {

@@ -59,6 +59,24 @@ test "with only short answers, the wordiest column is offered" {
     == Columns { respondent: none, answers: [0] }
 }
 
+test "a header that comes again is numbered from the left, past the names that the file has" {
+  (written, named) = each(
+    ("Why?,Why?,Why?", "Why?,Why? (2),Why? (3)"),
+    ("Why?,Why?,Why? (2)", "Why?,Why? (3),Why? (2)"),
+    ("Why? (2),Why?,Why?,Why? (2)", "Why? (2),Why?,Why? (3),Why? (2) (2)"),
+    ("Why?,why?,Why? ", "Why?,why?,Why? "),
+    (",Column 1,", "Column 1 (2),Column 1,Column 3"),
+  )
+  expect read_sheet("{written}\nLate").headers.join(",") == named
+}
+
+test "columns to compare by are their own too, even with the header of one that's coded" {
+  sheet = read_sheet("id,Other,Other,Other\nA,Late,Town,Old")
+  columns = Columns { respondent: 0, answers: [1], groups: [2, 3] }
+  expect sheet.values(columns, 1).map(it => "{it.column}: {it.text}")
+    == ["Other (2): Town", "Other (3): Old"]
+}
+
 test "a sheet that would lose words is refused" {
   expect read_sheet("id,why\n1,Late, and slow\n2,Fine") fails Unreadable {
     reason: "Row 2 has more cells than the header row.",
@@ -103,7 +121,8 @@ test "a standard CSV reads back exactly, however its answers are punctuated" (
   rows = cells.map(cell => List.filled(width, cell))
   var text = ""
   for row in rows { csv.add_exact_row(edit text, row, ',') }
-  expect read_sheet(text) == Sheet { headers: rows[0], rows: rows[1..] }
+  headers: List<Text> = ["why", "why (2)", "why (3)"]
+  expect read_sheet(text) == Sheet { headers: headers[..width], rows: rows[1..] }
 }
 
 test "so does a table with any separator, however many lines an answer has" (picks: List<MarkAt>) {
