@@ -1,10 +1,16 @@
-import test_tabs { css, open_tab, role }
+import test_tabs { BrowserTab, css, open_tab, role }
 import ./rules/project { read_project }
-import ./steps { answer_shown, drop_file, heading, open_sample, stored_study }
+import ./steps { answer_shown, drop_file, heading, open_sample, open_survey, stored_study }
 
 with test_tabs
 
 const survey = "id,Age,Why?\nA,30,Far too dear for me\nA,30,Always late in the rain\nB,41,\nC,52,It suits me just fine\n"
+
+// Each answer in the study, after its author and its question.
+fn stored_answers(tab: BrowserTab) -> List<Text> {
+  study = read_project(stored_study(tab)) else panic("what's stored is a study")
+  study.answers.map(it => "{it.respondent.label()} | {it.question} | {it.text}")
+}
 
 test "pasted lines become a study, and blank ones can't start one" {
   tab = open_tab("/")
@@ -103,4 +109,38 @@ test "either form takes all that's dropped, or takes none of it and says so" {
 
   if count > 1 { tab.drop_files(css(".drop-zone"), ["may.csv"]) }
   expect tab.is_visible("1 answer from 1 respondent") and tab.count(css("form .alert")) == 0
+}
+
+test "a table of one column keeps the commas in its answers, pasted or in a file" {
+  set_time_limit(120s)
+  header = each("What should we change, if anything?", "Comment")
+  answers: List<Text> = [
+    "Nothing comes to mind",
+    "Run more buses on a Sunday",
+    "Keep the fares as they are",
+    "The drivers are lovely, but always late",
+  ]
+  tab = open_tab("/")
+  if each("pasted", "file") == "pasted" {
+    tab.type("Paste the answers", "{header}\n{answers.join("\n")}")
+    tab.click("It's a table with a header row")
+  } else {
+    drop_file(tab, "survey.csv", "{header}\n{answers.join("\n")}")
+  }
+
+  expect tab.texts(css("select option"))[1..] == [header]
+  tab.click("Start reading")
+  expect stored_answers(tab) == List.filled_by(4, at => "#{at + 1} | {header} | {answers[at]}")
+}
+
+test "commas in a question don't split a file that has tabs or semicolons" {
+  table = """
+    id→What of the fares, seats, and drivers?
+    A→Too dear, and the seats are always dirty
+    B→Fine, but the drivers can be rude
+    """
+  expect stored_answers(open_survey(table.replace("→", each("\t", ";")))) == [
+    "A | What of the fares, seats, and drivers? | Too dear, and the seats are always dirty",
+    "B | What of the fares, seats, and drivers? | Fine, but the drivers can be rude",
+  ]
 }
