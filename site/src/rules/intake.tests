@@ -136,6 +136,29 @@ test "so does a table with any separator, however many lines an answer has" (pic
   }
 }
 
+// Prose can have the first five of these. Between tabs, a cell can have any.
+const punctuation = [" ", ", ", "; ", ", and, ", ` "yes, no" `, ",", ";", "|", `" `]
+
+type PunctuationAt = Int where 0 <= it < punctuation.size
+
+test "a table that's written with no quoting reads back exactly, whatever its header's punctuation" (
+  width: Width,
+  in_header: [PunctuationAt; 3],
+  in_rows: List<[PunctuationAt; 3]>,
+) {
+  for separator in ["\t", ";", ",", "|"] {
+    usable = if separator == "\t" and width > 1 { punctuation.size } else { 5 }
+    header = List.filled_by(width, at => "Q{at}{punctuation[in_header[at] % usable]}why?")
+    rows = (in_rows + [in_header]).map(picks => List.filled_by(width, at => {
+      cell = "Late{punctuation[picks[at] % usable]}slow"
+      if width > 1 { cell.replace(separator, "") } else { cell }
+    }))
+
+    text = ([header] + rows).map(row => row.join(separator)).join("\n")
+    expect read_sheet(text) == Sheet { headers: header, rows }
+  }
+}
+
 test "importing again skips the people who have ids, and notices those who don't" {
   sheet = read_sheet(export)
   var study = Study()
