@@ -60,6 +60,9 @@ To check it all, run `stet prove --thorough` and `stet test --thorough --scripts
 
 ## Importing a table
 
+- **The header row says what separates the cells:** a tab, a comma, a semicolon or a bar (|). There, outside quotation marks, a tab beats any other separator, and a comma or semicolon with a space after it is punctuation. A header with no separator makes a table of one column, which keeps the commas in its answers.
+- **That rule has a limit.** `id, Why` is one column, and `Is 1,000 enough?` is two, unless it's in quotation marks. So look at the columns that the form lists.
+- **A table is refused** if a row has more cells than the header, or if it's under a title line. One column looks like that, and is refused too, if its answers end in a run that all have one separator, are more than half of them, and begin with one that has no space after it, as in "1,000". A title is missed if a row under it has no separator, and the form then shows one column of whole lines.
 - **A column is known by its header,** exactly as written, and a blank one is "Column 3" or the like. A header that comes again is "Why? (2)", then "Why? (3)", from the left, skipping any name that the file already has. It has that name everywhere, whatever the column is used for.
 
 These must always hold:

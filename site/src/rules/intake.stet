@@ -1,7 +1,7 @@
 // Turns pasted lines or a spreadsheet into answers. An answer's text is never trimmed or tidied.
-import csv
 import unicode
 import ./answer { Answer, Respondent }
+import ./cells { Unreadable, read_cells }
 import ./groups { Value }
 import ./study { Entry }
 
@@ -28,8 +28,6 @@ pub fn Columns.with_use(self, column: Int, use: Use?) -> Columns {
 fn Columns.compares_by(self, column: Int) -> Bool {
   @groups.has(column) and not @answers.has(column) and column != @respondent
 }
-
-pub data Unreadable { reason: Text }
 
 // The headers that say who answered, as `header_key` writes them. The surest comes first, since a
 // plain id may only number the rows, and two people may share a name.
@@ -76,40 +74,15 @@ pub fn entries_from_lines(text: Str, first_number: Int) -> List<Entry> {
   })
 }
 
-fn read_rows(text: Str, separator: csv.Separator) -> List<List<Text>> {
-  repaired = csv.repair(text, separator, csv.Leniency { quotes: :allow_stray })
-  csv.rows(repaired, separator) catch problem {
-    fail Unreadable {
-      reason: "Line {problem.line.with_commas()} has a quotation mark or a line break out of place.",
-    }
-  }
-}
-
-// Punctuation in the answers can be mistaken for the separator, so the guess has to split the
-// header.
-fn read_table(text: Str) -> List<List<Text>> {
-  guess = csv.guess_separator(text)
-  guessed = read_rows(text, guess) catch _ { [] }
-  if guessed.first() is some(header) and header.size > 1 { return guessed }
-  for separator in ",;\t".bytes {
-    rows = read_rows(text, separator) catch _ { continue }
-    if rows.all(row => row.size > 1 and row.size == rows[0].size) { return rows }
-  }
-
-  // If only the first row is whole, it may be a title, so that's left to be refused.
-  has_one_column = guessed.count(row => row.size == 1) > 1
-  read_rows(text, if has_one_column { ',' } else { guess })
-}
-
 pub fn read_sheet(text: Str) -> Sheet fails Unreadable {
-  var rows = read_table(text)
+  var rows = read_cells(text)
   if rows.size < 2 {
     fail Unreadable { reason: "A table needs a header row and a row below it." }
   }
 
   header = rows.remove(0)
   for at, edit row in rows {
-    // Dropping the extra cells would cut someone's answer short.
+    // Dropping the extra cells would cut someone's answer short. This refuses a title line too.
     if row.size > header.size and not row[header.size..].all(cell => is_blank(cell)) {
       fail Unreadable { reason: "Row {(at + 2).with_commas()} has more cells than the header row." }
     }

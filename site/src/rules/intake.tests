@@ -1,3 +1,4 @@
+import csv
 import ./study { Study }
 
 const export = """
