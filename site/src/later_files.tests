@@ -1,6 +1,7 @@
 // A later file's form starts with the choices of the earlier imports.
 import test_tabs { BrowserTab, css, open_tab, role }
-import ./steps { answer_shown, counts, drop_file, go_to, invent, open_project, pick }
+import ./rules/project { read_project }
+import ./steps { answer_shown, counts, drop_file, go_to, invent, open_project, pick, stored_study }
 
 with test_tabs
 
@@ -95,4 +96,66 @@ test "who answered goes with a project file, and she's warned if she changes it"
   expect counts(tab) == ["Fares 1 of 3 (33%) Complete"]
   pick(tab, "Group", "Area: Town")
   expect counts(tab) == ["Fares 1 of 2 (50%) Complete"]
+}
+
+// A drawn row has an id in each of its first two cells, and then three cells that may be blank.
+type Pick = Int where 0 <= it < 3
+type Tick = code | compare | neither
+
+const drawn_headers = ["ID", "Customer", "Why", "Why (2)", "Area"]
+const drawn_cells = ["It is always so very late", "No", ""]
+
+fn paste_table(tab: BrowserTab, rows: [[Pick; 5]]) {
+  lines = rows.map(row => "{row[0]},P{row[1]},{row[2..].map(it => drawn_cells[it]).join(",")}")
+  tab.type("Paste the answers", "ID,Customer,Why,Why,Area\n{lines.join("\n")}")
+  tab.click("It's a table with a header row")
+}
+
+fn start_study(browser: Str, rows: [[Pick; 5]], who: Int, ticks: [Tick]) -> BrowserTab {
+  tab = open_tab("/", browser: browser)
+  paste_table(tab, rows)
+  tab.type("Who answered", drawn_headers[who])
+  for at, header in drawn_headers {
+    if at == who { continue }
+    for (box, tick) in [
+      (role(:checkbox, header), Tick.code),
+      ("Compare by {header}", Tick.compare),
+    ] {
+      if tab.is_checked(box) != (ticks[at] == tick) { tab.click(box) }
+    }
+  }
+
+  tab.click("Start reading")
+  tab
+}
+
+// Each answer, with its author and their groups.
+fn contents(tab: BrowserTab) -> List<List<Text>> {
+  study = read_project(stored_study(tab)) else panic("what's stored is a study")
+  study.answers.map(it => {
+    groups = drawn_headers.map(header => study.value_of(it.respondent, header))
+    [it.respondent.label(), it.question, it.text] + groups
+  })
+}
+
+test "a longer export, as the form offers it, gives what that file alone would" (
+  first_rows: [[Pick; 5]; 2],
+  more_rows: [[Pick; 5]; 3],
+  is_by_customer: Bool,
+  drawn_ticks: [Tick; 5],
+  coded: Pick,
+) {
+  set_time_limit(120s)
+
+  // A study can't start without an answer.
+  var ticks = drawn_ticks
+  ticks[2 + coded] = :code
+  opening: List<[Pick; 5]> = [[0, 0, 0, 0, 0]]
+  (rows, who) = (opening + first_rows, if is_by_customer { 1 } else { 0 })
+
+  tab = start_study("first", rows, who, ticks)
+  for step in ["Study", "Add answers…"] { tab.click(step) }
+  paste_table(tab, rows + more_rows)
+  if not tab.is_disabled("Add them") { tab.click("Add them") }
+  expect contents(tab) == contents(start_study("second", rows + more_rows, who, ticks))
 }
