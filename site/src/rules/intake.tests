@@ -169,6 +169,14 @@ test "importing again skips the people who have ids, and notices those who don't
   expect count_lookalikes(again, study.answers) == 2
 }
 
+test "someone who gives the same words again in a longer export has both answers" {
+  var study = Study()
+  columns = Columns { respondent: 0, answers: [1] }
+  study.add_answers(read_sheet("id,why\nA,Late\nB,Slow").entries(columns, 1))
+  longer = read_sheet("id,why\nA,Late\nB,Slow\nC,Dear\nA,Late").entries(columns, 1)
+  expect only_new(longer, study.answers) == longer[2..]
+}
+
 test "ids are one person only if they differ by nothing but the spaces around them" {
   sheet = read_sheet("id,why\na,x\nA,x\n a\u{a0},x\n01,x\n1,x\na b,x\na  b,x\n#9,x\n ,x\n,x")
   expect sheet.entries(Columns { respondent: 0, answers: [1] }, 1).map(it => it.respondent) == [
