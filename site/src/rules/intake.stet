@@ -257,9 +257,23 @@ pub fn Sheet.values(self, columns: Columns, first_number: Int) -> List<Value> {
   values
 }
 
+// How many times the study has these words from this person for this question.
+spec fn times_held(entry: Entry, answers: [Answer]) -> Int {
+  answers.count(it => {
+    it.respondent == entry.respondent and it.question == entry.question and it.text == entry.text
+  })
+}
+
 // Leaves out what the study already has, so that a later export of one survey adds just its new
 // rows.
 pub fn only_new(entries: [Entry], answers: [Answer]) -> List<Entry> {
+  // No answer is lost or doubled: the study ends up with each as many times as the file has it,
+  // unless it had more already.
+  claim every entry: Entry {
+    held = times_held(entry, answers)
+    held + result.count(it => it == entry) == max(held, entries.count(it => it == entry))
+  }
+
   // An answer is only left out if that person has already given those words to that question.
   claim result == entries.filter(entry => not answers.any(it => {
     it.respondent == entry.respondent and it.question == entry.question and it.text == entry.text
