@@ -43,7 +43,7 @@ Two gaps apply to many of the rules:
 | A Yes or a No goes for the repeats in its queue. | The repeats that are found are just the others in that queue that repeat the answer shown. A Yes tags that answer and those, and no other. | That the tags land on the matching words, and that a No goes for those same repeats. |
 | Removing an answer changes no other. | Just that answer goes, unless it's the only one. The rest keep their words, authors, tags and noes. The order of reading closes up. On the curve, each later theme moves one place earlier, and none is left beyond the last answer. | That it's gone from the downloads and the browser's stored study. |
 | You're warned if people may be counted wrongly. | One warning counts exactly the ids that would answer a question more than once. Another counts exactly the new answers that have the very same text as one in the study, where either has no id. | Which id the warning names. |
-| An import loses no answer. | Every line, or every cell in the chosen columns, becomes one answer just as it's written, unless it's blank. One is left out exactly when the study already has those words from that person for that question. | Reading a file into cells, and guessing its columns. |
+| An import loses no answer. | Every line, or every cell in the chosen columns, becomes one answer just as it's written, unless it's blank. One is only left out if the study already has those words from that person for that question, and just as many times as it has them. | Reading a file into cells, and guessing its columns. |
 | Two columns of one file are never one question. | No two columns of a table have the same name, and an answer's question is its column's name. | Which name a repeated header gets. |
 | In any view or cell, a person counts once, and only for answers in it. | The answers in view are just those that meet your choices. A cell's base is the number of different people with an answer in it, and its count is those of them with a passage there. It's complete exactly when all its answers have been considered. Each group has just the answers in view that come under its label, and no answer is left out. Every theme has a row, ranked by its count in view. | The order of the groups, and that none is empty. The mark "small base", and how long a choice lasts. |
 | A column's groups add up to All. | They do in the bases, and in each theme's counts, in any view. | |

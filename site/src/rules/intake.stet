@@ -264,6 +264,14 @@ spec fn times_held(entry: Entry, answers: [Answer]) -> Int {
   })
 }
 
+// The entries that have already come as many times as the study has them.
+spec fn beyond_those_held(entries: [Entry], answers: [Answer]) -> [Entry] {
+  last = entries.last() else return []
+  earlier = entries[..entries.size - 1]
+  is_new = earlier.count(it => it == last) >= times_held(last, answers)
+  beyond_those_held(earlier, answers) + if is_new { [last] } else { [] }
+}
+
 // Leaves out what the study already has, so that a later export of one survey adds just its new
 // rows.
 pub fn only_new(entries: [Entry], answers: [Answer]) -> List<Entry> {
@@ -274,18 +282,45 @@ pub fn only_new(entries: [Entry], answers: [Answer]) -> List<Entry> {
     held + result.count(it => it == entry) == max(held, entries.count(it => it == entry))
   }
 
-  // An answer is only left out if that person has already given those words to that question.
-  claim result == entries.filter(entry => not answers.any(it => {
-    it.respondent == entry.respondent and it.question == entry.question and it.text == entry.text
-  }))
+  // It's the earliest that are left out, and the rest keep their order.
+  claim result == beyond_those_held(entries, answers)
 
-  known = Set.of(answers.map(it => Entry {
+  var unmatched = tallied(answers.map(it => Entry {
     respondent: it.respondent,
     question: it.question,
     text: it.text,
   }))
 
-  entries.filter(entry => not known.has(entry))
+  var added = List<Entry>()
+  for at, next in entries {
+    invariant added == beyond_those_held(entries[..at], answers)
+    invariant every entry: Entry {
+      surplus = entries[..at].count(it => it == entry) - times_held(entry, answers)
+      (unmatched.get(entry) else 0) == max(0, -surplus)
+        and added.count(it => it == entry) == max(0, surplus)
+    }
+
+    if (unmatched.get(next) else 0) > 0 { unmatched[next] -= 1 } else { added.push(next) }
+  }
+
+  added
+}
+
+fn tallied(entries: [Entry]) -> Map<Entry, Int> {
+  claim every entry: Entry {
+    (result.get(entry) else 0) == entries.count(it => it == entry)
+  }
+
+  var times = Map<Entry, Int>()
+  for at, next in entries {
+    invariant every entry: Entry {
+      (times.get(entry) else 0) == entries[..at].count(it => it == entry)
+    }
+
+    times.get_or_insert(next, 0) += 1
+  }
+
+  times
 }
 
 // How many entries repeat an answer's words, and may be from people who are already counted.

@@ -201,7 +201,8 @@ test "an id is warned of just when a new answer has its question again, in the f
   columns = Columns { respondent: 0, answers: [1, 2] }
   study.add_answers(read_sheet("id,why\nA,Late\nB,Slow").entries(columns, 1))
   (file, expected) = each(
-    ("id,why\nA,Late\nA,Late\nC,Late", ""),
+    ("id,why\nA,Late\nC,Late", ""),
+    ("id,why\nA,Late\nA,Late\nC,Late", "A"),
     ("id,why,more\nA,,Cold\nC,Dear,\nC,,Dirty", ""),
     ("id,why,why\n,Cold,Dear\n,Cold,Dear\na,Cold,", ""),
     ("id,why\nC,Cold\nC,Cold", "C"),
