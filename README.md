@@ -42,8 +42,9 @@ Two gaps apply to many of the rules:
 | Passing over an answer changes no other. | The answer that you finished is read just as it is with the tick off. Every other that isn't passed over stays exactly as it was. | That one Undo takes back a whole Done, Yes or No. |
 | A Yes or a No goes for the repeats in its queue. | The repeats that are found are just the others in that queue that repeat the answer shown. A Yes tags that answer and those, and no other. | That the tags land on the matching words, and that a No goes for those same repeats. |
 | Removing an answer changes no other. | Just that answer goes, unless it's the only one. The rest keep their words, authors, tags and noes. The order of reading closes up. On the curve, each later theme moves one place earlier, and none is left beyond the last answer. | That it's gone from the downloads and the browser's stored study. |
-| You're warned if people may be counted wrongly. | One warning counts exactly the ids that would answer a question more than once. Another counts exactly the new answers that have the very same text as one in the study, where either has no id. | Which id the warning names. |
-| An import loses no answer. | Every line, or every cell in the chosen columns, becomes one answer just as it's written, unless it's blank. One is only left out if the study already has those words from that person for that question, and just as many times as it has them. | Reading a file into cells, and guessing its columns. |
+| You're warned of ids and words that come again. | One warning counts exactly the ids that would answer a question more than once. Another counts exactly the new answers that have the very same text as one in the study, where either has no id. | Which id the warning names. The warning that "Who answered" has changed. |
+| An import loses no answer from the columns that you code. | Every line, or every cell in the chosen columns, becomes one answer just as it's written, unless it's blank. One is only left out if the study already has those words from that person for that question, and just as many times as it has them. | Reading a file into cells. See "Limits" for the files that are misread. |
+| A later file starts with your last choices. | An import keeps its choice for each of its headers, and nothing else changes them. "Who answered" is offered as it last was, if the file has that header, and each other header that's been imported is offered with its last use. | That a longer export then gives the same study as that file alone. The guesses for new headers, and the choices of an older study. |
 | Two columns of one file are never one question. | No two columns of a table have the same name, and an answer's question is its column's name. | Which name a repeated header gets. |
 | In any view or cell, a person counts once, and only for answers in it. | The answers in view are just those that meet your choices. A cell's base is the number of different people with an answer in it, and its count is those of them with a passage there. It's complete exactly when all its answers have been considered. Each group has just the answers in view that come under its label, and no answer is left out. Every theme has a row, ranked by its count in view. | The order of the groups, and that none is empty. The mark "small base", and how long a choice lasts. |
 | A column's groups add up to All. | They do in the bases, and in each theme's counts, in any view. | |
@@ -64,9 +65,15 @@ To check it all, run `stet prove --thorough` and `stet test --thorough --scripts
 - **That rule has a limit.** `id, Why` is one column, and `Is 1,000 enough?` is two, unless it's in quotation marks. So look at the columns that the form lists.
 - **A table is refused** if a row has more cells than the header, or if it's under a title line. One column looks like that, and is refused too, if its answers end in a run that all have one separator, are more than half of them, and begin with one that has no space after it, as in "1,000". A title is missed if a row under it has no separator, and the form then shows one column of whole lines.
 - **A column is known by its header,** exactly as written, and a blank one is "Column 3" or the like. A header that comes again is "Why? (2)", then "Why? (3)", from the left, skipping any name that the file already has. It has that name everywhere, whatever the column is used for.
+- **A later file's form starts with your last choice for each header:** who answered, coded, compared by, or unused. The choices are part of the study, so they survive a reload and a project file, and Undo takes them back with their import. If a file has two headers that have said who answered, the latest table's stands.
+- **Only new headers are guessed,** and the guess never displaces your "Who answered", even if that was "Each row is a different person". A new header can be taken for the id if the file lacks yours.
+- **You're warned if "Who answered" differs** from the last table's, whether you changed it or the file lacks that column. You can still go on.
+- **A study from before choices were kept** has its questions and its columns to compare by ticked. Who answered is taken to be the column that has its people's ids beside their answers, if there is one. The other headers are guessed.
+- **An answer that the study already has is left out,** as many times as the study has it.
 
 These must always hold:
 
+- Adding a longer export with ids, as the form offers it, gives the same answers, people and groups as importing just that file with your first choices.
 - Two columns of one file are never one question.
 
 ## Changing a study

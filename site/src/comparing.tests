@@ -140,7 +140,6 @@ test "an older study opens, and takes its values from the same file again" {
   expect tab.texts(css(".scope label:last-child option")) == ["Nothing", "Question"]
   offer_areas(tab, bus_file)
   expect tab.texts(css("form .alert"))[1] == "4 people gain or change a value."
-  tab.click(role(:checkbox, "Like"))
   expect tab.is_visible("Leaving out 8 answers that the study already has.")
   tab.click("Add them")
   expect_table_by_area(tab)

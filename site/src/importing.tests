@@ -101,7 +101,10 @@ test "either form takes all that's dropped, or takes none of it and says so" {
   }
 
   names = ["may.csv", "june.txt", "july.tsv"][..count]
-  for name in names { tab.add_file(name, "text/plain", "Why?\nLate again") }
+  for name in names {
+    tab.add_file(name, "text/plain", "Respondent,Why?\nR99,Late again")
+  }
+
   tab.drop_files(css(".drop-zone"), names)
   expect names.all(name => tab.is_visible(name) == (count == 1))
   expect tab.is_visible(css(".preview")) == (count == 1)

@@ -68,6 +68,7 @@ test "she's warned if people who came with no ids may be coming again with them"
   tab = open_survey("why\nLate\nSlow")
   choose(tab, "Add answers…")
   drop_file(tab, "later.csv", "id,why\nA,Late\nB,Slow\nC,Dear")
+  tab.type("Who answered", "id")
   expect tab.has_text(role(:dialog), "already has the words of 2 of these")
 }
 

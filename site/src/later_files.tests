@@ -1,7 +1,6 @@
 // A later file's form starts with the choices of the earlier imports.
 import test_tabs { BrowserTab, css, open_tab, role }
-import ./rules/project { read_project }
-import ./steps { answer_shown, counts, drop_file, go_to, invent, open_project, pick, stored_study }
+import ./steps { answer_shown, counts, drop_file, go_to, invent, open_project, pick }
 
 with test_tabs
 
@@ -98,64 +97,43 @@ test "who answered goes with a project file, and she's warned if she changes it"
   expect counts(tab) == ["Fares 1 of 2 (50%) Complete"]
 }
 
-// A drawn row has an id in each of its first two cells, and then three cells that may be blank.
-type Pick = Int where 0 <= it < 3
-type Tick = code | compare | neither
-
-const drawn_headers = ["ID", "Customer", "Why", "Why (2)", "Area"]
-const drawn_cells = ["It is always so very late", "No", ""]
-
-fn paste_table(tab: BrowserTab, rows: [[Pick; 5]]) {
-  lines = rows.map(row => "{row[0]},P{row[1]},{row[2..].map(it => drawn_cells[it]).join(",")}")
-  tab.type("Paste the answers", "ID,Customer,Why,Why,Area\n{lines.join("\n")}")
-  tab.click("It's a table with a header row")
+test "a changed choice is the next one offered, until Undo takes it back with its import" {
+  set_time_limit(120s)
+  tab = open_customers()
+  offer(tab, "{customers}\n{one_more_customer}")
+  tab.type("Who answered", "ID")
+  for step in ["Compare by Area", "Add them"] { tab.click(step) }
+  offer(tab, customers)
+  expect chosen(tab) == ["ID", "Code Why"] and warnings(tab).is_empty()
+  for step in ["Cancel", "Undo"] { tab.click(step) }
+  offer(tab, customers)
+  expect chosen(tab) == ["Customer", "Code Why", "Compare by Area"]
 }
 
-fn start_study(browser: Str, rows: [[Pick; 5]], who: Int, ticks: [Tick]) -> BrowserTab {
-  tab = open_tab("/", browser: browser)
-  paste_table(tab, rows)
-  tab.type("Who answered", drawn_headers[who])
-  for at, header in drawn_headers {
-    if at == who { continue }
-    for (box, tick) in [
-      (role(:checkbox, header), Tick.code),
-      ("Compare by {header}", Tick.compare),
-    ] {
-      if tab.is_checked(box) != (ticks[at] == tick) { tab.click(box) }
-    }
+test "she's warned if a file lacks the column that said who answered, but not of pasted lines" {
+  tab = open_customers()
+  for step in ["Study", "Add answers…"] { tab.click(step) }
+  tab.type("Paste the answers", "ID,Why\n3,No seats")
+  expect warnings(tab).is_empty()
+  tab.click("It's a table with a header row")
+  expect tab.has_text(css(".alert.warning"), "Last time, “Who answered” was “Customer”.")
+}
+
+// The study of `open_customers`, as the page saved it before it kept her choices.
+const older_file: Str = embed "before_choices.json"
+
+test "an older study opens, and a later file starts as its answers and values show" {
+  set_time_limit(120s)
+  is_project_file = each(true, false)
+  tab = if is_project_file { open_project(older_file) } else { open_tab("/") }
+  if not is_project_file {
+    tab.store(:unsent, "study", older_file)
+    tab.reload()
   }
 
-  tab.click("Start reading")
-  tab
-}
-
-// Each answer, with its author and their groups.
-fn contents(tab: BrowserTab) -> List<List<Text>> {
-  study = read_project(stored_study(tab)) else panic("what's stored is a study")
-  study.answers.map(it => {
-    groups = drawn_headers.map(header => study.value_of(it.respondent, header))
-    [it.respondent.label(), it.question, it.text] + groups
-  })
-}
-
-test "a longer export, as the form offers it, gives what that file alone would" (
-  first_rows: [[Pick; 5]; 2],
-  more_rows: [[Pick; 5]; 3],
-  is_by_customer: Bool,
-  drawn_ticks: [Tick; 5],
-  coded: Pick,
-) {
-  set_time_limit(120s)
-
-  // A study can't start without an answer.
-  var ticks = drawn_ticks
-  ticks[2 + coded] = :code
-  opening: List<[Pick; 5]> = [[0, 0, 0, 0, 0]]
-  (rows, who) = (opening + first_rows, if is_by_customer { 1 } else { 0 })
-
-  tab = start_study("first", rows, who, ticks)
-  for step in ["Study", "Add answers…"] { tab.click(step) }
-  paste_table(tab, rows + more_rows)
-  if not tab.is_disabled("Add them") { tab.click("Add them") }
-  expect contents(tab) == contents(start_study("second", rows + more_rows, who, ticks))
+  offer(tab, "{customers}\n{one_more_customer}")
+  expect chosen(tab) == ["Customer", "Code Why", "Compare by Area"]
+  expect tab.is_visible("1 answer from 1 respondent") and warnings(tab).is_empty()
+  tab.type("Who answered", "ID")
+  expect warnings(tab).size == 1
 }

@@ -100,7 +100,7 @@ pub fn open_bus_study() -> BrowserTab {
 pub fn offer_areas(tab: BrowserTab, table: Str) {
   for step in ["Study", "Add answers…"] { tab.click(step) }
   drop_file(tab, "later.csv", table)
-  tab.click("Compare by Area")
+  if not tab.is_checked("Compare by Area") { tab.click("Compare by Area") }
 }
 
 // What a select shows.

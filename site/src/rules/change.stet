@@ -1,5 +1,6 @@
 // Everything that the researcher can do to a study. Each change is one step for Undo.
 import ./answer { Respondent, Span, Tag, ThemeId }
+import ./choices { is_update_of }
 import ./repeats { is_done, is_match, is_passed_over, is_queued_repeat, is_repeat }
 import ./study {
   Batch, Entry, Split, Study, Wording, has_followed, has_let_go, has_taken, is_without,
@@ -342,12 +343,19 @@ pub fn Change.apply(self, edit study: Study) {
     }
   }
 
-  // Only an import gives values. With no answers in it, it changes nothing else.
+  // Only an import gives values. With no answers in it, it changes no answer.
   claim if self is :add(batch) {
     has_taken(study, old study, batch.values)
       and (batch.entries.size > 0 or study.answers == old study.answers)
   } else if removed_at(self, old study) is none {
     identical(study.columns, old study.columns)
+  }
+
+  // An import's choices of columns are kept, and nothing else changes them.
+  claim if self is :add(batch) {
+    is_update_of(study.choices, old study.choices, batch.choices)
+  } else {
+    identical(study.choices, old study.choices)
   }
 
   // Someone's values go with their last answer, and nobody else's change.

@@ -2,6 +2,7 @@
 import unicode
 import ./answer { Answer, Respondent }
 import ./cells { Unreadable, read_cells }
+import ./choices { Use }
 import ./groups { Value }
 import ./study { Entry }
 
@@ -13,10 +14,8 @@ pub type Sheet { pub readonly headers: List<Text>, pub readonly rows: List<List<
 // Which column says who answered, which ones hold answers, and which ones are to compare by.
 pub data Columns { respondent: Int?, answers: List<Int>, groups: List<Int> = [] }
 
-pub type Use = coded | compared
-
 // A column has only one use, so ticking it for one unticks it for the other.
-pub fn Columns.with_use(self, column: Int, use: Use?) -> Columns {
+pub fn Columns.with_use(self, column: Int, use: Use) -> Columns {
   var changed = copy self
   changed.answers.retain(other => other != column)
   changed.groups.retain(other => other != column)
@@ -25,22 +24,11 @@ pub fn Columns.with_use(self, column: Int, use: Use?) -> Columns {
   changed
 }
 
-fn Columns.compares_by(self, column: Int) -> Bool {
-  @groups.has(column) and not @answers.has(column) and column != @respondent
+pub fn Columns.use_of(self, column: Int) -> Use {
+  if column == @respondent { return :who_answered }
+  if @answers.has(column) { return :coded }
+  if @groups.has(column) { :compared } else { :unused }
 }
-
-// The headers that say who answered, as `header_key` writes them. The surest comes first, since a
-// plain id may only number the rows, and two people may share a name.
-const id_headers = """
-  respondentid respondentnumber respondentno respondentcode respondent
-  participantid participantnumber participantno participantcode participant
-  userid id idnumber idno responseid
-  email emailaddress emailid respondentemail participantemail
-  name respondentname participantname
-  """
-
-// A column is taken for free text if its cells have this many words on average.
-const prose_words = 4
 
 pub fn is_blank(text: Str) -> Bool { unicode.trim(text).is_empty() }
 
@@ -113,26 +101,6 @@ fn column_names(written: [Text]) -> List<Text> {
   names.keys()
 }
 
-pub fn Sheet.guess_columns(self) -> Columns {
-  keys = @headers.map(header => header_key(header))
-  respondent = id_headers.words().list().filter_map(key => keys.find(key)).first()
-  others = List.filled_by(@headers.size, at => Int(at)).filter(at => at != respondent)
-  var answers = others.filter(at => @average_words(at) >= prose_words)
-  if answers.is_empty() and others.max_by(at => (@average_words(at), at)) is some(wordiest) {
-    answers.push(wordiest)
-  }
-
-  Columns { respondent, answers }
-}
-
-// So "Respondent ID", "respondent_id" and "RespondentId" are all one header.
-fn header_key(header: Str) -> Text { header.lower_ascii().split_in(ascii_set(" _-.#:")).join("") }
-
-fn Sheet.average_words(self, column: Int) -> Int {
-  counts = @rows.map(row => row[column].words().list().size).filter(count => count > 0)
-  if counts.is_empty() { 0 } else { counts.sum() / counts.size }
-}
-
 spec fn is_answer_cell(columns: Columns, row: [Text], column: Int) -> Bool {
   columns.answers.has(column)
     and column != columns.respondent
@@ -200,7 +168,7 @@ pub fn Sheet.entries(self, columns: Columns, first_number: Int) -> List<Entry> {
   for at, row in @rows {
     respondent = columns.author_of(row, first_number + at)
     for column, text in row {
-      if columns.answers.has(column) and column != columns.respondent and not is_blank(text) {
+      if columns.use_of(column) == :coded and not is_blank(text) {
         entries.push(Entry { respondent, question: @headers[column], text })
       }
     }
@@ -248,7 +216,7 @@ pub fn Sheet.values(self, columns: Columns, first_number: Int) -> List<Value> {
   for at, row in @rows {
     respondent = columns.author_of(row, first_number + at)
     for column, text in row {
-      if columns.compares_by(column) {
+      if columns.use_of(column) == :compared {
         values.push(Value { respondent, column: @headers[column], text: unicode.trim(text) })
       }
     }

@@ -1,4 +1,5 @@
 import csv
+import ./choices { Choices, offered_columns }
 import ./study { Study }
 
 const export = """
@@ -8,6 +9,8 @@ const export = """
   Quay,,Too dear for what it is,Cut the price of tickets
   Quay,,
   """
+
+fn guess(sheet: Sheet) -> Columns { offered_columns(sheet, Choices {}) }
 
 test "each line that isn't blank is a new person, kept as it was written" {
   expect entries_from_lines(" Late \r\n\u{a0}\n\nSlow\rLate", 7) == [
@@ -19,8 +22,8 @@ test "each line that isn't blank is a new person, kept as it was written" {
 
 test "a sheet's id and free text are found, and a row is one person" {
   sheet = read_sheet(export)
-  expect sheet.guess_columns() == Columns { respondent: 1, answers: [2, 3] }
-  entries = sheet.entries(sheet.guess_columns(), 1)
+  expect guess(sheet) == Columns { respondent: 1, answers: [2, 3] }
+  entries = sheet.entries(guess(sheet), 1)
   expect entries.map(entry => entry.respondent.label()) == ["A1", "A1", "#2", "#2"]
   expect entries[0].text == "  It's \"fine\", I suppose\nbut slow"
   expect entries[1].question == "Anything else?"
@@ -48,7 +51,7 @@ test "the guess finds each person and their words, whatever else the sheet says 
       people = if order.has(0) { 3 } else if detail == "Name" { 2 } else { 4 }
       lines = List.filled_by(5, row => order.map(column => columns[column][row]).join(","))
       sheet = read_sheet(lines.join("\n"))
-      entries = sheet.entries(sheet.guess_columns(), 1)
+      entries = sheet.entries(guess(sheet), 1)
       expect entries.map(entry => entry.text) == columns[2][1..]
       expect Set.of(entries.map(entry => entry.respondent)).size == people
     }
@@ -56,8 +59,7 @@ test "the guess finds each person and their words, whatever else the sheet says 
 }
 
 test "with only short answers, the wordiest column is offered" {
-  expect read_sheet("Why\tAge\nToo dear\t40").guess_columns()
-    == Columns { respondent: none, answers: [0] }
+  expect guess(read_sheet("Why\tAge\nToo dear\t40")) == Columns { respondent: none, answers: [0] }
 }
 
 test "a header that comes again is numbered from the left, past the names that the file has" {
@@ -163,8 +165,8 @@ test "a table that's written with no quoting reads back exactly, whatever its he
 test "importing again skips the people who have ids, and notices those who don't" {
   sheet = read_sheet(export)
   var study = Study()
-  study.add_answers(sheet.entries(sheet.guess_columns(), 1))
-  again = only_new(sheet.entries(sheet.guess_columns(), next_number(study.answers)), study.answers)
+  study.add_answers(sheet.entries(guess(sheet), 1))
+  again = only_new(sheet.entries(guess(sheet), next_number(study.answers)), study.answers)
   expect again.map(entry => entry.respondent.label()) == ["#4", "#4"]
   expect count_lookalikes(again, study.answers) == 2
 }
@@ -189,7 +191,7 @@ test "every row of a long sheet comes through once, whatever its separator and l
   (separator, ending) = (each(",", ";", "\t"), each("\n", "\r\n", "\r"))
   rows = List.filled_by(3000, at => "R{at / 2}{separator}Late")
   sheet = read_sheet("id{separator}why{ending}{rows.join(ending)}")
-  expect sheet.entries(sheet.guess_columns(), 1) == List.filled_by(3000, at => Entry {
+  expect sheet.entries(guess(sheet), 1) == List.filled_by(3000, at => Entry {
     respondent: :named("R{at / 2}"),
     question: "why",
     text: "Late",

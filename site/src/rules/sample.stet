@@ -1,7 +1,8 @@
 // A made-up survey, coded as far as the moment when a new theme sends its reader back.
 import ./answer { Span, Tag }
+import ./choices { choices_in }
 import ./intake { Columns, read_sheet }
-import ./study { Study, Wording }
+import ./study { Batch, Study, Wording }
 
 const survey: Str = embed "sample.csv"
 const columns = Columns { respondent: 0, groups: [1], answers: [2, 3] }
@@ -40,8 +41,12 @@ const passages: List<(Int, Topic, Text)> = [
 pub fn sample() -> Study {
   sheet = read_sheet(survey) catch _ { panic("the sample is a well-formed table") }
   var study = Study("Town bus survey")
-  study.add_answers(sheet.entries(columns, 1))
-  study.add_values(sheet.values(columns, 1))
+  study.add(Batch {
+    entries: sheet.entries(columns, 1),
+    values: sheet.values(columns, 1),
+    choices: choices_in(sheet, columns),
+  })
+
   for at in 0..read_so_far {
     for (place, topic, passage) in passages {
       if place == at { tag_passage(edit study, at, topic, passage) }

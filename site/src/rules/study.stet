@@ -9,6 +9,7 @@ import ./answer {
   Answer, Respondent, Side, Span, Tag, ThemeId, closed_up, is_coded_like, is_merge_of,
   is_merged_check, is_split_tag,
 }
+import ./choices { Choices }
 import ./groups { Value, last_given, not_given }
 import ./repeats {
   is_match, is_passed_over, is_queued_repeat, is_source, matching_span, queued_repeats,
@@ -26,7 +27,7 @@ pub data Theme { wording: Wording, turn: Int }
 pub data Entry { respondent: Respondent, text: Text, question: Text = "" }
 
 // All that one import brings.
-pub data Batch { entries: List<Entry>, values: List<Value> = [] }
+pub data Batch { entries: List<Entry>, values: List<Value> = [], choices: Choices = Choices {} }
 
 // `sides` says where each passage goes, by its answer and its span.
 pub data Split { first: Wording, second: Wording, sides: Map<Int, Map<Span, Side>> = Map() }
@@ -39,6 +40,9 @@ pub type Study {
 
   // The columns to compare by. Under each header is the value of each person who has one.
   pub readonly columns: Map<Text, Map<Respondent, Text>> = Map(),
+
+  // What she chose for the columns of the tables that she has imported.
+  pub readonly choices: Choices = Choices {},
 }
   claim every id, _ in @themes { id < @next_theme }
 
@@ -135,6 +139,7 @@ pub spec fn has_taken(after: Study, before: Study, values: [Value]) -> Bool {
 pub fn Study.add(edit self, batch: Batch) {
   @add_answers(batch.entries)
   @add_values(batch.values)
+  @choices.update(batch.choices)
 }
 
 pub fn Study.can_remove_answer(self, at: Int) -> Bool {

@@ -1,13 +1,15 @@
 // Takes answers from pasted text or a file, and shows how they'll be read before they're added.
 import icons { Icon }
 import uploads
+import ../rules/choices { Choices, Use, Who, choices_in, last_choices, offered_columns }
 import ../rules/groups { people_moved, people_with_two_values }
-import ../rules/intake { Columns, Sheet, Use }
+import ../rules/intake { Columns, Sheet }
 import ../rules/study { Batch, Entry }
 import ../session
 import ./unstored { AskBeforeLeaving }
 
 const preview_size = 3
+const each_row = "Each row is a different person"
 
 // A file's text is kept out of the text area, which would rewrite its line breaks.
 data ChosenFile { name: Text, text: Text }
@@ -30,29 +32,28 @@ pub view ImportForm(verb: Str, edit pasted: Text, on.add: Batch, children: view(
 
   live text = @file?.text else @pasted
   live source = source_of(@text, @is_table)
+  live last = if @source is :sheet(sheet) { last_choices(session.study, sheet) } else { Choices {} }
+  live columns = match (@source, @choice) {
+    (:sheet(sheet), some((headers, chosen))) if headers == sheet.headers => chosen
+    (:sheet(sheet), _) => offered_columns(sheet, @last)
+    else => Columns { respondent: none, answers: [] }
+  }
+
   live first_number = intake.next_number(session.study.answers)
   live found: List<Entry> = match @source {
     :lines => intake.entries_from_lines(@text, @first_number)
-    :sheet(sheet) => sheet.entries(columns_for(sheet), @first_number)
+    :sheet(sheet) => sheet.entries(@columns, @first_number)
     :unreadable(_) => []
   }
 
   live batch = Batch {
     entries: intake.only_new(@found, session.study.answers),
-    values: if @source is :sheet(sheet) {
-      sheet.values(columns_for(sheet), @first_number)
-    } else {
-      []
-    },
+    values: if @source is :sheet(sheet) { sheet.values(@columns, @first_number) } else { [] },
+    choices: if @source is :sheet(sheet) { choices_in(sheet, @columns) } else { Choices {} },
   }
 
   live moved = people_moved(@batch, session.study).size
   live can_add = not @batch.entries.is_empty() or @moved > 0
-
-  fn columns_for(sheet: Sheet) -> Columns {
-    if @choice is some((headers, columns)) and headers == sheet.headers { return columns }
-    sheet.guess_columns()
-  }
 
   action load(files: List<File>) {
     restart if running
@@ -101,7 +102,8 @@ pub view ImportForm(verb: Str, edit pasted: Text, on.add: Batch, children: view(
       :lines => {}
       :sheet(sheet) => <ColumnPicker
         headers={sheet.headers}
-        columns={columns_for(sheet)}
+        columns={@columns}
+        displaced={if @batch.choices.who != @last.who { @last.who } else { none }}
         on.choose={@choice = (sheet.headers, value)}
       />
       :unreadable(reason) => <p class="alert danger" role="alert">{reason}</p>
@@ -112,9 +114,10 @@ pub view ImportForm(verb: Str, edit pasted: Text, on.add: Batch, children: view(
   </form>
 }
 
-view ColumnPicker(headers: [Text], columns: Columns, on.choose: Columns) {
+// `displaced` is who answered last time, if that isn't what's chosen now.
+view ColumnPicker(headers: [Text], columns: Columns, displaced: Who?, on.choose: Columns) {
   fn tick(column: Int, use: Use, is_ticked: Bool) {
-    on.choose(columns.with_use(column, if is_ticked { use } else { none }))
+    on.choose(columns.with_use(column, if is_ticked { use } else { :unused }))
   }
 
   <label>
@@ -123,10 +126,16 @@ view ColumnPicker(headers: [Text], columns: Columns, on.choose: Columns) {
       value={columns.respondent}
       on.change={on.choose(Columns { ..columns, respondent: value })}
     >
-      <option value="">"Each row is a different person"</option>
+      <option value="">{each_row}</option>
       for column, header in headers key column { <option value={column}>{header}</option> }
     </select>
   </label>
+  if displaced is some(last) {
+    name: Text = if last is :header(header) { header } else { each_row }
+    <p class="alert warning" role="alert">
+      "Last time, “Who answered” was “{name}”. With another choice, people who are already in the study may be counted twice."
+    </p>
+  }
   <fieldset>
     <legend>"Columns to code"</legend>
     for column, header in headers if column != columns.respondent key column {
