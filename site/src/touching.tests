@@ -44,3 +44,58 @@ test "a swipe that scrolls leaves the passage as it was, on Read and on Look bac
   tab.click("Yes")
   expect tab.texts(css("blockquote")) == [first_sentence]
 }
+
+type Gesture = up | down | slanting | pinch | two_fingers_up | interrupted | interrupted_drag
+
+fn make(tab: BrowserTab, gesture: Gesture, from: Str) {
+  match gesture {
+    :up => swipe(tab, from, 0.0, -60.0)
+    :down => swipe(tab, from, 0.0, 60.0)
+    :slanting => swipe(tab, from, 30.0, -70.0)
+    :pinch | :two_fingers_up => {
+      tab.finger_down(word(from), 8.0, 8.0)
+      tab.finger_down(word("family"), 8.0, 8.0, finger: 2)
+      tab.finger_move(word(from), 8.0, -50.0)
+      tab.finger_move(word("family"), 8.0, if gesture == :pinch { 60.0 } else { -50.0 }, finger: 2)
+      for finger in [1, 2] { tab.finger_up(finger: finger) }
+    }
+    :interrupted | :interrupted_drag => {
+      tab.finger_down(word(from), 8.0, 8.0)
+      if gesture == :interrupted_drag { tab.finger_move(word(from), 90.0, 8.0) }
+      tab.cancel_touch()
+    }
+  }
+}
+
+// What's selected, and the words that are drawn as the passage.
+fn passage(tab: BrowserTab) -> (Text, List<Text>) {
+  (selected(tab), tab.texts(css("#answer :is(.selected, .offered)")))
+}
+
+test "no touch that the browser takes over changes the passage, whatever it was" {
+  set_time_limit(120s)
+  tab = open_on_phone()
+  if each("Read", "Look back") == "Look back" { look_back(tab) }
+  if each("nothing", "a sentence") == "a sentence" { tab.tap(word("fares")) }
+  before = passage(tab)
+  for gesture in Gesture.all {
+    for from in ["buses", "drivers"] {
+      make(tab, gesture, from)
+      expect (gesture, passage(tab)) == (gesture, before)
+    }
+  }
+}
+
+test "a tap and a sideways drag still select, even after a swipe" {
+  set_time_limit(120s)
+  tab = open_on_phone()
+  swipe(tab, "drivers", 0.0, -60.0)
+  tab.tap(word("kind"))
+  expect selected(tab) == third_sentence
+  tab.finger_down(word("buses"), 8.0, 8.0)
+  tab.finger_move(word("always"), 8.0, 8.0)
+  tab.finger_up()
+  expect selected(tab) == "buses are always"
+  swipe(tab, "drivers", 0.0, -60.0)
+  expect selected(tab) == "buses are always"
+}
