@@ -76,6 +76,14 @@ These must always hold:
 - Adding a longer export with ids, as the form offers it, gives the same answers, people and groups as importing just that file with your first choices.
 - Two columns of one file are never one question.
 
+## Choosing words and themes
+
+- **With a finger,** a tap selects a sentence, and a sideways drag selects words once it's lifted. A swipe that scrolls, a touch that stops the page from coasting, and any touch that's interrupted all leave the passage as it was, on Read and on Look back.
+
+This must always hold, and is only tested, with Chromium's emulated touch:
+
+- Scrolling never changes which words are tagged.
+
 ## Changing a study
 
 - **Removing an answer** is offered on Read and on Answers, and asks first, showing the author and the words. The answer leaves every count, queue, export and saved file, with its tags, and a person with no answer left leaves the base. No other answer's words, author, tags or noes change. Undo brings it all back. A study's only answer can't be removed.

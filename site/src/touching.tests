@@ -45,7 +45,15 @@ test "a swipe that scrolls leaves the passage as it was, on Read and on Look bac
   expect tab.texts(css("blockquote")) == [first_sentence]
 }
 
-type Gesture = up | down | slanting | pinch | two_fingers_up | interrupted | interrupted_drag
+type Gesture =
+  | up
+  | down
+  | slanting
+  | pinch
+  | two_fingers_up
+  | resting
+  | interrupted
+  | interrupted_drag
 
 fn make(tab: BrowserTab, gesture: Gesture, from: Str) {
   match gesture {
@@ -57,6 +65,15 @@ fn make(tab: BrowserTab, gesture: Gesture, from: Str) {
       tab.finger_down(word("family"), 8.0, 8.0, finger: 2)
       tab.finger_move(word(from), 8.0, -50.0)
       tab.finger_move(word("family"), 8.0, if gesture == :pinch { 60.0 } else { -50.0 }, finger: 2)
+      for finger in [1, 2] { tab.finger_up(finger: finger) }
+    }
+
+    // Like a finger that stops a page from coasting, these are neither canceled nor a click.
+    :resting => {
+      for finger in [1, 2] {
+        tab.finger_down(word(from), 8.0 * F64(finger), 8.0, finger: finger)
+      }
+
       for finger in [1, 2] { tab.finger_up(finger: finger) }
     }
     :interrupted | :interrupted_drag => {

@@ -19,6 +19,15 @@ pub view AnswerText(answer: Answer, clues: Clues = Clues {}, offered: Span? = no
   var anchor: Span? = none
   var pressed_x = 0.0
 
+  // A touch may be scrolling the page, or stopping it. So the words under it aren't selected until
+  // it has slid sideways and been lifted, or the browser has called it a click.
+  var is_touch = false
+  var has_slid = false
+  var touched: Span? = none
+
+  live slid_over = if @is_dragging and @has_slid { @touched } else { none }
+  live shown = @slid_over else session.selection
+
   // The button that brought this answer up may be far down the page.
   task come_into_view { Window.scroll("html", 0, 0) }
 
@@ -26,13 +35,23 @@ pub view AnswerText(answer: Answer, clues: Clues = Clues {}, offered: Span? = no
   task end_drag {
     run while @is_dragging
 
-    await Window.wait_for(["pointerup", "pointercancel", "blur"])
+    await Window.wait_for(["pointerup"])
+    if @slid_over is some(span) { session.select(span) }
+    @is_dragging = false
+  }
+
+  // The browser cancels a touch once it begins to scroll or zoom.
+  task abandon_drag {
+    run while @is_dragging
+
+    await Window.wait_for(["pointercancel", "blur"])
     @is_dragging = false
   }
 
   fn begin_drag(token: Token, press: PointerEvent) {
     if press.button != 0 { return }
-    if press.touch or press.pen { release_capture(press) }
+    (@is_touch, @has_slid, @touched) = (press.touch or press.pen, false, none)
+    if @is_touch { release_capture(press) }
     (@is_dragging, @pressed_x) = (true, press.client_x)
     @anchor = if press.shift { session.selection } else { none }
     drag_over(token)
@@ -42,18 +61,29 @@ pub view AnswerText(answer: Answer, clues: Clues = Clues {}, offered: Span? = no
     if not @is_dragging or token.kind == :space { return }
     from = @anchor else token.span
     @anchor = from
-    session.select(joined(from, token.span))
+    span = joined(from, token.span)
+    if @is_touch { @touched = span } else { session.select(span) }
   }
 
-  fn select_sentence(token: Token, click: PointerEvent) {
-    if click.shift or click.click_count > 1 or (click.client_x - @pressed_x).abs() > drag_pixels {
-      return
+  fn has_traveled(pointer: PointerEvent) -> Bool {
+    (pointer.client_x - @pressed_x).abs() > drag_pixels
+  }
+
+  fn finish_click(token: Token, click: PointerEvent) {
+    if not click.shift and click.click_count <= 1 and not has_traveled(click) {
+      session.select(sentences(answer.text).first_where(sentence => sentence.covers(token.span)))
+    } else if @touched is some(span) {
+      session.select(span)
     }
-
-    session.select(sentences(answer.text).first_where(sentence => sentence.covers(token.span)))
   }
 
-  <p id="answer" class="verbatim" dir="auto" tabindex="-1">
+  <p
+    id="answer"
+    class="verbatim"
+    dir="auto"
+    tabindex="-1"
+    on.pointermove={if @is_dragging and has_traveled(event) { @has_slid = true }}
+  >
     for place, piece in pieces(answer.text, if offered is none { answer.tags[..] } else { [] })
         key place {
       <span
@@ -62,11 +92,11 @@ pub view AnswerText(answer: Answer, clues: Clues = Clues {}, offered: Span? = no
         class.tagged={not piece.underlines.is_empty()}
         class.clue={clues.has(piece.token.span.text_in(answer.text))}
         class.offered={offered?.covers(piece.token.span) else false}
-        class.selected={session.selection?.covers(piece.token.span) else false}
+        class.selected={@shown?.covers(piece.token.span) else false}
         style.--hue={piece.underlines.last().map(it => hue(it.theme))}
         on.pointerdown={begin_drag(piece.token, event)}
         on.pointerenter={drag_over(piece.token)}
-        on.click={select_sentence(piece.token, event)}
+        on.click={finish_click(piece.token, event)}
       >
         {piece.token.span.text_in(answer.text)}
         for line in piece.underlines {
