@@ -173,3 +173,24 @@ test "it can be downloaded, so that the work in it can be rescued" {
   tab.click("Download what was stored")
   expect tab.downloads().map(file => file.text()) == [damaged]
 }
+
+test "a study with a long name is saved under a shorter one, and opens with its own" {
+  set_time_limit(120s)
+  title = each("a".repeat(232), "ж".repeat(140))
+  tab = open_tab("/")
+  tab.type("Name of the survey", title)
+  tab.type("Paste the answers", "Late\nDear")
+  tab.click("Start reading")
+  choose(tab, "Save a project file")
+  tab.set_storage_full(true)
+  tab.press("d")
+  tab.click("Download it as a project file")
+  expect tab.downloads().size == 2
+  for at, file in tab.downloads() {
+    expect file.name.size <= 230
+    expect file.name.starts_with(title.first_bytes(200)) and file.name.ends_with("… project.json")
+    other = open_project(file.body, browser: "laptop {at}")
+    go_to(other, "Findings")
+    expect heading(other) == title
+  }
+}
