@@ -7,6 +7,7 @@ import ./commands
 import ./rules/exports
 import ./session
 import ./views/answers_screen { AnswersScreen }
+import ./views/export_menu
 import ./views/findings_screen { FindingsScreen }
 import ./views/look_back_screen { LookBackScreen }
 import ./views/read_screen { ReadScreen }
@@ -27,6 +28,10 @@ claim never uses Storage.set except [session.save]
 claim before exports.quotations_csv(study, scope) {
   exports.needs_formula_warning(study, scope) returned false or dialog.confirm returned true
 }
+
+// No download is lost for having a name that's too long for a device.
+claim before Files.from_bytes(name, _, _) { name.size <= 230 }
+claim never uses Files.download except [export_menu.save_as]
 
 view Page() {
   <div on.keydown={commands.press(event)}>
