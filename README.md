@@ -51,9 +51,10 @@ Two gaps apply to many of the rules:
 | Values belong to the right people, and change no answer, tag or no. | Each cell of a column to compare by goes to its row's author, without the spaces around it, and no other cell does. Someone with an answer keeps the last value that isn't blank, and nobody else gets any. Their values go when their last answer is removed, and otherwise only an import changes them. Adding values alone leaves every answer, tag and no as it was. | That "last" follows the file's order. The preview and its warning. That narrowing and comparing store nothing. |
 | You're warned of formulas. | If a cell looks like a formula, the quotations file isn't made until you've agreed to a question. A cell does if =, +, - or @ starts it, or follows a comma, semicolon, tab, line break or " in it. Full-width signs count too, and so do signs after plain spaces. | What the question says, and that those are all the places where a formula can start. |
 | The curve shows whether themes are still turning up. | It has one step for each theme. Each step's place, and whether the curve is rising or leveling off, are as given under "Where the brief was silent". | The sentence that sums it up. |
-| A project file keeps the study. | The file's text holds the whole study exactly. No change can leave a tag that's repeated, off its text or for a missing theme, or a theme that dates from an answer that hasn't been reached. | That the page accepts its own files when you open them. The download can fail if the study's name is over 231 bytes (see REVIEWS.md). |
+| Every download has a name that a device can take. | No download's name is over 230 bytes. | That the name keeps its ending, and a short one is left whole. |
+| A project file keeps the study. | The file's text holds the whole study exactly. No change can leave a tag that's repeated, off its text or for a missing theme, or a theme that dates from an answer that hasn't been reached. | That the page accepts its own files when you open them. |
 
-The proofs about Copy and formulas rely on Stet's experimental model of a page. The compiler also checks that the page's code never uses the network, and that just one function stores the study. That this function spares another tab's work is only tested, and two saves within a few milliseconds can still lose one.
+The proofs about Copy, formulas and the names of downloads rely on Stet's experimental model of a page. The compiler also checks that the page's code never uses the network, and that just one function stores the study. That this function spares another tab's work is only tested, and two saves within a few milliseconds can still lose one.
 
 A project file or a stored study could have been edited, so it's checked at run time, and refused if it has any fault in the table's last row, or an unread answer that's ruled out. A project file is also refused if its order of reading has a gap or a repeat, or its ids are too large to count on from, or it has a value for someone with no answer. A stored study that's refused can be downloaded, to be mended by hand.
 
@@ -114,7 +115,7 @@ These must always hold:
 - **A later file gives values by id,** even if it adds no answer. An import is one Undo step. Values are only kept for people with an answer, so removing someone's last answer erases theirs. The column itself stays.
 - **The preview** says how many people gain or change a value. It warns of those who are given two different values in a column, counting the stored one, and names whoever has the first such cell in the file. Going from a stored "Not given" to a value is a gain, and has no warning.
 - **The view** on Findings is the answers that meet two choices: a question or all, and a group or everyone. Pasted lines come under "No question". The figures at the top, the counts, strips, quotations and exports follow it. Its base is the people with an answer in it, and a count is complete once every answer in it has been considered.
-- **The report's heading and each export's name** say what was chosen. A name that would be too long for a device has its longest parts cut short. An empty view says so, and exports nothing. The curve, the other screens, a project file and every change to a theme cover the whole study.
+- **The report's heading and each export's name** say what was chosen. Any download's name, a project file's too, has its longest parts cut short to fit in 230 bytes, and keeps its ending. An empty view says so, and exports nothing. The curve, the other screens, a project file and every change to a theme cover the whole study.
 - **A choice lasts** until a reload, or until its question or group is gone. It isn't an Undo step, and Undo doesn't bring it back.
 - **Compare by** shows the view as a table, with a row for each theme, ranked by its count in view. After All comes each group that has someone in view. Questions are in the study's order. More than 50 groups are shown in pages, and all are exported. If the table is wider than the page, it shows that there's more to the side. On a phone, each theme is a card.
 - **Values are sorted** character by character, so "Village" is before "town", with "Not given" last. A run of digits is read as a whole number, so "Zone 2" is before "Zone 10". A minus sign or a decimal point is just a character. Ties go by their characters, so "07" is before "7".

@@ -5,6 +5,7 @@ import widgets/menus { Menu, MenuItem }
 import ../narrowing
 import ../rules/comparison { Basis }
 import ../rules/exports
+import ../rules/scope { Scope }
 import ../session
 
 pub view ExportMenu() {
@@ -38,7 +39,10 @@ pub view ExportMenu() {
   </Menu>
 }
 
-pub fn download(ending: Str, text: Str) { save_as("{session.study.title} {ending}".trim(), text) }
+// For a file that covers the whole study, whatever is in view.
+pub fn download(ending: Str, text: Str) {
+  save_as(exports.file_name(session.study, Scope {}, ending), text)
+}
 
 fn save_as(name: Str, text: Str) {
   Files.download(Files.from_bytes(name, "application/octet-stream", text))
