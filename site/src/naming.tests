@@ -1,0 +1,35 @@
+// What the field for inventing or finding a theme does with a name.
+import test_tabs { BrowserTab, css, open_tab, role }
+import ./steps { invent }
+
+with test_tabs
+
+// The first answer has this theme, and the second is in hand.
+fn open_with(theme: Str) -> BrowserTab {
+  tab = open_tab("/")
+  tab.type("Paste the answers", "I feel unsafe at night\nI feel safe on the bus")
+  tab.click("Start reading")
+  invent(tab, theme)
+  tab.press("d")
+  tab
+}
+
+fn tagged(tab: BrowserTab) -> List<Text> { tab.texts(css(".tags .theme-name")) }
+
+fn themes(tab: BrowserTab) -> List<Text> { tab.texts(css(".theme .name")) }
+
+test "Enter invents Safe, though there's a theme Unsafe" {
+  tab = open_with("Unsafe")
+  invent(tab, "Safe")
+  expect tagged(tab) == ["Safe"] and themes(tab) == ["Unsafe", "Safe"]
+  expect tab.texts(css(".count")) == ["1+", "1+"]
+}
+
+test "its whole name, or choosing it from the list, tags Unsafe and invents nothing" {
+  tab = open_with("Unsafe")
+  way = each("name", "click", "arrow")
+  tab.type("Invent or find a theme", if way == "name" { "unsafe" } else { "Uns" })
+  if way == "arrow" { tab.press("down") }
+  if way == "click" { tab.click(role(:option, "Unsafe")) } else { tab.press("enter") }
+  expect tagged(tab) == ["Unsafe"] and themes(tab) == ["Unsafe"]
+}
