@@ -33,3 +33,20 @@ test "its whole name, or choosing it from the list, tags Unsafe and invents noth
   if way == "click" { tab.click(role(:option, "Unsafe")) } else { tab.press("enter") }
   expect tagged(tab) == ["Unsafe"] and themes(tab) == ["Unsafe"]
 }
+
+test "Enter takes a theme only by its whole name, and any that matches in part is listed" {
+  set_time_limit(120s)
+  tab = open_with("Café prices")
+  is_in_hand = each(true, false)
+  if not is_in_hand { tab.press("d") }
+  for typed in ["Café", "prices", "é pr", "Cafe prices", "Café prices", " CAFÉ PRICES "] {
+    tab.type("Invent or find a theme", typed)
+    expect tab.texts(role(:option)).has("Café prices")
+    tab.press("enter")
+    is_new = typed is not "Café prices" | " CAFÉ PRICES "
+    name: Text = if is_new { typed } else { "Café prices" }
+    expect themes(tab) == if is_new { ["Café prices", name] } else { [name] }
+    expect tagged(tab) == if is_in_hand { [name] } else { [] }
+    if is_new or is_in_hand { tab.click("Undo") }
+  }
+}
