@@ -57,6 +57,7 @@ view ThemeRow(standing: Standing, shortcut: Str) {
   </li>
 }
 
+// Enter takes the first, which is always a theme of just the name that she typed.
 fn choices_for(typed: Str) -> List<Choice> {
   name = unicode.trim(typed)
   if name.is_empty() { return [] }
@@ -66,8 +67,9 @@ fn choices_for(typed: Str) -> List<Choice> {
   var choices =
     matches.sorted_by(it => it.id != same).map(it => Choice.existing(it.id, it.wording.name))
   if same is none {
-    if reading.at is not none { choices.push(:invent(name)) }
-    choices.push(:invent_untagged(name))
+    has_passage = reading.at is not none
+    choices.insert(0, if has_passage { :invent(name) } else { :invent_untagged(name) })
+    if has_passage { choices.push(:invent_untagged(name)) }
   }
 
   choices
