@@ -223,3 +223,20 @@ test "on a phone, every cell is in sight sideways, even with very long words" {
   choose_cell(tab, 1, 4)
   expect picked(tab)[1] == "Area: {value}" and not tab.overflows_horizontally(css("html"))
 }
+
+test "a group called All is told from the total, in the table and the file" {
+  tab = open_tab("/")
+  drop_file(tab, "all.csv", "id,Area,Why\nA,All,Late\nB,Town,Slow. Very slow.")
+  for step in ["Compare by Area", "Start reading"] { tab.click(step) }
+  invent(tab, "Delays")
+  for _ in 0..2 { tab.press("d") }
+  go_to(tab, "Findings")
+  pick(tab, "Compare by", "Area")
+  expect headers(tab) == ["Theme", "All", "Area: All", "Town"]
+  expect rows(tab) == ["Delays 1 of 2 (50%); 1 of 1 (100%); 0 of 1 (0%);"]
+  export_as(tab, "Comparison (CSV)")
+  expect tab.downloads()[0].text().lines()[1..]
+    == ["Delays,All,1,2,Complete", "Delays,Area: All,1,1,Complete", "Delays,Town,0,1,Complete"]
+  choose_cell(tab, 1, 2)
+  expect picked(tab)[1] == "Area: All"
+}
