@@ -164,6 +164,9 @@ pub fn compare(study: Study, scope: Scope, basis: Basis) -> Comparison {
   claim every part in result.parts[1..] { is_true_to_label(part, basis, scope, study) }
   claim covers(result.parts[1..], scope, study)
 
+  // No group can be taken for the total.
+  claim every at, part in result.parts { (part.label == "All") == (at == 0) }
+
   // A column's groups add up to All, in both counts and bases.
   claim if basis is :column(_) { adds_up(result.parts[0], result.parts[1..]) }
 
