@@ -46,7 +46,7 @@ Two gaps apply to many of the rules:
 | An import loses no answer from the columns that you code. | Every line, or every cell in the chosen columns, becomes one answer just as it's written, unless it's blank. One is only left out if the study already has those words from that person for that question, and just as many times as it has them. | Reading a file into cells. See "Limits" for the files that are misread. |
 | A later file starts with your last choices. | An import keeps its choice for each of its headers, and nothing else changes them. "Who answered" is offered as it last was, if the file has that header, and each other header that's been imported is offered with its last use. | That a longer export then gives the same study as that file alone. The guesses for new headers, and the choices of an older study. |
 | Two columns of one file are never one question. | No two columns of a table have the same name, and an answer's question is its column's name. | Which name a repeated header gets. |
-| In any view or cell, a person counts once, and only for answers in it. | The answers in view are just those that meet your choices. A cell's base is the number of different people with an answer in it, and its count is those of them with a passage there. It's complete exactly when all its answers have been considered. Each group has just the answers in view that come under its label, and no answer is left out. Every theme has a row, ranked by its count in view. | The order of the groups, and that none is empty. The mark "small base", and how long a choice lasts. |
+| In any view or cell, a person counts once, and only for answers in it. | The answers in view are just those that meet your choices. A cell's base is the number of different people with an answer in it, and its count is those of them with a passage there. It's complete exactly when all its answers have been considered. Each group has just the answers in view that come under its label, and no answer is left out. Only the total is labeled "All". Every theme has a row, ranked by its count in view. | The order of the groups, and that none is empty. The mark "small base", and how long a choice lasts. |
 | A column's groups add up to All. | They do in the bases, and in each theme's counts, in any view. | |
 | Values belong to the right people, and change no answer, tag or no. | Each cell of a column to compare by goes to its row's author, without the spaces around it, and no other cell does. Someone with an answer keeps the last value that isn't blank, and nobody else gets any. Their values go when their last answer is removed, and otherwise only an import changes them. Adding values alone leaves every answer, tag and no as it was. | That "last" follows the file's order. The preview and its warning. That narrowing and comparing store nothing. |
 | You're warned of formulas. | If a cell looks like a formula, the quotations file isn't made until you've agreed to a question. A cell does if =, +, - or @ starts it, or follows a comma, semicolon, tab, line break or " in it. Full-width signs count too, and so do signs after plain spaces. | What the question says, and that those are all the places where a formula can start. |
@@ -118,7 +118,7 @@ These must always hold:
 - **The view** on Findings is the answers that meet two choices: a question or all, and a group or everyone. Pasted lines come under "No question". The figures at the top, the counts, strips, quotations and exports follow it. Its base is the people with an answer in it, and a count is complete once every answer in it has been considered.
 - **The report's heading and each export's name** say what was chosen. Any download's name, a project file's too, has its longest parts cut short to fit in 230 bytes, and keeps its ending. An empty view says so, and exports nothing. The curve, the other screens, a project file and every change to a theme cover the whole study.
 - **A choice lasts** until a reload, or until its question or group is gone. It isn't an Undo step, and Undo doesn't bring it back.
-- **Compare by** shows the view as a table, with a row for each theme, ranked by its count in view. After All comes each group that has someone in view. Questions are in the study's order. More than 50 groups are shown in pages, and all are exported. If the table is wider than the page, it shows that there's more to the side. On a phone, each theme is a card.
+- **Compare by** shows the view as a table, with a row for each theme, ranked by its count in view. After All comes each group that has someone in view. One that's called All has its column's name put first, as "Area: All" or "Question: All", in the file too. Questions are in the study's order. More than 50 groups are shown in pages, and all are exported. If the table is wider than the page, it shows that there's more to the side. On a phone, each theme is a card.
 - **Values are sorted** character by character, so "Village" is before "town", with "Not given" last. A run of digits is read as a whole number, so "Zone 2" is before "Zone 10". A minus sign or a decimal point is just a character. Ties go by their characters, so "07" is before "7".
 - **A cell** has its count, base and percentage, with a + while it's incomplete. A base under 30 is marked "small base". Choosing a cell narrows the view to it, and shows its quotations. It keeps a group that's in view and adds its own, and then the choice, the report and the files' names give both.
 - **Comparison (CSV)** has a row for each cell. The respondent table has the columns to compare by after Respondent, blank where not given. Both put an apostrophe before a formula.

@@ -53,6 +53,12 @@ fn Basis.keys(self, study: Study) -> List<Text> {
   }
 }
 
+// A group that's called All has its column put first, to tell it from the total.
+fn Basis.group_label(self, key: Str) -> Text {
+  if key == "All" { return "{@label()}: All" }
+  if self == :question { question_label(key) } else { key }
+}
+
 fn Basis.narrowed(self, scope: Scope, key: Str) -> Scope {
   :column(column) = self else return Scope { ..scope, question: key }
   group = Group { column, value: key }
@@ -109,8 +115,7 @@ fn group_under(
   claim is_part_under(result, key, basis, scope, study)
   claim is_true_to_label(result, basis, scope, study)
 
-  label = if basis == :question { question_label(key) } else { key }
-  part_of(label, basis.narrowed(scope, key), answers, themes, study)
+  part_of(basis.group_label(key), basis.narrowed(scope, key), answers, themes, study)
 }
 
 // A part for each question or value that has an answer in view.

@@ -12,7 +12,13 @@ test "values are sorted as text, and digits as numbers, with Not given last" {
   var study = study_of(cells.map(((name, _)) => (name, "Late")))
   study.add_values(values_in("Area", cells))
   expect labels(study, Scope {}, :column("Area"))
-    == ["All", "9", "10", "All", "Village", "town", "Not given"]
+    == ["All", "9", "10", "Area: All", "Village", "town", "Not given"]
+}
+
+test "a question that's called All is told from the total" {
+  var study = Study()
+  study.add_answers([Entry { respondent: :named("A"), question: "All", text: "Late" }])
+  expect labels(study, Scope {}, :question) == ["All", "Question: All"]
 }
 
 fn as_sorted(cells: [Str]) -> List<Text> {

@@ -90,7 +90,9 @@ pub spec fn is_part_under(part: Part, key: Text, basis: Basis, scope: Scope, stu
 }
 
 pub spec fn is_true_to_label(part: Part, basis: Basis, scope: Scope, study: Study) -> Bool {
-  is_part_under(part, part.label, basis, scope, study)
+  column: Text = if basis is :column(header) { header } else { "Question" }
+  (part.label != "All" and is_part_under(part, part.label, basis, scope, study))
+    or (part.label == "{column}: All" and is_part_under(part, "All", basis, scope, study))
     or (basis == :question
       and part.label == "No question"
       and is_part_under(part, "", basis, scope, study))
