@@ -1,4 +1,4 @@
-import test_tabs { css, role }
+import test_tabs { BrowserTab, css, role }
 import ./steps { go_to, heading, invent, open_sample, open_survey, selected }
 
 with test_tabs
@@ -19,6 +19,22 @@ test "the arrows select a sentence after a click on a tab, and a tab once it has
   expect selected(tab) == "I stand in the rain and arrive soaked."
   tab.press_in(css("[role=tab][aria-selected=true]"), "left")
   expect heading(tab) == "Answer 19 of 49" and selected(tab) == ""
+}
+
+// Both are read, and it opens at the findings.
+fn open_finished_study() -> BrowserTab {
+  tab = open_survey("id,Why\nA,Late\nB,Slow. Very slow.")
+  invent(tab, "Delays")
+  for _ in 0..2 { tab.press("d") }
+  go_to(tab, "Findings")
+  tab
+}
+
+test "the right arrow selects a sentence of an answer that B has brought back" {
+  tab = open_finished_study()
+  go_to(tab, "Read")
+  for key in ["b", "right"] { tab.press(key) }
+  expect heading(tab) == "Answer 2 of 2" and selected(tab) == "Slow."
 }
 
 test "whatever has a tooltip can be reached by Tab, on every screen" {
