@@ -37,6 +37,24 @@ test "the right arrow selects a sentence of an answer that B has brought back" {
   expect heading(tab) == "Answer 2 of 2" and selected(tab) == "Slow."
 }
 
+test "after a click on any tab, the arrows select in whichever answer comes up" {
+  set_time_limit(120s)
+  tab = open_finished_study()
+  for clicked in ["Read", "Look back", "Findings", "Answers"] {
+    // Undo brings up an answer on Read.
+    go_to(tab, clicked)
+    for key in ["ctrl+z", "right"] { tab.press(key) }
+    expect (clicked, heading(tab), selected(tab)) == (clicked, "Answer 2 of 2", "Slow.")
+    tab.press("d")
+  }
+
+  // The tab that's clicked may be the one that's showing.
+  tab.press("ctrl+z")
+  go_to(tab, "Read")
+  tab.press("left")
+  expect heading(tab) == "Answer 2 of 2" and selected(tab) == "Very slow."
+}
+
 test "whatever has a tooltip can be reached by Tab, on every screen" {
   tab = open_sample()
   for screen in ["Read", "Look back", "Findings", "Answers"] {
