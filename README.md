@@ -80,6 +80,7 @@ These must always hold:
 ## Choosing words and themes
 
 - **Enter invents the theme that you've typed,** unless that's a theme's whole name, capitals aside, or you've moved to another choice. Themes that match in part are listed below it.
+- **The left and right arrows select a sentence,** even just after a click on a screen's tab. They choose a screen only if you've reached the tabs by keyboard, or no answer is shown.
 - **With a finger,** a tap selects a sentence, and a sideways drag selects words once it's lifted. A swipe that scrolls, a touch that stops the page from coasting, and any touch that's interrupted all leave the passage as it was, on Read and on Look back.
 
 This must always hold, and is only tested, with Chromium's emulated touch:
