@@ -135,9 +135,27 @@ These must always hold:
 
 ## Limits
 
+These can miscount people or answers:
+
 - Imported rows with no id are added even if the study has their words, after a warning. So a later export that has no ids counts everyone in it again.
-- People with no id are labeled "#2" and so on. Someone whose id is "#2" is counted apart, but looks the same in the exports.
 - The study keeps no trace of a removed answer. So a later export that still has it brings it back, and if the highest "#" number has gone, the next person with no id may get it.
+- Spaces around a header matter. If a later export has "Why? " for "Why?", that's a new question, and its answers are added again with no warning.
+- Repeated headers are numbered by their order, so a later export has to keep it. An older study that took two such columns as one question keeps them so, and a later export adds the second's answers again, under "Why? (2)".
+- Only the first row is a header. A survey tool's second and third header rows become respondents, and are in every base until you remove them.
+- A pasted cell of two lines becomes two people, unless you tick that it's a table.
+- People with no id are labeled "#2" and so on. Someone whose id is "#2" is counted apart, but looks the same in the exports.
+- Answers that were passed over count on the curve, so a run of repeats can make it say "Leveling off" too soon.
+
+These can lose answers or work:
+
+- Quotation marks quote a cell even between tabs. So `"Never again"` loses its marks. If one answer opens a quotation and a later one ends in a mark, as `14"` does, the rows between become part of the first answer, with no warning.
+- Answers that you've typed in are lost unasked if you try the sample, if you add a file instead, or if another tab starts a study.
+- If two tabs save within a few milliseconds, one's change can be lost with no message.
+- A tab whose work couldn't be stored doesn't take up another tab's change, and can't store its own after that. Download a project file to keep it.
+- Answers doesn't show the question, so one person's same words to two questions look alike there, and you could remove the wrong one.
+
+And there are these:
+
 - A column to compare by can't be renamed or removed, except by Undo. A later file can only reach the values of people who have an id.
 - Removing an answer doesn't alter the files that you've already downloaded, or the copy that the browser keeps of a stored study that was damaged.
 
@@ -146,7 +164,7 @@ These must always hold:
 - **Merging.** A yes to either theme carries over, but a no only does if it was a no to both. So a merge can make a complete count incomplete.
 - **Splitting.** Both halves count as new themes, so a no to the old theme is asked again.
 - **Revisiting.** Opening an answer again doesn't rule it out of newer themes. Removing a theme's last tag from an answer that's been read counts as a no.
-- **Respondents.** Rows with the same id are one person, and capitals matter, though spaces around an id don't. A row or line with no id is a person of its own. The id's column is guessed from its whole header, with an id preferred to an email address, and that to a name. Percentages are of everyone who wrote something, read or not.
+- **Respondents.** Rows with the same id are one person, and capitals matter, though spaces around an id don't. A row or line with no id is a person of its own. Until you've chosen, the id's column is guessed from its whole header, with an id preferred to an email address, and that to a name. Percentages are of everyone who wrote something, read or not.
 - **Likeliest first.** A word counts for more the more the theme's name, note and passages use it, and the fewer answers do. Endings and common words are only recognized in English.
 - **The curve** shows when each of today's themes was invented. A merged theme takes the earlier date, and the second half of a split is new. It's leveling off if none turned up in the last fifth of the answers read, or the last ten if that's more, and otherwise rising. It's neither until there's a theme and ten answers have been reached.
 - **Formulas.** A quotation that looks like a formula is exported exactly too. A spreadsheet might run it, so the page warns you first.

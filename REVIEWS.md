@@ -1,5 +1,7 @@
 # Reviews
 
+All five bugs below have since been fixed, and the owner has settled the questions. Enter and the group called "All" were changed. The rest stay as they are, and README.md's limits name those that can lose or miscount an answer.
+
 ## 2027-01-08, at e972066
 
 I drove the built page in headless Chromium. I tried odd CSV files, the same file twice, repeats with odd capitals, spaces and emoji, all five exports, a project file cut short, removing a study and getting it back, keys under menus and dialogs, two tabs, and storage that was really full. I also tried 10,000 rows of 104 columns, splitting 3,000 passages, and an answer of 9,600 words, and no step took over 3 seconds. In 560 random steps of reading, skipping, looking back, merging, removing and Undo, the comparison and the order of reading matched a separate model. I found two bugs.
