@@ -44,7 +44,7 @@ Two gaps apply to many of the rules:
 | Removing an answer changes no other. | Just that answer goes, unless it's the only one. The rest keep their words, authors, tags and noes. The order of reading closes up. On the curve, each later theme moves one place earlier, and none is left beyond the last answer. | That it's gone from the downloads and the browser's stored study. |
 | You're warned of ids and words that come again. | One warning counts exactly the ids that would answer a question more than once. Another counts exactly the new answers that have the very same text as one in the study, where either has no id. | Which id the warning names. The warning that "Who answered" has changed. |
 | An import loses no answer from the columns that you code. | Every line, or every cell in the chosen columns, becomes one answer just as it's written, unless it's blank. One is only left out if the study already has those words from that person for that question, and just as many times as it has them. | Reading a file into cells. See "Limits" for the files that are misread. |
-| A later file starts with your last choices. | An import keeps its choice for each of its headers, and nothing else changes them. "Who answered" is offered as it last was, if the file has that header, and each other header that's been imported is offered with its last use. | That a longer export then gives the same study as that file alone. The guesses for new headers, and the choices of an older study. |
+| A later file starts with your last choices. | An import keeps its choice for each of its headers, and nothing else changes them. "Who answered" is offered as it last was, if the file has that header. A guess never displaces a header that said who answered, or "Each row is a different person". Any other header that's been imported is offered as coded or compared by exactly if it last was. | That a longer export then gives the same study as that file alone. The guesses for new headers, and the choices of an older study. |
 | Two columns of one file are never one question. | No two columns of a table have the same name, and an answer's question is its column's name. | Which name a repeated header gets. |
 | In any view or cell, a person counts once, and only for answers in it. | The answers in view are just those that meet your choices. A cell's base is the number of different people with an answer in it, and its count is those of them with a passage there. It's complete exactly when all its answers have been considered. Each group has just the answers in view that come under its label, and no answer is left out. Only the total is labeled "All". Every theme has a row, ranked by its count in view. | The order of the groups, and that none is empty. The mark "small base", and how long a choice lasts. |
 | A column's groups add up to All. | They do in the bases, and in each theme's counts, in any view. | |

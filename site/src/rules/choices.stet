@@ -92,8 +92,14 @@ pub fn offered_columns(sheet: Sheet, last: Choices) -> Columns {
     if last.who == Who.header(header) { result.respondent == at }
   }
 
-  // Otherwise it's a header that once said so. Only if there's none can it be a new one, and not
-  // then if she chose that each row is a different person.
+  // Otherwise it's a header that said so when it was last imported, if the file has one.
+  claim if sheet.headers.any(header => last.uses.get(header) == :who_answered) {
+    result.respondent is some(at)
+      and sheet.headers.get(at) is some(header)
+      and (last.who == Who.header(header) or last.uses.get(header) == :who_answered)
+  }
+
+  // Only a new header is guessed to be the id, and none if she chose that each row is a person.
   claim every at, header in sheet.headers {
     if result.respondent == at and last.who != Who.header(header) {
       last.uses.get(header) == :who_answered
