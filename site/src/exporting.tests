@@ -1,5 +1,8 @@
-import test_tabs
-import ./steps { export_as, invent, open_bus_study, open_project, open_sample, open_survey, pick }
+import test_tabs { open_tab }
+import ./steps {
+  area_file, drop_file, export_as, go_to, invent, open_bus_study, open_project, open_sample,
+  open_survey, pick,
+}
 
 with test_tabs
 
@@ -95,4 +98,34 @@ test "every export follows the view and is named for it, but a project file is w
     == ["Drivers,1,1,Complete,", `Fares,0,1,"Incomplete, 1 to consider",`]
   expect respondents.text() == "\u{feff}Respondent,Area,Drivers,Fares\r\nA,Town,1,\r\n"
   expect project.name == "Untitled survey project.json" and project.text().contains("More buses")
+}
+
+test "just the tables have a byte order mark, and just the comparison is named for its basis" {
+  set_time_limit(120s)
+  tab = open_tab("/")
+  drop_file(tab, "survey.csv", area_file)
+  for step in ["Compare by Area", "Start reading"] { tab.click(step) }
+  invent(tab, "Fares")
+  for _ in 0..2 { tab.press("d") }
+  go_to(tab, "Findings")
+  pick(tab, "Compare by", "Area")
+  for item in [
+    "Report with quotations (text)",
+    "Quotations (CSV)",
+    "Theme counts (CSV)",
+    "Respondents by theme (CSV)",
+    "Comparison (CSV)",
+  ] {
+    export_as(tab, item)
+  }
+
+  for step in ["Study", "Save a project file"] { tab.click(step) }
+  expect tab.downloads().map(file => (file.name, file.body.starts_with("\u{feff}"))) == [
+    ("Untitled survey report.txt", false),
+    ("Untitled survey quotations.csv", true),
+    ("Untitled survey counts.csv", true),
+    ("Untitled survey respondents.csv", true),
+    ("Untitled survey (by Area) comparison.csv", true),
+    ("Untitled survey project.json", false),
+  ]
 }

@@ -1,6 +1,8 @@
 import test_tabs { BrowserTab, css, open_tab, role }
 import ./rules/project { read_project }
-import ./steps { answer_shown, drop_file, heading, open_sample, open_survey, stored_study }
+import ./steps {
+  answer_shown, area_file, drop_file, heading, open_sample, open_survey, stored_study,
+}
 
 with test_tabs
 
@@ -12,13 +14,14 @@ fn stored_answers(tab: BrowserTab) -> List<Text> {
   study.answers.map(it => "{it.respondent.label()} | {it.question} | {it.text}")
 }
 
+fn preview(tab: BrowserTab) -> List<Text> { tab.texts(css(".preview > *")) }
+
 test "pasted lines become a study, and blank ones can't start one" {
   tab = open_tab("/")
   tab.type("Paste the answers", " \n")
   expect tab.is_disabled("Start reading")
   tab.type("Paste the answers", "Late, again\n\nDear")
-  expect tab.texts(css(".preview > *"))
-    == ["2 answers from 2 respondents", "#1 Late, again", "#2 Dear"]
+  expect preview(tab) == ["2 answers from 2 respondents", "#1 Late, again", "#2 Dear"]
   tab.click("Start reading")
   expect heading(tab) == "Answer 1 of 2" and answer_shown(tab) == "Late, again"
   expect tab.is_disabled("Previous")
@@ -146,4 +149,59 @@ test "commas in a question don't split a file that has tabs or semicolons" {
     "A | What of the fares, seats, and drivers? | Too dear, and the seats are always dirty",
     "B | What of the fares, seats, and drivers? | Fine, but the drivers can be rude",
   ]
+}
+
+test "a column has its tick again once it no longer says who answered" {
+  set_time_limit(120s)
+  tab = open_tab("/")
+  drop_file(tab, "survey.csv", area_file)
+  tab.click("Compare by Area")
+  tab.type("Who answered", "Area")
+  expect preview(tab) == [
+    "2 answers from 2 respondents",
+    "Town The fares are far too dear",
+    "Village It is always so very late",
+  ]
+  expect tab.count(css("form .alert")) == 0
+  tab.type("Who answered", "id")
+  expect tab.is_checked("Compare by Area")
+  expect tab.texts(css("form .alert")) == ["2 people gain or change a value."]
+  tab.type("Who answered", "Why")
+  expect tab.is_disabled("Start reading")
+  tab.type("Who answered", "id")
+  expect tab.is_checked(role(:checkbox, "Why"))
+}
+
+test "her choice of columns lasts while a pasted table's headers do" {
+  set_time_limit(120s)
+  longer = "{area_file}\nC,Town,I can never get a seat"
+  tab = open_tab("/")
+  tab.type("Paste the answers", area_file)
+  for step in ["It's a table with a header row", "Compare by Area"] { tab.click(step) }
+  tab.type("Paste the answers", longer)
+  expect tab.is_checked("Compare by Area") and preview(tab)[0] == "3 answers from 3 respondents"
+  tab.type("Paste the answers", longer.replace("Area", "Zone"))
+  expect not tab.is_checked("Compare by Zone") and not tab.is_checked("Compare by Why")
+
+  // It outlasts a spell of not being a table, too.
+  tab.click("It's a table with a header row")
+  tab.type("Paste the answers", area_file)
+  tab.click("It's a table with a header row")
+  expect tab.is_checked("Compare by Area")
+}
+
+test "a text file is read as lines, and removing it brings back what was pasted" {
+  tab = open_tab("/")
+  tab.type("Paste the answers", "Late\nDear")
+  drop_file(tab, "NOTES.TXT", area_file)
+  expect preview(tab)[..2] == ["3 answers from 3 respondents", "#1 id,Area,Why"]
+  tab.click("It's a table with a header row")
+  expect preview(tab) == [
+    "2 answers from 2 respondents",
+    "A The fares are far too dear",
+    "B It is always so very late",
+  ]
+  tab.click("Remove the file")
+  expect not tab.is_checked("It's a table with a header row")
+  expect preview(tab) == ["2 answers from 2 respondents", "#1 Late", "#2 Dear"]
 }

@@ -163,6 +163,8 @@ test "a stored study that's damaged is reported" {
   tab.store(:unsent, "study", "[")
   tab.reload()
   expect tab.has_text(role(:alert), "is damaged")
+  tab.click("Download what was stored")
+  expect tab.downloads().map(file => file.name) == ["damaged study.json"]
 }
 
 test "it can be downloaded, so that the work in it can be rescued" {

@@ -1,5 +1,5 @@
 // Reads back a study that's long enough to show a list being cut short on its way to the page.
-import test_tabs { BrowserTab, css, in_row }
+import test_tabs { BrowserTab, css, in_row, open_tab }
 import ./rules/fixtures { invent, study_of, tag_words }
 import ./rules/project { write_project }
 import ./steps {
@@ -133,4 +133,18 @@ test "the last of a very long list of quotations can be scrolled to" {
   expect tab.is_visible("300 quotations") and tab.texts(css("blockquote"))[..3] == names[..3]
   tab.scroll_by(css("#quotations ul"), 0, 100_000)
   expect tab.texts(css("blockquote")).last() == "R299"
+}
+
+test "thousands have commas in what the page says of repeats and the curve, and not in the report" {
+  set_time_limit(120s)
+  tab = open_tab("/")
+  tab.paste("Paste the answers", "Late\n{"N/A\n".repeat(1200)}")
+  tab.click("Start reading")
+  steps.invent(tab, "Delays")
+  for step in ["Skip repeats", "Done, next answer", "Done, next answer"] { tab.click(step) }
+  expect tab.is_visible("Passed over 1,199 repeats.")
+  expect tab.is_visible("No new theme in the last 1,200 answers.")
+  report = exported_lines(tab, "Report with quotations (text)")
+  expect report.has("No new theme in the last 1200 answers.")
+  expect report.has("Respondents: 1 of 1201 (0%). Complete.")
 }

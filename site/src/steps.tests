@@ -73,6 +73,12 @@ pub fn stored_study(tab: BrowserTab) -> Text {
   tab.stored(:unsent, "study") else panic("a study is open")
 }
 
+pub const area_file = """
+  id,Area,Why
+  A,Town,The fares are far too dear
+  B,Village,It is always so very late
+  """
+
 pub const bus_file = """
   id,Area,Like,Change
   A,Town,Kind drivers,Rude drivers

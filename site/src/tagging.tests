@@ -1,5 +1,5 @@
 import test_tabs { BrowserTab, css }
-import ./steps { heading, invent, open_sample, open_survey, selected, word }
+import ./steps { area_file, heading, invent, open_sample, open_survey, selected, word }
 
 with test_tabs
 
@@ -124,4 +124,18 @@ test "the keys can select any run of words that a drag can, however the signs ar
 
   tab.press("{held}?")
   expect tab.has_text(css("dialog"), "Start a word later")
+}
+
+test "a drag ends wherever the button is let go, and a right click selects nothing" {
+  tab = open_survey(area_file)
+  tab.hover(word("fares"))
+  tab.pointer_down()
+  tab.point_at(word("too"), 4.0, 8.0)
+  tab.point_at(css("h1"), 4.0, 4.0)
+  tab.pointer_up()
+  expect selected(tab) == "fares are far too"
+  tab.hover(word("dear"))
+  expect selected(tab) == "fares are far too"
+  tab.right_click(word("dear"))
+  expect selected(tab) == "fares are far too"
 }

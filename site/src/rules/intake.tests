@@ -20,6 +20,12 @@ test "each line that isn't blank is a new person, kept as it was written" {
   ]
 }
 
+test "a line or a cell with just a zero-width character is an answer" {
+  expect entries_from_lines("\u{200b}\n\u{feff}", 1).map(it => it.text) == ["\u{200b}"]
+  sheet = read_sheet("id,why\nA,\u{200b}\nB,\u{feff}")
+  expect sheet.entries(guess(sheet), 1).map(it => it.text) == ["\u{200b}"]
+}
+
 test "a sheet's id and free text are found, and a row is one person" {
   sheet = read_sheet(export)
   expect guess(sheet) == Columns { respondent: 1, answers: [2, 3] }
