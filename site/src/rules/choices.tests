@@ -1,4 +1,4 @@
-import ./intake { next_number, only_new, read_sheet }
+import ./intake { intake_of_sheet, read_sheet }
 import ./project { read_project, write_project }
 import ./study { Batch }
 
@@ -11,12 +11,7 @@ fn sheet_of(headers: Str) -> Sheet {
 }
 
 fn add_table(edit study: Study, sheet: Sheet, columns: Columns) {
-  first_number = next_number(study.answers)
-  study.add(Batch {
-    entries: only_new(sheet.entries(columns, first_number), study.answers),
-    values: sheet.values(columns, first_number),
-    choices: choices_in(sheet, columns),
-  })
+  study.add(intake_of_sheet(sheet, columns, study).batch)
 }
 
 // Each import is a header row, in which the name of its use follows each header and a colon.

@@ -2,9 +2,9 @@
 import unicode
 import ./answer { Answer, Respondent }
 import ./cells { Unreadable, read_cells }
-import ./choices { Use }
+import ./choices { Use, choices_in }
 import ./groups { Value }
-import ./study { Entry }
+import ./study { Batch, Entry, Study }
 
 // Every row has a cell for each header.
 pub type Sheet { pub readonly headers: List<Text>, pub readonly rows: List<List<Text>> }
@@ -33,6 +33,26 @@ pub fn Columns.use_of(self, column: Int) -> Use {
 pub fn is_blank(text: Str) -> Bool { unicode.trim(text).is_empty() }
 
 spec fn has_words(text: Str) -> Bool { unicode.trim(text).size > 0 }
+
+// What an import would bring, and how many of its answers the study already has.
+pub data Intake { batch: Batch, left_out: Int = 0 }
+
+// Each line is from a new person, so none is left out.
+pub fn intake_of_lines(text: Str, study: Study) -> Intake {
+  Intake { batch: Batch { entries: entries_from_lines(text, next_number(study.answers)) } }
+}
+
+pub fn intake_of_sheet(sheet: Sheet, columns: Columns, study: Study) -> Intake {
+  first_number = next_number(study.answers)
+  found = sheet.entries(columns, first_number)
+  batch = Batch {
+    entries: only_new(found, study.answers),
+    values: sheet.values(columns, first_number),
+    choices: choices_in(sheet, columns),
+  }
+
+  Intake { left_out: found.size - batch.entries.size, batch }
+}
 
 // The number for the next person who comes without an id.
 pub fn next_number(answers: [Answer]) -> Int {

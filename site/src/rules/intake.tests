@@ -1,6 +1,5 @@
 import csv
 import ./choices { Choices, offered_columns }
-import ./study { Study }
 
 const export = """
   Store name,Respondent ID,Why?,Anything else?
@@ -171,10 +170,10 @@ test "a table that's written with no quoting reads back exactly, whatever its he
 test "importing again skips the people who have ids, and notices those who don't" {
   sheet = read_sheet(export)
   var study = Study()
-  study.add_answers(sheet.entries(guess(sheet), 1))
-  again = only_new(sheet.entries(guess(sheet), next_number(study.answers)), study.answers)
-  expect again.map(entry => entry.respondent.label()) == ["#4", "#4"]
-  expect count_lookalikes(again, study.answers) == 2
+  study.add(intake_of_sheet(sheet, guess(sheet), study).batch)
+  again = intake_of_sheet(sheet, guess(sheet), study)
+  expect again.batch.entries.map(entry => entry.respondent.label()) == ["#4", "#4"]
+  expect again.left_out == 2 and count_lookalikes(again.batch.entries, study.answers) == 2
 }
 
 test "someone who gives the same words again in a longer export has both answers" {

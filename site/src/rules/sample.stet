@@ -1,8 +1,7 @@
 // A made-up survey, coded as far as the moment when a new theme sends its reader back.
 import ./answer { Span, Tag }
-import ./choices { choices_in }
-import ./intake { Columns, read_sheet }
-import ./study { Batch, Study, Wording }
+import ./intake { Columns, intake_of_sheet, read_sheet }
+import ./study { Study, Wording }
 
 const survey: Str = embed "sample.csv"
 const columns = Columns { respondent: 0, groups: [1], answers: [2, 3] }
@@ -41,12 +40,7 @@ const passages: List<(Int, Topic, Text)> = [
 pub fn sample() -> Study {
   sheet = read_sheet(survey) catch _ { panic("the sample is a well-formed table") }
   var study = Study("Town bus survey")
-  study.add(Batch {
-    entries: sheet.entries(columns, 1),
-    values: sheet.values(columns, 1),
-    choices: choices_in(sheet, columns),
-  })
-
+  study.add(intake_of_sheet(sheet, columns, study).batch)
   for at in 0..read_so_far {
     for (place, topic, passage) in passages {
       if place == at { tag_passage(edit study, at, topic, passage) }

@@ -1,9 +1,9 @@
 // Takes answers from pasted text or a file, and shows how they'll be read before they're added.
 import icons { Icon }
 import uploads
-import ../rules/choices { Choices, Use, Who, choices_in, last_choices, offered_columns }
+import ../rules/choices { Choices, Use, Who, last_choices, offered_columns }
 import ../rules/groups { people_moved, people_with_two_values }
-import ../rules/intake { Columns, Sheet }
+import ../rules/intake { Columns, Intake, Sheet, count_lookalikes, intake_of_lines, intake_of_sheet, is_blank, read_sheet, repeated_ids }
 import ../rules/study { Batch, Entry }
 import ../session
 import ./unstored { AskBeforeLeaving }
@@ -17,8 +17,8 @@ data ChosenFile { name: Text, text: Text }
 type Source = lines | sheet(Sheet) | unreadable(Text)
 
 fn source_of(text: Str, is_table: Bool) -> Source {
-  if not is_table or intake.is_blank(text) { return :lines }
-  :sheet(intake.read_sheet(text) catch problem { return :unreadable(problem.reason) })
+  if not is_table or is_blank(text) { return :lines }
+  :sheet(read_sheet(text) catch problem { return :unreadable(problem.reason) })
 }
 
 // `children` are any fields that go above the answers.
@@ -39,19 +39,13 @@ pub view ImportForm(verb: Str, edit pasted: Text, on.add: Batch, children: view(
     else => Columns { respondent: none, answers: [] }
   }
 
-  live first_number = intake.next_number(session.study.answers)
-  live found: List<Entry> = match @source {
-    :lines => intake.entries_from_lines(@text, @first_number)
-    :sheet(sheet) => sheet.entries(@columns, @first_number)
-    :unreadable(_) => []
+  live intake = match @source {
+    :lines => intake_of_lines(@text, session.study)
+    :sheet(sheet) => intake_of_sheet(sheet, @columns, session.study)
+    :unreadable(_) => Intake { batch: Batch { entries: [] } }
   }
 
-  live batch = Batch {
-    entries: intake.only_new(@found, session.study.answers),
-    values: if @source is :sheet(sheet) { sheet.values(@columns, @first_number) } else { [] },
-    choices: if @source is :sheet(sheet) { choices_in(sheet, @columns) } else { Choices {} },
-  }
-
+  live batch = @intake.batch
   live moved = people_moved(@batch, session.study).size
   live can_add = not @batch.entries.is_empty() or @moved > 0
 
@@ -108,7 +102,7 @@ pub view ImportForm(verb: Str, edit pasted: Text, on.add: Batch, children: view(
       />
       :unreadable(reason) => <p class="alert danger" role="alert">{reason}</p>
     }
-    <Preview entries={@batch.entries} skipped={@found.size - @batch.entries.size}/>
+    <Preview entries={@batch.entries} skipped={@intake.left_out}/>
     if not @batch.values.is_empty() { <ValuesPreview batch={@batch} moved={@moved}/> }
     <footer><button class="primary" disabled={not @can_add}>{verb}</button></footer>
   </form>
@@ -167,8 +161,8 @@ view ColumnPicker(headers: [Text], columns: Columns, displaced: Who?, on.choose:
 
 view Preview(entries: [Entry], skipped: Int) {
   live people = Set.of(entries.map(entry => entry.respondent)).size
-  live lookalikes = intake.count_lookalikes(entries, session.study.answers)
-  live repeated = intake.repeated_ids(entries, session.study.answers).keys()
+  live lookalikes = count_lookalikes(entries, session.study.answers)
+  live repeated = repeated_ids(entries, session.study.answers).keys()
 
   if not entries.is_empty() {
     <div class="preview">
