@@ -1,11 +1,28 @@
 // What she chose for each column that has been imported, and so what a file's form starts with.
 import unicode
 import ./answer { Respondent }
-import ./intake { Columns, Sheet }
+import ./intake { Sheet }
 import ./scope { questions }
 import ./study { Study }
 
 pub type Use = who_answered | coded | compared | unused
+
+// What a column is ticked for. It can't be both coded and compared by.
+pub type Tick = Use where it != :who_answered
+
+// Her choices for one table, by position. The column that says who answered keeps its tick out of
+// sight, and has it again if she picks another.
+pub data Columns { respondent: Int?, ticks: List<Tick> }
+
+pub fn Columns.use_of(self, column: Int) -> Use {
+  if column == @respondent { :who_answered } else { @ticks.get(column) else :unused }
+}
+
+pub fn Columns.with_tick(self, column: Int, tick: Tick) -> Columns {
+  var changed = copy self
+  changed.ticks[column] = tick
+  changed
+}
 
 // A choice under "Who answered".
 pub type Who = each_row | header(Text)
@@ -115,20 +132,26 @@ pub fn offered_columns(sheet: Sheet, last: Choices) -> Columns {
   }
 
   respondent = offered_respondent(sheet, last)
-  others = positions(sheet).filter(at => at != respondent)
-  var answers = others.filter(at => match last.uses.get(sheet.headers[at]) {
-    some(use) => use == :coded
-    none => average_words(sheet, at) >= prose_words
+  var ticks: List<Tick> = List.filled_by(sheet.headers.size, at => {
+    if at == respondent { :unused } else { offered_tick(sheet, at, last) }
   })
 
-  if answers.is_empty()
+  others = positions(sheet).filter(at => at != respondent)
+  if not ticks.has(:coded)
       and others.max_by(at => (average_words(sheet, at), at)) is some(wordiest)
       and not last.uses.has(sheet.headers[wordiest]) {
-    answers.push(wordiest)
+    ticks[wordiest] = :coded
   }
 
-  groups = others.filter(at => last.uses.get(sheet.headers[at]) == :compared)
-  Columns { respondent, answers, groups }
+  Columns { respondent, ticks }
+}
+
+fn offered_tick(sheet: Sheet, column: Int, last: Choices) -> Tick {
+  match last.uses.get(sheet.headers[column]) {
+    some(:who_answered) => :unused
+    some(use) => use
+    none => if average_words(sheet, column) >= prose_words { :coded } else { :unused }
+  }
 }
 
 fn offered_respondent(sheet: Sheet, last: Choices) -> Int? {

@@ -1,3 +1,4 @@
+import ./fixtures { id_and_answer }
 import ./intake { intake_of_sheet, read_sheet }
 import ./project { read_project, write_project }
 import ./study { Batch }
@@ -14,6 +15,10 @@ fn add_table(edit study: Study, sheet: Sheet, columns: Columns) {
   study.add(intake_of_sheet(sheet, columns, study).batch)
 }
 
+fn tick_named(name: Str?) -> Tick {
+  if name == "coded" { :coded } else if name == "compared" { :compared } else { :unused }
+}
+
 // Each import is a header row, in which the name of its use follows each header and a colon.
 fn offered_after(imports: [Str], headers: Str) -> Text {
   var study = Study()
@@ -22,8 +27,7 @@ fn offered_after(imports: [Str], headers: Str) -> Text {
     sheet = sheet_of(parts.map(part => part.0).join(","))
     columns = Columns {
       respondent: parts.find_where(part => part.1 == "who_answered"),
-      answers: positions(sheet).filter(at => parts[at].1 == "coded"),
-      groups: positions(sheet).filter(at => parts[at].1 == "compared"),
+      ticks: parts.map(part => tick_named(part.1)),
     }
 
     add_table(edit study, sheet, columns)
@@ -65,9 +69,7 @@ test "a header keeps its use through a file that lacks it, and the latest who an
 
 test "an older study's id isn't taken to be a column that only has the same numbers" {
   var study = Study()
-  study.add_answers(
-    read_sheet("ID,Why\n1,Late\n2,Slow").entries(Columns { respondent: 0, answers: [1] }, 1)
-  )
+  study.add_answers(read_sheet("ID,Why\n1,Late\n2,Slow").entries(id_and_answer, 1))
   (longer, next_wave) = ("Score,No,Why\n2,1,Late\n2,2,Slow\n1,3,Dear", "Score,No,Why\n1,3,Dear")
   expect last_choices(study, read_sheet(longer)).who == Who.header("No")
   expect last_choices(study, read_sheet(next_wave)).who is none
@@ -86,14 +88,13 @@ test "a longer export, as it's offered, gives what that file alone would" (
   first_rows: List<[Pick; 5]>,
   more_rows: List<[Pick; 5]>,
   is_by_customer: Bool,
-  uses: [Use; 5],
+  ticks: [Tick; 5],
   coded: Pick,
 ) {
-  var columns = Columns { respondent: if is_by_customer { 1 } else { 0 }, answers: [] }
-  for at, use in uses { columns = columns.with_use(at, use) }
+  drawn = Columns { respondent: if is_by_customer { 1 } else { 0 }, ticks: ticks[..] }
 
   // A study can't start without an answer.
-  columns = columns.with_use(2 + coded, :coded)
+  columns = drawn.with_tick(2 + coded, :coded)
   opening: List<[Pick; 5]> = [[0, 0, 0, 0, 0]]
 
   var begun = Study(), whole = Study()

@@ -1,7 +1,11 @@
 // Helpers that the rules' tests share.
 import ./answer { Span, Tag, ThemeId }
+import ./choices { Columns }
 import ./groups { Value }
 import ./study { Entry, Study, Wording }
+
+// For a table whose first column says who answered, and whose second is coded.
+pub const id_and_answer = Columns { respondent: 0, ticks: [:unused, :coded] }
 
 // A study of these answers, each given as its respondent and its text.
 pub fn study_of(rows: [(Str, Str)]) -> Study {

@@ -2,7 +2,7 @@
 import unicode
 import ./answer { Answer, Respondent }
 import ./cells { Unreadable, read_cells }
-import ./choices { Use, choices_in }
+import ./choices { Columns, choices_in }
 import ./groups { Value }
 import ./study { Batch, Entry, Study }
 
@@ -10,25 +10,6 @@ import ./study { Batch, Entry, Study }
 pub type Sheet { pub readonly headers: List<Text>, pub readonly rows: List<List<Text>> }
   // A study knows a column by its header, so two columns of one file never have the same one.
   claim @headers.all_distinct(header => header)
-
-// Which column says who answered, which ones hold answers, and which ones are to compare by.
-pub data Columns { respondent: Int?, answers: List<Int>, groups: List<Int> = [] }
-
-// A column has only one use, so ticking it for one unticks it for the other.
-pub fn Columns.with_use(self, column: Int, use: Use) -> Columns {
-  var changed = copy self
-  changed.answers.retain(other => other != column)
-  changed.groups.retain(other => other != column)
-  if use == :coded { changed.answers.push(column) }
-  if use == :compared { changed.groups.push(column) }
-  changed
-}
-
-pub fn Columns.use_of(self, column: Int) -> Use {
-  if column == @respondent { return :who_answered }
-  if @answers.has(column) { return :coded }
-  if @groups.has(column) { :compared } else { :unused }
-}
 
 pub fn is_blank(text: Str) -> Bool { unicode.trim(text).is_empty() }
 
@@ -122,7 +103,7 @@ fn column_names(written: [Text]) -> List<Text> {
 }
 
 spec fn is_answer_cell(columns: Columns, row: [Text], column: Int) -> Bool {
-  columns.answers.has(column)
+  columns.ticks.get(column) == :coded
     and column != columns.respondent
     and has_words(row.get(column) else "")
 }
@@ -143,8 +124,8 @@ spec fn Sheet.is_author(
   }
 }
 
-fn Columns.author_of(self, row: [Text], number: Int) -> Respondent {
-  id = if @respondent is some(column) { unicode.trim(row[column]) } else { "" }
+fn author_of(row: [Text], columns: Columns, number: Int) -> Respondent {
+  id = if columns.respondent is some(column) { unicode.trim(row[column]) } else { "" }
   if id.is_empty() { :numbered(number) } else { :named(id) }
 }
 
@@ -186,7 +167,7 @@ pub fn Sheet.entries(self, columns: Columns, first_number: Int) -> List<Entry> {
 
   var entries = List<Entry>()
   for at, row in @rows {
-    respondent = columns.author_of(row, first_number + at)
+    respondent = author_of(row, columns, first_number + at)
     for column, text in row {
       if columns.use_of(column) == :coded and not is_blank(text) {
         entries.push(Entry { respondent, question: @headers[column], text })
@@ -213,7 +194,7 @@ spec fn Sheet.is_value_for(
 }
 
 spec fn is_group_column(columns: Columns, column: Int) -> Bool {
-  columns.groups.has(column) and column != columns.respondent and not columns.answers.has(column)
+  columns.ticks.get(column) == :compared and column != columns.respondent
 }
 
 // Every cell of the columns to compare by, row by row.
@@ -234,7 +215,7 @@ pub fn Sheet.values(self, columns: Columns, first_number: Int) -> List<Value> {
 
   var values = List<Value>()
   for at, row in @rows {
-    respondent = columns.author_of(row, first_number + at)
+    respondent = author_of(row, columns, first_number + at)
     for column, text in row {
       if columns.use_of(column) == :compared {
         values.push(Value { respondent, column: @headers[column], text: unicode.trim(text) })

@@ -1,5 +1,6 @@
 import csv
 import ./choices { Choices, offered_columns }
+import ./fixtures { id_and_answer }
 
 const export = """
   Store name,Respondent ID,Why?,Anything else?
@@ -27,7 +28,7 @@ test "a line or a cell with just a zero-width character is an answer" {
 
 test "a sheet's id and free text are found, and a row is one person" {
   sheet = read_sheet(export)
-  expect guess(sheet) == Columns { respondent: 1, answers: [2, 3] }
+  expect guess(sheet) == Columns { respondent: 1, ticks: [:unused, :unused, :coded, :coded] }
   entries = sheet.entries(guess(sheet), 1)
   expect entries.map(entry => entry.respondent.label()) == ["A1", "A1", "#2", "#2"]
   expect entries[0].text == "  It's \"fine\", I suppose\nbut slow"
@@ -64,7 +65,8 @@ test "the guess finds each person and their words, whatever else the sheet says 
 }
 
 test "with only short answers, the wordiest column is offered" {
-  expect guess(read_sheet("Why\tAge\nToo dear\t40")) == Columns { respondent: none, answers: [0] }
+  expect guess(read_sheet("Why\tAge\nToo dear\t40"))
+    == Columns { respondent: none, ticks: [:coded, :unused] }
 }
 
 test "a header that comes again is numbered from the left, past the names that the file has" {
@@ -80,7 +82,7 @@ test "a header that comes again is numbered from the left, past the names that t
 
 test "columns to compare by are their own too, even with the header of one that's coded" {
   sheet = read_sheet("id,Other,Other,Other\nA,Late,Town,Old")
-  columns = Columns { respondent: 0, answers: [1], groups: [2, 3] }
+  columns = Columns { respondent: 0, ticks: [:unused, :coded, :compared, :compared] }
   expect sheet.values(columns, 1).map(it => "{it.column}: {it.text}")
     == ["Other (2): Town", "Other (3): Old"]
 }
@@ -113,7 +115,7 @@ test "cells that are copied from a spreadsheet may open with a quotation mark, a
 test "any cell comes through unchanged" (cell: Text) {
   var text = "id,why\r\n0,Fine\r\n"
   csv.add_exact_row(edit text, ["1", "x{cell}"], ',')
-  expect read_sheet(text).entries(Columns { respondent: 0, answers: [1] }, 1)[1].text == "x{cell}"
+  expect read_sheet(text).entries(id_and_answer, 1)[1].text == "x{cell}"
 }
 
 const marks = [",", ";", "\t", "|", "\"", "\n", " "]
@@ -178,15 +180,14 @@ test "importing again skips the people who have ids, and notices those who don't
 
 test "someone who gives the same words again in a longer export has both answers" {
   var study = Study()
-  columns = Columns { respondent: 0, answers: [1] }
-  study.add_answers(read_sheet("id,why\nA,Late\nB,Slow").entries(columns, 1))
-  longer = read_sheet("id,why\nA,Late\nB,Slow\nC,Dear\nA,Late").entries(columns, 1)
+  study.add_answers(read_sheet("id,why\nA,Late\nB,Slow").entries(id_and_answer, 1))
+  longer = read_sheet("id,why\nA,Late\nB,Slow\nC,Dear\nA,Late").entries(id_and_answer, 1)
   expect only_new(longer, study.answers) == longer[2..]
 }
 
 test "ids are one person only if they differ by nothing but the spaces around them" {
   sheet = read_sheet("id,why\na,x\nA,x\n a\u{a0},x\n01,x\n1,x\na b,x\na  b,x\n#9,x\n ,x\n,x")
-  expect sheet.entries(Columns { respondent: 0, answers: [1] }, 1).map(it => it.respondent) == [
+  expect sheet.entries(id_and_answer, 1).map(it => it.respondent) == [
     :named("a"), :named("A"), :named("a"), :named("01"), :named("1"), :named("a b"), :named("a  b"),
     :named("#9"), :numbered(9), :numbered(10),
   ]
@@ -205,7 +206,7 @@ test "every row of a long sheet comes through once, whatever its separator and l
 
 test "an id is warned of just when a new answer has its question again, in the file's order" {
   var study = Study()
-  columns = Columns { respondent: 0, answers: [1, 2] }
+  columns = Columns { respondent: 0, ticks: [:unused, :coded, :coded] }
   study.add_answers(read_sheet("id,why\nA,Late\nB,Slow").entries(columns, 1))
   (file, expected) = each(
     ("id,why\nA,Late\nC,Late", ""),

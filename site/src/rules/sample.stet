@@ -1,10 +1,11 @@
 // A made-up survey, coded as far as the moment when a new theme sends its reader back.
 import ./answer { Span, Tag }
-import ./intake { Columns, intake_of_sheet, read_sheet }
+import ./choices { Columns }
+import ./intake { intake_of_sheet, read_sheet }
 import ./study { Study, Wording }
 
 const survey: Str = embed "sample.csv"
-const columns = Columns { respondent: 0, groups: [1], answers: [2, 3] }
+const columns = Columns { respondent: 0, ticks: [:unused, :compared, :coded, :coded] }
 const read_so_far = 18
 
 table Topic   | title: Str            | note: Str {

@@ -1,9 +1,9 @@
 // Takes answers from pasted text or a file, and shows how they'll be read before they're added.
 import icons { Icon }
 import uploads
-import ../rules/choices { Choices, Use, Who, last_choices, offered_columns }
+import ../rules/choices { Choices, Columns, Tick, Who, last_choices, offered_columns }
 import ../rules/groups { people_moved, people_with_two_values }
-import ../rules/intake { Columns, Intake, Sheet, count_lookalikes, intake_of_lines, intake_of_sheet, is_blank, read_sheet, repeated_ids }
+import ../rules/intake { Intake, Sheet, count_lookalikes, intake_of_lines, intake_of_sheet, is_blank, read_sheet, repeated_ids }
 import ../rules/study { Batch, Entry }
 import ../session
 import ./unstored { AskBeforeLeaving }
@@ -36,7 +36,7 @@ pub view ImportForm(verb: Str, edit pasted: Text, on.add: Batch, children: view(
   live columns = match (@source, @choice) {
     (:sheet(sheet), some((headers, chosen))) if headers == sheet.headers => chosen
     (:sheet(sheet), _) => offered_columns(sheet, @last)
-    else => Columns { respondent: none, answers: [] }
+    else => Columns { respondent: none, ticks: [] }
   }
 
   live intake = match @source {
@@ -110,10 +110,6 @@ pub view ImportForm(verb: Str, edit pasted: Text, on.add: Batch, children: view(
 
 // `displaced` is who answered last time, if that isn't what's chosen now.
 view ColumnPicker(headers: [Text], columns: Columns, displaced: Who?, on.choose: Columns) {
-  fn tick(column: Int, use: Use, is_ticked: Bool) {
-    on.choose(columns.with_use(column, if is_ticked { use } else { :unused }))
-  }
-
   <label>
     "Who answered"
     <select
@@ -130,28 +126,21 @@ view ColumnPicker(headers: [Text], columns: Columns, displaced: Who?, on.choose:
       "Last time, “Who answered” was “{name}”. With another choice, people who are already in the study may be counted twice."
     </p>
   }
+  <TickList tick={:coded} headers={headers} columns={columns} on.choose={on.choose(value)}/>
+  <TickList tick={:compared} headers={headers} columns={columns} on.choose={on.choose(value)}/>
+}
+
+// A box for each column but the one that says who answered.
+view TickList(tick: Tick, headers: [Text], columns: Columns, on.choose: Columns) {
   <fieldset>
-    <legend>"Columns to code"</legend>
+    <legend>if tick == :coded { "Columns to code" } else { "Columns to compare by" }</legend>
     for column, header in headers if column != columns.respondent key column {
       <label>
         <input
           type="checkbox"
-          checked={columns.answers.has(column)}
-          on.change={tick(column, :coded, checked)}
-        />
-        {header}
-      </label>
-    }
-  </fieldset>
-  <fieldset>
-    <legend>"Columns to compare by"</legend>
-    for column, header in headers if column != columns.respondent key column {
-      <label>
-        <input
-          type="checkbox"
-          aria-label="Compare by {header}"
-          checked={columns.groups.has(column)}
-          on.change={tick(column, :compared, checked)}
+          aria-label={if tick == :compared { "Compare by {header}" } else { none }}
+          checked={columns.use_of(column) == tick}
+          on.change={on.choose(columns.with_tick(column, if checked { tick } else { :unused }))}
         />
         {header}
       </label>
