@@ -18,6 +18,10 @@ pub fn Columns.use_of(self, column: Int) -> Use {
   if column == @respondent { :who_answered } else { @ticks.get(column) else :unused }
 }
 
+pub fn Columns.who_in(self, sheet: Sheet) -> Who {
+  if @respondent is some(at) { :header(sheet.headers[at]) } else { :each_row }
+}
+
 pub fn Columns.with_tick(self, column: Int, tick: Tick) -> Columns {
   var changed = copy self
   changed.ticks[column] = tick
@@ -68,8 +72,7 @@ pub fn choices_in(sheet: Sheet, columns: Columns) -> Choices {
 
   var uses = Map<Text, Use>()
   for at, header in sheet.headers { uses[header] = columns.use_of(at) }
-  who: Who = if columns.respondent is some(at) { :header(sheet.headers[at]) } else { :each_row }
-  Choices { who, uses }
+  Choices { who: columns.who_in(sheet), uses }
 }
 
 // A study that was saved without its choices still shows most of them in its answers and values.

@@ -11,6 +11,8 @@ pub type Sheet { pub readonly headers: List<Text>, pub readonly rows: List<List<
   // A study knows a column by its header, so two columns of one file never have the same one.
   claim @headers.all_distinct(header => header)
 
+pub fn Sheet.empty() -> Sheet { Sheet { headers: [], rows: [] } }
+
 pub fn is_blank(text: Str) -> Bool { unicode.trim(text).is_empty() }
 
 spec fn has_words(text: Str) -> Bool { unicode.trim(text).size > 0 }

@@ -1,0 +1,1 @@
+fieldset { max-height: 12rem; overflow-y: auto }
