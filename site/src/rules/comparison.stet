@@ -1,10 +1,11 @@
 // Sets the questions, or one column's groups, side by side.
 import ./answer { Answer, ThemeId }
+import ./groups { Group, groups_in }
 import ./head_counts {
   adds_up, are_those_in_view, covers, filter_keeps_distinct, groups_add_up, is_counted,
   is_part_under, is_tally_of, is_true_to_label, is_under, keys_cover, size_is_head_count,
 }
-import ./scope { Group, Scope, groups_in, is_in_view, question_label, questions }
+import ./scope { Scope, is_in_view, question_label, questions }
 import ./study { Study }
 import ./tally { Standing, Tally, everyone, ranked, respondents_for, standings, tally }
 

@@ -1,6 +1,6 @@
 import ./answer { Span, Tag }
 import ./fixtures { invent, study_of, tag_words, values_in }
-import ./scope { Group }
+import ./groups { Group }
 import ./study { Entry }
 
 fn small_study() -> Study {

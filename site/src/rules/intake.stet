@@ -293,67 +293,3 @@ fn tallied(entries: [Entry]) -> Map<Entry, Int> {
 
   times
 }
-
-// How many entries repeat an answer's words, and may be from people who are already counted.
-pub fn count_lookalikes(entries: [Entry], answers: [Answer]) -> Int {
-  // It takes an id on both sides to tell that the same words came from different people.
-  claim result == entries.count(entry => answers.any(it => {
-    it.text == entry.text and not (it.respondent is :named(_) and entry.respondent is :named(_))
-  }))
-
-  known = Set.of(answers.map(answer => answer.text))
-  without_id = Set.of(answers.filter(it => it.respondent is :numbered(_)).map(it => it.text))
-  prove every text: Text { known.has(text) == answers.any(it => it.text == text) }
-  prove every text: Text {
-    without_id.has(text) == answers.any(it => it.text == text and it.respondent is :numbered(_))
-  }
-
-  entries.count(entry => match entry.respondent {
-    :numbered(_) => known.has(entry.text)
-    :named(_) => without_id.has(entry.text)
-  })
-}
-
-// Whether this entry has the same author and question as another, among them or in the study.
-spec fn comes_again(entry: Entry, entries: [Entry], answers: [Answer]) -> Bool {
-  entries.count(it => it.respondent == entry.respondent and it.question == entry.question) > 1
-    or answers.any(it => it.respondent == entry.respondent and it.question == entry.question)
-}
-
-// The ids that would answer a question more than once, and so may each be several people.
-pub fn repeated_ids(entries: [Entry], answers: [Answer]) -> Set<Respondent> {
-  claim every person: Respondent {
-    result.has(person)
-      == (person is :named(_) and any entry in entries {
-        entry.respondent == person and comes_again(entry, entries, answers)
-      })
-  }
-
-  known = Set.of(answers.map(it => (it.respondent, it.question)))
-  var times = Map<(Respondent, Text), Int>()
-  for at, entry in entries {
-    invariant every asked: (Respondent, Text) {
-      (times.get(asked) else 0)
-        == entries[..at].count(it => it.respondent == asked.0 and it.question == asked.1)
-    }
-
-    times.get_or_insert((entry.respondent, entry.question), 0) += 1
-  }
-
-  var ids = Set<Respondent>()
-  for at, it in entries {
-    invariant every person: Respondent {
-      ids.has(person)
-        == (person is :named(_) and any entry in entries[..at] {
-          entry.respondent == person and comes_again(entry, entries, answers)
-        })
-    }
-
-    asked = (it.respondent, it.question)
-    if it.respondent is :named(_) and (times[asked] > 1 or known.has(asked)) {
-      ids.add(it.respondent)
-    }
-  }
-
-  ids
-}

@@ -1,6 +1,7 @@
 import csv
 import ./choices { Choices, offered_columns }
 import ./fixtures { id_and_answer }
+import ./preview { count_lookalikes }
 
 const export = """
   Store name,Respondent ID,Why?,Anything else?
@@ -202,21 +203,4 @@ test "every row of a long sheet comes through once, whatever its separator and l
     question: "why",
     text: "Late",
   })
-}
-
-test "an id is warned of just when a new answer has its question again, in the file's order" {
-  var study = Study()
-  columns = Columns { respondent: 0, ticks: [:unused, :coded, :coded] }
-  study.add_answers(read_sheet("id,why\nA,Late\nB,Slow").entries(columns, 1))
-  (file, expected) = each(
-    ("id,why\nA,Late\nC,Late", ""),
-    ("id,why\nA,Late\nA,Late\nC,Late", "A"),
-    ("id,why,more\nA,,Cold\nC,Dear,\nC,,Dirty", ""),
-    ("id,why,why\n,Cold,Dear\n,Cold,Dear\na,Cold,", ""),
-    ("id,why\nC,Cold\nC,Cold", "C"),
-    ("id,why\nD,Fine\nB,Rude\n A ,Rude\nD,Cold", "D B A"),
-    ("id,why,more\nB,Rude,Cold\nB,Dear,Dirty", "B"),
-  )
-  entries = only_new(read_sheet(file).entries(columns, 3), study.answers)
-  expect repeated_ids(entries, study.answers).keys().map(it => it.label()).join(" ") == expected
 }

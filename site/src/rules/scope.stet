@@ -1,10 +1,7 @@
 // Which answers the findings are about. Those that a scope has are "in view".
-import unicode
 import ./answer { Answer }
-import ./groups { not_given }
+import ./groups { Group }
 import ./study { Study }
-
-pub data Group { column: Text, value: Text }
 
 // She picks one group at a time, but a cell of a comparison can add one from another column.
 pub data Scope { question: Text? = none, groups: List<Group> = [] }
@@ -54,41 +51,9 @@ pub fn questions(study: Study) -> List<Text> {
   Set.of(study.answers.map(answer => answer.question)).keys()
 }
 
-// The column's groups that have someone in them, in order, with "Not given" last.
-pub fn groups_in(study: Study, column: Str) -> List<Group> {
-  values = Set.of(study.answers.map(answer => study.value_of(answer.respondent, column))).keys()
-  ranked = values.map(value => (value == not_given, sort_key(value), value)).sorted()
-  ranked.map(((_, _, value)) => Group { column, value })
-}
-
-// A text's characters, except that each run of digits becomes its script's zero, its length and its
-// digits, less any leading zeros. So a number of any size sorts by its value, among other numbers.
-fn sort_key(text: Str) -> List<Int> {
-  var key = List<Int>(), length_at: Int? = none
-  for char in text.chars {
-    digit = unicode.digit_value(char) else {
-      key.push(Int(char))
-      length_at = none
-      continue
-    }
-
-    if length_at is none { key.extend([Int(char) - digit, 0]) }
-    at = length_at else (key.size - 1)
-    length_at = at
-    if digit > 0 or key[at] > 0 {
-      key[at] += 1
-      key.push(digit)
-    }
-  }
-
-  key
-}
-
 pub fn question_label(question: Str) -> Text {
   if question.is_empty() { "No question" } else { question }
 }
-
-pub fn Group.label(self) -> Text { "{@column}: {@value}" }
 
 // One for each thing that's been chosen.
 pub fn Scope.labels(self) -> List<Text> {

@@ -10,7 +10,7 @@ import ./answer {
   is_merged_check, is_split_tag,
 }
 import ./choices { Choices }
-import ./groups { Value, last_given, not_given }
+import ./groups { Value, has_let_go, has_taken, not_given }
 import ./repeats {
   is_match, is_passed_over, is_queued_repeat, is_source, matching_span, queued_repeats,
   repeats_after,
@@ -123,18 +123,6 @@ pub fn Study.add_values(edit self, values: [Value]) {
   }
 }
 
-// Whether each person with an answer has their last value that isn't blank, and nobody else's
-// has changed.
-pub spec fn has_taken(after: Study, before: Study, values: [Value]) -> Bool {
-  every person: Respondent {
-    every column: Text {
-      had = before.stored_value(person, column)
-      after.stored_value(person, column)
-        == if after.has_answer_from(person) { last_given(values, person, column, had) } else { had }
-    }
-  }
-}
-
 // The answers go in first, so that their authors can be given values.
 pub fn Study.add(edit self, batch: Batch) {
   @add_answers(batch.entries)
@@ -191,18 +179,6 @@ pub fn Study.remove_answer(edit self, at: Int) {
   for _, edit theme in @themes { theme.turn = min(closed_up(theme.turn, gone), latest) }
   if not @has_answer_from(author) {
     for _, edit column in @columns { column.swap_remove(author) }
-  }
-}
-
-// Whether this author's values have gone if they have no answer left, and nobody else's have
-// changed.
-pub spec fn has_let_go(after: Study, before: Study, author: Respondent) -> Bool {
-  every person: Respondent {
-    has_left = person == author and not after.has_answer_from(person)
-    every column: Text {
-      after.stored_value(person, column)
-        == if has_left { none } else { before.stored_value(person, column) }
-    }
   }
 }
 

@@ -1,5 +1,5 @@
 // Takes answers from pasted text or a file, and shows how they'll be read before they're added.
-import ../rules/groups { people_moved }
+import ../rules/preview { people_moved }
 import ../rules/intake { Intake, Sheet, intake_of_lines, intake_of_sheet, is_blank, read_sheet }
 import ../rules/study { Batch }
 import ../session

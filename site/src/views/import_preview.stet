@@ -1,6 +1,5 @@
 // What an import would add and change, with any warnings.
-import ../rules/groups { people_with_two_values }
-import ../rules/intake { count_lookalikes, repeated_ids }
+import ../rules/preview { count_lookalikes, people_with_two_values, repeated_ids }
 import ../rules/study { Batch, Entry }
 import ../session
 

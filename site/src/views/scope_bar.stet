@@ -1,7 +1,8 @@
 // The choices that narrow the findings, and compare them.
 import ../narrowing
 import ../rules/comparison { bases }
-import ../rules/scope { Group, Scope, groups_in, question_label, questions }
+import ../rules/groups { Group, groups_in }
+import ../rules/scope { Scope, question_label, questions }
 import ../session
 
 pub view ScopeBar() {
