@@ -1,6 +1,6 @@
 // Everything that the researcher can do to a study. Each change is one step for Undo.
 import ./answer { Respondent, Span, Tag, ThemeId }
-import ./choices { is_update_of }
+import ./importing/choices { is_update_of }
 import ./groups { has_let_go, has_taken }
 import ./repeats { is_done, is_match, is_passed_over, is_queued_repeat, is_repeat }
 import ./study { Batch, Entry, Split, Study, Wording, has_followed, is_without }

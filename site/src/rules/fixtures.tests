@@ -1,6 +1,6 @@
 // Helpers that the rules' tests share.
 import ./answer { Span, Tag, ThemeId }
-import ./choices { Columns }
+import ./importing/choices { Columns }
 import ./groups { Value }
 import ./study { Entry, Study, Wording }
 

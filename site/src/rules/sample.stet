@@ -1,7 +1,7 @@
 // A made-up survey, coded as far as the moment when a new theme sends its reader back.
 import ./answer { Span, Tag }
-import ./choices { Columns }
-import ./intake { intake_of_sheet, read_sheet }
+import ./importing/choices { Columns }
+import ./importing/intake { intake_of_sheet, read_sheet }
 import ./study { Study, Wording }
 
 const survey: Str = embed "sample.csv"

@@ -1,6 +1,6 @@
 // Her choice of what each column of a table is for.
-import ../rules/choices { Columns, Tick, Who, last_choices, offered_columns }
-import ../rules/intake { Sheet }
+import ../rules/importing/choices { Columns, Tick, Who, last_choices, offered_columns }
+import ../rules/importing/intake { Sheet }
 import ../session
 
 const each_row = "Each row is a different person"

@@ -1,6 +1,8 @@
 // Takes answers from pasted text or a file, and shows how they'll be read before they're added.
-import ../rules/preview { people_moved }
-import ../rules/intake { Intake, Sheet, intake_of_lines, intake_of_sheet, is_blank, read_sheet }
+import ../rules/importing/preview { people_moved }
+import ../rules/importing/intake {
+  Intake, Sheet, intake_of_lines, intake_of_sheet, is_blank, read_sheet,
+}
 import ../rules/study { Batch }
 import ../session
 import ./column_picker { ColumnPicker, column_choice }

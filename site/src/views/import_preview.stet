@@ -1,5 +1,5 @@
 // What an import would add and change, with any warnings.
-import ../rules/preview { count_lookalikes, people_with_two_values, repeated_ids }
+import ../rules/importing/preview { count_lookalikes, people_with_two_values, repeated_ids }
 import ../rules/study { Batch, Entry }
 import ../session
 

@@ -4,7 +4,7 @@ import uploads
 import widgets/dialog
 import widgets/menus { Menu, MenuItem }
 import widgets/toasts
-import ../rules/preview { people_moved }
+import ../rules/importing/preview { people_moved }
 import ../rules/project { read_project, write_project }
 import ../rules/study { Batch, Study }
 import ../session

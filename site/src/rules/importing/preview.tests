@@ -1,5 +1,5 @@
 import ./choices { Columns }
-import ./fixtures { study_of, values_in }
+import ../fixtures { study_of, values_in }
 import ./intake { only_new, read_sheet }
 
 test "an id is warned of just when a new answer has its question again, in the file's order" {

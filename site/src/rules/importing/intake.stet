@@ -1,10 +1,10 @@
 // Turns pasted lines or a spreadsheet into answers. An answer's text is never trimmed or tidied.
 import unicode
-import ./answer { Answer, Respondent }
+import ../answer { Answer, Respondent }
 import ./cells { Unreadable, read_cells }
 import ./choices { Columns, choices_in }
-import ./groups { Value }
-import ./study { Batch, Entry, Study }
+import ../groups { Value }
+import ../study { Batch, Entry, Study }
 
 // Every row has a cell for each header.
 pub type Sheet { pub readonly headers: List<Text>, pub readonly rows: List<List<Text>> }

@@ -1,6 +1,6 @@
 import csv
 import ./choices { Choices, offered_columns }
-import ./fixtures { id_and_answer }
+import ../fixtures { id_and_answer }
 import ./preview { count_lookalikes }
 
 const export = """

@@ -1,8 +1,8 @@
 // What she's told of an import before it's added: who it would move, and who it may miscount.
-import ./answer { Answer, Respondent }
-import ./groups { Value, not_given }
-import ./study { Batch, Entry, Study }
-import ./tally { everyone }
+import ../answer { Answer, Respondent }
+import ../groups { Value, not_given }
+import ../study { Batch, Entry, Study }
+import ../tally { everyone }
 
 // How many entries repeat an answer's words, and may be from people who are already counted.
 pub fn count_lookalikes(entries: [Entry], answers: [Answer]) -> Int {

@@ -1,7 +1,7 @@
-import ./fixtures { id_and_answer }
+import ../fixtures { id_and_answer }
 import ./intake { intake_of_sheet, read_sheet }
-import ./project { read_project, write_project }
-import ./study { Batch }
+import ../project { read_project, write_project }
+import ../study { Batch }
 
 const prose = "It is always late"
 
