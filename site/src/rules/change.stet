@@ -1,7 +1,7 @@
 // Everything that the researcher can do to a study. Each change is one step for Undo.
 import ./answer { Respondent, Span, Tag, ThemeId }
-import ./importing/choices { is_update_of }
 import ./groups { has_let_go, has_taken }
+import ./importing/choices { is_update_of }
 import ./repeats { is_done, is_match, is_passed_over, is_queued_repeat, is_repeat }
 import ./study { Batch, Entry, Split, Study, Wording, has_followed, is_without }
 import ./tally { respondents_for, tally }

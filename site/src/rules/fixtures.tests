@@ -1,7 +1,8 @@
 // Helpers that the rules' tests share.
 import ./answer { Span, Tag, ThemeId }
-import ./importing/choices { Columns }
 import ./groups { Value }
+import ./importing/choices { Choices, Columns, offered_columns }
+import ./importing/sheet { Sheet }
 import ./study { Entry, Study, Wording }
 
 // For a table whose first column says who answered, and whose second is coded.
@@ -29,3 +30,14 @@ pub fn tag_words(edit study: Study, at: Int, theme: ThemeId, passage: Str) {
 pub fn values_in(column: Str, cells: [(Str, Str)]) -> List<Value> {
   cells.map(((name, text)) => Value { respondent: :named(name), column, text })
 }
+
+// One person has an id and one has none, and the last row has no answer.
+pub const store_survey = """
+  Store name,Respondent ID,Why?,Anything else?
+  Quay, A1 ,"  It's ""fine"", I suppose
+  but slow",More buses on a Sunday
+  Quay,,Too dear for what it is,Cut the price of tickets
+  Quay,,
+  """
+
+pub fn guess(sheet: Sheet) -> Columns { offered_columns(sheet, Choices {}) }

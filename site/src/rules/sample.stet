@@ -1,7 +1,8 @@
 // A made-up survey, coded as far as the moment when a new theme sends its reader back.
 import ./answer { Span, Tag }
 import ./importing/choices { Columns }
-import ./importing/intake { intake_of_sheet, read_sheet }
+import ./importing/intake { intake_of_sheet }
+import ./importing/sheet { read_sheet }
 import ./study { Study, Wording }
 
 const survey: Str = embed "sample.csv"

@@ -9,8 +9,8 @@ import ./answer {
   Answer, Respondent, Side, Span, Tag, ThemeId, closed_up, is_coded_like, is_merge_of,
   is_merged_check, is_split_tag,
 }
-import ./importing/choices { Choices }
 import ./groups { Value, has_let_go, has_taken, not_given }
+import ./importing/choices { Choices }
 import ./repeats {
   is_match, is_passed_over, is_queued_repeat, is_source, matching_span, queued_repeats,
   repeats_after,

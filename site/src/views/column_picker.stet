@@ -1,6 +1,6 @@
 // Her choice of what each column of a table is for.
 import ../rules/importing/choices { Columns, Tick, Who, last_choices, offered_columns }
-import ../rules/importing/intake { Sheet }
+import ../rules/importing/sheet { Sheet }
 import ../session
 
 const each_row = "Each row is a different person"
@@ -49,14 +49,18 @@ view TickList(tick: Tick, headers: [Text], choice: column_choice) {
   columns = choice.columns
 
   <fieldset>
-    <legend>if tick == :coded { "Columns to code" } else { "Columns to compare by" }</legend>
+    <legend>
+      if tick == :coded { "Columns to code" } else { "Columns to compare by" }
+    </legend>
     for column, header in headers if column != columns.respondent key column {
       <label>
         <input
           type="checkbox"
           aria-label={if tick == :compared { "Compare by {header}" } else { none }}
           checked={columns.use_of(column) == tick}
-          on.change={choice.choose(choice.columns.with_tick(column, if checked { tick } else { :unused }))}
+          on.change={choice.choose(
+            choice.columns.with_tick(column, if checked { tick } else { :unused })
+          )}
         />
         {header}
       </label>

@@ -1,8 +1,7 @@
 // Takes answers from pasted text or a file, and shows how they'll be read before they're added.
+import ../rules/importing/intake { Intake, intake_of_lines, intake_of_sheet }
 import ../rules/importing/preview { people_moved }
-import ../rules/importing/intake {
-  Intake, Sheet, intake_of_lines, intake_of_sheet, is_blank, read_sheet,
-}
+import ../rules/importing/sheet { Sheet, is_only_spaces, read_sheet }
 import ../rules/study { Batch }
 import ../session
 import ./column_picker { ColumnPicker, column_choice }
@@ -13,7 +12,7 @@ import ./unstored { AskBeforeLeaving }
 type Source = lines | sheet(Sheet) | unreadable(Text)
 
 fn source_of(text: Str, is_table: Bool) -> Source {
-  if not is_table or is_blank(text) { return :lines }
+  if not is_table or is_only_spaces(text) { return :lines }
   :sheet(read_sheet(text) catch problem { return :unreadable(problem.reason) })
 }
 

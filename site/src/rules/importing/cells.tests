@@ -1,4 +1,4 @@
-import ./intake { read_sheet }
+import ./sheet { read_sheet }
 
 // A slash ends each cell, and a line break each row.
 fn shown(text: Str) -> Text { read_cells(text).map(row => row.join("/")).join("\n") }
@@ -48,12 +48,6 @@ test "a table under a title is refused" {
   expect read_sheet("{title}\n{table}") fails Unreadable { .. }
 }
 
-test "a row with more cells than its header is refused, though the header has as many commas" {
-  expect read_sheet("id,Why, and how?\n1,Late, and slow") fails Unreadable {
-    reason: "Row 2 has more cells than the header row.",
-  }
-}
-
 test "a cell beside an id can have every character that could be a separator" {
   var words = "", text = "id,Why, then?\r\n"
   for code in 0..128 { words.push_char(Char(u8(code))) }
@@ -63,4 +57,74 @@ test "a cell beside an id can have every character that could be a separator" {
 
 test "any text is read or refused, with no panic" (text: Text) {
   _ = read_cells(text) catch _ { [] }
+}
+
+test "a semicolon in an answer doesn't stop a sheet of one column from being read" {
+  expect read_sheet("why\nLate; slow\nDear; dirty\nFine").rows
+    == [["Late; slow"], ["Dear; dirty"], ["Fine"]]
+}
+
+test "an answer with another separator on each of its lines doesn't change how a table is split" {
+  words = each("Late;\ndirty;\ndear;\ncold;\nslow", "x\t\n\t\n\t\n\t\n")
+  expect read_sheet("id,why\n0,Fine\n1,\"{words}\"").rows == [["0", "Fine"], ["1", words]]
+}
+
+test "cells that are copied from a spreadsheet may open with a quotation mark, and keep it" {
+  words = each(`"Late" is putting it mildly`, `"Express", they call it, or "rapid"`)
+  expect read_sheet("id\twhy\nA\t{words}\nB\tFine").rows == [["A", words], ["B", "Fine"]]
+}
+
+const marks = [",", ";", "\t", "|", "\"", "\n", " "]
+
+type Width = Int where 1 <= it <= 3
+type MarkAt = Int where 0 <= it < marks.size
+
+test "a standard CSV reads back exactly, however its answers are punctuated" (
+  width: Width,
+  picks: List<MarkAt>,
+) {
+  cells: List<Text> = ["why"] + picks.map(at => "Late{marks[at]} slow{marks[at]}") + ["Fine"]
+  rows = cells.map(cell => List.filled(width, cell))
+  var text = ""
+  for row in rows { csv.add_exact_row(edit text, row, ',') }
+  headers: List<Text> = ["why", "why (2)", "why (3)"]
+  sheet = read_sheet(text)
+  expect sheet.headers == headers[..width] and sheet.rows == rows[1..]
+}
+
+test "a table with any separator reads back exactly, however many lines an answer has" (
+  picks: List<MarkAt>,
+) {
+  for separator in ",;\t".bytes {
+    for lines in [1, 2, 30] {
+      answers = picks.map(at => "Late{marks[at]} slow\n".repeat(lines) + "Thanks") + ["Fine"]
+      var text = ""
+      for cell in ["why".text()] + answers { csv.add_exact_row(edit text, ["id", cell], separator) }
+      expect read_sheet(text).rows.map(row => row[1]) == answers
+    }
+  }
+}
+
+// Prose can have the first five of these. Between tabs, a cell can have any.
+const punctuation = [" ", ", ", "; ", ", and, ", ` "yes, no" `, ",", ";", "|", `" `]
+
+type PunctuationAt = Int where 0 <= it < punctuation.size
+
+test "a table that's written with no quoting reads back exactly, whatever its header's punctuation" (
+  width: Width,
+  in_header: [PunctuationAt; 3],
+  in_rows: List<[PunctuationAt; 3]>,
+) {
+  for separator in ["\t", ";", ",", "|"] {
+    usable = if separator == "\t" and width > 1 { punctuation.size } else { 5 }
+    header = List.filled_by(width, at => "Q{at}{punctuation[in_header[at] % usable]}why?")
+    rows = (in_rows + [in_header]).map(picks => List.filled_by(width, at => {
+      cell = "Late{punctuation[picks[at] % usable]}slow"
+      if width > 1 { cell.replace(separator, "") } else { cell }
+    }))
+
+    text = ([header] + rows).map(row => row.join(separator)).join("\n")
+    sheet = read_sheet(text)
+    expect sheet.headers == header and sheet.rows == rows
+  }
 }

@@ -1,9 +1,9 @@
 // What she chose for each column that has been imported, and so what a file's form starts with.
 import unicode
 import ../answer { Respondent }
-import ./intake { Sheet }
 import ../scope { questions }
 import ../study { Study }
+import ./sheet { Sheet }
 
 pub type Use = who_answered | coded | compared | unused
 

@@ -1,11 +1,13 @@
-import ./choices { Columns }
 import ../fixtures { study_of, values_in }
-import ./intake { only_new, read_sheet }
+import ./choices { Columns }
+import ./entries { entries_from_sheet }
+import ./intake { only_new }
+import ./sheet { read_sheet }
 
 test "an id is warned of just when a new answer has its question again, in the file's order" {
   var study = Study()
   columns = Columns { respondent: 0, ticks: [:unused, :coded, :coded] }
-  study.add_answers(read_sheet("id,why\nA,Late\nB,Slow").entries(columns, 1))
+  study.add_answers(entries_from_sheet(read_sheet("id,why\nA,Late\nB,Slow"), columns, 1))
   (file, expected) = each(
     ("id,why\nA,Late\nC,Late", ""),
     ("id,why\nA,Late\nA,Late\nC,Late", "A"),
@@ -15,7 +17,7 @@ test "an id is warned of just when a new answer has its question again, in the f
     ("id,why\nD,Fine\nB,Rude\n A ,Rude\nD,Cold", "D B A"),
     ("id,why,more\nB,Rude,Cold\nB,Dear,Dirty", "B"),
   )
-  entries = only_new(read_sheet(file).entries(columns, 3), study.answers)
+  entries = only_new(entries_from_sheet(read_sheet(file), columns, 3), study.answers)
   expect repeated_ids(entries, study.answers).keys().map(it => it.label()).join(" ") == expected
 }
 
