@@ -1,7 +1,9 @@
 // Helpers that the rules' tests share.
 import ./answer { Span, Tag, ThemeId }
 import ./groups { Value }
-import ./importing/choices { Choices, Columns, offered_columns }
+import ./importing/choices { Choices, Columns }
+import ./importing/intake { intake_of_sheet }
+import ./importing/offer { offered_columns }
 import ./importing/sheet { Sheet }
 import ./study { Entry, Study, Wording }
 
@@ -41,3 +43,7 @@ pub const store_survey = """
   """
 
 pub fn guess(sheet: Sheet) -> Columns { offered_columns(sheet, Choices {}) }
+
+pub fn add_table(edit study: Study, sheet: Sheet, columns: Columns) {
+  study.add(intake_of_sheet(sheet, columns, study).batch)
+}

@@ -1,5 +1,6 @@
 // Her choice of what each column of a table is for.
-import ../rules/importing/choices { Columns, Tick, Who, last_choices, offered_columns }
+import ../rules/importing/choices { Columns, Tick, Who }
+import ../rules/importing/offer { last_choices, offered_columns }
 import ../rules/importing/sheet { Sheet }
 import ../session
 

@@ -1,8 +1,6 @@
-import ../fixtures { guess, id_and_answer, store_survey }
-import ../project { read_project, write_project }
+import ../fixtures { add_table, guess, id_and_answer, store_survey }
 import ../study { Batch }
 import ./entries { entries_from_sheet }
-import ./intake { intake_of_sheet }
 import ./sheet { read_sheet }
 
 const prose = "It is always late"
@@ -11,10 +9,6 @@ const prose = "It is always late"
 fn sheet_of(headers: Str) -> Sheet {
   cells = headers.split(',').list().map(header => if header.ends_with("?") { prose } else { "x" })
   read_sheet("{headers}\n{cells.join(",")}")
-}
-
-fn add_table(edit study: Study, sheet: Sheet, columns: Columns) {
-  study.add(intake_of_sheet(sheet, columns, study).batch)
 }
 
 fn tick_named(name: Str?) -> Tick {
@@ -118,35 +112,4 @@ test "an older study's id isn't taken to be a column that only has the same numb
   (longer, next_wave) = ("Score,No,Why\n2,1,Late\n2,2,Slow\n1,3,Dear", "Score,No,Why\n1,3,Dear")
   expect last_choices(study, read_sheet(longer)).who == Who.header("No")
   expect last_choices(study, read_sheet(next_wave)).who is none
-}
-
-// A drawn row has an id in each of its first two cells, and then three cells that may be blank.
-type Pick = Int where 0 <= it < 3
-
-fn drawn_sheet(rows: [[Pick; 5]]) -> Sheet {
-  cells = [prose, "No", ""]
-  lines = rows.map(row => "{row[0]},P{row[1]},{row[2..].map(it => cells[it]).join(",")}")
-  read_sheet("ID,Customer,Why,Why,Area\n{lines.join("\n")}")
-}
-
-test "a longer export, as it's offered, gives what that file alone would" (
-  first_rows: List<[Pick; 5]>,
-  more_rows: List<[Pick; 5]>,
-  is_by_customer: Bool,
-  ticks: [Tick; 5],
-  coded: Pick,
-) {
-  drawn = Columns { respondent: if is_by_customer { 1 } else { 0 }, ticks: ticks[..] }
-
-  // A study can't start without an answer.
-  columns = drawn.with_tick(2 + coded, :coded)
-  opening: List<[Pick; 5]> = [[0, 0, 0, 0, 0]]
-
-  var begun = Study(), whole = Study()
-  longer = drawn_sheet(opening + first_rows + more_rows)
-  add_table(edit whole, longer, columns)
-  add_table(edit begun, drawn_sheet(opening + first_rows), columns)
-  var study = read_project(write_project(begun)) else panic("a study's own file opens")
-  add_table(edit study, longer, offered_columns(longer, last_choices(study, longer)))
-  expect study == whole
 }
