@@ -1,14 +1,10 @@
 // Knows an answer again after another tab has removed an earlier one, and so changed its position.
 import ./answer { Answer }
-import ./study { Entry }
+import ./study { Entry, entry_of }
 
 // Twins have the same author, question and words. If one goes there's no telling which, so the
 // rest get new bookmarks.
 pub data Bookmark { entry: Entry, twins: Int, twins_before: Int }
-
-fn entry_of(answer: Answer) -> Entry {
-  Entry { respondent: answer.respondent, question: answer.question, text: answer.text }
-}
 
 // A different bookmark for each answer.
 pub fn bookmarks(answers: [Answer]) -> List<Bookmark> {

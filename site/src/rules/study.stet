@@ -26,6 +26,10 @@ pub data Theme { wording: Wording, turn: Int }
 // An answer as it's imported, before anything is known about it.
 pub data Entry { respondent: Respondent, text: Text, question: Text = "" }
 
+pub fn entry_of(answer: Answer) -> Entry {
+  Entry { respondent: answer.respondent, question: answer.question, text: answer.text }
+}
+
 // All that one import brings.
 pub data Batch { entries: List<Entry>, values: List<Value> = [], choices: Choices = Choices {} }
 

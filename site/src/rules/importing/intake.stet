@@ -1,6 +1,6 @@
 // Puts an import together, from what she has given and what the study already has.
 import ../answer { Answer }
-import ../study { Batch, Entry, Study }
+import ../study { Batch, Entry, Study, entry_of }
 import ./choices { Columns, choices_in }
 import ./entries { entries_from_lines, entries_from_sheet, values_from_sheet }
 import ./sheet { Sheet }
@@ -64,12 +64,7 @@ pub fn only_new(entries: [Entry], answers: [Answer]) -> List<Entry> {
   // It's the earliest that are left out, and the rest keep their order.
   claim result == beyond_those_held(entries, answers)
 
-  var unmatched = tallied(answers.map(it => Entry {
-    respondent: it.respondent,
-    question: it.question,
-    text: it.text,
-  }))
-
+  var unmatched = tallied(answers.map(entry_of))
   var added = List<Entry>()
   for at, next in entries {
     invariant added == beyond_those_held(entries[..at], answers)
