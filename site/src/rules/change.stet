@@ -2,8 +2,8 @@
 import ./answer { Respondent, Span, Tag, ThemeId }
 import ./groups { has_let_go, has_taken }
 import ./importing/choices { is_update_of }
-import ./repeats { is_done, is_match, is_passed_over, is_queued_repeat, is_repeat }
-import ./study { Batch, Entry, Split, Study, Wording, has_followed, is_without }
+import ./repeats { has_followed, is_done, is_match, is_passed_over, is_queued_repeat, is_repeat }
+import ./study { Batch, Entry, Split, Study, Wording, is_without }
 import ./tally { respondents_for, tally }
 
 pub type Change =

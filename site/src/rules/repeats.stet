@@ -1,6 +1,7 @@
 // Finds the answers that say the same as another, and the matching words in them.
 import unicode
-import ./answer { Answer, Span, Tag, ThemeId }
+import ./answer { Answer, Span, Tag, ThemeId, is_coded_like }
+import ./study { Study }
 
 // Whether they're to the same question, and the same apart from capitals and surrounding spaces.
 pub spec fn is_repeat(one: Answer, other: Answer) -> Bool {
@@ -157,6 +158,47 @@ pub fn repeats_after(answers: [Answer], finished: Int) -> Map<Int, Int> {
   }
 
   sources
+}
+
+// Whether an answer that was passed over is read in its turn, and coded like the one that it
+// follows.
+pub spec fn has_followed(after: [Answer], before: [Answer], finished: Int, at: Int) -> Bool {
+  opaque
+
+  passed_before = range_list(0, at).count(it => is_passed_over(before, finished, it))
+  after.get(at)?.turn is some(turn)
+    and turn == before.count(it => it.is_read()) + 2 + passed_before
+    and any source in 0..after.size { follows(after, before, finished, at, source) }
+}
+
+pub spec fn follows(
+  after: [Answer],
+  before: [Answer],
+  finished: Int,
+  at: Int,
+  source: Int,
+) -> Bool {
+  opaque
+
+  is_source(before, finished, at, source)
+    and (after.get(at), after.get(source)) is (some(repeat), some(coded))
+    and is_coded_like(repeat, coded)
+}
+
+// Whether the repeats before `end` have been coded and read, and no other answer has changed.
+pub spec fn are_coded(after: Study, before: Study, sources: Map<Int, Int>, end: Int) -> Bool {
+  after.answers.size == before.answers.size and every at, was in before.answers {
+    now = after.answers[at]
+    if at < end and sources.get(at) is some(source) {
+      now.has_same_words(was)
+        and before.answers.get(source) is some(coded)
+        and is_coded_like(now, coded)
+        and now.turn is some(turn)
+        and turn == before.read_count() + 1 + range_list(0, at).count(it => sources.has(it))
+    } else {
+      identical(now, was)
+    }
+  }
 }
 
 // Whether this is another answer in the theme's queue, which repeats the one that's shown.

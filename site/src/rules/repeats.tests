@@ -1,5 +1,5 @@
 import ./fixtures { invent, span_of, study_of, tag_words }
-import ./study { Entry, Study }
+import ./study { Entry }
 
 fn study_saying(texts: [Str]) -> Study { study_of(texts.map(text => (text, text))) }
 

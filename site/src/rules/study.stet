@@ -12,8 +12,8 @@ import ./answer {
 import ./groups { Value, has_let_go, has_taken, not_given }
 import ./importing/choices { Choices }
 import ./repeats {
-  is_match, is_passed_over, is_queued_repeat, is_source, matching_span, queued_repeats,
-  repeats_after,
+  are_coded, follows, has_followed, is_match, is_passed_over, is_queued_repeat, is_source,
+  matching_span, queued_repeats, repeats_after,
 }
 import ./tally { everyone, respondents_for }
 
@@ -304,25 +304,6 @@ pub fn Study.finish_with_repeats(edit self, at: Int) {
   }
 }
 
-// Whether an answer that was passed over is read in its turn, and coded like the one that it
-// follows.
-pub spec fn has_followed(after: [Answer], before: [Answer], finished: Int, at: Int) -> Bool {
-  opaque
-
-  passed_before = range_list(0, at).count(it => is_passed_over(before, finished, it))
-  after.get(at)?.turn is some(turn)
-    and turn == before.count(it => it.is_read()) + 2 + passed_before
-    and any source in 0..after.size { follows(after, before, finished, at, source) }
-}
-
-spec fn follows(after: [Answer], before: [Answer], finished: Int, at: Int, source: Int) -> Bool {
-  opaque
-
-  is_source(before, finished, at, source)
-    and (after.get(at), after.get(source)) is (some(repeat), some(coded))
-    and is_coded_like(repeat, coded)
-}
-
 fn Study.code_repeats(edit self, sources: Map<Int, Int>) {
   proved require every at, source in sources {
     0 <= at < @answers.size
@@ -331,10 +312,12 @@ fn Study.code_repeats(edit self, sources: Map<Int, Int>) {
       and @answers[at].tags.is_empty()
   }
 
+  claim identical(self, Study { ..old self, answers: @answers })
   claim are_coded(self, old self, sources, @answers.size)
 
   var turn = @read_count()
   for next in 0..@answers.size {
+    invariant identical(self, Study { ..old self, answers: @answers })
     invariant are_coded(self, old self, sources, next)
     invariant turn == old @read_count() + range_list(0, next).count(it => sources.has(it))
 
@@ -342,24 +325,6 @@ fn Study.code_repeats(edit self, sources: Map<Int, Int>) {
     turn += 1
     @answers[next].code_like(copy @answers[source], turn)
   }
-}
-
-// Whether all that has changed is that the repeats before `end` have been coded and read.
-spec fn are_coded(after: Study, before: Study, sources: Map<Int, Int>, end: Int) -> Bool {
-  identical(after, Study { ..before, answers: after.answers })
-    and after.answers.size == before.answers.size
-    and every at, was in before.answers {
-      now = after.answers[at]
-      if at < end and sources.get(at) is some(source) {
-        now.has_same_words(was)
-          and before.answers.get(source) is some(coded)
-          and is_coded_like(now, coded)
-          and now.turn is some(turn)
-          and turn == before.read_count() + 1 + range_list(0, at).count(it => sources.has(it))
-      } else {
-        identical(now, was)
-      }
-    }
 }
 
 pub fn Study.tag(edit self, at: Int, tag: Tag) {
