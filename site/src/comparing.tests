@@ -1,8 +1,8 @@
 import csv
-import test_tabs { BrowserTab, becomes_true, css, open_tab, role }
+import test_tabs { BrowserTab, becomes_true, css, open_tab }
 import ./steps {
   bus_file, change_theme, drop_file, export_as, go_to, invent, offer_areas, open_bus_study,
-  open_project, pick, picked, stored_study,
+  open_project, open_saved, open_with_areas, pick, picked, save_project, stored_study,
 }
 
 with test_tabs
@@ -129,13 +129,7 @@ const older_file: Str = embed "before_groups.json"
 
 test "an older study opens, and takes its values from the same file again" {
   set_time_limit(120s)
-  is_project_file = each(true, false)
-  tab = if is_project_file { open_project(older_file) } else { open_tab("/") }
-  if not is_project_file {
-    tab.store(:unsent, "study", older_file)
-    tab.reload()
-  }
-
+  tab = open_saved(older_file, as_project_file: each(true, false))
   go_to(tab, "Findings")
   expect tab.texts(css(".scope label:last-child option")) == ["Nothing", "Question"]
   offer_areas(tab, bus_file)
@@ -145,8 +139,7 @@ test "an older study opens, and takes its values from the same file again" {
   expect_table_by_area(tab)
   tab.reload()
   expect_table_by_area(tab)
-  for step in ["Study", "Save a project file"] { tab.click(step) }
-  expect_table_by_area(open_project(tab.downloads()[0].body, browser: "office"))
+  expect_table_by_area(open_project(save_project(tab), browser: "office"))
 }
 
 test "a value that looks like a formula is a group like any other, and is guarded in the files" {
@@ -167,10 +160,8 @@ test "a value that looks like a formula is a group like any other, and is guarde
 }
 
 test "numbered groups are in order in the choice, the table and the file" {
-  tab = open_tab("/")
   rows_given = "A,10,a\nB,9,b\nC,0,c\nD,Zone 10,d\nE,Zone 2,e\nF,town,f\nG,Village,g\nH,,h"
-  drop_file(tab, "zones.csv", "id,Area,Why\n{rows_given}")
-  for step in ["Compare by Area", "Start reading"] { tab.click(step) }
+  tab = open_with_areas("id,Area,Why\n{rows_given}")
   invent(tab, "Delays")
   go_to(tab, "Findings")
   pick(tab, "Compare by", "Area")
@@ -183,11 +174,9 @@ test "numbered groups are in order in the choice, the table and the file" {
 
 test "a table that's too wide says which side has more, for as long as it does" {
   set_time_limit(120s)
-  tab = open_tab("/")
-  tab.resize(1280, 800)
   people = List.filled_by(12, at => "R{at},Zone {at},Late every day")
-  drop_file(tab, "zones.csv", "id,Area,Why\n{people.join("\n")}")
-  for step in ["Compare by Area", "Start reading"] { tab.click(step) }
+  tab = open_with_areas("id,Area,Why\n{people.join("\n")}")
+  tab.resize(1280, 800)
   invent(tab, "Delays")
   go_to(tab, "Findings")
   pick(tab, "Compare by", "Area")
@@ -225,9 +214,7 @@ test "on a phone, every cell is in sight sideways, even with very long words" {
 }
 
 test "a group called All is told from the total, in the table and the file" {
-  tab = open_tab("/")
-  drop_file(tab, "all.csv", "id,Area,Why\nA,All,Late\nB,Town,Slow. Very slow.")
-  for step in ["Compare by Area", "Start reading"] { tab.click(step) }
+  tab = open_with_areas("id,Area,Why\nA,All,Late\nB,Town,Slow. Very slow.")
   invent(tab, "Delays")
   for _ in 0..2 { tab.press("d") }
   go_to(tab, "Findings")

@@ -1,7 +1,7 @@
-import test_tabs { open_tab }
+import test_tabs
 import ./steps {
-  area_file, drop_file, export_as, go_to, invent, open_bus_study, open_project, open_sample,
-  open_survey, pick,
+  area_file, export_as, go_to, invent, open_bus_study, open_project, open_sample, open_survey,
+  open_with_areas, pick, save_project,
 }
 
 with test_tabs
@@ -21,9 +21,7 @@ test "Copy, the report and a project file keep a quotation's spaces, line breaks
   words = "Two  spaces,\ta tab\r\nand\n\nmore\u{a0}lines\rat the “Cafe\u{301}” <b>&amp;👍🏽"
   first = open_survey("id,why\nA,\"{words}\"")
   invent(first, "Layout")
-  first.click("Study")
-  first.click("Save a project file")
-  for tab in [first, open_project(first.downloads()[0].body)] {
+  for tab in [first, open_project(save_project(first))] {
     export_as(tab, "Report with quotations (text)")
     expect tab.downloads().last()?.text().ends_with("\n“{words}” (A)\n") == true
     tab.click("Copy A's words")
@@ -75,7 +73,7 @@ test "every export follows the view and is named for it, but a project file is w
     export_as(tab, item)
   }
 
-  for step in ["Study", "Save a project file"] { tab.click(step) }
+  save_project(tab)
   [report, quotations, counts, respondents, project] = tab.downloads() else panic("there are five")
   expect [report, quotations, counts, respondents].map(it => it.name)
     == ["report.txt", "quotations.csv", "counts.csv", "respondents.csv"].map(
@@ -102,9 +100,7 @@ test "every export follows the view and is named for it, but a project file is w
 
 test "just the tables have a byte order mark, and just the comparison is named for its basis" {
   set_time_limit(120s)
-  tab = open_tab("/")
-  drop_file(tab, "survey.csv", area_file)
-  for step in ["Compare by Area", "Start reading"] { tab.click(step) }
+  tab = open_with_areas(area_file)
   invent(tab, "Fares")
   for _ in 0..2 { tab.press("d") }
   go_to(tab, "Findings")
@@ -119,7 +115,7 @@ test "just the tables have a byte order mark, and just the comparison is named f
     export_as(tab, item)
   }
 
-  for step in ["Study", "Save a project file"] { tab.click(step) }
+  save_project(tab)
   expect tab.downloads().map(file => (file.name, file.body.starts_with("\u{feff}"))) == [
     ("Untitled survey report.txt", false),
     ("Untitled survey quotations.csv", true),

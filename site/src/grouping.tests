@@ -1,13 +1,13 @@
 // Importing the columns to compare by.
 import test_tabs { BrowserTab, css, open_tab, role }
-import ./rules/project { read_project }
-import ./steps { bus_file, drop_file, offer_areas, open_bus_study, stored_study }
+import ./steps {
+  bus_file, drop_file, offer_areas, open_bus_study, open_with_areas, read_back, stored_study,
+}
 
 with test_tabs
 
 fn stored_areas(tab: BrowserTab) -> List<Text> {
-  study = read_project(stored_study(tab)) else panic("what's stored is a study")
-  study.columns["Area"].map((person, area) => "{person.label()} {area}")
+  read_back(tab).columns["Area"].map((person, area) => "{person.label()} {area}")
 }
 
 test "no column is compared by at first, and one that is can't be coded or be the id" {
@@ -28,12 +28,12 @@ test "no column is compared by at first, and one that is can't be coded or be th
   }
 
   tab.click("Start reading")
-  expect read_project(stored_study(tab))?.columns.size == 0
+  expect read_back(tab).columns.size == 0
 }
 
 test "a later file with nothing to code gives values by id, in one Undo step" {
   tab = open_bus_study()
-  before = stored_study(tab)
+  (before, answers) = (stored_study(tab), read_back(tab).answers)
   offer_areas(tab, "id,Area\nA,\nB, Village \nE,Town\nZ,Coast")
   expect tab.texts(css("form .alert")) == [
     "2 people gain or change a value.",
@@ -41,7 +41,7 @@ test "a later file with nothing to code gives values by id, in one Undo step" {
   ]
   tab.click("Add them")
   expect stored_areas(tab) == ["A Town", "B Village", "C Village", "D Village", "E Town"]
-  expect read_project(stored_study(tab))?.answers == read_project(before)?.answers
+  expect read_back(tab).answers == answers
   tab.click("Undo")
   expect stored_study(tab) == before
 }
@@ -59,8 +59,6 @@ test "an import can't go on if it would add no answer and change no value" {
 }
 
 test "a row with no id has its own value, and one with no answer has none" {
-  tab = open_tab("/")
-  drop_file(tab, "survey.csv", "Area,Why\nCoast,\n\u{a0}Town ,Late\nVillage,Slow")
-  for step in ["Compare by Area", "Start reading"] { tab.click(step) }
+  tab = open_with_areas("Area,Why\nCoast,\n\u{a0}Town ,Late\nVillage,Slow")
   expect stored_areas(tab) == ["#2 Town", "#3 Village"]
 }

@@ -1,7 +1,7 @@
 import test_tabs { BrowserTab, css, open_tab, role }
-import ./rules/project { read_project }
 import ./steps {
-  answer_shown, area_file, drop_file, heading, open_sample, open_survey, stored_study,
+  answer_shown, area_file, drop_file, heading, open_add_answers, open_sample, open_survey,
+  read_back,
 }
 
 with test_tabs
@@ -10,8 +10,7 @@ const survey = "id,Age,Why?\nA,30,Far too dear for me\nA,30,Always late in the r
 
 // Each answer in the study, after its author and its question.
 fn stored_answers(tab: BrowserTab) -> List<Text> {
-  study = read_project(stored_study(tab)) else panic("what's stored is a study")
-  study.answers.map(it => "{it.respondent.label()} | {it.question} | {it.text}")
+  read_back(tab).answers.map(it => "{it.respondent.label()} | {it.question} | {it.text}")
 }
 
 fn preview(tab: BrowserTab) -> List<Text> { tab.texts(css(".preview > *")) }
@@ -82,8 +81,8 @@ test "answers are stored with all their spaces, whether they're pasted or in a f
   }
 
   tab.click("Start reading")
-  study = read_project(stored_study(tab)) else panic("what's stored is a study")
-  expect study.answers.map(answer => answer.text) == ["  Far  too\tdear ", " Cafe\u{301}  shut  "]
+  expect read_back(tab).answers.map(answer => answer.text)
+    == ["  Far  too\tdear ", " Cafe\u{301}  shut  "]
 }
 
 test "two files that are dropped together are both refused, with the reason" {
@@ -99,10 +98,7 @@ test "either form takes all that's dropped, or takes none of it and says so" {
   set_time_limit(120s)
   (is_first_import, count) = (each(true, false), each(1..4))
   tab = if is_first_import { open_tab("/") } else { open_sample() }
-  if not is_first_import {
-    for step in ["Study", "Add answers…"] { tab.click(step) }
-  }
-
+  if not is_first_import { open_add_answers(tab) }
   names = ["may.csv", "june.txt", "july.tsv"][..count]
   for name in names {
     tab.add_file(name, "text/plain", "Respondent,Why?\nR99,Late again")

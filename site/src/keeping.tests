@@ -1,15 +1,10 @@
-import test_tabs { BrowserTab, css, open_tab, role }
+import test_tabs { css, open_tab, role }
 import ./steps {
-  counts, drop_file, go_to, heading, invent, open_project, open_sample, open_small_study,
-  open_survey,
+  counts, go_to, heading, invent, offer_file, open_project, open_sample, open_saved,
+  open_small_study, open_survey, save_project, use_study_menu,
 }
 
 with test_tabs
-
-fn choose(tab: BrowserTab, item: Str) {
-  tab.click("Study")
-  tab.click(item)
-}
 
 test "adding answers skips the old ones, and makes a complete count incomplete" {
   tab = open_survey("id,why\nA,Late")
@@ -17,8 +12,7 @@ test "adding answers skips the old ones, and makes a complete count incomplete" 
   tab.press("d")
   go_to(tab, "Findings")
   expect counts(tab) == ["Delays 1 of 1 (100%) Complete"]
-  choose(tab, "Add answers…")
-  drop_file(tab, "later.csv", "id,why\nA,Late\nB,Fine")
+  offer_file(tab, "id,why\nA,Late\nB,Fine")
   expect tab.is_visible("Leaving out 1 answer that the study already has.")
   tab.click("Add them")
   expect counts(tab) == ["Delays 1+ of 2 (50%+) Incomplete, 1 to consider"]
@@ -27,19 +21,14 @@ test "adding answers skips the old ones, and makes a complete count incomplete" 
 test "a known respondent's new answers are added, and she still counts once" {
   tab = open_survey("id,why\nA,It is always late")
   invent(tab, "Delays")
-  choose(tab, "Add answers…")
 
   // Just the first cell is old. The others have a new question, new words or a new person.
-  drop_file(
-    tab,
-    "later.csv",
-    """
-      id,why,more
-      A,It is always late,It is always late
-      A,It is always LATE,
-      a,It is always late,
-      """,
-  )
+  offer_file(tab, """
+    id,why,more
+    A,It is always late,It is always late
+    A,It is always LATE,
+    a,It is always late,
+    """)
   expect tab.is_visible("Leaving out 1 answer that the study already has.")
   tab.click("Add them")
   for _ in 0..3 {
@@ -55,9 +44,8 @@ test "a known respondent's new answers are added, and she still counts once" {
 test "answers that are added with no ids are new people, even if their words are old" {
   // The second person wrote nothing, so the numbers have a gap.
   tab = open_survey("age,why\n30,Late\n40,\n50,Slow")
-  choose(tab, "Add answers…")
   (name, contents) = each(("later.txt", "Late"), ("later.csv", "why\nLate"))
-  drop_file(tab, name, contents)
+  offer_file(tab, contents, name: name)
   expect tab.has_text(css(".alert.warning"), "already has the words of 1 of these")
   tab.click("Add them")
   go_to(tab, "Answers")
@@ -66,16 +54,14 @@ test "answers that are added with no ids are new people, even if their words are
 
 test "she's warned if people who came with no ids may be coming again with them" {
   tab = open_survey("why\nLate\nSlow")
-  choose(tab, "Add answers…")
-  drop_file(tab, "later.csv", "id,why\nA,Late\nB,Slow\nC,Dear")
+  offer_file(tab, "id,why\nA,Late\nB,Slow\nC,Dear")
   tab.type("Who answered", "id")
   expect tab.has_text(role(:dialog), "already has the words of 2 of these")
 }
 
 test "she's warned of ids that come again, and can go on with each as one person" {
   tab = open_small_study()
-  choose(tab, "Add answers…")
-  drop_file(tab, "later.csv", "id,Why?\nA,Late again\nB,Rude driver\nD,Fine\nD,Cold")
+  offer_file(tab, "id,Why?\nA,Late again\nB,Rude driver\nD,Fine\nD,Cold")
   expect tab.texts(css("form .alert")) == [
     "Leaving out 1 answer that the study already has.",
     "2 ids have more than one answer to the same question. The first is “B”. Each id counts as one person.",
@@ -87,8 +73,7 @@ test "she's warned of ids that come again, and can go on with each as one person
 test "a project file carries the study to another browser" {
   tab = open_sample()
   invent(tab, "Safety")
-  choose(tab, "Save a project file")
-  other = open_project(tab.downloads()[0].body)
+  other = open_project(save_project(tab))
   for it in [tab, other] { go_to(it, "Findings") }
   expect counts(other).size == 7 and counts(other) == counts(tab)
 }
@@ -121,9 +106,9 @@ test "the same project opens if the answer has been read, and has its tag once" 
 
 test "a study is only removed after a question, and Undo still brings it back" {
   tab = open_sample()
-  choose(tab, "Start or open another…")
+  use_study_menu(tab, "Start or open another…")
   tab.click("Cancel")
-  choose(tab, "Start or open another…")
+  use_study_menu(tab, "Start or open another…")
   tab.click("Remove it")
   expect tab.is_visible("Start with your own answers")
   tab.click("Undo")
@@ -159,19 +144,15 @@ test "the browser asks before a reload loses work that couldn't be stored" {
 }
 
 test "a stored study that's damaged is reported" {
-  tab = open_tab("/")
-  tab.store(:unsent, "study", "[")
-  tab.reload()
+  tab = open_saved("[")
   expect tab.has_text(role(:alert), "is damaged")
   tab.click("Download what was stored")
   expect tab.downloads().map(file => file.name) == ["damaged study.json"]
 }
 
 test "it can be downloaded, so that the work in it can be rescued" {
-  tab = open_tab("/")
   damaged = project_with("\"tags\":[{late_tag},{late_tag}]")
-  tab.store(:unsent, "study", damaged)
-  tab.reload()
+  tab = open_saved(damaged)
   tab.click("Download what was stored")
   expect tab.downloads().map(file => file.text()) == [damaged]
 }
@@ -183,7 +164,7 @@ test "a study with a long name is saved under a shorter one, and opens with its 
   tab.type("Name of the survey", title)
   tab.type("Paste the answers", "Late\nDear")
   tab.click("Start reading")
-  choose(tab, "Save a project file")
+  save_project(tab)
   tab.set_storage_full(true)
   tab.press("d")
   tab.click("Download it as a project file")

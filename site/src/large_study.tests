@@ -3,7 +3,7 @@ import test_tabs { BrowserTab, css, in_row, open_tab }
 import ./rules/fixtures { invent, study_of, tag_words }
 import ./rules/project { write_project }
 import ./steps {
-  counts, drop_file, export_as, go_to, heading, offer_areas, open_project, open_survey, pick,
+  counts, export_as, go_to, heading, offer_areas, offer_file, open_project, open_survey, pick,
 }
 
 with test_tabs
@@ -33,9 +33,7 @@ fn open_findings() -> BrowserTab {
 test "a long file is taken whole, at the start and later" {
   tab = open_survey("id,why\n{for_everyone(at => "R{at},Late").join("\n")}")
   expect heading(tab) == "Answer 1 of 130"
-  tab.click("Study")
-  tab.click("Add answers…")
-  drop_file(tab, "later.csv", "id,why\n{for_everyone(at => "R{at},Late\nR{at},Slow").join("\n")}")
+  offer_file(tab, "id,why\n{for_everyone(at => "R{at},Late\nR{at},Slow").join("\n")}")
   tab.click("Add them")
   expect heading(tab) == "Answer 1 of 260"
 }

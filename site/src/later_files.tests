@@ -1,6 +1,9 @@
 // A later file's form starts with the choices of the earlier imports.
 import test_tabs { BrowserTab, css, open_tab, role }
-import ./steps { answer_shown, counts, drop_file, go_to, invent, open_project, pick }
+import ./steps {
+  answer_shown, counts, drop_file, go_to, invent, offer_file, open_add_answers, open_project,
+  open_saved, pick, save_project,
+}
 
 with test_tabs
 
@@ -19,11 +22,6 @@ const customers = """
   """
 
 const one_more_customer = "3,Cy,Town,I can never get a seat"
-
-fn offer(tab: BrowserTab, table: Str) {
-  for step in ["Study", "Add answers…"] { tab.click(step) }
-  drop_file(tab, "later.csv", table)
-}
 
 // Who answered, and then the label of each box that's ticked for a column.
 fn chosen(tab: BrowserTab) -> List<Text> {
@@ -53,7 +51,7 @@ test "a question that was coded is coded again after a reload, however short its
   invent(tab, "Fares")
   for _ in 0..4 { tab.press("d") }
   tab.reload()
-  offer(tab, "{two_questions}\n{two_more_rows}")
+  offer_file(tab, "{two_questions}\n{two_more_rows}")
   expect chosen(tab) == ["id", "Code Why", "Code Anything else?"]
   expect tab.is_visible("4 answers from 2 respondents")
   expect tab.texts(css("form .alert")) == ["Leaving out 4 answers that the study already has."]
@@ -69,16 +67,14 @@ test "a question that was unticked stays unticked" {
   tab = open_tab("/")
   drop_file(tab, "survey.csv", two_questions)
   for target in [role(:checkbox, "Why"), "Start reading"] { tab.click(target) }
-  offer(tab, "{two_questions}\n{two_more_rows}")
+  offer_file(tab, "{two_questions}\n{two_more_rows}")
   expect chosen(tab) == ["id", "Code Anything else?"]
 }
 
 test "who answered goes with a project file, and she's warned if she changes it" {
   set_time_limit(120s)
-  first = open_customers()
-  for step in ["Study", "Save a project file"] { first.click(step) }
-  tab = open_project(first.downloads()[0].body)
-  offer(tab, "{customers}\n{one_more_customer}")
+  tab = open_project(save_project(open_customers()))
+  offer_file(tab, "{customers}\n{one_more_customer}")
   expect chosen(tab) == ["Customer", "Code Why", "Compare by Area"]
   expect tab.is_visible("1 answer from 1 respondent") and warnings(tab).is_empty()
   for other in ["ID", "Each row is a different person"] {
@@ -100,19 +96,19 @@ test "who answered goes with a project file, and she's warned if she changes it"
 test "a changed choice is the next one offered, until Undo takes it back with its import" {
   set_time_limit(120s)
   tab = open_customers()
-  offer(tab, "{customers}\n{one_more_customer}")
+  offer_file(tab, "{customers}\n{one_more_customer}")
   tab.type("Who answered", "ID")
   for step in ["Compare by Area", "Add them"] { tab.click(step) }
-  offer(tab, customers)
+  offer_file(tab, customers)
   expect chosen(tab) == ["ID", "Code Why"] and warnings(tab).is_empty()
   for step in ["Cancel", "Undo"] { tab.click(step) }
-  offer(tab, customers)
+  offer_file(tab, customers)
   expect chosen(tab) == ["Customer", "Code Why", "Compare by Area"]
 }
 
 test "she's warned if a file lacks the column that said who answered, but not of pasted lines" {
   tab = open_customers()
-  for step in ["Study", "Add answers…"] { tab.click(step) }
+  open_add_answers(tab)
   tab.type("Paste the answers", "ID,Why\n3,No seats")
   expect warnings(tab).is_empty()
   tab.click("It's a table with a header row")
@@ -124,14 +120,8 @@ const older_file: Str = embed "before_choices.json"
 
 test "an older study opens, and a later file starts as its answers and values show" {
   set_time_limit(120s)
-  is_project_file = each(true, false)
-  tab = if is_project_file { open_project(older_file) } else { open_tab("/") }
-  if not is_project_file {
-    tab.store(:unsent, "study", older_file)
-    tab.reload()
-  }
-
-  offer(tab, "{customers}\n{one_more_customer}")
+  tab = open_saved(older_file, as_project_file: each(true, false))
+  offer_file(tab, "{customers}\n{one_more_customer}")
   expect chosen(tab) == ["Customer", "Code Why", "Compare by Area"]
   expect tab.is_visible("1 answer from 1 respondent") and warnings(tab).is_empty()
   tab.type("Who answered", "ID")

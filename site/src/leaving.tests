@@ -1,6 +1,6 @@
 // Tries each way of leaving, with each kind of work that isn't stored yet.
 import test_tabs { BrowserTab, css, in_row, open_tab }
-import ./steps { open_sample }
+import ./steps { open_add_answers, open_sample }
 
 with test_tabs
 
@@ -10,7 +10,7 @@ fn get_ready_for(work: Work) -> BrowserTab {
   if work == :first_answers { return open_tab("/") }
   tab = open_sample()
   if work == :later_answers {
-    for step in ["Study", "Add answers…"] { tab.click(step) }
+    open_add_answers(tab)
   } else if work == :sorting {
     for step in ["Change Fares", "Split in two…"] { tab.click(step) }
   }

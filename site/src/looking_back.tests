@@ -2,19 +2,20 @@ import json
 import test_tabs { BrowserTab, css }
 import ./rules/fixtures { study_of }
 import ./steps {
-  answer_shown, go_to, heading, invent, open_project, open_sample, open_survey, selected, word,
+  add_lines, answer_shown, go_to, heading, invent, open_project, open_sample, open_survey, selected,
+  word,
 }
 
 with test_tabs
 
-fn open_queue() -> BrowserTab {
+fn open_sample_queue() -> BrowserTab {
   tab = open_sample()
   go_to(tab, "Look back")
   tab
 }
 
 test "the likeliest answer comes first, and says why" {
-  tab = open_queue()
+  tab = open_sample_queue()
   expect heading(tab) == "Is this about Waiting at the stop?"
   expect tab.is_visible("17 to go, likeliest first")
   expect answer_shown(tab).starts_with("It's always late, and there's no shelter")
@@ -27,7 +28,7 @@ test "the likeliest answer comes first, and says why" {
 }
 
 test "a yes tags the marked passage, or the one that she chose, and a no tags nothing" {
-  tab = open_queue()
+  tab = open_sample_queue()
   tab.double_click(word("soaked"))
   tab.click("Yes")
   tab.press("y")
@@ -55,7 +56,7 @@ test "a new theme queues what has been read, and a spare key doesn't answer for 
 }
 
 test "no to all takes just the answers that are shown, and one Undo brings them back" {
-  tab = open_queue()
+  tab = open_sample_queue()
   shown = tab.texts(css("#answer, .coming li"))
   tab.click("No to all 6 shown")
   expect tab.is_visible("11 to go, likeliest first")
@@ -85,19 +86,16 @@ test "the reading screen points to the newest theme's queue" {
 }
 
 test "on a phone, the next answer is brought into view" {
-  tab = open_queue()
+  tab = open_sample_queue()
   tab.resize(360, 500)
   tab.click("No to all 6 shown")
   expect tab.bounding_box(css("h1")).y > 0.0
 }
 
 test "adding answers drops the selection, since it may reorder the queue" {
-  tab = open_queue()
+  tab = open_sample_queue()
   tab.press("left")
-  tab.click("Study")
-  tab.click("Add answers…")
-  tab.type("Paste the answers", "Shelter")
-  tab.click("Add them")
+  add_lines(tab, "Shelter")
   expect selected(tab) == ""
 }
 

@@ -1,7 +1,7 @@
 import test_tabs { css, open_tab }
 import ./steps {
-  change_theme, counts, go_to, heading, offer_areas, open_bus_study, pick, picked, remove_answer,
-  stored_study,
+  add_lines, change_theme, counts, go_to, heading, offer_areas, open_bus_study, pick, picked,
+  remove_answer, save_project, stored_study,
 }
 
 with test_tabs
@@ -53,8 +53,7 @@ test "a choice ends when its group has gone, and Undo brings back just the group
   remove_answer(tab, 9)
   go_to(tab, "Findings")
   expect picked(tab)[..2] == ["Like", "Everyone"]
-  for step in ["Study", "Save a project file"] { tab.click(step) }
-  for saved in [tab.downloads()[0].text(), stored_study(tab)] {
+  for saved in [save_project(tab), stored_study(tab)] {
     expect saved.contains("Rude drivers") and not saved.contains("Coast")
   }
 
@@ -68,9 +67,7 @@ test "a choice ends when its group has gone, and Undo brings back just the group
 
 test "pasted lines are under No question, which lasts until they've gone" {
   tab = open_bus_study()
-  for step in ["Study", "Add answers…"] { tab.click(step) }
-  tab.type("Paste the answers", "Late\nSlow")
-  tab.click("Add them")
+  add_lines(tab, "Late\nSlow")
   pick(tab, "Question", "No question")
   pick(tab, "Group", "Area: Not given")
   expect tab.texts(css(".stats dd"))[..2] == ["2", "0 of 2"]

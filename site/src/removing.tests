@@ -1,7 +1,7 @@
 import test_tabs { css, open_tab }
 import ./steps {
   answer_shown, counts, export_as, go_to, heading, invent, open_project, open_sample,
-  open_small_study, open_survey, remove_answer, selected, stored_study,
+  open_small_study, open_survey, remove_answer, save_project, selected, stored_study,
 }
 
 with test_tabs
@@ -18,8 +18,7 @@ test "a second header row leaves the counts and the files, and Undo brings it ba
   export_as(tab, "Respondents by theme (CSV)")
   expect counts(tab) == ["Delays 1 of 2 (50%) Complete"]
   expect tab.downloads()[0].text().lines()[1..] == ["A,1", `"#3","0"`]
-  for step in ["Study", "Save a project file"] { tab.click(step) }
-  project = tab.downloads()[1].text()
+  project = save_project(tab)
   for saved in [project, stored_study(tab)] {
     expect saved.contains("Too dear") and not saved.contains("Open-Ended Response")
   }

@@ -5,7 +5,8 @@ import ./steps {
 
 with test_tabs
 
-fn choose(theme: Str, item: Str) -> BrowserTab {
+// Opens the sample at its findings, and picks this item from the theme's menu.
+fn start_change(theme: Str, item: Str) -> BrowserTab {
   tab = open_sample()
   go_to(tab, "Findings")
   change_theme(tab, theme, item)
@@ -13,7 +14,7 @@ fn choose(theme: Str, item: Str) -> BrowserTab {
 }
 
 test "a merge counts someone in both themes once, as its preview says" {
-  tab = choose("Reliability", "Merge with another…")
+  tab = start_change("Reliability", "Merge with another…")
   expect tab.is_disabled("Merge")
   tab.type("With", "Live information")
   expect tab.texts(css(".sum dd")) == ["4+", "2+", "1", "5+"]
@@ -26,7 +27,7 @@ test "a merge counts someone in both themes once, as its preview says" {
 }
 
 test "merging with a newer theme takes on its queue" {
-  tab = choose("Fares", "Merge with another…")
+  tab = start_change("Fares", "Merge with another…")
   tab.type("With", "Waiting at the stop")
   expect tab.has_text(role(:dialog), "It will have 13 answers to look back at")
   tab.click("Merge")
@@ -34,7 +35,7 @@ test "merging with a newer theme takes on its queue" {
 }
 
 test "a split needs two free names, sorts the passages and queues the rest" {
-  tab = choose("Fares", "Split in two…")
+  tab = start_change("Fares", "Split in two…")
   tab.type("First theme", "Price")
   tab.click("Put the rest in Price")
   for name in [" ", "price", "Drivers"] {
@@ -97,7 +98,7 @@ test "passages of one answer are each sorted by themselves" {
 }
 
 test "Escape asks before it throws away the sorting of a split" {
-  tab = choose("Fares", "Split in two…")
+  tab = start_change("Fares", "Split in two…")
   tab.type("Second theme", "Paying")
   tab.click(in_row("Child fares should run to 18", "Paying"))
   tab.press("escape")
@@ -108,7 +109,7 @@ test "Escape asks before it throws away the sorting of a split" {
 }
 
 test "a merged theme has both notes" {
-  tab = choose("Drivers", "Merge with another…")
+  tab = start_change("Drivers", "Merge with another…")
   tab.type("With", "Hours of service")
   tab.click("Merge")
   tab.click("Change Drivers")
@@ -118,7 +119,7 @@ test "a merged theme has both notes" {
 }
 
 test "a rename keeps the count, and one that's abandoned is forgotten" {
-  tab = choose("Fares", "Rename or describe…")
+  tab = start_change("Fares", "Rename or describe…")
   tab.type("Name", "drivers")
   expect tab.is_visible("There's already a theme called “drivers”.")
   tab.press("escape")
@@ -131,7 +132,7 @@ test "a rename keeps the count, and one that's abandoned is forgotten" {
 }
 
 test "a dialog closes if another tab deletes its theme" {
-  tab = choose("Fares", "Split in two…")
+  tab = start_change("Fares", "Split in two…")
   other = open_tab("/")
   other.click("Change Fares")
   other.click("Delete")
@@ -152,7 +153,7 @@ test "deleting a theme asks first, and Cancel changes nothing" {
 
 test "the question counts passages, and not people" {
   // One of its four respondents has two.
-  expect choose("Reliability", "Delete").has_text(css("dialog"), "It has 5 passages.")
+  expect start_change("Reliability", "Delete").has_text(css("dialog"), "It has 5 passages.")
 }
 
 test "a theme with one passage is asked about, and one with none is deleted at once" {

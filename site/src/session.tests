@@ -1,5 +1,7 @@
 import test_tabs { BrowserTab, css, open_tab }
-import ./steps { heading, invent, open_sample, open_survey, stored_study }
+import ./steps {
+  add_lines, heading, invent, open_sample, open_survey, stored_study, use_study_menu,
+}
 
 with test_tabs
 
@@ -46,16 +48,10 @@ fn carry_out(tab: BrowserTab, job: Job) {
       tab.click("Split")
     }
     :delete => for step in ["Delete", "Delete it"] { tab.click(step) }
-    :add_answers => {
-      tab.click("Study")
-      tab.click("Add answers…")
-      tab.type("Paste the answers", "Late\nSlow")
-      tab.click("Add them")
-    }
+    :add_answers => add_lines(tab, "Late\nSlow")
     :remove_answer => for step in ["Remove answer 19", "Remove it"] { tab.click(step) }
     :remove_study => {
-      tab.click("Study")
-      tab.click("Start or open another…")
+      use_study_menu(tab, "Start or open another…")
       tab.click("Remove it")
     }
   }
@@ -95,10 +91,7 @@ test "Undo in a tab that couldn't store its work doesn't erase what another tab 
 
 test "a yes to removing one study doesn't remove the next, which another tab has begun" {
   (tab, other) = (open_sample(), open_tab("/"))
-  for it in [tab, other] {
-    it.click("Study")
-    it.click("Start or open another…")
-  }
+  for it in [tab, other] { use_study_menu(it, "Start or open another…") }
 
   other.click("Remove it")
   other.type("Paste the answers", "Late")

@@ -1,7 +1,7 @@
 import test_tabs { BrowserTab, css, open_tab, role }
 import ./steps {
-  answer_shown, counts, drop_file, go_to, heading, invent, open_survey, pick, selected,
-  stored_study,
+  answer_shown, counts, drop_file, go_to, heading, invent, offer_file, open_survey, open_with_areas,
+  pick, selected, stored_study,
 }
 
 with test_tabs
@@ -18,9 +18,7 @@ const survey = """
 
 // A is shown, with Fares on its first sentence.
 fn open_with_fares(is_ticked: Bool = true) -> BrowserTab {
-  tab = open_tab("/")
-  drop_file(tab, "survey.csv", survey)
-  for step in ["Compare by Area", "Start reading"] { tab.click(step) }
+  tab = open_with_areas(survey)
   expect not tab.is_checked("Skip repeats")
   if is_ticked { tab.click("Skip repeats") }
   tab.press("right")
@@ -90,8 +88,7 @@ test "ticking changes nothing, a repeat follows the first that was read, and a r
   tab.click("Skip repeats")
   expect author(tab) == "C" and stored_study(tab) == before and selected(tab) == "too dear."
   expect done(tab) == ("E", "Passed over 1 repeat.")
-  for step in ["Study", "Add answers…"] { tab.click(step) }
-  drop_file(tab, "later.csv", "id,Why\nG,too dear. always late.")
+  offer_file(tab, "id,Why\nG,too dear. always late.")
   tab.click("Add them")
   expect done(tab) == ("", "Passed over 2 repeats.")
   expect findings(tab) == ["Fares 2 of 7 (29%) Complete", "Too dear.", "too dear."]
@@ -143,7 +140,7 @@ test "each tab has its own tick, and neither loses what the other passed over" {
 }
 
 // Reads them all, invents a theme on the answer that's `back` from the end, and opens its queue.
-fn open_queue(theme: Str, back: Int, sentence: Int) -> BrowserTab {
+fn open_queue_of_new_theme(theme: Str, back: Int, sentence: Int) -> BrowserTab {
   tab = open_with_fares()
   for _ in 0..3 { tab.press("d") }
   for _ in 0..back { tab.press("b") }
@@ -161,7 +158,7 @@ fn others(tab: BrowserTab) -> Text { tab.texts(css(".others")).join("") }
 
 test "a No goes for the repeats in the queue, and one Undo brings them back" {
   set_time_limit(120s)
-  tab = open_queue("Delays", back: 6, sentence: 2)
+  tab = open_queue_of_new_theme("Delays", back: 6, sentence: 2)
   expect tab.is_visible("5 to go, likeliest first") and tab.is_checked("Skip repeats")
   expect author(tab) == "C" and others(tab) == "No other answer in this queue repeats it."
   tab.click("Yes")
@@ -176,7 +173,7 @@ test "a No goes for the repeats in the queue, and one Undo brings them back" {
 
 test "a Yes tags the matching words in each repeat, as one step" {
   set_time_limit(120s)
-  tab = open_queue("No comment", back: 2, sentence: 0)
+  tab = open_queue_of_new_theme("No comment", back: 2, sentence: 0)
   before = stored_study(tab)
   expect author(tab) == "B"
   for step in ["Yes", "Undo"] { tab.click(step) }
@@ -192,14 +189,14 @@ test "a Yes tags the matching words in each repeat, as one step" {
 
 test "a Yes follows the passage that she chose" {
   set_time_limit(120s)
-  tab = open_queue("Delays", back: 2, sentence: 0)
+  tab = open_queue_of_new_theme("Delays", back: 2, sentence: 0)
   for key in ["n", "left", "y"] { tab.press(key) }
   expect tab.texts(css("blockquote")) == ["Always late.", "ALWAYS late.", "N/A."]
 }
 
 test "unticked on Look back, a Yes or a No is for one answer, and Read is unticked too" {
   set_time_limit(120s)
-  tab = open_queue("No comment", back: 2, sentence: 0)
+  tab = open_queue_of_new_theme("No comment", back: 2, sentence: 0)
   tab.click("Skip repeats")
   expect others(tab) == ""
   for key in ["y", "n"] { tab.press(key) }

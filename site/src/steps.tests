@@ -1,5 +1,7 @@
 // Steps and questions that the page's tests share.
 import test_tabs { BrowserTab, css, open_tab, role }
+import ./rules/project { read_project }
+import ./rules/study { Study }
 
 pub fn open_sample() -> BrowserTab {
   tab = open_tab("/")
@@ -34,6 +36,38 @@ pub fn open_survey(table: Str) -> BrowserTab {
   tab
 }
 
+pub fn open_with_areas(table: Str) -> BrowserTab {
+  tab = open_tab("/")
+  drop_file(tab, "survey.csv", table)
+  for step in ["Compare by Area", "Start reading"] { tab.click(step) }
+  tab
+}
+
+pub fn use_study_menu(tab: BrowserTab, item: Str) {
+  tab.click("Study")
+  tab.click(item)
+}
+
+pub fn open_add_answers(tab: BrowserTab) { use_study_menu(tab, "Add answers…") }
+
+pub fn add_lines(tab: BrowserTab, lines: Str) {
+  open_add_answers(tab)
+  tab.type("Paste the answers", lines)
+  tab.click("Add them")
+}
+
+// Goes as far as the preview of a later file.
+pub fn offer_file(tab: BrowserTab, contents: Str, name: Str = "later.csv") {
+  open_add_answers(tab)
+  drop_file(tab, name, contents)
+}
+
+// Offers a later file, with Area to compare by.
+pub fn offer_areas(tab: BrowserTab, table: Str) {
+  offer_file(tab, table)
+  if not tab.is_checked("Compare by Area") { tab.click("Compare by Area") }
+}
+
 // All three are read, and A and B are tagged Delays. It opens at the findings.
 pub fn open_small_study() -> BrowserTab {
   tab = open_survey("id,Why?\nA,Late again\nB,Never came\nC,Too dear")
@@ -54,10 +88,26 @@ pub fn remove_answer(tab: BrowserTab, number: Int) {
   tab.click("Remove it")
 }
 
+// Gives the text of the file that's downloaded.
+pub fn save_project(tab: BrowserTab) -> ignorable Text {
+  earlier = tab.downloads().size
+  use_study_menu(tab, "Save a project file")
+  tab.downloads()[earlier].body.utf8() else panic("a project file is text")
+}
+
 pub fn open_project(contents: [u8], browser: Str = "laptop") -> BrowserTab {
   tab = open_tab("/", browser: browser)
   tab.add_file("project.json", "application/json", contents)
   tab.type(css("input[accept='.json']"), "project.json")
+  tab
+}
+
+// Opens this study from a project file, or else as the one that the browser has stored.
+pub fn open_saved(study: Str, as_project_file: Bool = false) -> BrowserTab {
+  if as_project_file { return open_project(study) }
+  tab = open_tab("/")
+  tab.store(:unsent, "study", study)
+  tab.reload()
   tab
 }
 
@@ -71,6 +121,10 @@ pub fn export_as(tab: BrowserTab, item: Str) {
 
 pub fn stored_study(tab: BrowserTab) -> Text {
   tab.stored(:unsent, "study") else panic("a study is open")
+}
+
+pub fn read_back(tab: BrowserTab) -> Study {
+  read_project(stored_study(tab)) else panic("what's stored is a study")
 }
 
 pub const area_file = """
@@ -100,13 +154,6 @@ pub fn open_bus_study() -> BrowserTab {
   for key in ["d", "1", "d", "2", "d", "1", "d", "d", "d"] { tab.press(key) }
   go_to(tab, "Findings")
   tab
-}
-
-// Goes as far as the preview of a later file, with Area to compare by.
-pub fn offer_areas(tab: BrowserTab, table: Str) {
-  for step in ["Study", "Add answers…"] { tab.click(step) }
-  drop_file(tab, "later.csv", table)
-  if not tab.is_checked("Compare by Area") { tab.click("Compare by Area") }
 }
 
 // What a select shows.
