@@ -78,7 +78,7 @@ test "by area, the file has a row for each cell, and a cell leads to its quotati
   expect headers(tab) == ["Theme", "All", "Village"] and stored_study(tab) == before
 }
 
-test "the rows are ranked by their counts in view" {
+test "a comparison's rows are ranked by their counts in view" {
   tab = open_bus_study()
   offer_areas(tab, "id,Area\nB,Coast")
   tab.click("Add them")

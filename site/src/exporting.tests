@@ -42,7 +42,7 @@ test "a quotation that a spreadsheet could run is warned of, and not altered" {
   expect tab.downloads()[0].text().ends_with("Sums,A,why,{formula}\r\n")
 }
 
-test "each item gives the file that it names" {
+test "each item of the Export menu gives the file that it names" {
   tab = open_sample()
   for item in [
     "Report with quotations (text)",

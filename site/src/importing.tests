@@ -94,7 +94,7 @@ test "two files that are dropped together are both refused, with the reason" {
   expect tab.count(css(".preview")) == 0 and tab.is_disabled("Start reading")
 }
 
-test "either form takes all that's dropped, or takes none of it and says so" {
+test "each import form takes all the files that are dropped, or takes none and says so" {
   set_time_limit(120s)
   (is_first_import, count) = (each(true, false), each(1..4))
   tab = if is_first_import { open_tab("/") } else { open_sample() }

@@ -1,74 +1,11 @@
+// Project files, and the study that the browser stores.
 import test_tabs { css, open_tab, role }
 import ./steps {
-  counts, go_to, heading, invent, offer_file, open_project, open_sample, open_saved,
-  open_small_study, open_survey, save_project, use_study_menu,
+  counts, go_to, heading, invent, open_project, open_sample, open_saved, save_project,
+  use_study_menu,
 }
 
 with test_tabs
-
-test "adding answers skips the old ones, and makes a complete count incomplete" {
-  tab = open_survey("id,why\nA,Late")
-  invent(tab, "Delays")
-  tab.press("d")
-  go_to(tab, "Findings")
-  expect counts(tab) == ["Delays 1 of 1 (100%) Complete"]
-  offer_file(tab, "id,why\nA,Late\nB,Fine")
-  expect tab.is_visible("Leaving out 1 answer that the study already has.")
-  tab.click("Add them")
-  expect counts(tab) == ["Delays 1+ of 2 (50%+) Incomplete, 1 to consider"]
-}
-
-test "a known respondent's new answers are added, and she still counts once" {
-  tab = open_survey("id,why\nA,It is always late")
-  invent(tab, "Delays")
-
-  // Just the first cell is old. The others have a new question, new words or a new person.
-  offer_file(tab, """
-    id,why,more
-    A,It is always late,It is always late
-    A,It is always LATE,
-    a,It is always late,
-    """)
-  expect tab.is_visible("Leaving out 1 answer that the study already has.")
-  tab.click("Add them")
-  for _ in 0..3 {
-    tab.click("Done, next answer")
-    tab.click("Tag as Delays")
-  }
-
-  go_to(tab, "Findings")
-  expect counts(tab) == ["Delays 2 of 2 (100%) Complete"]
-  expect tab.texts(css("blockquote + div .muted")) == ["A", "A", "A", "a"]
-}
-
-test "answers that are added with no ids are new people, even if their words are old" {
-  // The second person wrote nothing, so the numbers have a gap.
-  tab = open_survey("age,why\n30,Late\n40,\n50,Slow")
-  (name, contents) = each(("later.txt", "Late"), ("later.csv", "why\nLate"))
-  offer_file(tab, contents, name: name)
-  expect tab.has_text(css(".alert.warning"), "already has the words of 1 of these")
-  tab.click("Add them")
-  go_to(tab, "Answers")
-  expect tab.texts(css("tbody td:nth-child(2)")) == ["#1", "#3", "#4"]
-}
-
-test "she's warned if people who came with no ids may be coming again with them" {
-  tab = open_survey("why\nLate\nSlow")
-  offer_file(tab, "id,why\nA,Late\nB,Slow\nC,Dear")
-  tab.type("Who answered", "id")
-  expect tab.has_text(role(:dialog), "already has the words of 2 of these")
-}
-
-test "she's warned of ids that come again, and can go on with each as one person" {
-  tab = open_small_study()
-  offer_file(tab, "id,Why?\nA,Late again\nB,Rude driver\nD,Fine\nD,Cold")
-  expect tab.texts(css("form .alert")) == [
-    "Leaving out 1 answer that the study already has.",
-    "2 ids have more than one answer to the same question. The first is “B”. Each id counts as one person.",
-  ]
-  tab.click("Add them")
-  expect counts(tab) == ["Delays 2+ of 4 (50%+) Incomplete, 3 to consider"]
-}
 
 test "a project file carries the study to another browser" {
   tab = open_sample()
@@ -97,7 +34,7 @@ test "a project with an unread answer that's ruled out, or with a tag twice, is 
   expect tab.is_visible("Start with your own answers")
 }
 
-test "the same project opens if the answer has been read, and has its tag once" {
+test "a project opens if its ruled-out answer has been read, and has its tag once" {
   tab = open_project(project_with(`"turn":1,"checked":[0],"tags":[` + late_tag + "]"))
   go_to(tab, "Findings")
   expect counts(tab) == ["Delays 1 of 1 (100%) Complete"]
@@ -150,7 +87,7 @@ test "a stored study that's damaged is reported" {
   expect tab.downloads().map(file => file.name) == ["damaged study.json"]
 }
 
-test "it can be downloaded, so that the work in it can be rescued" {
+test "a damaged stored study can be downloaded, so that the work in it can be rescued" {
   damaged = project_with("\"tags\":[{late_tag},{late_tag}]")
   tab = open_saved(damaged)
   tab.click("Download what was stored")

@@ -1,8 +1,8 @@
-// A later file's form starts with the choices of the earlier imports.
+// Adding answers to a study: what's left out, what she's warned of, and what the form starts with.
 import test_tabs { BrowserTab, css, open_tab, role }
 import ./steps {
   answer_shown, counts, drop_file, go_to, invent, offer_file, open_add_answers, open_project,
-  open_saved, pick, save_project,
+  open_saved, open_small_study, open_survey, pick, save_project,
 }
 
 with test_tabs
@@ -41,6 +41,70 @@ fn open_customers() -> BrowserTab {
   invent(tab, "Fares")
   for _ in 0..2 { tab.press("d") }
   tab
+}
+
+test "adding answers skips the old ones, and makes a complete count incomplete" {
+  tab = open_survey("id,why\nA,Late")
+  invent(tab, "Delays")
+  tab.press("d")
+  go_to(tab, "Findings")
+  expect counts(tab) == ["Delays 1 of 1 (100%) Complete"]
+  offer_file(tab, "id,why\nA,Late\nB,Fine")
+  expect tab.is_visible("Leaving out 1 answer that the study already has.")
+  tab.click("Add them")
+  expect counts(tab) == ["Delays 1+ of 2 (50%+) Incomplete, 1 to consider"]
+}
+
+test "a known respondent's new answers are added, and she still counts once" {
+  tab = open_survey("id,why\nA,It is always late")
+  invent(tab, "Delays")
+
+  // Just the first cell is old. The others have a new question, new words or a new person.
+  offer_file(tab, """
+    id,why,more
+    A,It is always late,It is always late
+    A,It is always LATE,
+    a,It is always late,
+    """)
+  expect tab.is_visible("Leaving out 1 answer that the study already has.")
+  tab.click("Add them")
+  for _ in 0..3 {
+    tab.click("Done, next answer")
+    tab.click("Tag as Delays")
+  }
+
+  go_to(tab, "Findings")
+  expect counts(tab) == ["Delays 2 of 2 (100%) Complete"]
+  expect tab.texts(css("blockquote + div .muted")) == ["A", "A", "A", "a"]
+}
+
+test "answers that are added with no ids are new people, even if their words are old" {
+  // The second person wrote nothing, so the numbers have a gap.
+  tab = open_survey("age,why\n30,Late\n40,\n50,Slow")
+  (name, contents) = each(("later.txt", "Late"), ("later.csv", "why\nLate"))
+  offer_file(tab, contents, name: name)
+  expect tab.has_text(css(".alert.warning"), "already has the words of 1 of these")
+  tab.click("Add them")
+  go_to(tab, "Answers")
+  expect tab.texts(css("tbody td:nth-child(2)")) == ["#1", "#3", "#4"]
+}
+
+test "she's warned if people who came with no ids may be coming again with them" {
+  tab = open_survey("why\nLate\nSlow")
+  offer_file(tab, "id,why\nA,Late\nB,Slow\nC,Dear")
+  tab.type("Who answered", "id")
+  expect tab.has_text(role(:dialog), "already has the words of 2 of these")
+}
+
+test "she's warned of ids that come again, and can go on with each as one person" {
+  tab = open_small_study()
+  offer_file(tab, "id,Why?\nA,Late again\nB,Rude driver\nD,Fine\nD,Cold")
+  expect tab.texts(css("form .alert")) == [
+    "Leaving out 1 answer that the study already has.",
+    "2 ids have more than one answer to the same question. The first is “B”. Each id counts as one person.",
+  ]
+  tab.click("Add them")
+  expect counts(tab) == ["Delays 2+ of 4 (50%+) Incomplete, 3 to consider"]
 }
 
 test "a question that was coded is coded again after a reload, however short its new answers" {

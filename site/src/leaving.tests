@@ -68,7 +68,7 @@ test "Escape only closes a dialog that has work in it once she has agreed" {
   expect tab.count(css("dialog")) == 0
 }
 
-test "it closes one that has none at once" {
+test "Escape closes a dialog at once if it has no work in it" {
   tab = get_ready_for(each(Work.later_answers, Work.sorting))
   expect tab.count(css("dialog")) == 1
   tab.press("escape")

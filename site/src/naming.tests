@@ -25,7 +25,7 @@ test "Enter invents Safe, though there's a theme Unsafe" {
   expect tab.texts(css(".count")) == ["1+", "1+"]
 }
 
-test "its whole name, or choosing it from the list, tags Unsafe and invents nothing" {
+test "typing a theme's whole name, or choosing it from the list, tags it and invents nothing" {
   tab = open_with("Unsafe")
   way = each("name", "click", "arrow")
   tab.type("Invent or find a theme", if way == "name" { "unsafe" } else { "Uns" })

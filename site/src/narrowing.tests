@@ -40,7 +40,7 @@ test "looking back and changing a theme still cover the whole study" {
   expect tab.texts(css("blockquote")) == ["Cheap fares", "High fares"]
 }
 
-test "a choice ends when its group has gone, and Undo brings back just the group" {
+test "a narrowed view ends when its group has gone, and Undo brings back just the group" {
   tab = open_bus_study()
   offer_areas(tab, "id,Area,Change\nF,Coast,Too slow")
   tab.click("Add them")
@@ -75,7 +75,7 @@ test "pasted lines are under No question, which lasts until they've gone" {
   expect picked(tab)[..2] == ["All questions", "Area: Not given"]
 }
 
-test "a choice is one tab's own, follows another tab's changes, and ends at a reload" {
+test "a narrowed view is one tab's own, follows another tab's changes, and ends at a reload" {
   (tab, other) = (open_bus_study(), open_tab("/"))
   pick(tab, "Question", "Like")
   pick(tab, "Group", "Area: Village")

@@ -1,4 +1,4 @@
-import test_tabs { css, open_tab }
+import test_tabs { css }
 import ./rules/fixtures
 import ./rules/project { write_project }
 import ./steps { open_project, answer_shown, heading, open_sample }
@@ -25,24 +25,6 @@ test "a double click or a held key finishes just one answer" {
   tab.key_repeat("d")
   tab.key_up("d")
   expect heading(tab) == "Answer 21 of 49"
-}
-
-test "work can be undone and redone, and outlasts a reload" {
-  tab = open_sample()
-  tab.press("d")
-  tab.press("ctrl+z")
-  expect heading(tab) == "Answer 19 of 49"
-  tab.click("Redo")
-  tab.reload()
-  expect heading(tab) == "Answer 20 of 49"
-}
-
-test "two tabs share one study, and neither can undo the other's work" {
-  first = open_sample()
-  second = open_tab("/")
-  first.press("d")
-  second.press("d")
-  expect heading(first) == "Answer 21 of 49" and first.is_disabled("Undo")
 }
 
 test "all of 30 themes are laid out, and the answer stays in sight beside the last" {

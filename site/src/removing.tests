@@ -31,7 +31,7 @@ test "a second header row leaves the counts and the files, and Undo brings it ba
   expect counts(tab) == ["Delays 1 of 3 (33%) Complete"]
 }
 
-test "the question shows the author and the words of the row, and its tags go only on a yes" {
+test "removing an answer asks first, showing its author and words, and its tags go only on a yes" {
   tab = open_small_study()
   before = stored_study(tab)
   go_to(tab, "Answers")
@@ -68,7 +68,7 @@ test "on Read, the next answer comes up with nothing selected, and the only one 
   expect tab.is_disabled("Remove answer 1")
 }
 
-test "a yes doesn't remove the answer that has taken the place of the one she was asked about" {
+test "agreeing to remove an answer doesn't remove another that has since taken its place" {
   (tab, other) = (open_sample(), open_tab("/"))
   tab.click("Remove answer 19")
   remove_answer(other, 1)

@@ -5,7 +5,7 @@ with test_tabs
 
 const ask_again = "Its meaning has changed, so ask again"
 
-test "a rename with the box ticked asks the noes again, and one Undo takes back both" {
+test "a rename that reopens a theme asks the noes again, and one Undo takes back both" {
   tab = open_small_study()
   change_theme(tab, "Delays", "Rename or describe…")
   tab.type("Name", "Complaints")
@@ -35,7 +35,7 @@ test "a theme can be reopened under its own name, and a glance at an answer does
   expect tab.is_visible("Its count is complete, at 2 respondents.")
 }
 
-test "a merge with the box ticked asks even a no to both again, as its preview says" {
+test "a merge that reopens a theme asks even a no to both again, as its preview says" {
   tab = open_sample()
   before = stored_study(tab)
   go_to(tab, "Findings")

@@ -151,7 +151,7 @@ test "deleting a theme asks first, and Cancel changes nothing" {
   expect stored_study(tab) == before and counts(tab) == ["Delays 2 of 3 (67%) Complete"]
 }
 
-test "the question counts passages, and not people" {
+test "the question before deleting a theme counts its passages, and not its people" {
   // One of its four respondents has two.
   expect start_change("Reliability", "Delete").has_text(css("dialog"), "It has 5 passages.")
 }

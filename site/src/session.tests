@@ -5,6 +5,16 @@ import ./steps {
 
 with test_tabs
 
+test "work can be undone and redone, and outlasts a reload" {
+  tab = open_sample()
+  tab.press("d")
+  tab.press("ctrl+z")
+  expect heading(tab) == "Answer 19 of 49"
+  tab.click("Redo")
+  tab.reload()
+  expect heading(tab) == "Answer 20 of 49"
+}
+
 test "Undo goes back 50 steps and no further, and Redo returns over all of them" {
   set_time_limit(120s)
   tab = open_survey("why\n{"Late\n".repeat(60)}")
@@ -79,6 +89,14 @@ test "a second look at an answer isn't a step, and a new step ends Redo" {
   expect tab.is_disabled("Redo")
 }
 
+test "two tabs share one study, and neither can undo the other's work" {
+  first = open_sample()
+  second = open_tab("/")
+  first.press("d")
+  second.press("d")
+  expect heading(first) == "Answer 21 of 49" and first.is_disabled("Undo")
+}
+
 test "Undo in a tab that couldn't store its work doesn't erase what another tab has stored since" {
   (tab, other) = (open_sample(), open_tab("/"))
   tab.set_storage_full(true)
@@ -117,7 +135,7 @@ test "no change is made to a study that she hasn't seen, and the tab catches up 
   expect_refused_when_behind(tab, () => carry_out(tab, job))
 }
 
-test "nor is an Undo or a Redo, then or later" {
+test "an Undo or a Redo is refused in a tab that has missed a change, and both are then disabled" {
   (tab, button) = (open_sample(), each("Undo", "Redo"))
   for key in ["d", "d", "ctrl+z"] { tab.press(key) }
   expect_refused_when_behind(tab, () => tab.click(button))

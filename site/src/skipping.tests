@@ -78,7 +78,7 @@ test "one Undo takes back a Done, and an answer that was passed over is edited b
   expect findings(tab) == ["Fares 1+ of 6 (17%+) Incomplete, 2 to consider", "Too dear."]
 }
 
-test "ticking changes nothing, a repeat follows the first that was read, and a reload unticks" {
+test "ticking Skip repeats changes nothing, a repeat follows the first read, and a reload unticks it" {
   set_time_limit(120s)
   tab = open_with_fares(is_ticked: false)
   tab.press("d")
@@ -99,7 +99,7 @@ test "ticking changes nothing, a repeat follows the first that was read, and a r
   expect not tab.is_checked("Skip repeats")
 }
 
-test "the same words to another question are still shown" {
+test "Skip repeats still shows the same words to another question" {
   tab = open_tab("/")
   drop_file(tab, "two.csv", "id,Like,Change\nA,Nothing,Nothing\nB,nothing,Seats")
   for column in ["Like", "Change"] {
@@ -131,7 +131,7 @@ test "one Done reads 3,000 repeats, and one Undo leaves them unread" {
   expect heading(tab) == "Answer 1 of 3,000" and tab.texts(css("[role=tab]"))[0] == "Read 3,000"
 }
 
-test "each tab has its own tick, and neither loses what the other passed over" {
+test "each tab has its own Skip repeats, and neither loses what the other passed over" {
   first = open_with_fares()
   second = open_tab("/")
   for _ in 0..2 { first.press("d") }
@@ -187,14 +187,14 @@ test "a Yes tags the matching words in each repeat, as one step" {
   expect findings(tab)[2..] == ["N/A", "n/a", "N/A.", "N/A"]
 }
 
-test "a Yes follows the passage that she chose" {
+test "a Yes tags each repeat with the words that match the passage that she chose" {
   set_time_limit(120s)
   tab = open_queue_of_new_theme("Delays", back: 2, sentence: 0)
   for key in ["n", "left", "y"] { tab.press(key) }
   expect tab.texts(css("blockquote")) == ["Always late.", "ALWAYS late.", "N/A."]
 }
 
-test "unticked on Look back, a Yes or a No is for one answer, and Read is unticked too" {
+test "with Skip repeats unticked on Look back, a Yes or a No is for one answer, and Read's is off too" {
   set_time_limit(120s)
   tab = open_queue_of_new_theme("No comment", back: 2, sentence: 0)
   tab.click("Skip repeats")

@@ -32,19 +32,6 @@ test "a click selects a sentence, a double click a word, and Escape nothing" {
   expect selected(tab) == ""
 }
 
-test "a finger selects by dragging, and an interrupted drag leaves that as it was" {
-  tab = open_sample()
-  tab.finger_down(word("feel"), 4.0, 8.0)
-  tab.finger_move(word("deck"), 8.0, 8.0)
-  expect tab.texts(css("#answer .selected")).join("") == "feelsafeonthetopdeck"
-  tab.finger_up()
-  tab.finger_down(word("safe"), 4.0, 8.0)
-  tab.finger_move(word("top"), 8.0, 8.0)
-  tab.cancel_touch()
-  tab.hover(word("sister"))
-  expect selected(tab) == "feel safe on the top deck"
-}
-
 test "the keys select and trim a passage, which takes several themes" {
   tab = open_sample()
   for key in ["left", "]", "shift+left", "1", "3"] { tab.press(key) }

@@ -1,6 +1,6 @@
 // Choosing a passage with a finger, on a phone.
 import test_tabs { BrowserTab, css, open_blank_tab }
-import ./steps { go_to, invent, selected, word }
+import ./steps { go_to, invent, open_sample, selected, word }
 
 with test_tabs
 
@@ -115,4 +115,17 @@ test "a tap and a sideways drag still select, even after a swipe" {
   expect selected(tab) == "buses are always"
   swipe(tab, "drivers", 0.0, -60.0)
   expect selected(tab) == "buses are always"
+}
+
+test "a finger selects by dragging, and an interrupted drag leaves that as it was" {
+  tab = open_sample()
+  tab.finger_down(word("feel"), 4.0, 8.0)
+  tab.finger_move(word("deck"), 8.0, 8.0)
+  expect tab.texts(css("#answer .selected")).join("") == "feelsafeonthetopdeck"
+  tab.finger_up()
+  tab.finger_down(word("safe"), 4.0, 8.0)
+  tab.finger_move(word("top"), 8.0, 8.0)
+  tab.cancel_touch()
+  tab.hover(word("sister"))
+  expect selected(tab) == "feel safe on the top deck"
 }

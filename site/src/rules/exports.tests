@@ -65,7 +65,7 @@ test "any passage is exported character for character" (before: Text, passage: T
   expect_exact(before, passage, after)
 }
 
-test "so are those that a file format would like to tidy" {
+test "a passage that a file format would like to tidy is exported character for character" {
   expect_exact(
     "é",
     each("=1+1", "- no", " a  b\t", "a\r\nb\rc\n", `"a", 'b' <&> \`, "e\u{301}👍🏽", "\u{feff}a"),
@@ -150,7 +150,7 @@ test "a file's name fits on a device, and keeps its short parts whole" {
   expect name.replace("é", "") == "Buses (Why …, Where … Town, by Age …) comparison.csv"
 }
 
-test "it fits and keeps its ending, however long the title and however many groups are chosen" {
+test "a file's name fits and keeps its ending, whatever the title and however many groups are chosen" {
   (letters, count) = (each(0, 108, 109, 300), each(0, 1, 22, 23, 24, 40))
   groups = List.filled_by(count, at => Group { column: "Q{at}", value: "Yes" })
   name = file_name(Study("ж".repeat(letters)), Scope { groups }, "project.json")

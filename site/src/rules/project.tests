@@ -15,7 +15,7 @@ fn sound_study() -> Study {
 expect read_project(write_project(sound_study())) == sound_study()
 expect read_project(write_project(Study("No answers"))) is none
 
-test "a file is refused if its order of reading or its ids couldn't have come from counting" {
+test "a project file is refused if its order of reading or its ids couldn't have come from counting" {
   (sound, damaged) = each(
     (`"turn":2`, `"turn":1`),
     (`"turn":2`, `"turn":3`),
@@ -26,7 +26,7 @@ test "a file is refused if its order of reading or its ids couldn't have come fr
   expect read_project(write_project(sound_study()).replace(sound, damaged)) is none
 }
 
-test "a file keeps its columns in order, and is refused if a value's owner has no answer" {
+test "a project file keeps its columns in order, and is refused if a value's owner has no answer" {
   var study = sound_study()
   headers: List<Text> = ["Area", "2027", "1"]
   study.add_values(headers.map(column => Value { respondent: :numbered(8), column, text: "Town" }))

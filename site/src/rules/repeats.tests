@@ -7,7 +7,7 @@ fn turns(study: Study) -> List<Int> { study.answers.map(answer => answer.turn el
 
 fn quoted(answer: Answer) -> List<Text> { answer.tags.map(tag => tag.span.text_in(answer.text)) }
 
-test "only capitals and surrounding spaces are ignored" {
+test "only capitals and surrounding spaces are ignored in finding a repeat" {
   (first, second, is_same) = each(
     ("N/A", "\u{a0} n/a\n", true),
     ("ÉCOLE", "école", true),
@@ -22,7 +22,7 @@ test "only capitals and surrounding spaces are ignored" {
   expect study.answers[1].is_read() == is_same
 }
 
-test "the same words to another question are new" {
+test "the same words to another question aren't a repeat" {
   var study = Study()
   study.add_answers(["Like", "Change"].map(question => Entry {
     respondent: :named("A"),
@@ -34,7 +34,7 @@ test "the same words to another question are new" {
   expect turns(study) == [1, 0]
 }
 
-test "it goes on from the first unread answer, past any that's read, and stops at a tag" {
+test "passing over starts at the first unread answer, goes past any that's read, and stops at a tag" {
   var study = study_saying(["a", "b", "a", "a", "b", "a", "a"])
   theme = invent(edit study, "Letters")
   tag_words(edit study, 5, theme, "a")

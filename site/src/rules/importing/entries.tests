@@ -16,7 +16,7 @@ test "a line or a cell with just a zero-width character is an answer" {
   expect entries_from_sheet(sheet, guess(sheet), 1).map(it => it.text) == ["\u{200b}"]
 }
 
-test "columns to compare by are their own too, even with the header of one that's coded" {
+test "each column to compare by has its own name, even with the header of one that's coded" {
   sheet = read_sheet("id,Other,Other,Other\nA,Late,Town,Old")
   columns = Columns { respondent: 0, ticks: [:unused, :coded, :compared, :compared] }
   expect values_from_sheet(sheet, columns, 1).map(it => "{it.column}: {it.text}")
