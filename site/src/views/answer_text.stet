@@ -4,9 +4,10 @@
 // to type the name of a theme for it.
 import browser
 import ../rules/answer { Answer, Span }
+import ../rules/gesture { Drag, Gesture }
 import ../rules/highlights { pieces }
 import ../rules/look_back { Clues }
-import ../rules/passages { Token, joined, sentences }
+import ../rules/passages { Token, sentences }
 import ../session
 import ./parts { hue }
 
@@ -15,17 +16,11 @@ const drag_pixels = 6.0
 
 // While a passage is `offered` for one theme, the other themes' tags are left out.
 pub view AnswerText(answer: Answer, clues: Clues = Clues {}, offered: Span? = none) {
-  var is_dragging = false
-  var anchor: Span? = none
+  var gesture = Gesture.ended(none)
   var pressed_x = 0.0
 
-  // A touch may be scrolling the page, or stopping it. So the words under it aren't selected until
-  // it has slid sideways and been lifted, or the browser has called it a click.
-  var is_touch = false
-  var has_slid = false
-  var touched: Span? = none
-
-  live slid_over = if @is_dragging and @has_slid { @touched } else { none }
+  live is_pressed = @gesture is not :ended(_)
+  live slid_over = if @gesture is :finger_sliding(drag) { drag.words } else { none }
   live shown = @slid_over else session.selection
 
   // The button that brought this answer up may be far down the page.
@@ -33,36 +28,39 @@ pub view AnswerText(answer: Answer, clues: Clues = Clues {}, offered: Span? = no
 
   // The button may be let go anywhere, even in another window.
   task end_drag {
-    run while @is_dragging
+    run while @is_pressed
 
     await Window.wait_for(["pointerup"])
     if @slid_over is some(span) { session.select(span) }
-    @is_dragging = false
+    @gesture = :ended(@gesture.touched())
   }
 
   // The browser cancels a touch once it begins to scroll or zoom.
   task abandon_drag {
-    run while @is_dragging
+    run while @is_pressed
 
     await Window.wait_for(["pointercancel", "blur"])
-    @is_dragging = false
+    @gesture = :ended(@gesture.touched())
   }
 
   fn begin_drag(token: Token, press: PointerEvent) {
     if press.button != 0 { return }
-    (@is_touch, @has_slid, @touched) = (press.touch or press.pen, false, none)
-    if @is_touch { release_capture(press) }
-    (@is_dragging, @pressed_x) = (true, press.client_x)
-    @anchor = if press.shift { session.selection } else { none }
+    drag = Drag { anchor: if press.shift { session.selection } else { none } }
+    is_finger = press.touch or press.pen
+    if is_finger { release_capture(press) }
+    @gesture = if is_finger { :finger_down(drag) } else { :mouse_down(drag) }
+    @pressed_x = press.client_x
     drag_over(token)
   }
 
   fn drag_over(token: Token) {
-    if not @is_dragging or token.kind == :space { return }
-    from = @anchor else token.span
-    @anchor = from
-    span = joined(from, token.span)
-    if @is_touch { @touched = span } else { session.select(span) }
+    if not @is_pressed or token.kind == :space { return }
+    @gesture = @gesture.reaching(token.span)
+    if @gesture is :mouse_down(drag) { session.select(drag.words) }
+  }
+
+  fn notice_slide(pointer: PointerEvent) {
+    if @gesture is :finger_down(drag) and has_traveled(pointer) { @gesture = :finger_sliding(drag) }
   }
 
   fn has_traveled(pointer: PointerEvent) -> Bool {
@@ -72,7 +70,7 @@ pub view AnswerText(answer: Answer, clues: Clues = Clues {}, offered: Span? = no
   fn finish_click(token: Token, click: PointerEvent) {
     if not click.shift and click.click_count <= 1 and not has_traveled(click) {
       session.select(sentences(answer.text).first_where(sentence => sentence.covers(token.span)))
-    } else if @touched is some(span) {
+    } else if @gesture.touched() is some(span) {
       session.select(span)
     }
   }
@@ -82,7 +80,7 @@ pub view AnswerText(answer: Answer, clues: Clues = Clues {}, offered: Span? = no
     class="verbatim"
     dir="auto"
     tabindex="-1"
-    on.pointermove={if @is_dragging and has_traveled(event) { @has_slid = true }}
+    on.pointermove={notice_slide(event)}
   >
     for place, piece in pieces(answer.text, if offered is none { answer.tags[..] } else { [] })
         key place {
