@@ -46,3 +46,19 @@ test "after a click on any tab, the arrows select in whichever answer comes up" 
   tab.press("left")
   expect heading(tab) == "Answer 2 of 2" and selected(tab) == "Very slow."
 }
+
+test "the arrows go on choosing screens if the tabs were reached by keyboard" {
+  tab = open_sample()
+  tab.press_in(css("[role=tab][aria-selected=true]"), "right")
+  expect heading(tab) == "Is this about Waiting at the stop?"
+  tab.press("left")
+  expect heading(tab) == "Answer 19 of 49" and selected(tab) == ""
+}
+
+test "after a click on a tab with no answer, an arrow that reaches one hands the keys on to it" {
+  tab = open_sample()
+  go_to(tab, "Findings")
+  for _ in 0..2 { tab.press("left") }
+  expect heading(tab) == "Is this about Waiting at the stop?"
+  expect selected(tab) == "I stand in the rain and arrive soaked."
+}
