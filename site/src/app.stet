@@ -4,7 +4,8 @@ import widgets/tabs
 import widgets/toasts
 import widgets/tooltips
 import ./commands
-import ./rules/exports
+import ./rules/exporting/formulas
+import ./rules/exporting/quotations_file
 import ./session
 import ./views/answers_screen { AnswersScreen }
 import ./views/export_menu
@@ -25,8 +26,8 @@ claim never uses network
 claim never uses Storage.set except [session.save]
 
 // A quotations file that a spreadsheet could run isn't made until she has agreed to it.
-claim before exports.quotations_csv(study, scope) {
-  exports.needs_formula_warning(study, scope) returned false or dialog.confirm returned true
+claim before quotations_file.quotations_csv(study, scope) {
+  formulas.needs_formula_warning(study, scope) returned false or dialog.confirm returned true
 }
 
 // No download is lost for having a name that's too long for a device.

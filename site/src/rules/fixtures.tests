@@ -47,3 +47,27 @@ pub fn guess(sheet: Sheet) -> Columns { offered_columns(sheet, Choices {}) }
 pub fn add_table(edit study: Study, sheet: Sheet, columns: Columns) {
   study.add(intake_of_sheet(sheet, columns, study).batch)
 }
+
+// All are read. Ann's answer is tagged Cost and waits for Delays, which the other three have.
+pub fn small_study() -> Study {
+  var study = study_of([("Ann", "Dear"), ("Bo", "Late"), ("Cy", "So late"), ("Cy", "Slow")])
+  cost = invent(edit study, "Cost")
+  tag_words(edit study, 0, cost, "Dear")
+  study.finish(0)
+  delays = invent(edit study, "Delays")
+  for at in 1..4 {
+    tag_words(edit study, at, delays, ["Late", "late", "Slow"][at - 1])
+    study.finish(at)
+  }
+
+  study
+}
+
+// A study with one quotation, whose row has these cells.
+pub fn study_quoting(cells: [Text]) -> Study {
+  var study = Study()
+  study.add_answers([Entry { respondent: :named(cells[1]), question: cells[2], text: cells[3] }])
+  theme = invent(edit study, cells[0])
+  tag_words(edit study, 0, theme, cells[3])
+  study
+}

@@ -60,3 +60,8 @@ pub fn Scope.labels(self) -> List<Text> {
   groups = @groups.map(group => group.label())
   if @question is some(question) { [question_label(question)] + groups } else { groups }
 }
+
+// A title, with what was chosen after it.
+pub fn with_choices(title: Str, labels: [Text]) -> Text {
+  if labels.is_empty() { title } else { "{title} ({labels.join(", ")})" }
+}

@@ -4,7 +4,11 @@ import widgets/dialog
 import widgets/menus { Menu, MenuItem }
 import ../narrowing
 import ../rules/comparison { Basis }
-import ../rules/exports
+import ../rules/exporting/file_names { file_name }
+import ../rules/exporting/formulas { needs_formula_warning }
+import ../rules/exporting/quotations_file { quotations_csv }
+import ../rules/exporting/report { report }
+import ../rules/exporting/tables { comparison_csv, counts_csv, matrix_csv }
 import ../rules/scope { Scope }
 import ../session
 
@@ -12,7 +16,7 @@ pub view ExportMenu() {
   <Menu class="primary end" disabled={session.standings.is_empty() or narrowing.answers.is_empty()}>
     view label() { <Icon name={icons.download}/>"Export" }
     <MenuItem
-      on.click={export_view("report.txt", exports.report(session.study, scope: narrowing.scope))}
+      on.click={export_view("report.txt", report(session.study, scope: narrowing.scope))}
     >
       "Report with quotations (text)"
     </MenuItem>
@@ -20,7 +24,7 @@ pub view ExportMenu() {
     <MenuItem
       on.click={export_view(
         "counts.csv",
-        exports.counts_csv(session.study, scope: narrowing.scope),
+        counts_csv(session.study, scope: narrowing.scope),
       )}
     >
       "Theme counts (CSV)"
@@ -28,7 +32,7 @@ pub view ExportMenu() {
     <MenuItem
       on.click={export_view(
         "respondents.csv",
-        exports.matrix_csv(session.study, scope: narrowing.scope),
+        matrix_csv(session.study, scope: narrowing.scope),
       )}
     >
       "Respondents by theme (CSV)"
@@ -41,7 +45,7 @@ pub view ExportMenu() {
 
 // For a file that covers the whole study, whatever is in view.
 pub fn download(ending: Str, text: Str) {
-  save_as(exports.file_name(session.study, Scope {}, ending), text)
+  save_as(file_name(session.study, Scope {}, ending), text)
 }
 
 fn save_as(name: Str, text: Str) {
@@ -51,18 +55,18 @@ fn save_as(name: Str, text: Str) {
 // Another tab can empty the view while the menu or the warning of formulas is open.
 fn export_view(ending: Str, text: Str, by: Basis? = none) {
   if narrowing.answers.is_empty() { return }
-  save_as(exports.file_name(session.study, narrowing.scope, ending, by: by), text)
+  save_as(file_name(session.study, narrowing.scope, ending, by: by), text)
 }
 
 fn export_comparison() {
   compared = narrowing.compared else return
-  export_view("comparison.csv", exports.comparison_csv(compared), by: narrowing.basis)
+  export_view("comparison.csv", comparison_csv(compared), by: narrowing.basis)
 }
 
 action export_quotations() {
   skip if running
 
-  if exports.needs_formula_warning(session.study, scope: narrowing.scope) {
+  if needs_formula_warning(session.study, scope: narrowing.scope) {
     detail = "They have =, +, - or @ where a formula could start, and are exported exactly as written. A spreadsheet could run them, so import the file with its columns set to Text, and don't open it directly."
     if not await dialog.confirm(
       "Some cells look like formulas",
@@ -73,5 +77,5 @@ action export_quotations() {
     }
   }
 
-  export_view("quotations.csv", exports.quotations_csv(session.study, scope: narrowing.scope))
+  export_view("quotations.csv", quotations_csv(session.study, scope: narrowing.scope))
 }

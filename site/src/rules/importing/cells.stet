@@ -3,7 +3,9 @@ import csv
 
 pub data Unreadable { reason: Text }
 
-const byte_order_mark = "\u{feff}"
+// A file may begin with this. Without it, Excel takes the file for an older encoding.
+pub const byte_order_mark = "\u{feff}"
+
 const line_breaks = ascii_set("\r\n")
 
 // Where a row ends, and where it has a mark that could separate its cells.
