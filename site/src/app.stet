@@ -4,11 +4,11 @@ import widgets/tabs
 import widgets/toasts
 import widgets/tooltips
 import ./commands
+import ./downloads
 import ./rules/exporting/formulas
 import ./rules/exporting/quotations_file
 import ./session
 import ./views/answers_screen { AnswersScreen }
-import ./views/export_menu
 import ./views/findings_screen { FindingsScreen }
 import ./views/look_back_screen { LookBackScreen }
 import ./views/read_screen { ReadScreen }
@@ -32,7 +32,7 @@ claim before quotations_file.quotations_csv(study, scope) {
 
 // No download is lost for having a name that's too long for a device.
 claim before Files.from_bytes(name, _, _) { name.size <= 230 }
-claim never uses Files.download except [export_menu.save_as]
+claim never uses Files.download except [downloads.download]
 
 view Page() {
   <div on.keydown={commands.press(event)}>

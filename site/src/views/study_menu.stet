@@ -4,11 +4,11 @@ import uploads
 import widgets/dialog
 import widgets/menus { Menu, MenuItem }
 import widgets/toasts
+import ../downloads
 import ../rules/importing/preview { people_moved }
-import ../rules/project { read_project, write_project }
+import ../rules/project { read_project }
 import ../rules/study { Batch, Study }
 import ../session
-import ./export_menu { download }
 import ./import_form { ImportForm }
 import ./unstored { AskBeforeLeaving, may_discard }
 
@@ -18,7 +18,7 @@ pub view StudyMenu() {
   <Menu class="ghost">
     view label() { "Study"<Icon name={icons.chevron_down}/> }
     <MenuItem on.click={@is_adding = true}><Icon name={icons.plus}/>"Add answers…"</MenuItem>
-    <MenuItem on.click={save_project()}><Icon name={icons.save}/>"Save a project file"</MenuItem>
+    <MenuItem on.click={downloads.save_project()}><Icon name={icons.save}/>"Save a project file"</MenuItem>
     <MenuItem on.click={close_study()}>
       <Icon name={icons.folder_open}/>"Start or open another…"
     </MenuItem>
@@ -56,8 +56,6 @@ view AddAnswersDialog(on.close) {
     </ImportForm>
   </dialog.AlertDialog>
 }
-
-fn save_project() { download("project.json", write_project(session.study)) }
 
 action close_study() {
   skip if running
@@ -103,17 +101,14 @@ pub view StorageWarning() {
     <p class="alert danger" role="alert">
       <span>
         "This browser couldn't store your latest work. "
-        <button class="link" on.click={save_project()}>"Download it as a project file"</button>
+        <button class="link" on.click={downloads.save_project()}>"Download it as a project file"</button>
       </span>
     </p>
   } else if session.is_unreadable {
     <p class="alert warning" role="alert">
       <span>
         "The study that this browser had stored is damaged, and couldn't be opened. Starting another will replace it. "
-        <button
-          class="link"
-          on.click={download("damaged study.json", session.stored_text() else return)}
-        >
+        <button class="link" on.click={downloads.save_damaged_study()}>
           "Download what was stored"
         </button>
       </span>

@@ -3,14 +3,14 @@ import csv
 import ../importing/cells { byte_order_mark }
 
 // A cell that looks like a formula gets an apostrophe before it.
-pub fn guarded_csv(rows: [List<Text>]) -> Text {
+internal fn guarded_csv(rows: [List<Text>]) -> Text {
   var sheet = csv.Writer.for_people(',')
   for row in rows { sheet.write_row(row) }
   marked(sheet.take_text())
 }
 
 // Every cell is written just as it is.
-pub fn exact_csv(rows: [List<Text>]) -> Text {
+internal fn exact_csv(rows: [List<Text>]) -> Text {
   proved require every row in rows { row.size > 0 }
   claim csv.rows(result, ',') == rows
 
