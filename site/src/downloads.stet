@@ -12,12 +12,12 @@ import ./rules/scope { Scope }
 import ./session
 
 // The files of findings, which cover just what's in view.
-pub table Export | label: Str | ending: Str {
-  report | "Report with quotations (text)" | "report.txt"
-  quotations | "Quotations (CSV)" | "quotations.csv"
-  counts | "Theme counts (CSV)" | "counts.csv"
-  respondents | "Respondents by theme (CSV)" | "respondents.csv"
-  comparison | "Comparison (CSV)" | "comparison.csv"
+pub table Export | label: Str                      | ending: Str {
+  report         | "Report with quotations (text)" | "report.txt"
+  quotations     | "Quotations (CSV)"              | "quotations.csv"
+  counts         | "Theme counts (CSV)"            | "counts.csv"
+  respondents    | "Respondents by theme (CSV)"    | "respondents.csv"
+  comparison     | "Comparison (CSV)"              | "comparison.csv"
 }
 
 pub action save_export(kind: Export) {
@@ -49,7 +49,9 @@ fn accepts_formulas() -> Bool {
 pub fn save_project() { download("project.json", write_project(session.study)) }
 
 // What the browser has stored, if that couldn't be opened.
-pub fn save_damaged_study() { download("damaged study.json", session.stored_text() else return) }
+pub fn save_damaged_study() {
+  download("damaged study.json", session.stored_text() else return)
+}
 
 // The one way out for a file. Its name has the study's title, then what was chosen, then `ending`.
 fn download(ending: Str, text: Str, scope: Scope = Scope {}, by: Basis? = none) {

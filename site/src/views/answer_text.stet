@@ -75,13 +75,7 @@ pub view AnswerText(answer: Answer, clues: Clues = Clues {}, offered: Span? = no
     }
   }
 
-  <p
-    id="answer"
-    class="verbatim"
-    dir="auto"
-    tabindex="-1"
-    on.pointermove={notice_slide(event)}
-  >
+  <p id="answer" class="verbatim" dir="auto" tabindex="-1" on.pointermove={notice_slide(event)}>
     for place, piece in pieces(answer.text, if offered is none { answer.tags[..] } else { [] })
         key place {
       <span

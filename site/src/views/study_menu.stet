@@ -18,7 +18,9 @@ pub view StudyMenu() {
   <Menu class="ghost">
     view label() { "Study"<Icon name={icons.chevron_down}/> }
     <MenuItem on.click={@is_adding = true}><Icon name={icons.plus}/>"Add answers…"</MenuItem>
-    <MenuItem on.click={downloads.save_project()}><Icon name={icons.save}/>"Save a project file"</MenuItem>
+    <MenuItem on.click={downloads.save_project()}>
+      <Icon name={icons.save}/>"Save a project file"
+    </MenuItem>
     <MenuItem on.click={close_study()}>
       <Icon name={icons.folder_open}/>"Start or open another…"
     </MenuItem>
@@ -101,7 +103,9 @@ pub view StorageWarning() {
     <p class="alert danger" role="alert">
       <span>
         "This browser couldn't store your latest work. "
-        <button class="link" on.click={downloads.save_project()}>"Download it as a project file"</button>
+        <button class="link" on.click={downloads.save_project()}>
+          "Download it as a project file"
+        </button>
       </span>
     </p>
   } else if session.is_unreadable {
