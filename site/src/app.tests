@@ -1,7 +1,31 @@
-import test_tabs { css, role }
-import ./steps { go_to, heading, invent, open_sample, open_survey }
+import test_tabs { css, open_tab, role }
+import ./steps { answer_shown, counts, go_to, heading, invent, open_sample, open_survey }
 
 with test_tabs
+
+test "the first study in README.md goes as it's shown there" {
+  tab = open_tab("/")
+  tab.paste(
+    "Paste the answers",
+    """
+      The bus is always late. The fares are too dear.
+      The drivers are kind.
+      I can't afford the fares.
+      """,
+  )
+  tab.click("Start reading")
+  for key in ["d", "d", "t", "F", "a", "r", "e", "s", "enter"] { tab.press(key) }
+  expect tab.is_visible("Queued 2 earlier answers for “Fares”.")
+  tab.press("d")
+  tab.click("Look back for Fares")
+  expect tab.texts(css(".offered")).join("") == "Thefaresaretoodear."
+  tab.press("y")
+  expect answer_shown(tab) == "The drivers are kind."
+  tab.press("n")
+  tab.click("See the findings")
+  expect counts(tab) == ["Fares 2 of 3 (67%) Complete"]
+  expect tab.texts(css("blockquote")) == ["The fares are too dear.", "I can't afford the fares."]
+}
 
 test "the help lists this screen's keys, which do nothing while it's open" {
   tab = open_sample()
